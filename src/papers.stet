@@ -1,0 +1,168 @@
+// Decides whether the papers in hand satisfy a requirement.
+import ./truth { Truth, all_of, any_of, unanimous }
+
+// A date, as a count of days since 1970-01-01.
+pub type Day = Int
+
+pub table Kind | plural: Str | owes_papers: Bool {
+  vessel       | "vessels"   | true
+  person       | "people"    | true
+  animal       | "animals"   | true
+  port         | "ports"     | false
+  cargo        | "cargo"     | false
+}
+
+// Who or what a paper is about. A dog and a person with the same name are different.
+pub data Identity { kind: Kind, key: Text }
+
+pub type Expiry = on(Day) | lifelong
+
+// The dates that a form states. `starts` is for one that comes into force after it's issued.
+pub data Dates { issued: Day? = none, starts: Day? = none, expires: Expiry? = none }
+
+pub data Paper { document: Text, holder: Identity, dates: Dates, place: Text }
+
+pub table Order | for_numbers: Str | for_dates: Str {
+  less          | "under"          | "before"
+  at_most       | "at most"        | "on or before"
+  at_least      | "at least"       | "on or after"
+  more          | "over"           | "after"
+}
+
+pub table Order.holds(self, left: Int, right: Int) -> Bool {
+  :less     | _ | _ => left < right
+  :at_most  | _ | _ => left <= right
+  :at_least | _ | _ => left >= right
+  :more     | _ | _ => left > right
+}
+
+pub type Term =
+  | valid       // The paper has to show that it's in force on the day.
+  | not_lapsed  // It needs no dates, but those that it has mustn't rule the day out.
+  | issued(Order)
+
+// `days` has each day that the forms could mean: none if they don't say, several if they disagree.
+pub data Limit { term: Term, days: List<Day> }
+
+pub data Demand { document: Text, limits: List<Limit> }
+
+pub fn Dates.first_day(self) -> Day? { @starts else @issued }
+
+fn Dates.has_begun(self, day: Day) -> Truth {
+  first = @first_day() else return :unknown
+  Truth.of(first <= day)
+}
+
+fn Dates.lasts_until(self, day: Day) -> Truth {
+  match @expires {
+    none => :unknown
+    some(:lifelong) => :yes
+    some(:on(last)) => Truth.of(day <= last)
+  }
+}
+
+fn Dates.meets_on(self, term: Term, day: Day) -> Truth {
+  match term {
+    :valid => all_of([@has_begun(day), @lasts_until(day)])
+    :not_lapsed => {
+      is_early = @starts is some(first) and day < first
+      Truth.of(not is_early and @lasts_until(day) != :no)
+    }
+    :issued(order) => if @issued is some(issued) {
+      Truth.of(order.holds(issued, day))
+    } else {
+      :unknown
+    }
+  }
+}
+
+pub fn Dates.meets(self, limit: Limit) -> Truth {
+  if limit.term == :not_lapsed and @starts is none and @expires is none { return :yes }
+  unanimous(limit.days.map(day => @meets_on(limit.term, day)))
+}
+
+pub fn Paper.is_offered_for(self, holder: Identity, demand: Demand) -> Bool {
+  @holder == holder and @document == demand.document
+}
+
+pub fn Paper.counts(self, holder: Identity, demand: Demand) -> Truth {
+  claim (result == :yes) == is_good(self, holder, demand)
+
+  if not @is_offered_for(holder, demand) { return :no }
+  all_of(demand.limits.map(limit => @dates.meets(limit)))
+}
+
+pub fn is_supplied(papers: [Paper], holder: Identity, demand: Demand) -> Truth {
+  claim (result == :yes) == any paper in papers { is_good(paper, holder, demand) }
+
+  any_of(papers.map(paper => paper.counts(holder, demand)))
+}
+
+pub fn is_complete(papers: [Paper], holder: Identity, alternative: [Demand]) -> Truth {
+  claim (result == :yes) == has_all(papers, holder, alternative)
+
+  all_of(alternative.map(demand => is_supplied(papers, holder, demand)))
+}
+
+pub fn is_satisfied(papers: [Paper], holder: Identity, alternatives: [List<Demand>]) -> Truth {
+  claim (result == :yes) == any alternative in alternatives { has_all(papers, holder, alternative) }
+
+  any_of(alternatives.map(alternative => is_complete(papers, holder, alternative)))
+}
+
+// The rest of this file states the rules for the claims, and shares no function with the code.
+
+pub spec fn has_all(papers: [Paper], holder: Identity, alternative: [Demand]) -> Bool {
+  every demand in alternative {
+    any paper in papers { is_good(paper, holder, demand) }
+  }
+}
+
+spec fn is_good(paper: Paper, holder: Identity, demand: Demand) -> Bool {
+  paper.holder == holder
+    and paper.document == demand.document
+    and every limit in demand.limits { is_within(paper.dates, limit) }
+}
+
+spec fn is_within(dates: Dates, limit: Limit) -> Bool {
+  (limit.term == :not_lapsed and dates.starts is none and dates.expires is none)
+    or (limit.days.size > 0 and every day in limit.days { is_right_on(dates, limit.term, day) })
+}
+
+spec fn is_right_on(dates: Dates, term: Term, day: Day) -> Bool {
+  match term {
+    :valid => dates.expires is not none
+      and not is_ruled_out(dates, day)
+      and (dates.starts is not none or (dates.issued is some(issued) and issued <= day))
+    :not_lapsed => not is_ruled_out(dates, day)
+    :issued(:less) => dates.issued is some(issued) and issued < day
+    :issued(:at_most) => dates.issued is some(issued) and issued <= day
+    :issued(:at_least) => dates.issued is some(issued) and issued >= day
+    :issued(:more) => dates.issued is some(issued) and issued > day
+  }
+}
+
+spec fn is_ruled_out(dates: Dates, day: Day) -> Bool {
+  (dates.starts is some(first) and day < first) or (dates.expires is some(:on(last)) and last < day)
+}
+
+// Nobody's paper runs out in mid-stay, even if the two ends of the stay are given backward.
+pub proof fn holds_all_through(dates: Dates, one_end: Day, other_end: Day, day: Day) {
+  require dates.meets_on(:valid, one_end) == :yes, dates.meets_on(:valid, other_end) == :yes
+  require min(one_end, other_end) <= day <= max(one_end, other_end)
+
+  claim not is_ruled_out(dates, day)
+}
+
+// A skipper never loses a satisfied requirement by sending one more paper, however bad it is.
+pub proof fn more_papers_do_no_harm(
+  fewer: [Paper],
+  more: [Paper],
+  holder: Identity,
+  alternatives: [List<Demand>],
+) {
+  require every paper in fewer { more.has(paper) }
+  require is_satisfied(fewer, holder, alternatives) == :yes
+
+  claim is_satisfied(more, holder, alternatives) == :yes
+}
