@@ -1,0 +1,59 @@
+// The `label: value` lines that both the office's requirements and skippers' forms are typed in.
+import unicode
+
+// `label` is a key, as `key_of` makes them.
+pub data Field { line: Int, label: Text, value: Text }
+
+pub type Line = field(Field) | garbled(line: Int)
+
+// Leaves out blank lines, and comments, which begin with #.
+pub fn read_lines(text: Str) -> List<Line> {
+  var lines = List<Line>()
+  for index, typed in text.trim_prefix("\u{feff}").lines() {
+    content = unicode.trim(typed)
+    if content.is_empty() or content.starts_with("#") { continue }
+    lines.push(read_line(index + 1, content))
+  }
+
+  lines
+}
+
+fn read_line(line: Int, content: Str) -> Line {
+  (label, some(value)) = content.cut(':') else return :garbled(line)
+  if label.is_empty() { return :garbled(line) }
+  :field(Field { line, label: key_of(label), value: tidy(value) })
+}
+
+fn tidy(text: Str) -> Text { unicode.words(text).join(" ") }
+
+// Two names or labels are the same if their keys are. Capitals, spacing and the shape of an
+// apostrophe don't count, but accents and the order of words do.
+pub fn key_of(name: Str) -> Text { unicode.name_key(tidy(name)).replace("’", "'") }
+
+// Splits a list such as "dog, cat", leaving out empty items.
+pub fn split_commas(text: Str) -> List<Text> {
+  text.split(',').map(item => tidy(item)).filter(item => not item.is_empty())
+}
+
+// These are what people type when they don't know, so none of them is an answer or a name.
+pub fn is_blank(typed: Str) -> Bool {
+  key = key_of(typed)
+  key.chars.all(c => c is '?' | '-' | '_' | '.' | ' ' | '–' | '—')
+    or key is "unknown" | "not known" | "don't know" | "n/a" | "tba" | "tbc" | "tbd"
+}
+
+expect key_of("  ANN \t O’Lee ") == key_of("Ann O'Lee")
+expect key_of("Jose\u{301}") == key_of("JOSÉ")
+expect key_of("José") != key_of("Jose")
+expect split_commas("dog,  sea  cat ,") == ["dog", "sea cat"]
+expect is_blank("") and is_blank("___") and is_blank("N/A") and not is_blank("no")
+
+test "lines keep their numbers, whichever system typed them" {
+  expect read_lines("\u{feff}Form :  Crew   List\r\n\r\n# a comment\nhello\n  Time: 10:30\n: x")
+    == [
+      :field(Field { line: 1, label: "form", value: "Crew List" }),
+      :garbled(4),
+      :field(Field { line: 5, label: "time", value: "10:30" }),
+      :garbled(6),
+    ]
+}

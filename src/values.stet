@@ -1,0 +1,73 @@
+// The kinds of answer that a question can take, and how each is read.
+import time
+import ./fields { is_blank, key_of }
+import ./papers { Day, Kind }
+
+pub type Amount = Decimal(4)
+
+pub type Format =
+  | yes_or_no
+  | choice(List<Text>)
+  | number
+  | date
+  | text
+  | name(Kind)  // It has to be on the boat's list of that kind.
+
+// A word is a key, so that two spellings of one answer are equal.
+pub type Value = word(Text) | number(Amount) | date(Day)
+
+// Returns none for anything that isn't a clear answer. Nothing is guessed, as an answer that was
+// misread could waive a document.
+pub fn Format.read(self, typed: Str) -> Value? {
+  key = key_of(typed)
+  match self {
+    :yes_or_no => if key is "yes" | "no" { :word(key) } else { none }
+    :choice(choices) => if choices.any(choice => key_of(choice) == key) { :word(key) } else { none }
+    :number => :number(try read_amount(typed))
+    :date => :date(try read_day(typed))
+    :text | :name(_) => if is_blank(typed) { none } else { :word(key) }
+  }
+}
+
+pub fn Format.hint(self) -> Text {
+  match self {
+    :yes_or_no => "yes or no"
+    :choice(choices) => "one of {choices.join(", ")}"
+    :number => "a number, such as 3 or 12.5"
+    :date => "a date, as YYYY-MM-DD"
+    :text => "some text"
+    :name(kind) => "the {kind.name}'s name"
+  }
+}
+
+pub fn read_amount(typed: Str) -> Amount? {
+  if not typed.bytes.all(byte => byte.is_digit() or byte == '.') { return none }
+  Amount.read(typed)
+}
+
+pub fn read_day(typed: Str) -> Day? { (try time.Date.parse(typed)).day_number() }
+
+pub fn day_text(day: Day) -> Text {
+  number = time.DayNumber.of(day) else {
+    return if day < 0 { "a day before the year 0" } else { "a day after the year 9999" }
+  }
+
+  "{time.Date.from_day_number(number)}"
+}
+
+// More than any two dates can be apart, whether in days or in months.
+pub type Distance = Int where -4_000_000 <= it <= 4_000_000
+
+pub type Shift = days(Distance) | months(Distance)
+
+// A month that's too short for the day ends on its last one. A result outside the calendar is
+// still later, or earlier, than every date that can be typed.
+pub fn Shift.apply(self, day: Day) -> Day {
+  match self {
+    :days(count) => day + count
+    :months(count) => {
+      start = time.Date.from_day_number(day)
+      if start.plus_months(count) is some(end) { end.day_number() } else { day + 31 * count }
+    }
+  }
+}
