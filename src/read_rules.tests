@@ -1,0 +1,80 @@
+// Each case's own lines begin at line 11.
+const start = """
+  office: Test
+  question: arrival
+    about: vessel
+    answer: date
+    ask: When?
+  document: Notice
+    names: vessel
+    lists: person, port
+    asks: Arrival
+
+  """
+
+// `lines` has a slash for each line break.
+fn refusal(lines: Str) -> Text {
+  _ = read_rules(start + "\n" + lines.replace(" / ", "\n")) catch e {
+    return "{e.line else 0}: {e.message}"
+  }
+
+  "accepted"
+}
+
+test "questions and documents are read, in any order" {
+  rules = read_rules(
+    start + """
+      document: Passport
+        names: person
+        asks: Role
+        ignores: Number
+      question: role
+        about: person
+        answer: One of Skipper, Deck Hand
+        ask: What do they do?
+      """
+  )
+  expect rules.office == "Test"
+  expect rules.list_of(:person) == "notice" and rules.list_of(:animal) is none
+  expect rules.question("role").format == :choice(["Skipper", "Deck Hand"])
+  expect rules.document("passport") == Document {
+    name: "Passport",
+    names: [:person],
+    lists: [],
+    asks: ["role"],
+    ignores: ["number"],
+  }
+}
+
+test "a line that isn't understood is refused" {
+  expect refusal("hello") == `11: expected "label: value"`
+  expect refusal("asks:") == `11: nothing follows "asks:"`
+  expect refusal("names: person") == `11: "names" is given twice`
+  expect refusal("akss: x").starts_with(`11: "akss" doesn't belong here`)
+  expect refusal("document: notice") == "11: there's already a document with this name"
+  expect refusal("document: x") == `11: this document has no "names:" line`
+  expect refusal("document: x / names: boat").starts_with(`12: "boat" isn't vessel`)
+  expect refusal("question: x / about: vessel / answer: any").starts_with("13: an answer is")
+  expect refusal("question: expires").starts_with(`11: "expires" can't be a label`)
+}
+
+test "questions and documents have to fit together" {
+  expect refusal("asks: age") == `11: there's no question "age"`
+  expect refusal("ignores: arrival") == "11: a question can't be ignored"
+  expect refusal("document: x / names: animal") == `11: no document has "lists: animal"`
+  expect refusal("document: x / names: port").starts_with("12: a document names a vessel")
+  expect refusal("document: x / names: vessel / lists: port")
+    == "13: the notice already lists ports"
+  expect refusal("document: x / names: person / lists: cargo").starts_with("13: a list has to name")
+  expect refusal("document: x / names: person / asks: arrival")
+    == `13: "arrival" is about a vessel, and this document has none`
+  expect refusal("question: x / about: vessel / answer: text / ask: ?")
+    == "11: no document asks this question"
+  expect refusal("question: x / about: vessel / answer: date / counts: person")
+    .starts_with("14: a head count is")
+}
+
+test "an office needs a name, and a day of arrival" {
+  expect read_rules("") fails Mistake { line: none, .. }
+  expect read_rules("office: Test") fails Mistake { line: none, .. }
+}
