@@ -2,7 +2,8 @@
 // skipped or could never apply would let boats through.
 import ./fields { Field, key_of, split_commas }
 import ./papers { Kind }
-import ./rules { DateField, Document, Question, Rules, arrival }
+import ./read_phrases { read_need }
+import ./rules { DateField, Document, Question, Requirement, Rules, arrival }
 import ./sections { Heading, Mistake, Section, mistake, read_sections }
 import ./values { Format }
 
@@ -11,7 +12,7 @@ pub fn read_rules(text: Str) -> Rules {
   [office] = named(sections, :office)
     else fail Mistake { line: none, message: `there has to be one "office:" line` }
 
-  var rules = Rules { office: office.head.value, questions: Map(), documents: Map() }
+  var rules = Rules { office: office.head.value }
   questions = named(sections, :question)
   documents = named(sections, :document)
   for section in questions {
@@ -34,6 +35,10 @@ pub fn read_rules(text: Str) -> Rules {
     message = `there has to be a question called "arrival", which is a date about the vessel`
     fail Mistake { line: none, message }
   }
+
+  rules.requirements =
+    named(sections, :requirement).map(section => read_requirement(rules, section))
+  if rules.requirements.is_empty() { fail Mistake { line: none, message: "nothing is required" } }
 
   rules
 }
@@ -131,6 +136,23 @@ fn read_document(rules: Rules, section: Section) -> Document {
   }
 
   document
+}
+
+fn read_requirement(rules: Rules, section: Section) -> Requirement {
+  about_field = section.required("for")
+  about = read_kind(about_field.value, about_field)
+  alternatives =
+    section.groups("send").map(group => group.map(field => read_need(rules, about, field)))
+  if alternatives.is_empty() {
+    fail mistake(section.head, `this requirement has no "send:" line`)
+  }
+
+  Requirement {
+    name: section.head.value,
+    about,
+    reason: section.required("reason").value,
+    alternatives,
+  }
 }
 
 // Returns the key of each item in the lines with this label, and the line that it's in.

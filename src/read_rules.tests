@@ -12,6 +12,8 @@ const start = """
 
   """
 
+const requirement = "requirement: r / for: vessel / reason: Because."
+
 // `lines` has a slash for each line break.
 fn refusal(lines: Str) -> Text {
   _ = read_rules(start + "\n" + lines.replace(" / ", "\n")) catch e {
@@ -32,6 +34,10 @@ test "questions and documents are read, in any order" {
         about: person
         answer: One of Skipper, Deck Hand
         ask: What do they do?
+      requirement: identity
+        for: person
+        reason: Because.
+        send: passport
       """
   )
   expect rules.office == "Test"
@@ -74,7 +80,36 @@ test "questions and documents have to fit together" {
     .starts_with("14: a head count is")
 }
 
-test "an office needs a name, and a day of arrival" {
+test "a requirement's lines are grouped into alternatives" {
+  lines = """
+    {requirement} / send: notice, valid from arrival to arrival + 1 year / and: notice
+    or send: notice, issued on or after 2020-01-01 - 2 weeks
+    """
+  rules = read_rules(start + "\n" + lines.replace(" / ", "\n"))
+  [[dated, plain], [recent]] = rules.requirements[0].alternatives else panic("wrongly grouped")
+  expect dated.terms.map(term => (term.term, term.date.shift))
+    == [(:valid, :days(0)), (:valid, :months(12))]
+  expect plain.terms.map(term => (term.term, term.date.base)) == [(:not_lapsed, :answer("arrival"))]
+  expect recent.terms[0].term == :issued(:at_least)
+  expect recent.terms[0].date.base == :fixed(18_262) and recent.terms[0].date.shift == :days(-14)
+}
+
+test "a requirement that's unclear, or that nothing could meet, is refused" {
+  expect refusal(requirement) == `11: this requirement has no "send:" line`
+  expect refusal("{requirement} / and: notice") == `14: "and:" has nothing above it to add to`
+  expect refusal("{requirement} / send: notice / send: notice")
+    .starts_with(`15: write "send:" first`)
+  expect refusal("{requirement} / send: visa") == `14: there's no document "visa"`
+  expect refusal("requirement: r / for: person / send: notice")
+    == `13: "notice" doesn't name a person, so it can't count for one`
+  expect refusal("{requirement} / send: notice, fresh").starts_with(`14: expected "valid on DATE"`)
+
+  date = each("Tuesday", "arrival + 6", "arrival + -6 days", "arrival + 999999999999999999 years")
+  expect refusal("{requirement} / send: notice, valid on {date}").contains("isn't a date")
+}
+
+test "an office needs a name, a day of arrival and a requirement" {
+  expect refusal("") == "0: nothing is required"
   expect read_rules("") fails Mistake { line: none, .. }
   expect read_rules("office: Test") fails Mistake { line: none, .. }
 }

@@ -1,8 +1,13 @@
 // What an office asks for. Questions and documents refer to each other by their names' keys.
-import ./papers { Kind }
-import ./values { Format }
+import ./papers { Day, Kind, Term }
+import ./values { Format, Shift }
 
-pub data Rules { office: Text, questions: Map<Text, Question>, documents: Map<Text, Document> }
+pub data Rules {
+  office: Text,
+  questions: Map<Text, Question> = Map(),
+  documents: Map<Text, Document> = Map(),
+  requirements: List<Requirement> = [],
+}
 
 pub data Question {
   name: Text,
@@ -19,6 +24,19 @@ pub data Document {
   asks: List<Text>,
   ignores: List<Text>,
 }
+
+// Each vessel, person or animal of its kind has to send all that one of the alternatives needs.
+pub data Requirement { name: Text, about: Kind, reason: Text, alternatives: List<List<Need>> }
+
+pub data Need { document: Text, terms: List<DateTerm> }
+
+// `words` leads up to the date when the need is written out, as in ", valid from".
+pub data DateTerm { term: Term, date: DateRule, words: Text }
+
+// A date such as "departure + 6 months".
+pub data DateRule { base: DateBase, shift: Shift, text: Text }
+
+pub type DateBase = fixed(Day) | answer(question: Text)
 
 // The lines on which any form can state its own dates.
 pub table DateField | label: Str   | wording: Str {

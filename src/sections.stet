@@ -11,6 +11,7 @@ pub table Heading | labels: Str {
   office          | ""
   question        | "about, answer, ask, counts"
   document        | "names, lists, asks, ignores"
+  requirement     | "for, reason, send, or send, and"
 }
 
 pub data Section { heading: Heading, head: Field, body: List<Field> }
@@ -45,6 +46,10 @@ fn Section.add(edit self, field: Field) {
     fail mistake(field, "\"{field.label}\" doesn't belong here: \"{@heading.name}\" takes {known}")
   }
 
+  if field.label == "and" and @body.last()?.label is not some("send" | "or send" | "and") {
+    fail mistake(field, `"and:" has nothing above it to add to`)
+  }
+
   @body.push(field)
 }
 
@@ -58,4 +63,27 @@ pub fn Section.optional(self, label: Str) -> Field? {
 
 pub fn Section.required(self, label: Str) -> Field {
   @optional(label) else fail mistake(@head, "this {@heading.name} has no \"{label}:\" line")
+}
+
+// Returns one group for the line with this label, and one for each that has "or" before it. An
+// "and:" line joins the group of the line above it.
+pub fn Section.groups(self, label: Str) -> List<List<Field>> {
+  var groups = List<List<Field>>(), leader = ""
+  for field in @body {
+    if field.label != "and" { leader = field.label }
+    if leader != label and leader != "or {label}" { continue }
+    if field.label == "and" {
+      groups[groups.size - 1].push(field)
+      continue
+    }
+
+    // A second "send:" could be meant as "and" or as "or".
+    if groups.is_empty() != (field.label == label) {
+      fail mistake(field, "write \"{label}:\" first, and then \"or {label}:\" or \"and:\"")
+    }
+
+    groups.push([field])
+  }
+
+  groups
 }

@@ -1,0 +1,89 @@
+// Reads the phrases in a requirement, such as "passport, valid on departure + 6 months".
+import ./fields { Field, key_of, split_commas }
+import ./papers { Kind, Order }
+import ./rules { DateBase, DateRule, DateTerm, Need, Question, Rules, arrival }
+import ./sections { mistake }
+import ./values { Distance, Shift, read_day }
+
+pub fn read_need(rules: Rules, about: Kind, field: Field) -> Need {
+  phrases = split_commas(key_of(field.value))
+  key = phrases.first() else fail mistake(field, "expected a document")
+  document = rules.documents.get(key) else fail mistake(field, "there's no document \"{key}\"")
+  if not document.names.has(about) {
+    fail mistake(field, "\"{key}\" doesn't name a {about.name}, so it can't count for one")
+  }
+
+  var terms = phrases[1..].flat_map(phrase => read_terms(rules, about, phrase, field))
+  if not terms.any(term => term.term == :valid) {
+    date = read_date(rules, about, arrival, field)
+    terms.push(DateTerm { term: :not_lapsed, date, words: ", not expired on" })
+  }
+
+  Need { document: key, terms }
+}
+
+fn read_terms(rules: Rules, about: Kind, phrase: Str, field: Field) -> List<DateTerm> {
+  if phrase.strip_prefix("valid on ") is some(day) {
+    return [
+      DateTerm { term: :valid, date: read_date(rules, about, day, field), words: ", valid on" },
+    ]
+  }
+
+  if phrase.strip_prefix("valid from ") is some(span)
+      and span.cut_text(" to ") is (from, some(to)) {
+    return [
+      DateTerm { term: :valid, date: read_date(rules, about, from, field), words: ", valid from" },
+      DateTerm { term: :valid, date: read_date(rules, about, to, field), words: " to" },
+    ]
+  }
+
+  for order in Order.all {
+    if phrase.strip_prefix("issued {order.for_dates} ") is some(day) {
+      date = read_date(rules, about, day, field)
+      return [DateTerm { term: :issued(order), date, words: ", issued {order.for_dates}" }]
+    }
+  }
+
+  fail mistake(
+    field,
+    `expected "valid on DATE", "valid from DATE to DATE", or "issued" and then `
+      + `"before", "on or before", "after" or "on or after" a DATE`,
+  )
+}
+
+// The date can come from an answer about the vessel, or about the one of kind `about` that's being
+// checked.
+fn read_date(rules: Rules, about: Kind, text: Str, field: Field) -> DateRule {
+  (start, shift) = cut_shift(text) else (copy text, Shift.days(0))
+  base: DateBase = if read_day(start) is some(day) {
+    :fixed(day)
+  } else if rules.questions.get(start) is some(Question { format: :date, about: kind, .. })
+      and (kind == :vessel or kind == about) {
+    :answer(start)
+  } else {
+    fail mistake(
+      field,
+      "\"{text}\" isn't a date that a {about.name} has: write one such as \"arrival + 6 months\"",
+    )
+  }
+
+  DateRule { base, shift, text }
+}
+
+// Splits "departure + 6 months" into "departure" and the shift.
+fn cut_shift(text: Str) -> (Text, Shift)? {
+  words = text.words().list()
+  [sign, digits, unit] = words.last_items(3) else return none
+  if sign is not ("+" | "-") { return none }
+  size = try Distance.of(try digits.parse_digits(10))
+  count = if sign == "-" { -size } else { size }
+  shift: Shift = match unit.trim_suffix("s") {
+    "day" => :days(count)
+    "week" => :days(try Distance.of(7 * count))
+    "month" => :months(count)
+    "year" => :months(try Distance.of(12 * count))
+    else => return none
+  }
+
+  (words[..words.size - 3].join(" "), shift)
+}
