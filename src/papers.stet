@@ -17,8 +17,13 @@ pub data Identity { kind: Kind, key: Text }
 
 pub type Expiry = on(Day) | lifelong
 
-// The dates that a form states. `starts` is for one that comes into force after it's issued.
-pub data Dates { issued: Day? = none, starts: Day? = none, expires: Expiry? = none }
+// The dates that a form states.
+pub data Dates {
+  issued: Day? = none,
+  starts: Day? = none,  // For one that comes into force after it's issued.
+  expires: Expiry? = none,
+  is_unclear: Bool = false,  // It has a date that's blank or unreadable, or is given two ways.
+}
 
 pub data Paper { document: Text, holder: Identity, dates: Dates, place: Text }
 
@@ -89,7 +94,8 @@ pub fn Paper.counts(self, holder: Identity, demand: Demand) -> Truth {
   claim (result == :yes) == is_good(self, holder, demand)
 
   if not @is_offered_for(holder, demand) { return :no }
-  all_of(demand.limits.map(limit => @dates.meets(limit)))
+  is_in_date = all_of(demand.limits.map(limit => @dates.meets(limit)))
+  if is_in_date == :yes and @dates.is_unclear { :unknown } else { is_in_date }
 }
 
 pub fn is_supplied(papers: [Paper], holder: Identity, demand: Demand) -> Truth {
@@ -121,6 +127,7 @@ pub spec fn has_all(papers: [Paper], holder: Identity, alternative: [Demand]) ->
 spec fn is_good(paper: Paper, holder: Identity, demand: Demand) -> Bool {
   paper.holder == holder
     and paper.document == demand.document
+    and not paper.dates.is_unclear
     and every limit in demand.limits { is_within(paper.dates, limit) }
 }
 

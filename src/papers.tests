@@ -47,6 +47,13 @@ test "a paper that needs no dates can still have lapsed" {
   expect Dates { starts: 51 }.meets(limit) == :no
 }
 
+test "a paper with a date that can't be read doesn't count yet" {
+  var visa = paper("visa", "ann")
+  visa.dates.is_unclear = true
+  expect visa.counts(person("ann"), valid_on("visa", [50])) == :unknown
+  expect visa.counts(person("ann"), valid_on("visa", [101])) == :no
+}
+
 test "halves of two alternatives don't make a whole one" {
   alternatives: List<List<Demand>> = [
     [valid_on("passport", [50]), valid_on("visa", [50])],

@@ -182,9 +182,7 @@ fn check_is_listed(rules: Rules, kind: Kind, field: Field) {
 
 fn check_can_be_answered(rules: Rules, head: Field) {
   key = key_of(head.value)
-  if not rules.documents.any((_, document) => document.asks.has(key)) {
-    fail mistake(head, "no document asks this question")
-  }
+  if rules.documents_asking(key).is_empty() { fail mistake(head, "no document asks this question") }
 
   question = rules.question(key)
   if question.counts is some(kind) { check_is_listed(rules, kind, head) }

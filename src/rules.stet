@@ -66,3 +66,8 @@ pub fn Rules.list_of(self, kind: Kind) -> Text? {
 
   none
 }
+
+// Returns their names.
+pub fn Rules.documents_asking(self, question: Str) -> List<Text> {
+  @documents.values().filter(document => document.asks.has(question)).map(document => document.name)
+}

@@ -1,0 +1,160 @@
+// Reads a skipper's files as forms. Whatever can't be read becomes an item in the reply, and the
+// rest is still checked.
+import ./fields { Field, Line, is_blank, key_of, read_lines }
+import ./papers { Dates, Identity, Kind }
+import ./reply { Item }
+import ./rules { DateField, Rules, arrival }
+import ./values { Format, Value }
+
+// `text` is none if it isn't a file of plain text.
+pub data File { name: Text, text: Text? }
+
+// `value` is none if what was typed is blank or unclear.
+pub data Answer { question: Text, typed: Text, value: Value?, place: Text }
+
+// What one form says about one vessel, person, animal, port or piece of cargo.
+pub data Entry { kind: Kind, name: Text, place: Text, answers: List<Answer> = [] }
+
+pub data Form {
+  document: Text,
+  place: Text,
+  entries: List<Entry> = [],     // If the document names the vessel, that's the first.
+  empty_lists: List<Kind> = [],  // From lines such as "animal: none".
+  date_lines: List<Answer> = [],
+}
+
+// A boat can call at a port twice, or carry two lots with one name, so those go by where they are.
+pub fn Entry.identity(self) -> Identity {
+  Identity { kind: @kind, key: if @kind.owes_papers { key_of(@name) } else { @place } }
+}
+
+pub fn Form.vessel(self) -> read Entry? {
+  first = try @entries.first()
+  if first.kind == :vessel { first } else { none }
+}
+
+// Returns the different clear answers to this question.
+pub fn values_of(answers: [Answer], question: Str) -> List<Value> {
+  var values = Set<Value>()
+  for answer in answers {
+    if answer.question == question and answer.value is some(value) { values.add(value) }
+  }
+
+  values.keys()
+}
+
+pub fn Form.dates(self) -> Dates {
+  var dates = Dates { is_unclear: @date_lines.any(line => line.value is none) }
+  for field in DateField.all {
+    match (field, values_of(@date_lines, field.label)) {
+      (_, []) => {}
+      (:issued, [:date(day)]) => dates.issued = day
+      (:starts, [:date(day)]) => dates.starts = day
+      (:expires, [:date(day)]) => dates.expires = :on(day)
+      (:expires, [:word("never")]) => dates.expires = :lifelong
+      else => dates.is_unclear = true
+    }
+  }
+
+  dates
+}
+
+pub fn read_forms(rules: Rules, file: File, edit items: List<Item>) -> List<Form> {
+  text = file.text else {
+    items.push(not_understood(file.name, "It isn't a file of plain text, in UTF-8."))
+    return []
+  }
+
+  lines = read_lines(text)
+  var starts = List<Int>()
+  for index, line in lines {
+    if line is :field(Field { label: "form", .. }) { starts.push(index) }
+  }
+
+  if starts.first() != 0 {
+    example = "form: {rules.documents_asking(arrival)[0]}"
+    items.push(not_understood(file.name, "It doesn't begin with a line such as \"{example}\"."))
+  }
+
+  var forms = List<Form>()
+  for index, start in starts {
+    :field(head) = lines[start] else panic("a form starts at a field")
+    body = lines[start + 1..(starts.get(index + 1) else lines.size)]
+    if read_form(rules, file.name, head, body, edit items) is some(form) { forms.push(form) }
+  }
+
+  forms
+}
+
+fn not_understood(headline: Str, reason: Str) -> Item {
+  Item { part: :unreadable, headline, reason }
+}
+
+fn read_form(rules: Rules, file: Str, head: Field, body: [Line], edit items: List<Item>) -> Form? {
+  var form = Form { document: key_of(head.value), place: "{file}:{head.line}" }
+  document = rules.documents.get(form.document) else {
+    known = rules.documents.map((_, each) => each.name).join(", ")
+    reason = "The office has no such form, so it wasn't read. It has: {known}."
+    items.push(not_understood("{form.place}: form \"{head.value}\"", reason))
+    return none
+  }
+
+  if document.names.has(:vessel) {
+    form.entries.push(Entry { kind: :vessel, name: "", place: form.place })
+  }
+
+  for line in body {
+    match line {
+      :garbled(number) => {
+        items.push(not_understood("{file}:{number}", `Each line has to be "label: answer".`))
+      }
+      :field(field) => {
+        place = "{file}:{field.line}"
+        form.add(rules, field, place) catch e {
+          items.push(not_understood("{place}: \"{field.label}\"", e.reason))
+        }
+      }
+    }
+  }
+
+  form
+}
+
+type Misplaced { reason: Text }
+
+// A label that isn't known is raised, since it may be a misspelling of one that matters.
+fn Form.add(edit self, rules: Rules, field: Field, place: Str) {
+  document = rules.document(@document)
+  if field.label == "note" or document.ignores.has(field.label) { return }
+
+  if Kind.from_name(field.label) is some(kind) and document.mentions(kind) {
+    @add_name(kind, field.value, place, is_list: document.lists.has(kind))
+  } else if DateField.all.any(date => date.label == field.label) {
+    is_lifelong = field.label == DateField.expires.label and key_of(field.value) == "never"
+    value: Value? = if is_lifelong { :word("never") } else { Format.date.read(field.value) }
+    @date_lines.push(Answer { question: field.label, typed: field.value, value, place })
+  } else if rules.questions.get(field.label) is some(question)
+      and document.mentions(question.about) {
+    edit entry = @entries.last_where(each => each.kind == question.about)
+      else fail Misplaced { reason: "It has to come below a \"{question.about.name}:\" line." }
+    value = question.format.read(field.value)
+    entry.answers.push(Answer { question: field.label, typed: field.value, value, place })
+  } else {
+    reason = "The {document.name} has no such line. Check the spelling, or put \"note:\" before it."
+    fail Misplaced { reason }
+  }
+}
+
+fn Form.add_name(edit self, kind: Kind, typed: Str, place: Str, is_list: Bool) {
+  name = if is_blank(typed) { "" } else { typed }
+  if is_list and key_of(name) == "none" {
+    @empty_lists.push(kind)
+  } else if kind != :vessel {
+    @entries.push(Entry { kind, name, place })
+  } else if @entries[0].name.is_empty() {
+    @entries[0].name = name
+    @entries[0].place = place
+  } else if key_of(@entries[0].name) != key_of(name) {
+    fail Misplaced { reason: "A form is for one vessel, and this is for {@entries[0].name}." }
+  }
+}
