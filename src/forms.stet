@@ -23,6 +23,8 @@ pub data Form {
   date_lines: List<Answer> = [],
 }
 
+pub fn Entry.is_named(self) -> Bool { not @name.is_empty() }
+
 // A boat can call at a port twice, or carry two lots with one name, so those go by where they are.
 pub fn Entry.identity(self) -> Identity {
   Identity { kind: @kind, key: if @kind.owes_papers { key_of(@name) } else { @place } }
@@ -151,7 +153,7 @@ fn Form.add_name(edit self, kind: Kind, typed: Str, place: Str, is_list: Bool) {
     @empty_lists.push(kind)
   } else if kind != :vessel {
     @entries.push(Entry { kind, name, place })
-  } else if @entries[0].name.is_empty() {
+  } else if not @entries[0].is_named() {
     @entries[0].name = name
     @entries[0].place = place
   } else if key_of(@entries[0].name) != key_of(name) {

@@ -1,0 +1,131 @@
+// Puts the forms together into one picture of the boat: who's aboard, what's said of each, and
+// whose papers are whose.
+import ./forms { Answer, Entry, Form }
+import ./papers { Identity, Kind, Paper }
+import ./rules { Rules }
+import ./values { Amount }
+
+pub data Subject {
+  identity: Identity,
+  name: Text,
+  answers: List<Answer> = [],
+  // It stands for any that an unfinished list leaves out, so that those aren't taken to be none.
+  is_stand_in: Bool = false,
+}
+
+// The boat's list of one kind.
+pub data Roll {
+  kind: Kind,
+  entries: List<Entry>,
+  head_counts: List<Answer>,
+  is_given: Bool,  // The skipper has listed some, or has said that there are none.
+}
+
+pub data Boat {
+  vessel: Subject,
+  subjects: List<Subject>,  // The vessel is one of these too.
+  rolls: List<Roll>,
+  papers: List<Paper>,
+}
+
+pub fn assemble(rules: Rules, forms: [Form]) -> Boat {
+  var vessel = find_vessel(rules, forms)
+  own_forms = forms.filter(form => is_for(form, vessel))
+  for form in own_forms {
+    if form.vessel() is some(entry) { vessel.answers.extend(entry.answers) }
+  }
+
+  var subjects: List<Subject> = [vessel], rolls = List<Roll>()
+  for kind in Kind.all {
+    if rules.list_of(kind) is not some(document) { continue }
+    lists = own_forms.filter(form => form.document == document)
+    roll = read_roll(rules, kind, lists, vessel)
+    subjects.append(members(roll, own_forms))
+    if not roll.is_given or roll.is_short() { subjects.push(stand_in(kind)) }
+    rolls.push(roll)
+  }
+
+  Boat { vessel, subjects, rolls, papers: own_forms.flat_map(form => papers_in(rules, form)) }
+}
+
+// If the forms name several vessels, the document that the office declares first decides.
+fn find_vessel(rules: Rules, forms: [Form]) -> Subject {
+  for document, _ in rules.documents {
+    for form in forms {
+      if form.document == document and form.vessel() is some(entry) and entry.is_named() {
+        return Subject { identity: entry.identity(), name: entry.name }
+      }
+    }
+  }
+
+  Subject { identity: Identity { kind: :vessel, key: "" }, name: "Unnamed vessel" }
+}
+
+// A form that should name this vessel and doesn't is no evidence of anything.
+pub fn is_for(form: Form, vessel: Subject) -> Bool {
+  entry = form.vessel() else return true
+  entry.is_named() and entry.identity() == vessel.identity
+}
+
+fn read_roll(rules: Rules, kind: Kind, lists: [Form], vessel: Subject) -> Roll {
+  entries = lists.flat_map(form => form.entries.filter(entry => entry.kind == kind))
+  head_counts = vessel.answers.filter(answer => {
+    answer.value is not none and rules.question(answer.question).counts == kind
+  })
+
+  is_said_empty = lists.any(form => form.empty_lists.has(kind))
+    or (head_counts.size > 0 and head_counts.all(count => fewest(count) == 0))
+
+  // No boat sails itself, so an empty list of people is one that's still to be given.
+  is_given = entries.size > 0 or (is_said_empty and kind != :person)
+  Roll { kind, entries, head_counts, is_given }
+}
+
+// Returns how many there are at least, by this head count.
+pub fn fewest(count: Answer) -> Amount {
+  match count.value {
+    some(:number(amount)) => amount
+    some(:word("yes")) => 1
+    some(:word("no")) => 0
+    else => panic("a head count is a number, or yes or no")
+  }
+}
+
+pub fn Roll.size(self) -> Amount { Amount(1) * @entries.size }
+
+fn Roll.is_short(self) -> Bool {
+  @entries.any(entry => not entry.is_named()) or @head_counts.any(count => fewest(count) > @size())
+}
+
+// Until the list is given, everyone whom a form names is checked, which may save a second reply.
+fn members(roll: Roll, forms: [Form]) -> List<Subject> {
+  mentions = forms.flat_map(form => form.entries.filter(entry => entry.kind == roll.kind))
+  var found = Map<Identity, Subject>()
+  for entry in if roll.is_given { roll.entries } else { mentions } {
+    if not entry.is_named() { continue }
+    identity = entry.identity()
+    if not found.has(identity) { found[identity] = Subject { identity, name: entry.name } }
+  }
+
+  for entry in mentions {
+    if edit found.get(entry.identity()) is some(member) { member.answers.extend(entry.answers) }
+  }
+
+  found.values()
+}
+
+fn stand_in(kind: Kind) -> Subject {
+  name = "Any {kind.name} not yet listed"
+  Subject { identity: Identity { kind, key: "" }, name, is_stand_in: true }
+}
+
+fn papers_in(rules: Rules, form: Form) -> List<Paper> {
+  kinds = rules.document(form.document).names
+  dates = form.dates()
+  form.entries.filter(entry => entry.is_named() and kinds.has(entry.kind)).map(entry => Paper {
+    document: form.document,
+    holder: entry.identity(),
+    dates,
+    place: form.place,
+  })
+}
