@@ -1,8 +1,8 @@
 // Puts the forms together into one picture of the boat: who's aboard, what's said of each, and
 // whose papers are whose.
-import ./forms { Answer, Entry, Form }
-import ./papers { Identity, Kind, Paper }
-import ./rules { Rules }
+import ./forms { Answer, Entry, Form, values_of }
+import ./papers { Day, Identity, Kind, Paper }
+import ./rules { DateRule, Rules }
 import ./values { Amount }
 
 pub data Subject {
@@ -26,6 +26,20 @@ pub data Boat {
   subjects: List<Subject>,  // The vessel is one of these too.
   rolls: List<Roll>,
   papers: List<Paper>,
+}
+
+// Returns each day that the date could be, by what the forms say of the subject and the vessel.
+pub fn Boat.days(self, date: DateRule, subject: Subject) -> List<Day> {
+  match date.base {
+    :fixed(day) => [date.shift.apply(day)]
+    :answer(question, about) => {
+      answers = if about == :vessel { @vessel.answers[..] } else { subject.answers[..] }
+      values_of(answers, question).map(value => {
+        :date(day) = value else panic("a date rule starts from a question that takes a date")
+        date.shift.apply(day)
+      })
+    }
+  }
 }
 
 pub fn assemble(rules: Rules, forms: [Form]) -> Boat {

@@ -1,6 +1,8 @@
 // A small office that the tests share.
 import ./forms { File }
 import ./read_rules { read_rules }
+import ./reply { Item }
+import ./review { review }
 import ./rules { Rules }
 
 pub const office_text = """
@@ -89,3 +91,13 @@ pub fn office(extra: Str = "") -> Rules {
 
 // `lines` has a slash for each line break.
 pub fn file(name: Str, lines: Str) -> File { File { name, text: lines.replace(" / ", "\n") } }
+
+// These three make a packet that's in order. They take lines 1 to 10, 11 to 14 and 15 to 18.
+pub const notice = "form: notice / vessel: Wren / arrival: 2027-02-01 / departure: 2027-02-20 / people aboard: 1 / pets: no / skipper: Ann / port: Vigo / country: Spain / left: 2027-01-02"
+pub const crew = "form: crew list / vessel: Wren / person: Ann / born: 1980-01-01"
+pub const ann = "form: passport / person: Ann / issued: 2027-02-01 / expires: 2027-08-20"
+
+// Checks a packet of one file, which is called a.
+pub fn items_for(lines: Str, extra_rules: Str = "") -> List<Item> {
+  review(office(extra_rules), [file("a", lines)]).items
+}

@@ -59,7 +59,7 @@ fn read_date(rules: Rules, about: Kind, text: Str, field: Field) -> DateRule {
     :fixed(day)
   } else if rules.questions.get(start) is some(Question { format: :date, about: kind, .. })
       and (kind == :vessel or kind == about) {
-    :answer(start)
+    :answer(start, kind)
   } else {
     fail mistake(
       field,

@@ -89,7 +89,8 @@ test "a requirement's lines are grouped into alternatives" {
   [[dated, plain], [recent]] = rules.requirements[0].alternatives else panic("wrongly grouped")
   expect dated.terms.map(term => (term.term, term.date.shift))
     == [(:valid, :days(0)), (:valid, :months(12))]
-  expect plain.terms.map(term => (term.term, term.date.base)) == [(:not_lapsed, :answer("arrival"))]
+  expect plain.terms.map(term => (term.term, term.date.base))
+    == [(:not_lapsed, :answer("arrival", :vessel))]
   expect recent.terms[0].term == :issued(:at_least)
   expect recent.terms[0].date.base == :fixed(18_262) and recent.terms[0].date.shift == :days(-14)
 }

@@ -36,7 +36,7 @@ pub data DateTerm { term: Term, date: DateRule, words: Text }
 // A date such as "departure + 6 months".
 pub data DateRule { base: DateBase, shift: Shift, text: Text }
 
-pub type DateBase = fixed(Day) | answer(question: Text)
+pub type DateBase = fixed(Day) | answer(question: Text, about: Kind)
 
 // The lines on which any form can state its own dates.
 pub table DateField | label: Str   | wording: Str {

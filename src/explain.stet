@@ -1,0 +1,82 @@
+// Tells the skipper what would meet a requirement, and why what was sent doesn't.
+import ./boat { Boat }
+import ./duties { Duty, demand }
+import ./papers { Dates, Demand, Limit, Paper }
+import ./reply { Item, Part }
+import ./rules { Need, Rules }
+import ./values { day_text }
+
+pub fn explain(duty: Duty, rules: Rules, boat: Boat) -> Item {
+  var details = List<Text>()
+  for choice, needs in duty.requirement.alternatives {
+    for index, need in needs {
+      lead = if index > 0 { " and" } else if choice > 0 { "Or" } else { "Send" }
+      details.append(need_lines(lead, need, duty, rules, boat))
+    }
+  }
+
+  headline = "{duty.subject.name}: {duty.requirement.name}"
+  Item { part: part_for(duty, boat), headline, reason: duty.requirement.reason, details }
+}
+
+// For a duty that's open.
+pub fn part_for(duty: Duty, boat: Boat) -> Part {
+  if duty.applies == :unknown or duty.is_met == :unknown { return :pending }
+  has_every_paper = duty.requirement.alternatives.any(needs => {
+    needs.all(need => offered(demand(need, duty.subject, boat), duty, boat).size > 0)
+  })
+
+  if has_every_paper { :out_of_date } else { :missing }
+}
+
+pub fn offered(wanted: Demand, duty: Duty, boat: Boat) -> List<Paper> {
+  boat.papers.filter(paper => paper.is_offered_for(duty.subject.identity, wanted))
+}
+
+fn need_lines(lead: Str, need: Need, duty: Duty, rules: Rules, boat: Boat) -> List<Text> {
+  wanted = demand(need, duty.subject, boat)
+  papers = offered(wanted, duty, boat)
+  var line = "{lead}: {rules.document(need.document).name}"
+  for index, term in need.terms {
+    limit = wanted.limits[index]
+
+    // This one goes without saying, until a paper falls foul of it.
+    if term.term == :not_lapsed and papers.all(paper => paper.dates.meets(limit) == :yes) {
+      continue
+    }
+
+    line.add("{term.words} {term.date.text}")
+    days = limit.days.map(day => day_text(day)).join(" or ")
+    if not days.is_empty() and days != term.date.text { line.add(" ({days})") }
+  }
+
+  holder = duty.subject.identity
+  if papers.first_where(paper => paper.counts(holder, wanted) == :yes) is some(good) {
+    return ["{line} - already received, in {good.place}"]
+  }
+
+  [line] + papers.map(paper => {
+    faults = Set.of(wanted.limits.filter_map(limit => fault(paper.dates, limit))).keys()
+    verdict = if faults.is_empty() {
+      "can't be checked until the dates are settled"
+    } else {
+      faults.join(" and ")
+    }
+
+    "  The one in {paper.place} {verdict}."
+  })
+}
+
+// Returns the date that rules a paper out, if one does.
+fn fault(dates: Dates, limit: Limit) -> Text? {
+  if dates.meets(limit) != :no { return none }
+  if limit.term is :issued(_) {
+    return "was issued on {day_text(dates.issued else panic("only a known date rules one out"))}"
+  }
+
+  if dates.expires is some(:on(last)) and limit.days.any(day => last < day) {
+    return "expires on {day_text(last)}"
+  }
+
+  "isn't valid until {day_text(dates.first_day() else panic("it hasn't expired, so it's early"))}"
+}

@@ -1,0 +1,65 @@
+import ./office { ann, crew, items_for, notice }
+
+// Returns the one item that Ann's papers lead to.
+fn only_item(papers: Str) -> Item {
+  items = items_for("{notice} / {crew} / {papers}")
+  expect items.size == 1
+  items[0]
+}
+
+const wanted =
+  "Send: passport, valid from arrival (2027-02-01) to departure + 6 months (2027-08-20)"
+
+test "any one complete alternative is enough, whatever else was sent" {
+  book = "form: book / person: Ann / issued: 2020-01-01 / expires: never"
+  letter = "form: letter / person: Ann / vessel: Wren"
+  expired = "form: passport / person: Ann / issued: 2010-01-01 / expires: 2020-01-01"
+  papers = each(copy ann, "{book} / {letter}", "{expired} / {ann}", "{expired} / {book} / {letter}")
+  expect items_for("{notice} / {crew} / {papers}") == []
+}
+
+test "a missing paper comes with its reason, its dates and what's already here" {
+  expect only_item("form: letter / person: Ann / vessel: Wren") == Item {
+    part: :missing,
+    headline: "Ann: identity",
+    reason: "We need to know who.",
+    details: [
+      wanted,
+      "Or: book, valid on arrival (2027-02-01)",
+      " and: letter - already received, in a:15",
+    ],
+  }
+}
+
+test "a paper that's out of date says which of its dates is wrong" {
+  (dates, verdict) = each(
+    ("issued: 2020-01-01 / expires: 2027-08-19", "expires on 2027-08-19"),
+    ("issued: 2027-02-02 / expires: never", "isn't valid until 2027-02-02"),
+    (
+      "valid from: 2027-02-02 / expires: 2027-03-01",
+      "isn't valid until 2027-02-02 and expires on 2027-03-01",
+    ),
+  )
+  item = only_item("form: passport / person: Ann / {dates}")
+  expect item.part == :out_of_date
+  expect item.details[..2] == [wanted, "  The one in a:15 {verdict}."]
+}
+
+test "a paper can be too old" {
+  extra = "requirement: r / for: person / reason: R / send: book, issued after arrival - 1 day"
+  [item] = items_for(
+    "{notice} / {crew} / {ann} / form: book / person: Ann / issued: 2027-01-31",
+    extra,
+  ) else panic("expected one item")
+  expect item.details == [
+    "Send: book, issued after arrival - 1 day (2027-01-31)",
+    "  The one in a:19 was issued on 2027-01-31.",
+  ]
+}
+
+test "an expired paper doesn't count, even where the office gave no dates" {
+  expect only_item("expires: 2027-01-31 / {ann}").details[1..] == [
+    " and: crew list, not expired on arrival (2027-02-01)",
+    "  The one in a:11 expires on 2027-01-31.",
+  ]
+}
