@@ -2,13 +2,33 @@
 import cli
 import io
 import system
+import ./forms { File }
 import ./read_rules { read_rules }
+import ./reply { write_reply }
+import ./review { review }
 import ./sections { Mistake }
 
-// Checks a clearance office's requirements for mistakes.
-data Options { requirements: cli.File }
+// Checks a yacht's folder of forms against an office's requirements, and prints one request for all
+// the corrections. Exits with 0 if the papers are in order, 1 if they aren't, 2 if they couldn't be
+// checked, and 3 if the reply couldn't be written.
+data Options { requirements: cli.File, folder: cli.File }
 
-Options is cli.Cli { requirements as "REQUIREMENTS" }
+Options is cli.Cli { requirements as "REQUIREMENTS", folder as "FOLDER" }
+
+fn is_hidden(path: Str) -> Bool { path.starts_with(".") or path.contains("/.") }
+
+// The folder comes from a stranger, so no link in it is followed.
+fn read_packet(path: Path) -> List<File> {
+  folder = io.Folder.open_to_read(path)
+  var files = List<File>()
+  for entry in folder.walk(enter: below => not is_hidden(below)) {
+    if is_hidden(entry.name) or entry.stat.kind == :folder { continue }
+    text = if entry.stat.kind == :file { folder.read(entry.name).into_text() } else { none }
+    files.push(File { name: entry.name, text })
+  }
+
+  files
+}
 
 fn report_error(exit_code: u8, message: Str) -> u8 {
   io.report(exit_code, "clearance: {system.unquoted_line(message)}")
@@ -16,16 +36,18 @@ fn report_error(exit_code: u8, message: Str) -> u8 {
 
 fn main() -> u8 {
   options = cli.read<Options>("clearance") catch e { return cli.report(e) }
-  rules = read_rules(io.read_text(options.requirements.path())) catch e {
-    return match e {
-      io.Error(error) => report_error(2, "{error}")
-      Mistake(mistake) => {
-        line = if mistake.line is some(number) { ":{number}" } else { "" }
-        report_error(2, "{options.requirements.text()}{line}: {mistake.message}")
-      }
-    }
+  text = io.read_text(options.requirements.path()) catch e { return report_error(2, "{e}") }
+  rules = read_rules(text) catch Mistake { line, message } {
+    place = if line is some(number) { ":{number}" } else { "" }
+    return report_error(2, "{options.requirements.text()}{place}: {message}")
   }
 
-  Console.print("The requirements of {rules.office} have no mistakes.")
-  0
+  files = read_packet(options.folder.path()) catch e { return report_error(2, "{e}") }
+  found = review(rules, files)
+  output = write_reply(rules.office, found.boat.vessel.name, found.items)
+  io.with_stdout(add => add(output)) catch e {
+    return report_error(3, "the reply is incomplete: {e.text()}")
+  }
+
+  if found.items.is_empty() { 0 } else { 1 }
 }

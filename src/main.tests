@@ -1,16 +1,76 @@
 // These tests run the real main on a simulated machine.
-import server/scenarios { CommandResult, run_command, write_file }
+import server/scenarios { CommandResult, main_host, run_command, write_file }
+import ./office { ann, crew, notice, office_text }
 
-fn with_tool(scene: fn()) { scenarios.run(main, autostart: false, scene) }
+fn write_form(path: Str, lines: Str) { write_file(path, lines.replace(" / ", "\n")) }
+
+// Starts with a packet, in wren/, that lacks only Ann's passport.
+fn with_tool(scene: fn()) {
+  scenarios.run(main, autostart: false, files: [("rules", office_text)], () => {
+    write_form("wren/notice.txt", notice)
+    write_form("wren/crew.txt", crew)
+    scene()
+  })
+}
 
 fn refused(message: Str) -> CommandResult {
   CommandResult { exit_code: 2, stderr: "clearance: {message}\n" }
 }
 
+const in_order = "Test Office\nWren: the papers are in order. Nothing more is needed.\n"
+
+test "a packet is refused until it's corrected" with scenarios {
+  with_tool(() => {
+    request = """
+      Test Office
+      Request for corrections: Wren (1 item)
+
+      Missing
+        1. Ann: identity
+           Why: We need to know who.
+           Send: passport, valid from arrival (2027-02-01) to departure + 6 months (2027-08-20)
+           Or: book, valid on arrival (2027-02-01)
+            and: letter
+
+      """
+    expect run_command("rules wren") == CommandResult { exit_code: 1, stdout: request }
+
+    write_form("wren/passports/ann.txt", ann)
+    expect run_command("rules wren") == CommandResult { stdout: in_order }
+  })
+}
+
+test "hidden files are left out, and one that isn't text is raised" with scenarios {
+  with_tool(() => {
+    write_form("wren/ann.txt", ann)
+    write_file("wren/.DS_Store", "x")
+    write_file("wren/.trash/old.txt", "x")
+    expect run_command("rules wren") == CommandResult { stdout: in_order }
+
+    write_file("wren/scan.jpg", [u8(0xff), 0xd8])
+    result = run_command("rules wren")
+    expect result.exit_code == 1
+    expect result.stdout.ends_with(
+      "1. scan.jpg\n     Why: It isn't a file of plain text, in UTF-8.\n"
+    )
+  })
+}
+
+test "what stops the office from checking isn't blamed on the skipper" with scenarios {
+  with_tool(() => {
+    expect run_command("x wren") == refused(`"x": no such file or folder`)
+    expect run_command("rules tern") == refused(`"tern": no such file or folder`)
+    expect run_command("rules").exit_code == 2
+
+    // The fake disk denies even a look at the file, so it's the folder's listing that fails.
+    main_host().edit_disk(disk => disk.denied = ["wren/crew.txt"])
+    expect run_command("rules wren") == refused(`"wren": access is denied`)
+  })
+}
+
 test "a mistake in the requirements is reported with its line" with scenarios {
   with_tool(() => {
     write_file("rules", "office: Test\nhello\n")
-    expect run_command("rules") == refused(`rules:2: expected "label: value"`)
-    expect run_command("x") == refused(`"x": no such file or folder`)
+    expect run_command("rules wren") == refused(`rules:2: expected "label: value"`)
   })
 }
