@@ -1,5 +1,6 @@
 // Works out the boat's full list: each requirement, for each one that it's about.
 import ./boat { Boat, Subject }
+import ./conditions { applies }
 import ./papers { Demand, Limit, is_satisfied }
 import ./rules { Need, Requirement }
 import ./truth { Truth }
@@ -24,7 +25,7 @@ pub fn list_duties(requirements: [Requirement], boat: Boat) -> List<Duty> {
 
 fn judge(requirement: Requirement, subject: Subject, boat: Boat) -> Duty {
   is_met = is_satisfied(boat.papers, subject.identity, demands(requirement, subject, boat))
-  Duty { requirement, subject, applies: if subject.is_stand_in { :unknown } else { :yes }, is_met }
+  Duty { requirement, subject, applies: applies(requirement, subject, boat), is_met }
 }
 
 fn demands(requirement: Requirement, subject: Subject, boat: Boat) -> List<List<Demand>> {

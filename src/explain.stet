@@ -1,13 +1,14 @@
 // Tells the skipper what would meet a requirement, and why what was sent doesn't.
-import ./boat { Boat }
+import ./boat { Boat, Subject }
+import ./conditions { candidates, fires, passes_all }
 import ./duties { Duty, demand }
 import ./papers { Dates, Demand, Limit, Paper }
 import ./reply { Item, Part }
-import ./rules { Need, Rules }
+import ./rules { Clause, Need, Rules }
 import ./values { day_text }
 
 pub fn explain(duty: Duty, rules: Rules, boat: Boat) -> Item {
-  var details = List<Text>()
+  var details = grounds(duty, rules, boat)
   for choice, needs in duty.requirement.alternatives {
     for index, need in needs {
       lead = if index > 0 { " and" } else if choice > 0 { "Or" } else { "Send" }
@@ -31,6 +32,45 @@ pub fn part_for(duty: Duty, boat: Boat) -> Part {
 
 pub fn offered(wanted: Demand, duty: Duty, boat: Boat) -> List<Paper> {
   boat.papers.filter(paper => paper.is_offered_for(duty.subject.identity, wanted))
+}
+
+// Quotes the answers that called for the requirement, or else says which answers would.
+fn grounds(duty: Duty, rules: Rules, boat: Boat) -> List<Text> {
+  triggers = duty.requirement.triggers
+  if triggers.first_where(trigger => fires(trigger, duty.subject, boat) == :yes) is some(fired) {
+    return fired.map(clause => "You told us: {evidence(clause, duty.subject, rules, boat)}")
+  }
+
+  open = triggers.filter(trigger => fires(trigger, duty.subject, boat) == :unknown)
+  ways = open.map(trigger => trigger.map(clause => wording(clause, duty.subject)).join(" and "))
+  ["Only if: {ways.join("; or if ")}"]
+}
+
+fn evidence(clause: Clause, subject: Subject, rules: Rules, boat: Boat) -> Text {
+  witnesses = candidates(clause, subject, boat)
+  witness = witnesses.first_where(each => passes_all(clause.conditions, each, boat) == :yes)
+    else panic("a clause that holds, holds of someone")
+  quotes = Set.of(clause.conditions.map(condition => condition.question)).map(question => {
+    answer = witness.answers.first_where(
+      each => each.question == question and each.value is not none
+    ) else panic("a condition that holds has an answer")
+    "{rules.question(question).name} is {answer.typed} ({answer.place})"
+  })
+
+  if witness.identity == subject.identity {
+    quotes.join(", ")
+  } else {
+    "for {witness.name}, {quotes.join(", ")}"
+  }
+}
+
+fn wording(clause: Clause, subject: Subject) -> Text {
+  text = clause.conditions.map(condition => condition.text).join(" and ")
+  if clause.about == subject.identity.kind or clause.about == :vessel {
+    text
+  } else {
+    "for some {clause.about.name}, {text}"
+  }
 }
 
 fn need_lines(lead: Str, need: Need, duty: Duty, rules: Rules, boat: Boat) -> List<Text> {

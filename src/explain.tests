@@ -63,3 +63,27 @@ test "an expired paper doesn't count, even where the office gave no dates" {
     "  The one in a:11 expires on 2027-01-31.",
   ]
 }
+
+const jab = """
+  requirement: jab / for: person / reason: Fever. / send: vaccination
+  when: country is Brazil / and: born is before arrival - 1 year / or when: pets is yes
+  """
+
+test "a requirement quotes the answers that called for it" {
+  [item] = items_for("{notice.replace("Spain", "Brazil")} / {crew} / {ann}", jab)
+    else panic("expected one item")
+  expect item.details == [
+    "You told us: for Vigo, country is Brazil (a:9)",
+    "You told us: born is 1980-01-01 (a:14)",
+    "Send: vaccination",
+  ]
+}
+
+test "a requirement that may apply is told in the same reply" {
+  items = items_for("{notice.replace("Spain", "")} / {crew} / {ann}", jab)
+  [item] = items.filter(each => each.part == :pending) else panic("expected one item")
+  expect item.details == [
+    "Only if: for some port, country is Brazil and born is before arrival - 1 year",
+    "Send: vaccination",
+  ]
+}

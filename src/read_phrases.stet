@@ -1,9 +1,11 @@
 // Reads the phrases in a requirement, such as "passport, valid on departure + 6 months".
 import ./fields { Field, key_of, split_commas }
 import ./papers { Kind, Order }
-import ./rules { DateBase, DateRule, DateTerm, Need, Question, Rules, arrival }
+import ./rules {
+  Check, Clause, Condition, DateBase, DateRule, DateTerm, Need, Question, Rules, arrival,
+}
 import ./sections { mistake }
-import ./values { Distance, Shift, read_day }
+import ./values { Distance, Shift, read_amount, read_day }
 
 pub fn read_need(rules: Rules, about: Kind, field: Field) -> Need {
   phrases = split_commas(key_of(field.value))
@@ -49,6 +51,76 @@ fn read_terms(rules: Rules, about: Kind, phrase: Str, field: Field) -> List<Date
     `expected "valid on DATE", "valid from DATE to DATE", or "issued" and then `
       + `"before", "on or before", "after" or "on or after" a DATE`,
   )
+}
+
+pub fn read_trigger(rules: Rules, lines: [Field]) -> List<Clause> {
+  var by_kind = Map<Kind, List<Condition>>()
+  for field in lines {
+    condition = read_condition(rules, field)
+    by_kind.get_or_insert(rules.question(condition.question).about, []).push(condition)
+  }
+
+  by_kind.map((about, conditions) => Clause { about, conditions })
+}
+
+fn read_condition(rules: Rules, field: Field) -> Condition {
+  // A question's own name may have "is" in it, so the longest one that fits is meant.
+  text = key_of(field.value)
+  fitting = rules.questions.keys().filter(key => text.starts_with("{key} is "))
+  question = fitting.max_by(key => key.size)
+    else fail mistake(field, `expected the name of a question, and then "is"`)
+  check = read_check(rules, rules.question(question), text.trim_prefix("{question} is "), field)
+  Condition { question, check, text: field.value }
+}
+
+// Reads what follows "is".
+fn read_check(rules: Rules, question: Question, text: Str, field: Field) -> Check {
+  match question.format {
+    :number => {
+      for order in Order.all {
+        if text.strip_prefix("{order.for_numbers} ") is some(rest)
+            and read_amount(rest) is some(limit) {
+          return :amount(order, limit)
+        }
+      }
+
+      fail mistake(field, `expected "under", "at most", "at least" or "over", and a number`)
+    }
+    :date => {
+      for order in Order.all {
+        if text.strip_prefix("{order.for_dates} ") is some(rest) {
+          return :date(order, read_date(rules, question.about, rest, field))
+        }
+      }
+
+      fail mistake(field, `expected "before", "on or before", "after" or "on or after", and a date`)
+    }
+    :yes_or_no | :choice(_) => {
+      // A choice may itself begin with "not", as "not vaccinated" does.
+      is_negated = text.starts_with("not ") and question.format.read(text.cut(',').0) is none
+      if is_negated {
+        :outside(read_words(question, text.trim_prefix("not "), field))
+      } else {
+        :among(read_words(question, text, field))
+      }
+    }
+    :text | :name(_) => {
+      rest = text.strip_prefix("not ") else fail mistake(
+        field,
+        `a skipper's misspelling would waive this, so use "is not", or an answer that's "one of"`,
+      )
+      :outside(read_words(question, rest, field))
+    }
+  }
+}
+
+fn read_words(question: Question, text: Str, field: Field) -> List<Text> {
+  words = split_commas(text)
+  if words.is_empty() or words.any(word => question.format.read(word) is none) {
+    fail mistake(field, "\"{question.name}\" can only be {question.format.hint()}")
+  }
+
+  words
 }
 
 // The date can come from an answer about the vessel, or about the one of kind `about` that's being

@@ -2,7 +2,7 @@
 // skipped or could never apply would let boats through.
 import ./fields { Field, key_of, split_commas }
 import ./papers { Kind }
-import ./read_phrases { read_need }
+import ./read_phrases { read_need, read_trigger }
 import ./rules { DateField, Document, Question, Requirement, Rules, arrival }
 import ./sections { Heading, Mistake, Section, mistake, read_sections }
 import ./values { Format }
@@ -147,10 +147,13 @@ fn read_requirement(rules: Rules, section: Section) -> Requirement {
     fail mistake(section.head, `this requirement has no "send:" line`)
   }
 
+  var triggers = section.groups("when").map(group => read_trigger(rules, group))
+  if triggers.is_empty() { triggers.push([]) }
   Requirement {
     name: section.head.value,
     about,
     reason: section.required("reason").value,
+    triggers,
     alternatives,
   }
 }

@@ -109,6 +109,21 @@ test "a requirement that's unclear, or that nothing could meet, is refused" {
   expect refusal("{requirement} / send: notice, valid on {date}").contains("isn't a date")
 }
 
+test "a condition that could never hold, or that a typo could dodge, is refused" {
+  rest = """
+    asks: pets, flag, size / question: pets / about: vessel / answer: yes or no / ask: ?
+    question: flag / about: vessel / answer: text / ask: ?
+    question: size / about: vessel / answer: number / ask: ? / {requirement} / send: notice / when:
+    """
+  expect refusal("{rest} cats is yes") == `28: expected the name of a question, and then "is"`
+  expect refusal("{rest} pets is yse") == `28: "pets" can only be yes or no`
+  expect refusal("{rest} flag is Malta").starts_with("28: a skipper's misspelling would waive this")
+  expect refusal("{rest} size is big").starts_with(`28: expected "under"`)
+  expect refusal("{rest} arrival is soon").starts_with(`28: expected "before"`)
+  expect refusal("{rest} arrival is before size").contains("isn't a date")
+  expect refusal("{rest} flag is not Malta") == "accepted"
+}
+
 test "an office needs a name, a day of arrival and a requirement" {
   expect refusal("") == "0: nothing is required"
   expect read_rules("") fails Mistake { line: none, .. }

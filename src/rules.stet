@@ -1,6 +1,6 @@
 // What an office asks for. Questions and documents refer to each other by their names' keys.
-import ./papers { Day, Kind, Term }
-import ./values { Format, Shift }
+import ./papers { Day, Kind, Order, Term }
+import ./values { Amount, Format, Shift }
 
 pub data Rules {
   office: Text,
@@ -26,7 +26,25 @@ pub data Document {
 }
 
 // Each vessel, person or animal of its kind has to send all that one of the alternatives needs.
-pub data Requirement { name: Text, about: Kind, reason: Text, alternatives: List<List<Need>> }
+pub data Requirement {
+  name: Text,
+  about: Kind,
+  reason: Text,
+  // It applies if all the clauses of any one trigger hold. So it always does if one has no clauses.
+  triggers: List<List<Clause>>,
+  alternatives: List<List<Need>>,
+}
+
+// Conditions that have to hold of one and the same person, port or other subject.
+pub data Clause { about: Kind, conditions: List<Condition> }
+
+pub data Condition { question: Text, check: Check, text: Text }
+
+pub type Check =
+  | among(List<Text>)
+  | outside(List<Text>)
+  | amount(Order, Amount)
+  | date(Order, DateRule)
 
 pub data Need { document: Text, terms: List<DateTerm> }
 

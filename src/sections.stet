@@ -11,7 +11,7 @@ pub table Heading | labels: Str {
   office          | ""
   question        | "about, answer, ask, counts"
   document        | "names, lists, asks, ignores"
-  requirement     | "for, reason, send, or send, and"
+  requirement     | "for, reason, when, or when, send, or send, and"
 }
 
 pub data Section { heading: Heading, head: Field, body: List<Field> }
@@ -46,7 +46,8 @@ fn Section.add(edit self, field: Field) {
     fail mistake(field, "\"{field.label}\" doesn't belong here: \"{@heading.name}\" takes {known}")
   }
 
-  if field.label == "and" and @body.last()?.label is not some("send" | "or send" | "and") {
+  is_in_group = @body.last()?.label is some("when" | "or when" | "send" | "or send" | "and")
+  if field.label == "and" and not is_in_group {
     fail mistake(field, `"and:" has nothing above it to add to`)
   }
 
