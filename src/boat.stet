@@ -5,6 +5,8 @@ import ./papers { Day, Identity, Kind, Paper }
 import ./rules { DateRule, Rules }
 import ./values { Amount }
 
+pub const unnamed_vessel = "Unnamed vessel"
+
 pub data Subject {
   identity: Identity,
   name: Text,
@@ -72,7 +74,7 @@ fn find_vessel(rules: Rules, forms: [Form]) -> Subject {
     }
   }
 
-  Subject { identity: Identity { kind: :vessel, key: "" }, name: "Unnamed vessel" }
+  Subject { identity: Identity { kind: :vessel, key: "" }, name: unnamed_vessel }
 }
 
 // A form that should name this vessel and doesn't is no evidence of anything.

@@ -37,12 +37,16 @@ pub fn Form.vessel(self) -> read Entry? {
 
 // Returns the different clear answers to this question.
 pub fn values_of(answers: [Answer], question: Str) -> List<Value> {
-  var values = Set<Value>()
-  for answer in answers {
-    if answer.question == question and answer.value is some(value) { values.add(value) }
+  claim every value in result {
+    any answer in answers { answer.question == question and answer.value == value }
   }
 
-  values.keys()
+  claim every answer in answers {
+    if answer.question == question and answer.value is some(value) { result.has(value) }
+  }
+
+  Set.of(answers.filter(answer => answer.question == question).filter_map(answer => answer.value))
+    .keys()
 }
 
 pub fn Form.dates(self) -> Dates {

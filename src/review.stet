@@ -3,6 +3,7 @@ import ./boat { Boat, assemble }
 import ./duties { Duty, list_duties }
 import ./explain { explain }
 import ./forms { File, Form, read_forms }
+import ./questions { ask_questions }
 import ./reply { Item }
 import ./rules { Rules }
 
@@ -15,6 +16,7 @@ pub fn review(rules: Rules, files: [File]) -> Review {
 
   boat = assemble(rules, forms)
   duties = list_duties(rules.requirements, boat)
+  items.append(ask_questions(rules, forms, boat, duties))
   items.append(duties.filter(duty => duty.is_open()).map(duty => explain(duty, rules, boat)))
   Review { boat, duties, items }
 }

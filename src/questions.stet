@@ -1,0 +1,208 @@
+// Raises what hasn't been answered: each blank on a form, and all that a decision is waiting for.
+import ./boat { Boat, Subject, unnamed_vessel }
+import ./conditions { candidates, fires, holds, passes_all }
+import ./duties { Duty, demand }
+import ./explain { offered }
+import ./forms { Answer, Entry, Form, values_of }
+import ./papers { Identity, Kind, Limit, Paper }
+import ./reply { Item }
+import ./rules { DateField, DateRule, Rules }
+import ./values { Format }
+
+type Topic =
+  | answer(Identity, question: Text)
+  | date(place: Text, DateField)
+  | name(place: Text, Kind)
+  | list(Kind)
+
+// Each thing is asked once, for the first reason that comes up.
+type Questions { items: Map<Topic, Item> = Map() }
+
+pub fn ask_questions(rules: Rules, forms: [Form], boat: Boat, duties: [Duty]) -> List<Item> {
+  var questions = Questions {}
+  for roll in boat.rolls {
+    if not roll.is_given { questions.ask_list(roll.kind, rules) }
+  }
+
+  for duty in duties {
+    if duty.applies == :unknown { questions.ask_conditions(duty, rules, boat) }
+    if duty.is_open() { questions.ask_dates(duty, rules, boat) }
+  }
+
+  for form in forms { questions.ask_blanks(form, rules) }
+  questions.items.values()
+}
+
+fn Questions.ask(edit self, topic: Topic, headline: Str, reason: Str, how: Str) {
+  if not @items.has(topic) {
+    @items[topic] = Item { part: :question, headline, reason, details: [how] }
+  }
+}
+
+table list_wording(kind: Kind) -> Str {
+  :vessel => "Which vessel is it?"
+  :person => "Who is aboard?"
+  :animal => "Which animals are aboard?"
+  :port   => "Which ports have you called at?"
+  :cargo  => "What cargo do you carry?"
+}
+
+fn Questions.ask_list(edit self, kind: Kind, rules: Rules) {
+  document = rules.document(rules.list_of(kind) else panic("a roll has its document")).name
+  or_none = if kind == :person { "" } else { ", or write \"{kind.name}: none\"" }
+  @ask(
+    :list(kind),
+    list_wording(kind),
+    "The papers that you owe depend on it, and silence isn't taken to mean none.",
+    "On the {document}, give a \"{kind.name}:\" line for each{or_none}.",
+  )
+}
+
+fn Questions.ask_answer(
+  edit self,
+  identity: Identity,
+  name: Str,
+  key: Str,
+  reason: Str,
+  rules: Rules,
+) {
+  question = rules.question(key)
+  documents = rules.documents_asking(key).join(" or the ")
+  how = "On the {documents}, answer \"{question.name}:\" with {question.format.hint()}."
+  @ask(:answer(identity, key), "{name}: {question.wording}", reason, how)
+}
+
+fn Questions.ask_date(edit self, place: Str, document: Str, field: DateField, reason: Str) {
+  or_never = if field == :expires { ", or with \"never\"" } else { "" }
+  how = "Answer \"{field.label}:\" with {Format.date.hint()}{or_never}."
+  @ask(:date(place, field), "The {document} in {place}: {field.wording}", reason, how)
+}
+
+// A stand-in can't be asked anything. The list that it stands for is raised instead.
+fn Questions.ask_if_unanswered(edit self, subject: Subject, key: Str, reason: Str, rules: Rules) {
+  if subject.is_stand_in or values_of(subject.answers, key).size > 0 { return }
+  @ask_answer(subject.identity, subject.name, key, reason, rules)
+}
+
+fn Questions.ask_base(
+  edit self,
+  date: DateRule,
+  subject: Subject,
+  reason: Str,
+  rules: Rules,
+  boat: Boat,
+) {
+  :answer(key, about) = date.base else return
+  @ask_if_unanswered(if about == :vessel { boat.vessel } else { subject }, key, reason, rules)
+}
+
+// Leaves out a question whose answer could no longer change the outcome.
+fn Questions.ask_conditions(edit self, duty: Duty, rules: Rules, boat: Boat) {
+  reason = "It decides whether \"{duty.requirement.name}\" applies."
+  for trigger in duty.requirement.triggers {
+    if fires(trigger, duty.subject, boat) != :unknown { continue }
+    for clause in trigger {
+      if holds(clause, duty.subject, boat) != :unknown { continue }
+      for candidate in candidates(clause, duty.subject, boat) {
+        if passes_all(clause.conditions, candidate, boat) != :unknown { continue }
+        for condition in clause.conditions {
+          @ask_if_unanswered(candidate, condition.question, reason, rules)
+          if condition.check is :date(_, date) { @ask_base(date, candidate, reason, rules, boat) }
+        }
+      }
+    }
+  }
+}
+
+fn Questions.ask_dates(edit self, duty: Duty, rules: Rules, boat: Boat) {
+  reason = "The dates for \"{duty.requirement.name}\" can't be checked without it."
+  for need in duty.requirement.alternatives.join([]) {
+    for term in need.terms { @ask_base(term.date, duty.subject, reason, rules, boat) }
+
+    wanted = demand(need, duty.subject, boat)
+    papers = offered(wanted, duty, boat)
+    if papers.any(paper => paper.counts(duty.subject.identity, wanted) == :yes) { continue }
+    for paper in papers {
+      if paper.counts(duty.subject.identity, wanted) == :no { continue }
+      for field in wanted.limits.flat_map(limit => lacking(paper, limit)) {
+        @ask_date(paper.place, rules.document(need.document).name, field, reason)
+      }
+    }
+  }
+}
+
+// Returns the dates that the limit needs and the paper doesn't give.
+fn lacking(paper: Paper, limit: Limit) -> List<DateField> {
+  dates = paper.dates
+  DateField.all.filter(field => match (limit.term, field) {
+    (:valid, :issued) => dates.first_day() is none
+    (:valid, :expires) => dates.expires is none
+    (:issued(_), :issued) => dates.issued is none
+    else => false
+  })
+}
+
+fn Questions.ask_blanks(edit self, form: Form, rules: Rules) {
+  document = rules.document(form.document)
+  for kind in document.names {
+    if not form.entries.any(entry => entry.kind == kind) {
+      @ask_name(form.place, document.name, kind)
+    }
+  }
+
+  for entry in form.entries {
+    if not entry.is_named() { @ask_name(entry.place, document.name, entry.kind) }
+    if entry.is_named() or entry.kind == :vessel { @ask_blanks_of(entry, form, rules) }
+  }
+
+  for field in DateField.all {
+    for line in form.date_lines {
+      if line.question != field.label or line.value is not none { continue }
+      @ask_date(form.place, document.name, field, "A date is never guessed.")
+      @quote(:date(form.place, field), line)
+    }
+  }
+}
+
+fn Questions.ask_name(edit self, place: Str, document: Str, kind: Kind) {
+  @ask(
+    :name(place, kind),
+    "The {document} in {place}: Which {kind.name} is meant?",
+    "A form counts only for the {kind.name} that it names.",
+    "Answer \"{kind.name}:\" with the name.",
+  )
+}
+
+fn Questions.ask_blanks_of(edit self, entry: Entry, form: Form, rules: Rules) {
+  document = rules.document(form.document)
+  reason = "It's a question on the {document.name}."
+  name = if entry.is_named() { entry.name } else { unnamed_vessel }
+  for key, question in rules.questions {
+    lines = entry.answers.filter(answer => answer.question == key)
+    is_left_out = lines.is_empty() and question.about == entry.kind and document.asks.has(key)
+    if not is_left_out and lines.all(line => line.value is not none) { continue }
+
+    topic = Topic.answer(entry.identity(), key)
+    @ask_answer(entry.identity(), name, key, reason, rules)
+    if is_left_out {
+      @remark(topic, "The {document.name} in {form.place} leaves it out.")
+    }
+
+    for line in lines {
+      if line.value is none { @quote(topic, line) }
+    }
+  }
+}
+
+fn Questions.quote(edit self, topic: Topic, line: Answer) {
+  if line.typed.is_empty() {
+    @remark(topic, "It's blank in {line.place}.")
+  } else {
+    @remark(topic, "\"{line.typed}\", in {line.place}, isn't such an answer.")
+  }
+}
+
+fn Questions.remark(edit self, topic: Topic, remark: Str) {
+  edit item = @items.get(topic) else panic("a question is asked before it's remarked on")
+  item.details.push(remark)
+}

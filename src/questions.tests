@@ -1,0 +1,72 @@
+import ./office { ann, crew, items_for, notice }
+
+const jab =
+  "requirement: jab / for: person / reason: R / send: vaccination / when: country is Brazil"
+
+fn questions_in(packet: Str, extra_rules: Str = "") -> List<Item> {
+  items_for(packet, extra_rules).filter(item => item.part == :question)
+}
+
+fn asked(packet: Str, extra_rules: Str = "") -> List<Text> {
+  questions_in(packet, extra_rules).map(item => item.headline)
+}
+
+test "a blank is asked once, with what hangs on it" {
+  (line, remark) = each(
+    ("country:", "It's blank in a:9."),
+    ("country: Brasil", `"Brasil", in a:9, isn't such an answer.`),
+    ("note: none", "The notice in a:1 leaves it out."),
+  )
+  expect questions_in("{notice.replace("country: Spain", line)} / {crew} / {ann}", jab) == [
+    Item {
+      part: :question,
+      headline: "Vigo: Where is it?",
+      reason: `It decides whether "jab" applies.`,
+      details: [`On the notice, answer "country:" with one of Spain, Brazil.`, remark],
+    },
+  ]
+}
+
+test "a blank is asked even if nothing hangs on it, or another form answers it" {
+  expect asked("{notice} / {crew.replace("1980-01-01", "")} / {ann} / born: 1980-01-01")
+    == ["Ann: When were they born?"]
+}
+
+test "an empty folder is asked for all that can be known to matter" {
+  expect asked("") == [
+    "Who is aboard?",
+    "Which animals are aboard?",
+    "Which ports have you called at?",
+    "Unnamed vessel: When do you arrive?",
+    "Unnamed vessel: When do you leave?",
+  ]
+}
+
+test "a question on a form that wasn't sent is asked only while it could matter" {
+  extra = """
+    question: fever / about: vessel / answer: yes or no / ask: Any fever?
+    document: health form / names: vessel / asks: fever
+    {jab} / and: fever is yes
+    """
+  expect asked("{notice} / {crew} / {ann}", extra) == []
+  expect asked("{notice.replace("Spain", "Brazil")} / {crew} / {ann}", extra)
+    == ["Wren: Any fever?"]
+}
+
+test "a paper's dates are asked if they're needed, or were left blank" {
+  start = "{notice} / {crew} / form: passport / person: Ann"
+  expect asked(start)
+    == ["The passport in a:15: When was it issued?", "The passport in a:15: When does it expire?"]
+  expect asked("{start} / expires: 2020-01-01") == []
+  expect asked("{start} / {ann}") == []
+  expect asked("{notice} / {crew} / {ann} / valid from:")
+    == ["The passport in a:15: When does it come into force?"]
+}
+
+test "a form that names nobody is asked who it's for" {
+  packet = "{notice} / {crew} / {ann}"
+  expect asked("{packet} / form: book") == ["The book in a:19: Which person is meant?"]
+  expect asked("{packet} / form: book / person: ?") == ["The book in a:20: Which person is meant?"]
+  expect asked("{packet} / form: letter / person: Ann")
+    == ["The letter in a:19: Which vessel is meant?"]
+}
