@@ -20,7 +20,8 @@ pub data Roll {
   kind: Kind,
   entries: List<Entry>,
   head_counts: List<Answer>,
-  is_given: Bool,  // The skipper has listed some, or has said that there are none.
+  denials: List<Text>,  // The places that say "none".
+  is_given: Bool,       // The skipper has listed some, or has said that there are none.
 }
 
 pub data Boat {
@@ -89,12 +90,13 @@ fn read_roll(rules: Rules, kind: Kind, lists: [Form], vessel: Subject) -> Roll {
     answer.value is not none and rules.question(answer.question).counts == kind
   })
 
-  is_said_empty = lists.any(form => form.empty_lists.has(kind))
-    or (head_counts.size > 0 and head_counts.all(count => fewest(count) == 0))
+  denials = lists.flat_map(form => form.denials.filter(each => each.0 == kind)).map(each => each.1)
+  is_said_empty =
+    denials.size > 0 or (head_counts.size > 0 and head_counts.all(count => fewest(count) == 0))
 
   // No boat sails itself, so an empty list of people is one that's still to be given.
   is_given = entries.size > 0 or (is_said_empty and kind != :person)
-  Roll { kind, entries, head_counts, is_given }
+  Roll { kind, entries, head_counts, denials, is_given }
 }
 
 // Returns how many there are at least, by this head count.

@@ -18,8 +18,8 @@ pub data Entry { kind: Kind, name: Text, place: Text, answers: List<Answer> = []
 pub data Form {
   document: Text,
   place: Text,
-  entries: List<Entry> = [],     // If the document names the vessel, that's the first.
-  empty_lists: List<Kind> = [],  // From lines such as "animal: none".
+  entries: List<Entry> = [],         // If the document names the vessel, that's the first.
+  denials: List<(Kind, Text)> = [],  // The kind and place of each line such as "animal: none".
   date_lines: List<Answer> = [],
 }
 
@@ -154,7 +154,7 @@ fn Form.add(edit self, rules: Rules, field: Field, place: Str) {
 fn Form.add_name(edit self, kind: Kind, typed: Str, place: Str, is_list: Bool) {
   name = if is_blank(typed) { "" } else { typed }
   if is_list and key_of(name) == "none" {
-    @empty_lists.push(kind)
+    @denials.push((kind, place))
   } else if kind != :vessel {
     @entries.push(Entry { kind, name, place })
   } else if not @entries[0].is_named() {

@@ -48,7 +48,7 @@ table list_wording(kind: Kind) -> Str {
 }
 
 fn Questions.ask_list(edit self, kind: Kind, rules: Rules) {
-  document = rules.document(rules.list_of(kind) else panic("a roll has its document")).name
+  document = rules.list_name(kind)
   or_none = if kind == :person { "" } else { ", or write \"{kind.name}: none\"" }
   @ask(
     :list(kind),

@@ -1,5 +1,6 @@
 // Checks one packet against the office's requirements.
 import ./boat { Boat, assemble }
+import ./compare { compare }
 import ./duties { Duty, list_duties }
 import ./explain { explain }
 import ./forms { File, Form, read_forms }
@@ -16,6 +17,7 @@ pub fn review(rules: Rules, files: [File]) -> Review {
 
   boat = assemble(rules, forms)
   duties = list_duties(rules.requirements, boat)
+  items.append(compare(rules, forms, boat))
   items.append(ask_questions(rules, forms, boat, duties))
   items.append(duties.filter(duty => duty.is_open()).map(duty => explain(duty, rules, boat)))
   Review { boat, duties, items }

@@ -85,6 +85,10 @@ pub fn Rules.list_of(self, kind: Kind) -> Text? {
   none
 }
 
+pub fn Rules.list_name(self, kind: Kind) -> Text {
+  @document(@list_of(kind) else panic("each kind that the requirements use has a list")).name
+}
+
 // Returns their names.
 pub fn Rules.documents_asking(self, question: Str) -> List<Text> {
   @documents.values().filter(document => document.asks.has(question)).map(document => document.name)

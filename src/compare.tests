@@ -1,0 +1,82 @@
+import ./office { ann, crew, items_for, notice }
+
+const packet = "{notice} / {crew} / {ann}"
+
+// Returns the headline and details of each inconsistency.
+fn found(lines: Str) -> List<Text> {
+  items = items_for(lines).filter(item => item.part == :inconsistent)
+  items.map(item => ([item.headline] + item.details).join(" | "))
+}
+
+test "capitals and spacing aren't differences" {
+  expect items_for("{notice} / {crew.replace("Wren", "WREN")} / {ann.replace("Ann", "  aNN")}")
+    == []
+}
+
+test "a misspelled name is raised, and its paper counts for nobody" {
+  items = items_for("{notice} / {crew} / {ann.replace("Ann", "Anne")}")
+  expect items.map(item => (item.part, item.headline)) == [
+    (:inconsistent, "The passport in a:16 names Anne, who isn't on the crew list"),
+    (:missing, "Ann: identity"),
+  ]
+}
+
+test "a form for another vessel is raised" {
+  expect found("{packet} / form: letter / vessel: Tern / person: Bo")
+    == ["The letter in a:20 is for Tern, and not Wren | Correct the name, or withdraw the form."]
+}
+
+test "a certificate gives away a pet that wasn't declared" {
+  expect found("{packet} / form: rabies certificate / animal: Rex")[0]
+    .starts_with("The rabies certificate in a:20 names Rex, who isn't on the pet list")
+}
+
+test "the skipper has to be on the crew list" {
+  expect found(packet.replace("skipper: Ann", "skipper: Bo")) == [
+    `Wren: "skipper" is Bo, but the crew list has no such person | Correct it in a:7, or on the crew list.`,
+  ]
+}
+
+test "two people with one name can't share a passport" {
+  expect found("{packet.replace("aboard: 1", "aboard: 2")} / {crew}")[0]
+    .starts_with("Ann is listed 2 times | It's in a:13. | It's in a:21.")
+}
+
+test "answers that differ are quoted side by side" {
+  expect found("{packet} / born: 1980-01-02")
+    == [`Ann: the answers for "born" differ | a:14 says 1980-01-01. | a:19 says 1980-01-02.`]
+}
+
+test "an expired paper is raised even while the day of arrival is in dispute" {
+  items = items_for("{notice} / {crew} / arrival: 2027-02-02 / {ann.replace("08-20", "03-01")}")
+  expect items.map(item => item.part) == [:inconsistent, :out_of_date]
+}
+
+test "a form's own dates have to make sense" {
+  expect found("{packet} / expires: never") == [
+    `The passport in a:15 gives different dates for "expires" | a:18 says 2027-08-20. | a:19 says never.`,
+  ]
+  expect found("{packet} / valid from: 2027-08-21")[0]
+    .starts_with("The passport in a:15 expires before it begins")
+  expect found("{packet} / valid from: 2027-08-20") == []
+}
+
+test "a head count has to match its list" {
+  count = each("0", "2", "1.5")
+  expect found(packet.replace("aboard: 1", "aboard: {count}")) == [
+    "The count of people doesn't match the crew list | a:5 says people aboard: {count}. | The crew list has 1: Ann.",
+  ]
+}
+
+test "so does a yes, a no or a none" {
+  start = "The count of animals doesn't match the pet list"
+  pets = "form: pet list / vessel: Wren / animal"
+  with_pets = packet.replace("pets: no", "pets: yes")
+  expect found("{packet} / {pets}: Rex")
+    == ["{start} | a:6 says pets: no. | The pet list has 1: Rex."]
+  expect found("{with_pets} / {pets}: none")
+    == ["{start} | a:6 says pets: yes. | The pet list has none."]
+  expect found("{with_pets} / {pets}: none / animal: Rex")
+    == ["{start} | a:21 says animal: none. | The pet list has 1: Rex."]
+  expect found("{with_pets} / {pets}: Rex / animal: Tom") == []
+}
