@@ -1,10 +1,12 @@
 // Compares names, dates, head counts and other answers across the forms.
 import ./boat { Boat, Roll, Subject, fewest, is_for }
+import ./conditions { passes }
 import ./forms { Answer, Form, values_of }
 import ./fields { key_of }
 import ./papers { Identity }
 import ./reply { Item }
 import ./rules { DateField, Rules }
+import ./values { day_text }
 
 pub fn compare(rules: Rules, forms: [Form], boat: Boat) -> List<Item> {
   known = Set.of(boat.subjects.map(subject => subject.identity))
@@ -12,7 +14,9 @@ pub fn compare(rules: Rules, forms: [Form], boat: Boat) -> List<Item> {
     + boat.rolls.flat_map(
       roll => repeats(roll) + wrong_counts(roll, rules) + unlisted(roll, rules, boat)
     )
-    + boat.subjects.flat_map(subject => conflicts(subject, rules))
+    + boat.subjects.flat_map(
+      subject => conflicts(subject, rules) + out_of_bounds(subject, rules, boat)
+    )
 }
 
 fn inconsistent(headline: Str, reason: Str, take details: List<Text>) -> Item {
@@ -156,6 +160,25 @@ fn conflicts(subject: Subject, rules: Rules) -> List<Item> {
     if values_of(subject.answers, key).size > 1 {
       headline = "{subject.name}: the answers for \"{question.name}\" differ"
       items.push(inconsistent(headline, "Only one can be right.", quotes(subject.answers, key)))
+    }
+  }
+
+  items
+}
+
+fn out_of_bounds(subject: Subject, rules: Rules, boat: Boat) -> List<Item> {
+  var items = List<Item>()
+  for key, question in rules.questions {
+    for bound in question.bounds {
+      if passes(bound, subject, boat) != :no { continue }
+      var details = quotes(subject.answers, key)
+      if bound.check is :date(_, date) {
+        days = boat.days(date, subject).map(day => day_text(day))
+        details.push("By your forms, {date.text} is {days.join(" or ")}.")
+      }
+
+      headline = "{subject.name}: \"{question.name}\" can't be right"
+      items.push(inconsistent(headline, "It must be {bound.text}.", details))
     }
   }
 

@@ -61,6 +61,13 @@ test "a form's own dates have to make sense" {
   expect found("{packet} / valid from: 2027-08-20") == []
 }
 
+test "a boat can't leave before it arrives" {
+  expect found(packet.replace("2027-02-20", "2027-01-31")) == [
+    `Wren: "departure" can't be right | a:4 says 2027-01-31. | By your forms, arrival is 2027-02-01.`,
+  ]
+  expect found(packet.replace("2027-02-20", "2027-02-01")) == []
+}
+
 test "a head count has to match its list" {
   count = each("0", "2", "1.5")
   expect found(packet.replace("aboard: 1", "aboard: {count}")) == [

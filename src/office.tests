@@ -16,6 +16,7 @@ pub const office_text = """
     about: vessel
     answer: date
     ask: When do you leave?
+    must be: on or after arrival
   question: people aboard
     about: vessel
     answer: number

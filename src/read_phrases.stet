@@ -73,6 +73,17 @@ fn read_condition(rules: Rules, field: Field) -> Condition {
   Condition { question, check, text: field.value }
 }
 
+// Reads a line such as "must be: on or after arrival".
+pub fn read_bound(rules: Rules, key: Str, field: Field) -> Condition {
+  question = rules.question(key)
+  if question.format is not (:number | :date) {
+    fail mistake(field, `"must be" is for a number or a date`)
+  }
+
+  check = read_check(rules, question, key_of(field.value), field)
+  Condition { question: key, check, text: field.value }
+}
+
 // Reads what follows "is".
 fn read_check(rules: Rules, question: Question, text: Str, field: Field) -> Check {
   match question.format {

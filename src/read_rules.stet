@@ -2,7 +2,7 @@
 // skipped or could never apply would let boats through.
 import ./fields { Field, key_of, split_commas }
 import ./papers { Kind }
-import ./read_phrases { read_need, read_trigger }
+import ./read_phrases { read_bound, read_need, read_trigger }
 import ./rules { DateField, Document, Question, Requirement, Rules, arrival }
 import ./sections { Heading, Mistake, Section, mistake, read_sections }
 import ./values { Format }
@@ -17,6 +17,12 @@ pub fn read_rules(text: Str) -> Rules {
   documents = named(sections, :document)
   for section in questions {
     rules.questions[key_of(section.head.value)] = read_question(section)
+  }
+
+  for section in questions {
+    key = key_of(section.head.value)
+    bounds = section.all("must be").map(field => read_bound(rules, key, field))
+    rules.questions[key].bounds = bounds
   }
 
   for section in documents {

@@ -76,6 +76,8 @@ test "questions and documents have to fit together" {
     == `13: "arrival" is about a vessel, and this document has none`
   expect refusal("question: x / about: vessel / answer: text / ask: ?")
     == "11: no document asks this question"
+  expect refusal("question: x / about: vessel / answer: text / ask: ? / must be: over 1")
+    == `15: "must be" is for a number or a date`
   expect refusal("question: x / about: vessel / answer: date / counts: person")
     .starts_with("14: a head count is")
 }

@@ -15,6 +15,7 @@ pub data Question {
   format: Format,
   wording: Text,
   counts: Kind?,  // The answer is a head count, which has to agree with the list of this kind.
+  bounds: List<Condition> = [],  // An answer that fails one of these can't be right.
 }
 
 pub data Document {

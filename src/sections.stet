@@ -9,7 +9,7 @@ pub fn mistake(field: Field, message: Str) -> Mistake { Mistake { line: field.li
 // Each section begins with a line that has one of these labels.
 pub table Heading | labels: Str {
   office          | ""
-  question        | "about, answer, ask, counts"
+  question        | "about, answer, ask, counts, must be"
   document        | "names, lists, asks, ignores"
   requirement     | "for, reason, when, or when, send, or send, and"
 }
