@@ -2,6 +2,7 @@
 import cli
 import io
 import system
+import ./checklist { write_checklist }
 import ./forms { File }
 import ./read_rules { read_rules }
 import ./reply { write_reply }
@@ -11,7 +12,11 @@ import ./sections { Mistake }
 // Checks a yacht's folder of forms against an office's requirements, and prints one request for all
 // the corrections. Exits with 0 if the papers are in order, 1 if they aren't, 2 if they couldn't be
 // checked, and 3 if the reply couldn't be written.
-data Options { requirements: cli.File, folder: cli.File }
+data Options {
+  requirements: cli.File,
+  folder: cli.File,
+  list: Bool,  // also print the boat's full list of papers, with the state of each
+}
 
 Options is cli.Cli { requirements as "REQUIREMENTS", folder as "FOLDER" }
 
@@ -44,7 +49,8 @@ fn main() -> u8 {
 
   files = read_packet(options.folder.path()) catch e { return report_error(2, "{e}") }
   found = review(rules, files)
-  output = write_reply(rules.office, found.boat.vessel.name, found.items)
+  var output = write_reply(rules.office, found.boat.vessel.name, found.items)
+  if options.list { output += write_checklist(found.duties, rules, found.boat) }
   io.with_stdout(add => add(output)) catch e {
     return report_error(3, "the reply is incomplete: {e.text()}")
   }

@@ -40,6 +40,30 @@ test "a packet is refused until it's corrected" with scenarios {
   })
 }
 
+test "--list adds the full list to the reply" with scenarios {
+  with_tool(() => {
+    write_form(
+      "wren/more.txt",
+      "{ann.replace("08-20", "08-19")} / {crew.replace("Ann", "Bo")} / person:",
+    )
+    list = """
+
+      Full list
+        Wren
+          received     notice: notice and crew list
+        Ann
+          out of date  identity: passport, or book and letter
+        Bo
+          missing      identity: passport, or book and letter
+        Any person not yet listed
+          undecided    identity: passport, or book and letter
+
+      """
+    expect run_command("rules wren --list")
+      == CommandResult { exit_code: 1, stdout: run_command("rules wren").stdout + list }
+  })
+}
+
 test "hidden files are left out, and one that isn't text is raised" with scenarios {
   with_tool(() => {
     write_form("wren/ann.txt", ann)
