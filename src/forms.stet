@@ -142,7 +142,7 @@ fn Form.add(edit self, rules: Rules, field: Field, place: Str) {
   } else if rules.questions.get(field.label) is some(question)
       and document.mentions(question.about) {
     edit entry = @entries.last_where(each => each.kind == question.about)
-      else fail Misplaced { reason: "It has to come below a \"{question.about.name}:\" line." }
+      else fail Misplaced { reason: "It has to come below its \"{question.about.name}:\" line." }
     value = question.format.read(field.value)
     entry.answers.push(Answer { question: field.label, typed: field.value, value, place })
   } else {

@@ -27,7 +27,7 @@ test "no line is passed over in silence" {
     == [`a | It doesn't begin with a line such as "form: notice".`]
   expect read("form: book / hello").1 == [`a:2 | Each line has to be "label: answer".`]
   expect read("form: book / born: 2000-01-01").1
-    == [`a:2: "born" | It has to come below a "person:" line.`]
+    == [`a:2: "born" | It has to come below its "person:" line.`]
   expect read("form: letter / vessel: Wren / vessel: WREN / vessel: Tern").1
     == [`a:4: "vessel" | A form is for one vessel, and this is for Wren.`]
 

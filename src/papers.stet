@@ -4,12 +4,12 @@ import ./truth { Truth, all_of, any_of, unanimous }
 // A date, as a count of days since 1970-01-01.
 pub type Day = Int
 
-pub table Kind | plural: Str | owes_papers: Bool {
-  vessel       | "vessels"   | true
-  person       | "people"    | true
-  animal       | "animals"   | true
-  port         | "ports"     | false
-  cargo        | "cargo"     | false
+pub table Kind | one: Str           | plural: Str | owes_papers: Bool {
+  vessel       | "a vessel"         | "vessels"   | true
+  person       | "a person"         | "people"    | true
+  animal       | "an animal"        | "animals"   | true
+  port         | "a port"           | "ports"     | false
+  cargo        | "a piece of cargo" | "cargo"     | false
 }
 
 // Who or what a paper is about. A dog and a person with the same name are different.

@@ -54,7 +54,7 @@ fn Questions.ask_list(edit self, kind: Kind, rules: Rules) {
     :list(kind),
     list_wording(kind),
     "The papers that you owe depend on it, and silence isn't taken to mean none.",
-    "On the {document}, give a \"{kind.name}:\" line for each{or_none}.",
+    "On the {document}, give each its own \"{kind.name}:\" line{or_none}.",
   )
 }
 

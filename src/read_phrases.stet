@@ -12,7 +12,7 @@ pub fn read_need(rules: Rules, about: Kind, field: Field) -> Need {
   key = phrases.first() else fail mistake(field, "expected a document")
   document = rules.documents.get(key) else fail mistake(field, "there's no document \"{key}\"")
   if not document.names.has(about) {
-    fail mistake(field, "\"{key}\" doesn't name a {about.name}, so it can't count for one")
+    fail mistake(field, "\"{key}\" doesn't name {about.one}, so it can't count for one")
   }
 
   var terms = phrases[1..].flat_map(phrase => read_terms(rules, about, phrase, field))
@@ -146,7 +146,7 @@ fn read_date(rules: Rules, about: Kind, text: Str, field: Field) -> DateRule {
   } else {
     fail mistake(
       field,
-      "\"{text}\" isn't a date that a {about.name} has: write one such as \"arrival + 6 months\"",
+      "\"{text}\" isn't a date that {about.one} has: write one such as \"arrival + 6 months\"",
     )
   }
 

@@ -129,7 +129,7 @@ fn read_document(rules: Rules, section: Section) -> Document {
   for (key, field) in items(section, "asks") {
     question = rules.questions.get(key) else fail mistake(field, "there's no question \"{key}\"")
     if not document.mentions(question.about) {
-      fail mistake(field, "\"{key}\" is about a {question.about.name}, and this document has none")
+      fail mistake(field, "\"{key}\" is about {question.about.one}, and this document has none")
     }
 
     document.asks.push_unique(key)
