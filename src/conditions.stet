@@ -6,12 +6,7 @@ import ./truth { Truth, all_of, any_of, unanimous }
 import ./values { Value }
 
 pub fn applies(requirement: Requirement, subject: Subject, boat: Boat) -> Truth {
-  // Nothing is waived by silence: each way that it could apply is ruled out by an actual answer.
-  claim if result == :no {
-    every trigger in requirement.triggers {
-      any clause in trigger { is_ruled_out(clause, subject, boat) }
-    }
-  }
+  claim if result == :no { is_waived(requirement, subject, boat) }
 
   is_called_for = any_of(requirement.triggers.map(trigger => fires(trigger, subject, boat)))
 
@@ -61,6 +56,13 @@ fn value_passes(condition: Condition, value: Value, subject: Subject, boat: Boat
       unanimous(boat.days(date, subject).map(limit => Truth.of(order.holds(day, limit))))
     }
     else => panic("a condition suits its question's kind of answer")
+  }
+}
+
+// Nothing is waived by silence: each way that it could apply is ruled out by an actual answer.
+pub spec fn is_waived(requirement: Requirement, subject: Subject, boat: Boat) -> Bool {
+  every trigger in requirement.triggers {
+    any clause in trigger { is_ruled_out(clause, subject, boat) }
   }
 }
 

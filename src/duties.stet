@@ -1,7 +1,7 @@
 // Works out the boat's full list: each requirement, for each one that it's about.
 import ./boat { Boat, Subject }
-import ./conditions { applies }
-import ./papers { Demand, Limit, is_satisfied }
+import ./conditions { applies, is_waived }
+import ./papers { Demand, Limit, has_all, is_satisfied }
 import ./rules { Need, Requirement }
 import ./truth { Truth }
 
@@ -11,19 +11,28 @@ pub data Duty { requirement: Requirement, subject: Subject, applies: Truth, is_m
 pub fn Duty.is_open(self) -> Bool { @applies != :no and @is_met != :yes }
 
 pub fn list_duties(requirements: [Requirement], boat: Boat) -> List<Duty> {
-  var duties = List<Duty>()
-  for subject in boat.subjects {
-    for requirement in requirements {
-      if requirement.about == subject.identity.kind {
-        duties.push(judge(requirement, subject, boat))
-      }
+  claim if result.all(duty => not duty.is_open()) {
+    every subject in boat.subjects {
+      every requirement in requirements { owes_nothing(subject, requirement, boat) }
     }
   }
 
-  duties
+  boat.subjects.flat_map(subject => duties_of(subject, requirements, boat))
+}
+
+fn duties_of(subject: Subject, requirements: [Requirement], boat: Boat) -> List<Duty> {
+  claim if result.all(duty => not duty.is_open()) {
+    every requirement in requirements { owes_nothing(subject, requirement, boat) }
+  }
+
+  requirements
+    .filter(requirement => requirement.about == subject.identity.kind)
+    .map(requirement => judge(requirement, subject, boat))
 }
 
 fn judge(requirement: Requirement, subject: Subject, boat: Boat) -> Duty {
+  claim if not result.is_open() { owes_nothing(subject, requirement, boat) }
+
   is_met = is_satisfied(boat.papers, subject.identity, demands(requirement, subject, boat))
   Duty { requirement, subject, applies: applies(requirement, subject, boat), is_met }
 }
@@ -36,4 +45,13 @@ fn demands(requirement: Requirement, subject: Subject, boat: Boat) -> List<List<
 pub fn demand(need: Need, subject: Subject, boat: Boat) -> Demand {
   limits = need.terms.map(each => Limit { term: each.term, days: boat.days(each.date, subject) })
   Demand { document: need.document, limits }
+}
+
+// The requirement is for another kind, or actual answers rule it out, or one alternative is whole.
+pub spec fn owes_nothing(subject: Subject, requirement: Requirement, boat: Boat) -> Bool {
+  requirement.about != subject.identity.kind
+    or is_waived(requirement, subject, boat)
+    or any alternative in demands(requirement, subject, boat) {
+      has_all(boat.papers, subject.identity, alternative)
+    }
 }

@@ -8,6 +8,8 @@ import ./rules { Clause, Need, Rules }
 import ./values { day_text }
 
 pub fn explain(duty: Duty, rules: Rules, boat: Boat) -> Item {
+  claim is_about(result, duty)
+
   var details = grounds(duty, rules, boat)
   for choice, needs in duty.requirement.alternatives {
     for index, need in needs {
@@ -16,8 +18,18 @@ pub fn explain(duty: Duty, rules: Rules, boat: Boat) -> Item {
     }
   }
 
-  headline = "{duty.subject.name}: {duty.requirement.name}"
-  Item { part: part_for(duty, boat), headline, reason: duty.requirement.reason, details }
+  Item {
+    part: part_for(duty, boat),
+    headline: headline(duty),
+    reason: duty.requirement.reason,
+    details,
+  }
+}
+
+fn headline(duty: Duty) -> Text { "{duty.subject.name}: {duty.requirement.name}" }
+
+pub spec fn is_about(item: Item, duty: Duty) -> Bool {
+  item.headline == headline(duty) and item.reason == duty.requirement.reason
 }
 
 // For a duty that's open.

@@ -1,8 +1,8 @@
 // Checks one packet against the office's requirements.
 import ./boat { Boat, assemble }
 import ./compare { compare }
-import ./duties { Duty, list_duties }
-import ./explain { explain }
+import ./duties { Duty, list_duties, owes_nothing }
+import ./explain { explain, is_about }
 import ./forms { File, Form, read_forms }
 import ./questions { ask_questions }
 import ./reply { Item }
@@ -12,6 +12,20 @@ import ./rules { Rules }
 pub data Review { boat: Boat, duties: List<Duty>, items: List<Item> }
 
 pub fn review(rules: Rules, files: [File]) -> Review {
+  // A boat that's cleared owes nothing.
+  claim if result.items.is_empty() {
+    every subject in result.boat.subjects {
+      every requirement in rules.requirements { owes_nothing(subject, requirement, result.boat) }
+    }
+  }
+
+  // One reply has them all.
+  claim every duty in result.duties {
+    if duty.is_open() {
+      any item in result.items { is_about(item, duty) }
+    }
+  }
+
   var items = List<Item>(), forms = List<Form>()
   for file in files { forms.append(read_forms(rules, file, edit items)) }
 
@@ -19,6 +33,27 @@ pub fn review(rules: Rules, files: [File]) -> Review {
   duties = list_duties(rules.requirements, boat)
   items.append(compare(rules, forms, boat))
   items.append(ask_questions(rules, forms, boat, duties))
-  items.append(duties.filter(duty => duty.is_open()).map(duty => explain(duty, rules, boat)))
+  items.append(explain_open(duties, rules, boat))
   Review { boat, duties, items }
+}
+
+fn explain_open(duties: [Duty], rules: Rules, boat: Boat) -> List<Item> {
+  claim every duty in duties {
+    if duty.is_open() {
+      any item in result { is_about(item, duty) }
+    }
+  }
+
+  var items = List<Item>()
+  for at, duty in duties {
+    invariant every done in duties[..at] {
+      if done.is_open() {
+        any item in items { is_about(item, done) }
+      }
+    }
+
+    if duty.is_open() { items.push(explain(duty, rules, boat)) }
+  }
+
+  items
 }

@@ -1,5 +1,6 @@
 // What an office asks for. Questions and documents refer to each other by their names' keys.
 import ./papers { Day, Kind, Order, Term }
+import ./reply { Reason }
 import ./values { Amount, Format, Shift }
 
 pub data Rules {
@@ -30,7 +31,7 @@ pub data Document {
 pub data Requirement {
   name: Text,
   about: Kind,
-  reason: Text,
+  reason: Reason,
   // It applies if all the clauses of any one trigger hold. So it always does if one has no clauses.
   triggers: List<List<Clause>>,
   alternatives: List<List<Need>>,
