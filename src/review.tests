@@ -1,0 +1,227 @@
+// Tests whole packets: against a model that's written from the spec, and with damage done to them.
+import ./office { ann, crew, file, items_for, notice, office, office_text }
+import ./read_rules { read_rules }
+import ./reply { Part, write_reply }
+
+const extra_rules = """
+  requirement: jab / for: person / reason: R / when: country is Brazil
+  send: vaccination, issued on or before arrival - 10 days, valid on arrival
+  requirement: rabies / for: animal / reason: R / when: species is dog
+  send: rabies certificate, valid from arrival to departure
+  """
+
+// The boat arrives on 2027-02-01 and leaves on 2027-02-20. These lie on both sides of each limit.
+table Start     | text: Str {
+  just_in_time  | "2027-01-22"
+  too_recent    | "2027-01-23"
+  on_arrival    | "2027-02-01"
+  after_arrival | "2027-02-02"
+}
+
+table End          | text: Str {
+  six_months_on    | "2027-08-20"
+  a_day_short      | "2027-08-19"
+  on_departure     | "2027-02-20"
+  before_departure | "2027-02-19"
+  on_arrival       | "2027-02-01"
+  before_arrival   | "2027-01-31"
+}
+
+table Sort    | text: Str {
+  passport    | "passport"
+  book        | "book"
+  letter      | "letter"
+  vaccination | "vaccination"
+  rabies      | "rabies certificate"
+}
+
+// Ann is aboard, and Bo may be. The pet, if there is one, is called Ann too.
+type Name = ann | bo
+
+data Sent { sort: Sort, name: Name, issued: Start, expires: End, is_for_tern: Bool }
+
+// An answer that's none is left blank.
+data Packet {
+  has_bo: Bool,
+  is_miscounted: Bool,
+  has_pet: Bool,
+  is_dog: Bool?,
+  was_in_brazil: Bool?,
+  sent: List<Sent>,
+}
+
+fn typed(answer: Bool?, yes: Str, no: Str) -> Text {
+  match answer {
+    some(true) => yes
+    some(false) => no
+    none => ""
+  }
+}
+
+fn Packet.forms(self) -> List<Text> {
+  count = (if @has_bo { 2 } else { 1 }) + (if @is_miscounted { -1 } else { 0 })
+  var forms: List<Text> = [
+    notice
+      .replace("aboard: 1", "aboard: {count}")
+      .replace("pets: no", "pets: {typed(@has_pet, "yes", "no")}")
+      .replace("Spain", typed(@was_in_brazil, "Brazil", "Spain")),
+    crew,
+  ]
+  if @has_bo { forms.push(crew.replace("Ann", "Bo")) }
+  if @has_pet {
+    forms.push(
+      "form: pet list / vessel: Wren / animal: Ann / species: {typed(@is_dog, "dog", "fish")}"
+    )
+  }
+
+  for sent in @sent {
+    holder = "{if sent.sort == :rabies { "animal" } else { "person" }}: {sent.name.name}"
+    vessel = if sent.sort == :letter {
+      "vessel: {typed(sent.is_for_tern, "Tern", "Wren")}"
+    } else {
+      ""
+    }
+
+    dates = "issued: {sent.issued.text} / expires: {sent.expires.text}"
+    forms.push("form: {sent.sort.text} / {holder} / {vessel} / {dates}")
+  }
+
+  forms
+}
+
+fn Sent.is_foreign(self) -> Bool { @sort == :letter and @is_for_tern }
+
+// Dates in this form compare as text.
+fn Packet.has(self, sort: Sort, name: Name, issued_by: Str, lasting_to: Str) -> Bool {
+  @sent.any(sent => {
+    sent.sort == sort
+      and sent.name == name
+      and not sent.is_foreign()
+      and sent.issued.text <= issued_by
+      and sent.expires.text >= lasting_to
+  })
+}
+
+// Returns each unmet requirement, and whether it's certain to be owed.
+fn Packet.unmet(self) -> List<(Text, Bool)> {
+  var unmet = List<(Text, Bool)>()
+  for (name, shown) in [(Name.ann, "Ann"), (Name.bo, "Bo")] {
+    if name == :bo and not @has_bo { continue }
+    is_known = @has(:passport, name, "2027-02-01", "2027-08-20")
+      or (@has(:book, name, "2027-02-01", "2027-02-01") and @has(:letter, name, "9", "2027-02-01"))
+    if not is_known { unmet.push(("{shown}: identity", true)) }
+    if @was_in_brazil != false and not @has(:vaccination, name, "2027-01-22", "2027-02-01") {
+      unmet.push(("{shown}: jab", @was_in_brazil == true))
+    }
+  }
+
+  if @has_pet and @is_dog != false and not @has(:rabies, :ann, "2027-02-01", "2027-02-20") {
+    unmet.push(("Ann: rabies", @is_dog == true))
+  }
+
+  unmet
+}
+
+fn Packet.inconsistencies(self) -> Int {
+  strangers = @sent.count(sent => {
+    is_aboard = if sent.sort == :rabies {
+      @has_pet and sent.name == :ann
+    } else {
+      sent.name == :ann or @has_bo
+    }
+
+    sent.is_foreign() or not is_aboard
+  })
+
+  backward = @sent.count(sent => sent.expires.text < sent.issued.text)
+  strangers + backward + [@is_miscounted].count(each => each)
+}
+
+fn Packet.blanks(self) -> Int {
+  [@was_in_brazil is none, @has_pet and @is_dog is none].count(each => each)
+}
+
+test "the reply agrees with a plain model, in whichever order the forms come" (
+  packet: Packet,
+  is_reversed: Bool,
+) {
+  forms = if is_reversed { packet.forms().reversed() } else { packet.forms() }
+  items = items_for(forms.join(" / "), extra_rules)
+  duties = items.filter(item => item.part is :missing | :out_of_date | :pending)
+  expect duties.map(item => (item.headline, item.part != :pending)).sorted()
+    == packet.unmet().sorted()
+  expect items.count(item => item.part == :inconsistent) == packet.inconsistencies()
+  expect items.count(item => item.part == :question) == packet.blanks()
+  expect not items.any(item => item.part == :unreadable)
+}
+
+// It's in order, and every line of it is needed.
+fn full_packet() -> List<Text> {
+  pet = "form: pet list / vessel: Wren / animal: Rex / species: dog"
+  dates = "issued: 2027-01-01 / expires: 2028-01-01"
+  papers =
+    "form: rabies certificate / animal: Rex / {dates} / form: vaccination / person: Ann / {dates}"
+  voyage = notice.replace("Spain", "Brazil").replace("pets: no", "pets: yes")
+  "{voyage} / {crew} / {ann} / {pet} / {papers}".split_text(" / ").map(line => copy line)
+}
+
+test "no line can be left blank without a question, or left out without an item" {
+  var lines = full_packet()
+  expect items_for(lines.join(" / "), extra_rules) == []
+
+  at = each(0..lines.size)
+  label = copy lines[at].cut(':').0
+  lines[at] = "{label}: {each("", "?")}"
+  expected: Part = if label == "form" { :unreadable } else { :question }
+  expect items_for(lines.join(" / "), extra_rules).any(item => item.part == expected)
+
+  _ = lines.remove(at)
+  expect items_for(lines.join(" / "), extra_rules) != []
+}
+
+type Damage =
+  | drop(at: u8)
+  | repeat(at: u8, to: u8)
+  | borrow_value(at: u8, from: u8)
+  | retype(at: u8, Text)
+  | redate(at: u8, Extreme)
+
+table Extreme | text: Str {
+  first       | "0000-01-01"
+  last        | "9999-12-31"
+}
+
+fn damaged(take lines: List<Text>, damage: [Damage]) -> Text {
+  for each in damage {
+    size = lines.size
+    match each {
+      :drop(at) => lines[at % size] = ""
+      :repeat(at, to) => lines.insert(to % size, copy lines[at % size])
+      :borrow_value(at, from) =>
+        set_value(edit lines[at % size], copy (lines[from % size].cut(':').1 else ""))
+      :retype(at, text) => set_value(edit lines[at % size], text)
+      :redate(at, date) => set_value(edit lines[at % size], date.text)
+    }
+  }
+
+  lines.join("\n")
+}
+
+fn set_value(edit line: Text, value: Str) { line = "{line.cut(':').0}: {value}" }
+
+test "a damaged packet gets a reply, and nothing in it waits on a question that isn't asked" (
+  damage: List<Damage>,
+) {
+  items = items_for(damaged(full_packet(), damage), extra_rules)
+  _ = write_reply("Office", "Wren", items)
+  if items.any(item => item.part == :pending) {
+    expect items.any(item => item.part is :question | :inconsistent)
+  }
+}
+
+test "damaged requirements are refused, or else can be used" (damage: List<Damage>) {
+  lines = "{office_text}\n{extra_rules.replace(" / ", "\n")}".lines().map(line => copy line)
+  rules = read_rules(damaged(lines, damage.first_items(2))) catch _ { return }
+  _ = review(rules, [file("a", full_packet().join("\n"))])
+  _ = review(rules, [])
+}
