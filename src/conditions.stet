@@ -1,7 +1,8 @@
 // Decides from the skipper's answers whether a requirement applies.
 import ./boat { Boat, Subject }
 import ./forms { values_of }
-import ./rules { Clause, Requirement, Condition }
+import ./papers { Order }
+import ./rules { Check, Clause, Requirement, Condition }
 import ./truth { Truth, all_of, any_of, unanimous }
 import ./values { Value }
 
@@ -35,19 +36,21 @@ pub fn candidates(clause: Clause, subject: Subject, boat: Boat) -> List<Subject>
 }
 
 pub fn passes_all(conditions: [Condition], subject: Subject, boat: Boat) -> Truth {
-  claim if result == :no { has_answered_one(conditions, subject) }
+  claim if result == :no { fails_one(conditions, subject, boat) }
 
   all_of(conditions.map(condition => passes(condition, subject, boat)))
 }
 
 pub fn passes(condition: Condition, subject: Subject, boat: Boat) -> Truth {
-  claim if result != :unknown { has_answered(condition, subject) }
+  claim if result == :no { is_refuted(condition, subject, boat) }
 
   values = values_of(subject.answers, condition.question)
   unanimous(values.map(value => value_passes(condition, value, subject, boat)))
 }
 
 fn value_passes(condition: Condition, value: Value, subject: Subject, boat: Boat) -> Truth {
+  claim if result == :no { goes_against(condition.check, value, subject, boat) }
+
   match (condition.check, value) {
     (:among(words), :word(word)) => Truth.of(words.has(word))
     (:outside(words), :word(word)) => Truth.of(not words.has(word))
@@ -67,18 +70,45 @@ pub spec fn is_waived(requirement: Requirement, subject: Subject, boat: Boat) ->
 }
 
 spec fn is_ruled_out(clause: Clause, subject: Subject, boat: Boat) -> Bool {
-  if clause.about == subject.identity.kind { return has_answered_one(clause.conditions, subject) }
+  if clause.about == subject.identity.kind { return fails_one(clause.conditions, subject, boat) }
   every each in boat.subjects {
-    if each.identity.kind == clause.about { has_answered_one(clause.conditions, each) }
+    if each.identity.kind == clause.about { fails_one(clause.conditions, each, boat) }
   }
 }
 
-spec fn has_answered_one(conditions: [Condition], subject: Subject) -> Bool {
-  any condition in conditions { has_answered(condition, subject) }
+spec fn fails_one(conditions: [Condition], subject: Subject, boat: Boat) -> Bool {
+  any condition in conditions { is_refuted(condition, subject, boat) }
 }
 
-spec fn has_answered(condition: Condition, subject: Subject) -> Bool {
-  any answer in subject.answers {
+// There's a clear answer, and each clear answer goes against the condition.
+spec fn is_refuted(condition: Condition, subject: Subject, boat: Boat) -> Bool {
+  answers = subject.answers
+  (any answer in answers {
     answer.question == condition.question and answer.value is not none
+  })
+    and every answer in answers {
+      if answer.question == condition.question and answer.value is some(value) {
+        goes_against(condition.check, value, subject, boat)
+      }
+    }
+}
+
+spec fn goes_against(check: Check, value: Value, subject: Subject, boat: Boat) -> Bool {
+  match (check, value) {
+    (:among(words), :word(word)) => not words.has(word)
+    (:outside(words), :word(word)) => words.has(word)
+    (:amount(order, limit), :number(amount)) => is_out_of_order(order, amount.units, limit.units)
+    (:date(order, date), :date(day)) => boat.days(date, subject).size > 0
+      and every limit in boat.days(date, subject) { is_out_of_order(order, day, limit) }
+    else => false
+  }
+}
+
+spec fn is_out_of_order(order: Order, left: Int, right: Int) -> Bool {
+  match order {
+    :less => left >= right
+    :at_most => left > right
+    :at_least => left < right
+    :more => left <= right
   }
 }
