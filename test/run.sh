@@ -18,8 +18,43 @@ expect_text() {
   grep -qF -- "$2" "$1" || { echo "expected '$2' in $1, but got: $(cat "$1")"; exit 1; }
 }
 
-expect_exit 2 "$PROGRAM" missing .
+example=$(dirname "$0")/../example
+office=$example/office.txt
+
+expect_exit 0 "$PROGRAM" "$office" "$example/petrel"
+expect_text out 'Petrel: the papers are in order'
+
+expect_exit 1 "$PROGRAM" "$office" "$example/sea-wren"
+diff "$example/sea-wren-reply.txt" out
+
+expect_exit 2 "$PROGRAM" "$office" missing
 expect_text err 'no such file or folder'
 
 expect_exit 0 "$PROGRAM" --help
 expect_text out usage
+
+# A skipper's link isn't followed to another boat's forms, and a pipe doesn't hang the check.
+mkdir odd
+cp "$example/petrel/forms.txt" other.txt
+ln -s ../other.txt odd/link.txt
+mkfifo odd/pipe
+expect_exit 1 "$PROGRAM" "$office" odd
+expect_text out 'Request for corrections: Unnamed vessel'
+expect_text out '. link.txt'
+expect_text out '. pipe'
+
+# Far more people than a yacht carries. Each has a passport that runs out, and lacks two papers.
+mkdir large
+awk -v people=2000 'BEGIN {
+  print "form: arrival notice\nvessel: Ark\narrival: 2027-02-01\ndeparture: 2027-02-20"
+  print "skipper: P 1\npeople aboard: " people "\nanimals aboard: no\nlast port: Port 1\ncargo: none"
+  for (i = 1; i <= 100; i++) print "port: Port " i "\ncountry: Brazil\nleft: 2027-01-20"
+  print "form: crew list\nvessel: Ark\npeople aboard: " people
+  facts = "\ndate of birth: 1980-01-01\nnationality: Dutch"
+  for (i = 1; i <= people; i++) print "person: P " i facts
+  for (i = 1; i <= people; i++) {
+    print "form: passport\nperson: P " i facts "\nissued: 2020-01-01\nexpires: 2027-03-01"
+  }
+}' > large/forms.txt
+expect_exit 1 "$PROGRAM" "$office" large
+expect_text out 'Request for corrections: Ark (6,002 items)'
