@@ -16,3 +16,27 @@
 5. A boat is never told that its papers are in order while it owes one, or may owe one.
 6. Names, dates and head counts that disagree are raised, and neither side is quietly believed.
 7. One reply lists everything that's wrong, with the reason for each item.
+
+## Other rules that a user would notice
+- An answer that's empty, only punctuation, "unknown", "n/a", "tbd" or the like is a blank, unless
+  it's one of the question's choices. So is one that isn't in the question's format.
+- A blank on any form that was sent is raised, even on a form that wasn't needed. A question on a
+  form that wasn't sent is raised only while a decision waits for it.
+- What may be owed, depending on an open question, is in the same reply, and keeps the boat from
+  being in order.
+- When forms disagree, whatever follows from all their answers alike is still decided.
+- An expired form doesn't count as a document, but its answers are still used and compared.
+- Each list that the office declares has to be given, or said to be empty by "none" or by a head
+  count of 0 or no. The list of people can't be empty. Several copies of a list are its pages.
+- Until a list is given, everyone whom the forms name is checked. After that, a name that isn't on it
+  is an inconsistency.
+- Two people, or two animals, can't share a name. A port or a piece of cargo can be listed twice.
+- A form that names several people or animals is a paper of each, with one set of dates.
+- The vessel is the one named by the document that the office declares first, of those sent. A form
+  that should name it, and names another or none, gives no paper, list or answer.
+- Adding months to a day that the new month lacks gives that month's last day.
+- Today's date plays no part, so a packet always gets the same reply.
+- Numbers aren't negative, and have up to four decimal places.
+- An unknown form or label, a link, and a file that isn't UTF-8 text are each raised as not
+  understood. Files and folders whose names begin with a dot are left out.
+- The first mistake in the requirements stops the run, and so does having no requirements.
