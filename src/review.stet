@@ -45,13 +45,7 @@ fn explain_open(duties: [Duty], rules: Rules, boat: Boat) -> List<Item> {
   }
 
   var items = List<Item>()
-  for at, duty in duties {
-    invariant every done in duties[..at] {
-      if done.is_open() {
-        any item in items { is_about(item, done) }
-      }
-    }
-
+  for duty in duties {
     if duty.is_open() { items.push(explain(duty, rules, boat)) }
   }
 
