@@ -6,7 +6,7 @@
 - How alike must two names be? Today only capitals and spacing may differ. "Lee, Ann", "A. Lee" and
   a dropped accent are other names, and are raised for the skipper to correct.
 - What if the office requires a document and gives no dates for it? Today it needs no dates, but
-  one that says it has expired by the arrival, or starts after it, doesn't count.
+  one that says it has expired by the arrival, or is issued or starts after it, doesn't count.
 
 ## Rules that must always hold
 1. A document counts only for the person, animal or vessel that it names.

@@ -59,7 +59,7 @@ test "a paper can be too old" {
 
 test "an expired paper doesn't count, even where the office gave no dates" {
   expect only_item("expires: 2027-01-31 / {ann}").details[1..] == [
-    " and: crew list, not expired on arrival (2027-02-01)",
+    " and: crew list, in force on arrival (2027-02-01)",
     "  The one in a:11 expires on 2027-01-31.",
   ]
 }

@@ -70,8 +70,7 @@ fn Dates.meets_on(self, term: Term, day: Day) -> Truth {
   match term {
     :valid => all_of([@has_begun(day), @lasts_until(day)])
     :not_lapsed => {
-      is_early = @starts is some(first) and day < first
-      Truth.of(not is_early and @lasts_until(day) != :no)
+      Truth.of(@has_begun(day) != :no and @lasts_until(day) != :no)
     }
     :issued(order) => if @issued is some(issued) {
       Truth.of(order.holds(issued, day))
@@ -82,7 +81,7 @@ fn Dates.meets_on(self, term: Term, day: Day) -> Truth {
 }
 
 pub fn Dates.meets(self, limit: Limit) -> Truth {
-  if limit.term == :not_lapsed and @starts is none and @expires is none { return :yes }
+  if limit.term == :not_lapsed and @first_day() is none and @expires is none { return :yes }
   unanimous(limit.days.map(day => @meets_on(limit.term, day)))
 }
 
@@ -132,15 +131,18 @@ spec fn is_good(paper: Paper, holder: Identity, demand: Demand) -> Bool {
 }
 
 spec fn is_within(dates: Dates, limit: Limit) -> Bool {
-  (limit.term == :not_lapsed and dates.starts is none and dates.expires is none)
+  (limit.term == :not_lapsed
+      and dates.issued is none
+      and dates.starts is none
+      and dates.expires is none)
     or (limit.days.size > 0 and every day in limit.days { is_right_on(dates, limit.term, day) })
 }
 
 spec fn is_right_on(dates: Dates, term: Term, day: Day) -> Bool {
   match term {
-    :valid => dates.expires is not none
+    :valid => (dates.starts is not none or dates.issued is not none)
+      and dates.expires is not none
       and not is_ruled_out(dates, day)
-      and (dates.starts is not none or (dates.issued is some(issued) and issued <= day))
     :not_lapsed => not is_ruled_out(dates, day)
     :issued(:less) => dates.issued is some(issued) and issued < day
     :issued(:at_most) => dates.issued is some(issued) and issued <= day
@@ -150,7 +152,9 @@ spec fn is_right_on(dates: Dates, term: Term, day: Day) -> Bool {
 }
 
 spec fn is_ruled_out(dates: Dates, day: Day) -> Bool {
-  (dates.starts is some(first) and day < first) or (dates.expires is some(:on(last)) and last < day)
+  (dates.starts is some(first) and day < first)
+    or (dates.starts is none and dates.issued is some(issued) and day < issued)
+    or (dates.expires is some(:on(last)) and last < day)
 }
 
 // Nobody's paper runs out in mid-stay, even if the two ends of the stay are given backward.

@@ -45,6 +45,8 @@ test "a paper that needs no dates can still have lapsed" {
   expect Dates { expires: :on(50) }.meets(limit) == :yes
   expect Dates { expires: :on(49) }.meets(limit) == :no
   expect Dates { starts: 51 }.meets(limit) == :no
+  expect Dates { issued: 50 }.meets(limit) == :yes
+  expect Dates { issued: 51 }.meets(limit) == :no
 }
 
 test "a paper with a date that can't be read doesn't count yet" {

@@ -18,7 +18,7 @@ pub fn read_need(rules: Rules, about: Kind, field: Field) -> Need {
   var terms = phrases[1..].flat_map(phrase => read_terms(rules, about, phrase, field))
   if not terms.any(term => term.term == :valid) {
     date = read_date(rules, about, arrival, field)
-    terms.push(DateTerm { term: :not_lapsed, date, words: ", not expired on" })
+    terms.push(DateTerm { term: :not_lapsed, date, words: ", in force on" })
   }
 
   Need { document: key, terms }

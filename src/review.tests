@@ -108,7 +108,8 @@ fn Packet.unmet(self) -> List<(Text, Bool)> {
   for (name, shown) in [(Name.ann, "Ann"), (Name.bo, "Bo")] {
     if name == :bo and not @has_bo { continue }
     is_known = @has(:passport, name, "2027-02-01", "2027-08-20")
-      or (@has(:book, name, "2027-02-01", "2027-02-01") and @has(:letter, name, "9", "2027-02-01"))
+      or (@has(:book, name, "2027-02-01", "2027-02-01")
+        and @has(:letter, name, "2027-02-01", "2027-02-01"))
     if not is_known { unmet.push(("{shown}: identity", true)) }
     if @was_in_brazil != false and not @has(:vaccination, name, "2027-01-22", "2027-02-01") {
       unmet.push(("{shown}: jab", @was_in_brazil == true))
