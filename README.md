@@ -101,8 +101,8 @@ These are proved, of the boat as it was read from the forms:
 - A requirement is met exactly when one alternative is complete: each of its documents names that
   very person, animal or vessel, and is valid for the required dates. An extra paper can't undo that.
 - A document that's valid on two days doesn't lapse between them.
-- A requirement is waived for someone only if clear answers rule out each way that it could apply.
-  A blank never does.
+- A requirement is waived for someone only if each way that it could apply is ruled out by a clear
+  answer, or by a list's being empty. A blank never rules one out.
 - If the reply has no items, everyone has met each requirement for them that isn't waived.
 - Each entry on the boat's full list that's owed or may be, and isn't met, has an item with the
   office's reason.

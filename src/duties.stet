@@ -31,6 +31,10 @@ fn duties_of(subject: Subject, requirements: [Requirement], boat: Boat) -> List<
 }
 
 fn judge(requirement: Requirement, subject: Subject, boat: Boat) -> Duty {
+  claim (result.is_met == :yes) == any alternative in demands(requirement, subject, boat) {
+    has_all(boat.papers, subject.identity, alternative)
+  }
+
   claim if not result.is_open() { owes_nothing(subject, requirement, boat) }
 
   is_met = is_satisfied(boat.papers, subject.identity, demands(requirement, subject, boat))
