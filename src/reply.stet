@@ -15,6 +15,16 @@ pub type Reason = Text where not it.is_empty()
 pub data Item { part: Part, headline: Text, reason: Reason, details: List<Text> = [] }
 
 pub fn write_reply(office: Str, vessel: Str, items: [Item]) -> Text {
+  // This carries the claim of `reply_lines` through to the text, with no item held back.
+  claim result == join_lines(reply_lines(office, vessel, items))
+
+  join_lines(reply_lines(office, vessel, items))
+}
+
+fn reply_lines(office: Str, vessel: Str, items: [Item]) -> List<Text> {
+  // However many items there are, each is written out in full.
+  claim every item in items { is_written(item, result) }
+
   var lines: List<Text> = [office]
   if items.is_empty() {
     lines.push("{vessel}: the papers are in order. Nothing more is needed.")
@@ -23,24 +33,73 @@ pub fn write_reply(office: Str, vessel: Str, items: [Item]) -> Text {
   }
 
   var number = 0
-  for part in Part.all {
+  for done, part in Part.all {
+    invariant every item in items {
+      if Int(item.part) < done { is_written(item, lines) }
+    }
+
+    spec earlier = lines
     if items.any(item => item.part == part) { lines += ["", part.title] }
-    for item in items {
+    proof stays_written(items, earlier, lines)
+    for at, item in items {
+      invariant every each in items {
+        if Int(each.part) < done { is_written(each, lines) }
+      }
+
+      invariant every each in items[..at] {
+        if each.part == part { is_written(each, lines) }
+      }
+
       if item.part != part { continue }
       number += 1
-      label = "{number}. ".pad_start(5)
-      indent = " ".repeat(label.size)
-      lines += [label + item.headline, "{indent}Why: {item.reason}"]
-      for detail in item.details { lines.push(indent + detail) }
+      spec before = lines
+      lines += item_lines(number, item)
+      proof stays_written(items, before, lines)
+      prove is_written_at(item, lines, before.size)
     }
   }
 
-  join_lines(lines)
+  lines
+}
+
+fn item_lines(number: Int, item: Item) -> List<Text> {
+  claim is_written_at(item, result, 0)
+
+  label = "{number}. ".pad_start(5)
+  indent = " ".repeat(label.size)
+  [label + item.headline, "{indent}Why: {item.reason}"]
+    + item.details.map(detail => indent + detail)
 }
 
 // What a skipper typed, or called a file, mustn't be able to forge a line or steer a terminal.
 pub fn join_lines(lines: [Text]) -> Text {
   lines.map(line => printf.replace_control_chars(line) + "\n").join("")
+}
+
+spec fn is_written(item: Item, lines: [Text]) -> Bool {
+  any at in 0..lines.size { is_written_at(item, lines, at) }
+}
+
+// The item's headline, reason and details are on lines of their own, one after another.
+spec fn is_written_at(item: Item, lines: [Text], at: Int) -> Bool {
+  0 <= at <= lines.size - 2 - item.details.size
+    and lines[at].ends_with(item.headline)
+    and lines[at + 1].ends_with(item.reason)
+    and every index, detail in item.details { lines[at + 2 + index].ends_with(detail) }
+}
+
+proof fn stays_written(items: [Item], lines: [Text], longer: [Text]) {
+  require lines.is_prefix_of(longer)
+
+  claim every item in items {
+    if is_written(item, lines) { is_written(item, longer) }
+  }
+
+  prove every item in items {
+    every at in 0..lines.size {
+      if is_written_at(item, lines, at) { is_written_at(item, longer, at) }
+    }
+  }
 }
 
 test "items are numbered through, part by part" {
@@ -71,3 +130,18 @@ test "items are numbered through, part by part" {
 
 expect write_reply("Office", "Wren", [])
   == "Office\nWren: the papers are in order. Nothing more is needed.\n"
+
+test "a long reply has every item that its heading counts" {
+  items = List.filled_by(1200, at => Item {
+    part: Part.all[at / 200],
+    headline: "H{at + 1}",
+    reason: "R{at + 1}",
+  })
+
+  lines = write_reply("Office", "Wren", items).lines().map(line => copy line.trim())
+  expect lines[1] == "Request for corrections: Wren (1,200 items)"
+  expect lines.filter(line => line.contains(". H"))
+    == List.filled_by(1200, at => "{at + 1}. H{at + 1}")
+  expect lines.filter(line => line.starts_with("Why"))
+    == List.filled_by(1200, at => "Why: R{at + 1}")
+}

@@ -58,3 +58,5 @@ awk -v people=2000 'BEGIN {
 }' > large/forms.txt
 expect_exit 1 "$PROGRAM" "$office" large
 expect_text out 'Request for corrections: Ark (6,002 items)'
+[ "$(grep -c '^ *Why: ' out)" = 6002 ] || { echo "the reply doesn't give 6,002 reasons"; exit 1; }
+expect_text out '6002. P 2000: proof of identity'
