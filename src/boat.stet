@@ -3,7 +3,7 @@
 import ./forms { Answer, Entry, Form, values_of }
 import ./papers { Day, Identity, Kind, Paper }
 import ./rules { DateRule, Rules }
-import ./values { Amount }
+import ./values { Amount, Shift, is_shifted }
 
 pub const unnamed_vessel = "Unnamed vessel"
 
@@ -33,6 +33,8 @@ pub data Boat {
 
 // Returns each day that the date could be, by what the forms say of the subject and the vessel.
 pub fn Boat.days(self, date: DateRule, subject: Subject) -> List<Day> {
+  claim are_days_of(result, date, subject, self)
+
   match date.base {
     :fixed(day) => [date.shift.apply(day)]
     :answer(question, about) => {
@@ -146,4 +148,30 @@ fn papers_in(rules: Rules, form: Form) -> List<Paper> {
     dates,
     place: form.place,
   })
+}
+
+// The rest of this file states the rules for the claims.
+
+// No day is made up, and none that an answer leads to is left out.
+pub spec fn are_days_of(days: [Day], date: DateRule, subject: Subject, boat: Boat) -> Bool {
+  match date.base {
+    :fixed(start) => days.size == 1 and is_shifted(start, date.shift, days[0])
+    :answer(question, :vessel) => follow_from(days, boat.vessel.answers, question, date.shift)
+    :answer(question, _) => follow_from(days, subject.answers, question, date.shift)
+  }
+}
+
+spec fn follow_from(days: [Day], answers: [Answer], question: Text, shift: Shift) -> Bool {
+  (every day in days {
+    any answer in answers { answer.question == question and leads_to(answer, shift, day) }
+  })
+    and every answer in answers {
+      if answer.question == question and answer.value is not none {
+        any day in days { leads_to(answer, shift, day) }
+      }
+    }
+}
+
+spec fn leads_to(answer: Answer, shift: Shift, day: Day) -> Bool {
+  answer.value is some(:date(start)) and is_shifted(start, shift, day)
 }

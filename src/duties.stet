@@ -1,5 +1,5 @@
 // Works out the boat's full list: each requirement, for each one that it's about.
-import ./boat { Boat, Subject }
+import ./boat { Boat, Subject, are_days_of }
 import ./conditions { applies, is_waived }
 import ./papers { Demand, Limit, has_all, is_satisfied }
 import ./rules { Need, Requirement }
@@ -42,13 +42,31 @@ fn judge(requirement: Requirement, subject: Subject, boat: Boat) -> Duty {
 }
 
 fn demands(requirement: Requirement, subject: Subject, boat: Boat) -> List<List<Demand>> {
+  // The other claims take the required documents and dates from here, so none may be lost.
+  claim result.size == requirement.alternatives.size
+  claim every choice, needs in requirement.alternatives {
+    result[choice].size == needs.size
+      and every at, need in needs { is_demand_for(result[choice][at], need, subject, boat) }
+  }
+
   requirement.alternatives.map(needs => needs.map(need => demand(need, subject, boat)))
 }
 
 // Fills in this boat's dates. The limits are in the order of the need's terms.
 pub fn demand(need: Need, subject: Subject, boat: Boat) -> Demand {
+  claim is_demand_for(result, need, subject, boat)
+
   limits = need.terms.map(each => Limit { term: each.term, days: boat.days(each.date, subject) })
   Demand { document: need.document, limits }
+}
+
+spec fn is_demand_for(wanted: Demand, need: Need, subject: Subject, boat: Boat) -> Bool {
+  wanted.document == need.document
+    and wanted.limits.size == need.terms.size
+    and every at, each in need.terms {
+      wanted.limits[at].term == each.term
+        and are_days_of(wanted.limits[at].days, each.date, subject, boat)
+    }
 }
 
 // The requirement is for another kind, or actual answers rule it out, or one alternative is whole.

@@ -63,11 +63,30 @@ pub type Shift = days(Distance) | months(Distance)
 // A month that's too short for the day ends on its last one. A result outside the calendar is
 // still later, or earlier, than every date that can be typed.
 pub fn Shift.apply(self, day: Day) -> Day {
+  claim is_shifted(day, self, result)
+
   match self {
     :days(count) => day + count
     :months(count) => {
       start = time.Date.from_day_number(day)
       if start.plus_months(count) is some(end) { end.day_number() } else { day + 31 * count }
+    }
+  }
+}
+
+// States the rule for the claims, by the calendar. Nothing is said of where, outside it, a day is.
+pub spec fn is_shifted(start: Day, shift: Shift, end: Day) -> Bool {
+  match shift {
+    :days(count) => end - start == count
+    :months(count) => {
+      from = time.date_of_epoch_day(start)
+      month = from.year * 12 + from.month + count
+      if month < 1 { return end < -719_528 }
+      if month > 120_000 { return end > 2_932_896 }
+      to = time.date_of_epoch_day(end)
+      -719_528 <= end <= 2_932_896
+        and to.year * 12 + to.month == month
+        and to.day == min(from.day, time.month_length(to.year, to.month))
     }
   }
 }

@@ -1,0 +1,58 @@
+import ./office { ann, crew, file, items_for, notice, office }
+import ./review { review }
+
+// Says whether each one of its kind has met the requirement, which is called r.
+fn outcomes(extra_rules: Str, packet: Str) -> List<Truth> {
+  duties = review(office(extra_rules), [file("a", packet)]).duties
+  duties.filter(duty => duty.requirement.name == "r").map(duty => duty.is_met)
+}
+
+test "a date about a person is that person's own" {
+  rule = "requirement: r / for: person / reason: R / send: book, valid on born + 18 years"
+  people = "{crew} / person: Bo / born: 1980-01-02 / person: Cy"
+  book =
+    "form: book / person: Ann / person: Bo / person: Cy / issued: 1990-01-01 / expires: 1998-01-01"
+  expect outcomes(rule, "{notice} / {people} / {book}") == [:yes, :no, :unknown]
+}
+
+const bitten = """
+  question: bitten / about: animal / answer: date / ask: When was it last bitten?
+  document: vet's report / names: animal / asks: bitten
+  requirement: r / for: animal / reason: R / send: rabies certificate, issued after bitten + 1 week
+  """
+
+test "a date about an animal is that animal's own, and is asked of it" {
+  pets = """
+    form: pet list / vessel: Wren / animal: Rex / species: dog / animal: Tom / species: cat
+    animal: Max / species: dog / form: vet's report
+    animal: Rex / bitten: 2027-01-02 / animal: Tom / bitten: 2027-01-03
+    form: rabies certificate / animal: Rex / animal: Tom / animal: Max / issued: 2027-01-10
+    """
+  items = items_for("{notice.replace("pets: no", "pets: yes")} / {crew} / {ann} / {pets}", bitten)
+  expect items.map(item => (item.part, item.headline)) == [
+    (:question, "Max: When was it last bitten?"),
+    (:out_of_date, "Tom: r"),
+    (:pending, "Max: r"),
+  ]
+}
+
+test "a fixed date is shifted as any other is" {
+  (date, last_day, day_before) = each(
+    ("2027-01-01", "2027-01-01", "2026-12-31"),
+    ("2027-01-01 + 6 months", "2027-07-01", "2027-06-30"),
+    ("2027-01-01 - 2 weeks", "2026-12-18", "2026-12-17"),
+    ("2028-02-29 + 1 year", "2029-02-28", "2029-02-27"),
+  )
+  rule = "requirement: r / for: person / reason: R / send: book, valid on {date}"
+  packet = "{notice} / {crew} / form: book / person: Ann / issued: 2020-01-01 / expires:"
+  expect outcomes(rule, "{packet} {last_day}") == [:yes]
+  expect outcomes(rule, "{packet} {day_before}") == [:no]
+}
+
+test "a paper has to be valid for each day that a disputed date could be" {
+  rule = "requirement: r / for: person / reason: R / send: book, valid on departure"
+  other = each("2027-02-19", "2027-02-21")
+  packet = "{notice} / departure: {other} / {crew} / form: book / person: Ann / issued: 2020-01-01"
+  expect outcomes(rule, "{packet} / expires: {min("2027-02-20", other)}") == [:unknown]
+  expect outcomes(rule, "{packet} / expires: {max("2027-02-20", other)}") == [:yes]
+}
