@@ -7,7 +7,7 @@ import ./truth { Truth, all_of, any_of, unanimous }
 import ./values { Value }
 
 pub fn applies(requirement: Requirement, subject: Subject, boat: Boat) -> Truth {
-  claim if result == :no { is_waived(requirement, subject, boat) }
+  claim (result == :no) == is_waived(requirement, subject, boat)
 
   is_called_for = any_of(requirement.triggers.map(trigger => fires(trigger, subject, boat)))
 
@@ -16,15 +16,13 @@ pub fn applies(requirement: Requirement, subject: Subject, boat: Boat) -> Truth 
 }
 
 pub fn fires(trigger: [Clause], subject: Subject, boat: Boat) -> Truth {
-  claim if result == :no {
-    any clause in trigger { is_ruled_out(clause, subject, boat) }
-  }
+  claim (result == :no) == any clause in trigger { is_ruled_out(clause, subject, boat) }
 
   all_of(trigger.map(clause => holds(clause, subject, boat)))
 }
 
 pub fn holds(clause: Clause, subject: Subject, boat: Boat) -> Truth {
-  claim if result == :no { is_ruled_out(clause, subject, boat) }
+  claim (result == :no) == is_ruled_out(clause, subject, boat)
 
   any_of(candidates(clause, subject, boat).map(each => passes_all(clause.conditions, each, boat)))
 }
@@ -36,20 +34,20 @@ pub fn candidates(clause: Clause, subject: Subject, boat: Boat) -> List<Subject>
 }
 
 pub fn passes_all(conditions: [Condition], subject: Subject, boat: Boat) -> Truth {
-  claim if result == :no { fails_one(conditions, subject, boat) }
+  claim (result == :no) == fails_one(conditions, subject, boat)
 
   all_of(conditions.map(condition => passes(condition, subject, boat)))
 }
 
 pub fn passes(condition: Condition, subject: Subject, boat: Boat) -> Truth {
-  claim if result == :no { is_refuted(condition, subject, boat) }
+  claim (result == :no) == is_refuted(condition, subject, boat)
 
   values = values_of(subject.answers, condition.question)
   unanimous(values.map(value => value_passes(condition, value, subject, boat)))
 }
 
 fn value_passes(condition: Condition, value: Value, subject: Subject, boat: Boat) -> Truth {
-  claim if result == :no { goes_against(condition.check, value, subject, boat) }
+  claim (result == :no) == goes_against(condition.check, value, subject, boat)
 
   match (condition.check, value) {
     (:among(words), :word(word)) => Truth.of(words.has(word))
@@ -64,6 +62,7 @@ fn value_passes(condition: Condition, value: Value, subject: Subject, boat: Boat
 
 // Nothing is waived by silence: each way that it could apply is ruled out by an actual answer.
 pub spec fn is_waived(requirement: Requirement, subject: Subject, boat: Boat) -> Bool {
+  opaque
   every trigger in requirement.triggers {
     any clause in trigger { is_ruled_out(clause, subject, boat) }
   }

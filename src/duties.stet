@@ -11,18 +11,19 @@ pub data Duty { requirement: Requirement, subject: Subject, applies: Truth, is_m
 pub fn Duty.is_open(self) -> Bool { @applies != :no and @is_met != :yes }
 
 pub fn list_duties(requirements: [Requirement], boat: Boat) -> List<Duty> {
-  claim if result.all(duty => not duty.is_open()) {
-    every subject in boat.subjects {
-      every requirement in requirements { owes_nothing(subject, requirement, boat) }
-    }
+  // Whatever else is owed, the list has each requirement for everyone whom it's for.
+  claim every subject in boat.subjects { covers(result, subject, requirements) }
+  claim every duty in result {
+    is_judged(duty, boat) and boat.subjects.has(duty.subject) and requirements.has(duty.requirement)
   }
 
   boat.subjects.flat_map(subject => duties_of(subject, requirements, boat))
 }
 
 fn duties_of(subject: Subject, requirements: [Requirement], boat: Boat) -> List<Duty> {
-  claim if result.all(duty => not duty.is_open()) {
-    every requirement in requirements { owes_nothing(subject, requirement, boat) }
+  claim covers(result, subject, requirements)
+  claim every duty in result {
+    is_judged(duty, boat) and duty.subject == subject and requirements.has(duty.requirement)
   }
 
   requirements
@@ -31,11 +32,10 @@ fn duties_of(subject: Subject, requirements: [Requirement], boat: Boat) -> List<
 }
 
 fn judge(requirement: Requirement, subject: Subject, boat: Boat) -> Duty {
-  claim (result.is_met == :yes) == any alternative in demands(requirement, subject, boat) {
-    has_all(boat.papers, subject.identity, alternative)
-  }
+  proved require requirement.about == subject.identity.kind
 
-  claim if not result.is_open() { owes_nothing(subject, requirement, boat) }
+  claim result.requirement == requirement and result.subject == subject
+  claim is_judged(result, boat)
 
   is_met = is_satisfied(boat.papers, subject.identity, demands(requirement, subject, boat))
   Duty { requirement, subject, applies: applies(requirement, subject, boat), is_met }
@@ -60,6 +60,27 @@ pub fn demand(need: Need, subject: Subject, boat: Boat) -> Demand {
   Demand { document: need.document, limits }
 }
 
+pub spec fn covers(duties: [Duty], subject: Subject, requirements: [Requirement]) -> Bool {
+  every requirement in requirements {
+    if requirement.about == subject.identity.kind {
+      any duty in duties { duty.subject == subject and duty.requirement == requirement }
+    }
+  }
+}
+
+pub spec fn is_judged(duty: Duty, boat: Boat) -> Bool {
+  duty.requirement.about == duty.subject.identity.kind
+    and (duty.applies == :no) == is_waived(duty.requirement, duty.subject, boat)
+    and (duty.is_met == :yes) == has_an_alternative(duty.subject, duty.requirement, boat)
+}
+
+spec fn has_an_alternative(subject: Subject, requirement: Requirement, boat: Boat) -> Bool {
+  opaque
+  any alternative in demands(requirement, subject, boat) {
+    has_all(boat.papers, subject.identity, alternative)
+  }
+}
+
 spec fn is_demand_for(wanted: Demand, need: Need, subject: Subject, boat: Boat) -> Bool {
   wanted.document == need.document
     and wanted.limits.size == need.terms.size
@@ -73,7 +94,5 @@ spec fn is_demand_for(wanted: Demand, need: Need, subject: Subject, boat: Boat) 
 pub spec fn owes_nothing(subject: Subject, requirement: Requirement, boat: Boat) -> Bool {
   requirement.about != subject.identity.kind
     or is_waived(requirement, subject, boat)
-    or any alternative in demands(requirement, subject, boat) {
-      has_all(boat.papers, subject.identity, alternative)
-    }
+    or has_an_alternative(subject, requirement, boat)
 }

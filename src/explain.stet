@@ -4,11 +4,11 @@ import ./conditions { candidates, fires, passes_all }
 import ./duties { Duty, demand }
 import ./papers { Dates, Demand, Limit, Paper }
 import ./reply { Item, Part }
-import ./rules { Clause, Need, Rules }
+import ./rules { Clause, Need, Requirement, Rules }
 import ./values { day_text }
 
 pub fn explain(duty: Duty, rules: Rules, boat: Boat) -> Item {
-  claim is_about(result, duty)
+  claim is_about(result, duty.subject, duty.requirement)
 
   var details = grounds(duty, rules, boat)
   for choice, needs in duty.requirement.alternatives {
@@ -20,16 +20,14 @@ pub fn explain(duty: Duty, rules: Rules, boat: Boat) -> Item {
 
   Item {
     part: part_for(duty, boat),
-    headline: headline(duty),
+    headline: "{duty.subject.name}: {duty.requirement.name}",
     reason: duty.requirement.reason,
     details,
   }
 }
 
-fn headline(duty: Duty) -> Text { "{duty.subject.name}: {duty.requirement.name}" }
-
-pub spec fn is_about(item: Item, duty: Duty) -> Bool {
-  item.headline == headline(duty) and item.reason == duty.requirement.reason
+pub spec fn is_about(item: Item, subject: Subject, requirement: Requirement) -> Bool {
+  item.headline == "{subject.name}: {requirement.name}" and item.reason == requirement.reason
 }
 
 // For a duty that's open.

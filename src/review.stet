@@ -1,7 +1,7 @@
 // Checks one packet against the office's requirements.
 import ./boat { Boat, assemble }
 import ./compare { compare }
-import ./duties { Duty, list_duties, owes_nothing }
+import ./duties { Duty, covers, list_duties, owes_nothing }
 import ./explain { explain, is_about }
 import ./forms { File, Form, read_forms }
 import ./questions { ask_questions }
@@ -19,11 +19,24 @@ pub fn review(rules: Rules, files: [File]) -> Review {
     }
   }
 
-  // One reply has them all.
+  // One reply has them all: each requirement, for everyone aboard.
+  claim every subject in result.boat.subjects {
+    every requirement in rules.requirements {
+      owes_nothing(subject, requirement, result.boat)
+        or any item in result.items { is_about(item, subject, requirement) }
+    }
+  }
+
+  claim every subject in result.boat.subjects { covers(result.duties, subject, rules.requirements) }
   claim every duty in result.duties {
     if duty.is_open() {
-      any item in result.items { is_about(item, duty) }
+      any item in result.items { is_about(item, duty.subject, duty.requirement) }
     }
+  }
+
+  // Nothing is demanded that's waived, or already met.
+  claim every duty in result.duties {
+    duty.is_open() == not owes_nothing(duty.subject, duty.requirement, result.boat)
   }
 
   var items = List<Item>(), forms = List<Form>()
@@ -40,7 +53,7 @@ pub fn review(rules: Rules, files: [File]) -> Review {
 fn explain_open(duties: [Duty], rules: Rules, boat: Boat) -> List<Item> {
   claim every duty in duties {
     if duty.is_open() {
-      any item in result { is_about(item, duty) }
+      any item in result { is_about(item, duty.subject, duty.requirement) }
     }
   }
 
