@@ -18,8 +18,9 @@
 7. One reply lists everything that's wrong, with the reason for each item.
 
 ## Other rules that a user would notice
-- An answer that's empty, only punctuation, "unknown", "n/a", "tbd" or the like is a blank, unless
-  it's one of the question's choices. So is one that isn't in the question's format.
+- An answer or a name that's empty, only punctuation or symbols, "unknown", "(n/a)", "tbd" or the
+  like is a blank, unless it's one of the question's choices. So is an answer that isn't in the
+  question's format.
 - A blank on any form that was sent is raised, even on a form that wasn't needed. A question on a
   form that wasn't sent is raised only while a decision waits for it.
 - What may be owed, depending on an open question, is in the same reply, and keeps the boat from

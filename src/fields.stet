@@ -38,8 +38,15 @@ pub fn split_commas(text: Str) -> List<Text> {
 // These are what people type when they don't know, so none of them is an answer or a name.
 pub fn is_blank(typed: Str) -> Bool {
   key = key_of(typed)
-  key.chars.all(c => c is '?' | '-' | '_' | '.' | ' ' | '–' | '—')
-    or key is "unknown" | "not known" | "don't know" | "n/a" | "tba" | "tbc" | "tbd"
+  unicode.trim_where(key, c => is_filler(c)) is "" | "unknown" | "not known" | "don't know" | "n/a"
+    | "tba" | "tbc" | "tbd"
+}
+
+fn is_filler(c: Char) -> Bool {
+  c == ' '
+    or c.is_unsafe_to_print()
+    or unicode.is_punctuation_or_symbol(c)
+    or unicode.is_default_ignorable(c)
 }
 
 expect key_of("  ANN \t O’Lee ") == key_of("Ann O'Lee")
@@ -47,6 +54,14 @@ expect key_of("Jose\u{301}") == key_of("JOSÉ")
 expect key_of("José") != key_of("Jose")
 expect split_commas("dog,  sea  cat ,") == ["dog", "sea cat"]
 expect is_blank("") and is_blank("___") and is_blank("N/A") and not is_blank("no")
+
+test "marks alone aren't an answer, and don't make one of a word such as unknown" {
+  expect is_blank(each("***", "…", "/", "[ ]", "<>", "☐", "— ? —", "\u{200b}", "\u{0}"))
+  word = each("unknown", "Not known", "don’t know", "N/A", "TBA", "tbc", "tbd")
+  expect is_blank(word) and is_blank("{word}.") and is_blank("({word}?)")
+}
+
+expect ["0", "Na", "李", "(Rex)", "Unknown Pleasures"].all(typed => not is_blank(typed))
 
 test "lines keep their numbers, whichever system typed them" {
   expect read_lines("\u{feff}Form :  Crew   List\r\n\r\n# a comment\nhello\n  Time: 10:30\n: x")
