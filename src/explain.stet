@@ -120,13 +120,15 @@ fn need_lines(lead: Str, need: Need, duty: Duty, rules: Rules, boat: Boat) -> Li
 // Returns the date that rules a paper out, if one does.
 fn fault(dates: Dates, limit: Limit) -> Text? {
   if dates.meets(limit) != :no { return none }
-  if limit.term is :issued(_) {
-    return "was issued on {day_text(dates.issued else panic("only a known date rules one out"))}"
+  if limit.term is not :issued(_) {
+    if dates.expires is some(:on(last)) and limit.days.any(day => last < day) {
+      return "expires on {day_text(last)}"
+    }
+
+    if dates.first_day() is some(first) and limit.days.any(day => day < first) {
+      return "isn't valid until {day_text(first)}"
+    }
   }
 
-  if dates.expires is some(:on(last)) and limit.days.any(day => last < day) {
-    return "expires on {day_text(last)}"
-  }
-
-  "isn't valid until {day_text(dates.first_day() else panic("it hasn't expired, so it's early"))}"
+  "was issued on {day_text(dates.issued else panic("only a known date rules one out"))}"
 }

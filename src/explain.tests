@@ -64,6 +64,13 @@ test "an expired paper doesn't count, even where the office gave no dates" {
   ]
 }
 
+test "nor does one that's issued after the arrival, even if it's backdated" {
+  expect only_item("issued: 2027-02-02 / valid from: 2027-01-01 / {ann}").details[1..] == [
+    " and: crew list, in force on arrival (2027-02-01)",
+    "  The one in a:11 was issued on 2027-02-02.",
+  ]
+}
+
 const jab = """
   requirement: jab / for: person / reason: Fever. / send: vaccination
   when: country is Brazil / and: born is before arrival - 1 year / or when: pets is yes

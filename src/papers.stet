@@ -70,7 +70,8 @@ fn Dates.meets_on(self, term: Term, day: Day) -> Truth {
   match term {
     :valid => all_of([@has_begun(day), @lasts_until(day)])
     :not_lapsed => {
-      Truth.of(@has_begun(day) != :no and @lasts_until(day) != :no)
+      is_issued_later = @issued is some(issued) and day < issued
+      Truth.of(not is_issued_later and @has_begun(day) != :no and @lasts_until(day) != :no)
     }
     :issued(order) => if @issued is some(issued) {
       Truth.of(order.holds(issued, day))
@@ -143,7 +144,8 @@ spec fn is_right_on(dates: Dates, term: Term, day: Day) -> Bool {
     :valid => (dates.starts is not none or dates.issued is not none)
       and dates.expires is not none
       and not is_ruled_out(dates, day)
-    :not_lapsed => not is_ruled_out(dates, day)
+    :not_lapsed =>
+      not is_ruled_out(dates, day) and not (dates.issued is some(issued) and day < issued)
     :issued(:less) => dates.issued is some(issued) and issued < day
     :issued(:at_most) => dates.issued is some(issued) and issued <= day
     :issued(:at_least) => dates.issued is some(issued) and issued >= day

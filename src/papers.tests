@@ -47,6 +47,7 @@ test "a paper that needs no dates can still have lapsed" {
   expect Dates { starts: 51 }.meets(limit) == :no
   expect Dates { issued: 50 }.meets(limit) == :yes
   expect Dates { issued: 51 }.meets(limit) == :no
+  expect Dates { issued: 51, starts: 0 }.meets(limit) == :no
 }
 
 test "a paper with a date that can't be read doesn't count yet" {
