@@ -1,6 +1,6 @@
 // Puts the forms together into one picture of the boat: who's aboard, what's said of each, and
 // whose papers are whose.
-import ./forms { Answer, Entry, Form, values_of }
+import ./forms { Answer, Entry, Form, states, values_of }
 import ./papers { Day, Identity, Kind, Paper }
 import ./rules { DateRule, Rules }
 import ./values { Amount, Shift, is_shifted }
@@ -48,6 +48,8 @@ pub fn Boat.days(self, date: DateRule, subject: Subject) -> List<Day> {
 }
 
 pub fn assemble(rules: Rules, forms: [Form]) -> Boat {
+  claim are_papers_of(result.papers, forms, result.vessel.identity, rules)
+
   var vessel = find_vessel(rules, forms)
   own_forms = forms.filter(form => is_for(form, vessel))
   for form in own_forms {
@@ -82,6 +84,8 @@ fn find_vessel(rules: Rules, forms: [Form]) -> Subject {
 
 // A form that should name this vessel and doesn't is no evidence of anything.
 pub fn is_for(form: Form, vessel: Subject) -> Bool {
+  claim result == belongs(form, vessel.identity)
+
   entry = form.vessel() else return true
   entry.is_named() and entry.identity() == vessel.identity
 }
@@ -140,6 +144,18 @@ fn stand_in(kind: Kind) -> Subject {
 }
 
 fn papers_in(rules: Rules, form: Form) -> List<Paper> {
+  claim every paper in result {
+    any entry in form.entries {
+      is_holder(entry, form, rules) and is_paper_of(paper, entry, form)
+    }
+  }
+
+  claim every entry in form.entries {
+    if is_holder(entry, form, rules) {
+      any paper in result { is_paper_of(paper, entry, form) }
+    }
+  }
+
   kinds = rules.document(form.document).names
   dates = form.dates()
   form.entries.filter(entry => entry.is_named() and kinds.has(entry.kind)).map(entry => Paper {
@@ -174,4 +190,42 @@ spec fn follow_from(days: [Day], answers: [Answer], question: Text, shift: Shift
 
 spec fn leads_to(answer: Answer, shift: Shift, day: Day) -> Bool {
   answer.value is some(:date(start)) and is_shifted(start, shift, day)
+}
+
+// The form names this vessel, or isn't of a sort that names one.
+pub spec fn belongs(form: Form, vessel: Identity) -> Bool {
+  if form.entries.size > 0 and form.entries[0].kind == :vessel {
+    form.entries[0].name != "" and form.entries[0].identity() == vessel
+  } else {
+    true
+  }
+}
+
+// There's a paper for each name on each of this vessel's forms, and there are no others.
+pub spec fn are_papers_of(papers: [Paper], forms: [Form], vessel: Identity, rules: Rules) -> Bool {
+  (every paper in papers {
+    any form in forms {
+      belongs(form, vessel) and any entry in form.entries {
+        is_holder(entry, form, rules) and is_paper_of(paper, entry, form)
+      }
+    }
+  })
+    and every form in forms {
+      every entry in form.entries {
+        if belongs(form, vessel) and is_holder(entry, form, rules) {
+          any paper in papers { is_paper_of(paper, entry, form) }
+        }
+      }
+    }
+}
+
+// Being on a list doesn't make it one's paper.
+spec fn is_holder(entry: Entry, form: Form, rules: Rules) -> Bool {
+  entry.name != ""
+    and rules.documents.get(form.document) is some(document)
+    and document.names.has(entry.kind)
+}
+
+spec fn is_paper_of(paper: Paper, entry: Entry, form: Form) -> Bool {
+  paper.holder == entry.identity() and paper.document == form.document and states(form, paper.dates)
 }

@@ -50,6 +50,8 @@ pub fn values_of(answers: [Answer], question: Str) -> List<Value> {
 }
 
 pub fn Form.dates(self) -> Dates {
+  claim states(self, result)
+
   var dates = Dates { is_unclear: @date_lines.any(line => line.value is none) }
   for field in DateField.all {
     match (field, values_of(@date_lines, field.label)) {
@@ -63,6 +65,32 @@ pub fn Form.dates(self) -> Dates {
   }
 
   dates
+}
+
+// Each date comes from a line with its label, and each such line is heeded or makes them unclear.
+pub spec fn states(form: Form, dates: Dates) -> Bool {
+  opaque
+  states_field(form, dates, :issued)
+    and states_field(form, dates, :starts)
+    and states_field(form, dates, :expires)
+}
+
+spec fn states_field(form: Form, dates: Dates, field: DateField) -> Bool {
+  stated = value_of(dates, field)
+  (stated is none
+      or any line in form.date_lines { line.question == field.label and line.value == stated })
+    and (dates.is_unclear or every line in form.date_lines {
+      if line.question == field.label { line.value is not none and line.value == stated }
+    })
+}
+
+spec fn value_of(dates: Dates, field: DateField) -> Value? {
+  match (field, dates.issued, dates.starts, dates.expires) {
+    (:issued, some(day), _, _) | (:starts, _, some(day), _) | (:expires, _, _, some(:on(day))) =>
+      :date(day)
+    (:expires, _, _, some(:lifelong)) => :word("never")
+    else => none
+  }
 }
 
 pub fn read_forms(rules: Rules, file: File, edit items: List<Item>) -> List<Form> {
