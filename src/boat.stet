@@ -16,13 +16,15 @@ pub data Subject {
 }
 
 // The boat's list of one kind.
-pub data Roll {
-  kind: Kind,
-  entries: List<Entry>,
-  head_counts: List<Answer>,
-  denials: List<Text>,  // The places that say "none".
-  is_given: Bool,       // The skipper has listed some, or has said that there are none.
+pub type Roll {
+  pub readonly kind: Kind,
+  pub readonly entries: List<Entry>,
+  pub readonly head_counts: List<Answer>,
+  pub readonly denials: List<Text>,  // The places that say "none".
+  pub readonly is_given: Bool,  // The skipper has listed some, or has said that there are none.
 }
+  claim every entry in @entries { entry.kind == @kind }
+  claim @is_given or @entries.is_empty()
 
 pub data Boat {
   vessel: Subject,
@@ -48,29 +50,22 @@ pub fn Boat.days(self, date: DateRule, subject: Subject) -> List<Day> {
 }
 
 pub fn assemble(rules: Rules, forms: [Form]) -> Boat {
-  claim are_papers_of(result.papers, forms, result.vessel.identity, rules)
+  claim are_papers_of(result.papers, own_forms(forms, result.vessel.identity), rules)
+  claim has_everyone(result, own_forms(forms, result.vessel.identity), rules)
 
   var vessel = find_vessel(rules, forms)
-  own_forms = forms.filter(form => is_for(form, vessel))
-  for form in own_forms {
-    if form.vessel() is some(entry) { vessel.answers.extend(entry.answers) }
-  }
-
-  var subjects: List<Subject> = [vessel], rolls = List<Roll>()
-  for kind in Kind.all {
-    if rules.list_of(kind) is not some(document) { continue }
-    lists = own_forms.filter(form => form.document == document)
-    roll = read_roll(rules, kind, lists, vessel)
-    subjects.append(members(roll, own_forms))
-    if not roll.is_given or roll.is_short() { subjects.push(stand_in(kind)) }
-    rolls.push(roll)
-  }
-
-  Boat { vessel, subjects, rolls, papers: own_forms.flat_map(form => papers_in(rules, form)) }
+  own = forms.filter(form => is_for(form, vessel))
+  prove own == own_forms(forms, vessel.identity)
+  vessel.answers = answers_about(vessel.identity, own)
+  rolls = read_rolls(rules, own, vessel)
+  subjects = list_subjects(vessel, rolls, own)
+  Boat { vessel, subjects, rolls, papers: list_papers(rules, own) }
 }
 
 // If the forms name several vessels, the document that the office declares first decides.
 fn find_vessel(rules: Rules, forms: [Form]) -> Subject {
+  claim result.identity.kind == :vessel and not result.is_stand_in
+
   for document, _ in rules.documents {
     for form in forms {
       if form.document == document and form.vessel() is some(entry) and entry.is_named() {
@@ -90,19 +85,64 @@ pub fn is_for(form: Form, vessel: Subject) -> Bool {
   entry.is_named() and entry.identity() == vessel.identity
 }
 
-fn read_roll(rules: Rules, kind: Kind, lists: [Form], vessel: Subject) -> Roll {
+fn answers_about(identity: Identity, forms: [Form]) -> List<Answer> {
+  claim are_answers_of(result, identity, forms)
+
+  forms
+    .flat_map(form => form.entries.filter(entry => entry.identity() == identity))
+    .flat_map(entry => entry.answers)
+}
+
+fn read_rolls(rules: Rules, forms: [Form], vessel: Subject) -> List<Roll> {
+  claim every kind: Kind {
+    if rules.list_of(kind) is not none {
+      any roll in result { roll.kind == kind }
+    }
+  }
+
+  claim every roll in result { is_roll_of(roll, forms, vessel, rules) }
+
+  Kind.all
+    .filter(kind => rules.list_of(kind) is not none)
+    .map(kind => read_roll(rules, kind, forms, vessel))
+}
+
+fn read_roll(rules: Rules, kind: Kind, forms: [Form], vessel: Subject) -> Roll {
+  claim result.kind == kind and is_roll_of(result, forms, vessel, rules)
+
+  document = rules.list_of(kind)
+  lists = forms.filter(form => form.document == document)
   entries = lists.flat_map(form => form.entries.filter(entry => entry.kind == kind))
   head_counts = vessel.answers.filter(answer => {
     answer.value is not none and rules.question(answer.question).counts == kind
   })
 
-  denials = lists.flat_map(form => form.denials.filter(each => each.0 == kind)).map(each => each.1)
+  denials = denials_of(kind, lists)
   is_said_empty =
     denials.size > 0 or (head_counts.size > 0 and head_counts.all(count => fewest(count) == 0))
 
   // No boat sails itself, so an empty list of people is one that's still to be given.
   is_given = entries.size > 0 or (is_said_empty and kind != :person)
   Roll { kind, entries, head_counts, denials, is_given }
+}
+
+fn denials_of(kind: Kind, forms: [Form]) -> List<Text> {
+  claim (result.size > 0) == any form in forms {
+    any denial in form.denials { denial.0 == kind }
+  }
+
+  found = forms.flat_map(form => form.denials.filter(each => each.0 == kind))
+  prove every form in forms {
+    every denial in form.denials {
+      if denial.0 == kind { found.has(denial) }
+    }
+  }
+
+  prove if found.size > 0 {
+    any form in forms { form.denials.has(found[0]) and found[0].0 == kind }
+  }
+
+  found.map(each => each.1)
 }
 
 // Returns how many there are at least, by this head count.
@@ -121,26 +161,87 @@ fn Roll.is_short(self) -> Bool {
   @entries.any(entry => not entry.is_named()) or @head_counts.any(count => fewest(count) > @size())
 }
 
+fn list_subjects(vessel: Subject, rolls: [Roll], forms: [Form]) -> List<Subject> {
+  proved require has_own_answers(vessel, forms)
+
+  claim result.has(vessel)
+  claim every subject in result { has_own_answers(subject, forms) }
+  claim every roll in rolls { leaves_nobody_out(result, roll) }
+
+  var subjects: List<Subject> = [vessel]
+  for at, roll in rolls {
+    invariant subjects.has(vessel)
+    invariant every subject in subjects { has_own_answers(subject, forms) }
+    invariant every done in rolls[..at] { leaves_nobody_out(subjects, done) }
+
+    subjects.append(members(roll, forms))
+    if not roll.is_given or roll.is_short() { subjects.push(stand_in(roll.kind)) }
+  }
+
+  subjects
+}
+
 // Until the list is given, everyone whom a form names is checked, which may save a second reply.
 fn members(roll: Roll, forms: [Form]) -> List<Subject> {
+  claim every subject in result {
+    not subject.is_stand_in and are_answers_of(subject.answers, subject.identity, forms)
+  }
+
+  claim every entry in roll.entries {
+    if entry.name != "" {
+      any subject in result { subject.identity == entry.identity() }
+    }
+  }
+
   mentions = forms.flat_map(form => form.entries.filter(entry => entry.kind == roll.kind))
+  listed = if roll.is_given { roll.entries[..] } else { mentions[..] }
   var found = Map<Identity, Subject>()
-  for entry in if roll.is_given { roll.entries } else { mentions } {
+  for at, entry in listed {
+    invariant every identity, member in found {
+      member.identity == identity
+        and identity.kind == roll.kind
+        and not member.is_stand_in
+        and member.answers.size == 0
+    }
+
+    invariant every done in listed[..at] {
+      if done.name != "" { found.has(done.identity()) }
+    }
+
     if not entry.is_named() { continue }
     identity = entry.identity()
     if not found.has(identity) { found[identity] = Subject { identity, name: entry.name } }
   }
 
-  for entry in mentions {
+  for at, entry in mentions {
+    invariant every identity, member in found {
+      member.identity == identity and identity.kind == roll.kind and not member.is_stand_in
+    }
+
+    invariant every done in listed {
+      if done.name != "" { found.has(done.identity()) }
+    }
+
+    invariant every identity, member in found {
+      are_answers_in(member.answers, identity, mentions[..at])
+    }
+
     if edit found.get(entry.identity()) is some(member) { member.answers.extend(entry.answers) }
   }
 
+  proof only_own_kind_matters(mentions, roll.kind, forms, found.values())
   found.values()
 }
 
 fn stand_in(kind: Kind) -> Subject {
   name = "Any {kind.name} not yet listed"
   Subject { identity: Identity { kind, key: "" }, name, is_stand_in: true }
+}
+
+fn list_papers(rules: Rules, forms: [Form]) -> List<Paper> {
+  claim are_papers_of(result, forms, rules)
+
+  forms.flat_map(form => papers_in(rules, form))
 }
 
 fn papers_in(rules: Rules, form: Form) -> List<Paper> {
@@ -201,18 +302,19 @@ pub spec fn belongs(form: Form, vessel: Identity) -> Bool {
   }
 }
 
-// There's a paper for each name on each of this vessel's forms, and there are no others.
-pub spec fn are_papers_of(papers: [Paper], forms: [Form], vessel: Identity, rules: Rules) -> Bool {
+// There's a paper for each name on each form, and there are no others.
+pub spec fn are_papers_of(papers: [Paper], forms: [Form], rules: Rules) -> Bool {
+  opaque
   (every paper in papers {
     any form in forms {
-      belongs(form, vessel) and any entry in form.entries {
+      any entry in form.entries {
         is_holder(entry, form, rules) and is_paper_of(paper, entry, form)
       }
     }
   })
     and every form in forms {
       every entry in form.entries {
-        if belongs(form, vessel) and is_holder(entry, form, rules) {
+        if is_holder(entry, form, rules) {
           any paper in papers { is_paper_of(paper, entry, form) }
         }
       }
@@ -228,4 +330,125 @@ spec fn is_holder(entry: Entry, form: Form, rules: Rules) -> Bool {
 
 spec fn is_paper_of(paper: Paper, entry: Entry, form: Form) -> Bool {
   paper.holder == entry.identity() and paper.document == form.document and states(form, paper.dates)
+}
+
+pub spec fn own_forms(forms: [Form], vessel: Identity) -> [Form] {
+  forms.filter(form => belongs(form, vessel))
+}
+
+// The vessel and everyone on each list are checked, each by their own answers.
+pub spec fn has_everyone(boat: Boat, forms: [Form], rules: Rules) -> Bool {
+  boat.vessel.identity.kind == :vessel
+    and not boat.vessel.is_stand_in
+    and boat.subjects.has(boat.vessel)
+    and (every subject in boat.subjects { has_own_answers(subject, forms) })
+    and (every kind: Kind {
+      if rules.list_of(kind) is not none {
+        any roll in boat.rolls { roll.kind == kind }
+      }
+    })
+    and every roll in boat.rolls {
+      is_roll_of(roll, forms, boat.vessel, rules) and leaves_nobody_out(boat.subjects, roll)
+    }
+}
+
+spec fn has_own_answers(subject: Subject, forms: [Form]) -> Bool {
+  if subject.is_stand_in {
+    subject.answers.size == 0
+  } else {
+    are_answers_of(subject.answers, subject.identity, forms)
+  }
+}
+
+// Nobody is given another's answer, and none of their own is lost.
+spec fn are_answers_of(answers: [Answer], identity: Identity, forms: [Form]) -> Bool {
+  opaque
+  (every answer in answers {
+    any form in forms {
+      any entry in form.entries { entry.identity() == identity and entry.answers.has(answer) }
+    }
+  })
+    and every form in forms {
+      every entry in form.entries {
+        if entry.kind == identity.kind and entry.identity() == identity {
+          every answer in entry.answers { answers.has(answer) }
+        }
+      }
+    }
+}
+
+// It has every page of the list, and every head count. If it's empty, it's given only if the
+// skipper wrote "none", or if there's a head count and none of them says that there are some.
+spec fn is_roll_of(roll: Roll, forms: [Form], vessel: Subject, rules: Rules) -> Bool {
+  opaque
+  pages = forms.filter(form => form.document == rules.list_of(roll.kind))
+  is_said_empty = roll.denials.size > 0
+    or (roll.head_counts.size > 0 and every count in roll.head_counts { says_none(count) })
+  roll.entries == pages.flat_map(form => form.entries.filter(entry => entry.kind == roll.kind))
+    and (roll.denials.size > 0) == (any form in pages {
+      any denial in form.denials { denial.0 == roll.kind }
+    })
+    and roll.head_counts == vessel.answers.filter(
+      answer => answer.value is not none
+        and rules.questions.get(answer.question)?.counts == roll.kind
+    )
+    and roll.is_given == (roll.entries.size > 0 or (is_said_empty and roll.kind != :person))
+}
+
+spec fn says_none(count: Answer) -> Bool {
+  count.value is some(:word("no")) or (count.value is some(:number(amount)) and amount.units == 0)
+}
+
+// Everyone on the list is checked, and so is a stand-in unless the list is known to be whole.
+spec fn leaves_nobody_out(subjects: [Subject], roll: Roll) -> Bool {
+  (every entry in roll.entries {
+    if entry.name != "" {
+      any subject in subjects {
+        subject.identity == entry.identity() and not subject.is_stand_in
+      }
+    }
+  })
+    and (is_whole(roll)
+      or any subject in subjects { subject.identity.kind == roll.kind and subject.is_stand_in })
+}
+
+spec fn is_whole(roll: Roll) -> Bool {
+  roll.is_given
+    and (every entry in roll.entries { entry.name != "" })
+    and every count in roll.head_counts {
+      match count.value {
+        some(:number(amount)) => amount.units <= 10_000 * roll.entries.size
+        some(:word("yes")) => roll.entries.size > 0
+        else => true
+      }
+    }
+}
+
+spec fn are_answers_in(answers: [Answer], identity: Identity, entries: [Entry]) -> Bool {
+  (every answer in answers {
+    any entry in entries { entry.identity() == identity and entry.answers.has(answer) }
+  })
+    and every entry in entries {
+      if entry.identity() == identity {
+        every answer in entry.answers { answers.has(answer) }
+      }
+    }
+}
+
+proof fn only_own_kind_matters(mentions: [Entry], kind: Kind, forms: [Form], subjects: [Subject]) {
+  require every entry in mentions {
+    any form in forms { form.entries.has(entry) }
+  }
+
+  require every form in forms {
+    every entry in form.entries {
+      if entry.kind == kind { mentions.has(entry) }
+    }
+  }
+
+  require every subject in subjects {
+    subject.identity.kind == kind and are_answers_in(subject.answers, subject.identity, mentions)
+  }
+
+  claim every subject in subjects { are_answers_of(subject.answers, subject.identity, forms) }
 }

@@ -1,12 +1,17 @@
 import ./forms { read_forms }
-import ./office { file, office }
+import ./office { file, office, tally }
 import ./reply { Item }
 
 fn boat_of(lines: Str) -> Boat {
+  rules = office(tally)
   var items = List<Item>()
-  forms = read_forms(office(), file("a", lines), edit items)
+  forms = read_forms(rules, file("a", lines), edit items)
   expect items == []
-  assemble(office(), forms)
+  assemble(rules, forms)
+}
+
+fn is_given(lines: Str, kind: Kind) -> Bool {
+  boat_of(lines).rolls.any(roll => roll.kind == kind and roll.is_given)
 }
 
 fn names(lines: Str, kind: Kind) -> List<Text> {
@@ -55,4 +60,27 @@ test "a form is a paper of each one that it names, but not of those that it list
   boat = boat_of("{crew} / person: Ann / form: vaccination / person: ANN / person: Bo / person:")
   expect boat.papers.map(paper => "{paper.document} {paper.holder.key}")
     == ["crew list wren", "vaccination ann", "vaccination bo"]
+}
+
+test "a list is empty only if every head count says so" {
+  one = each("pets: no", "animals: 0")
+  other = each("pets: yes", "animals: 2")
+  lines = each("{one} / {other}", "{other} / {one}")
+  expect not is_given("{notice} / {lines}", :animal)
+  expect is_given("{notice} / {one} / pets: no / animals: 0", :animal)
+}
+
+test "a head count says nothing of another kind's list" {
+  expect not is_given("{notice} / pets: no", :port)
+  expect not is_given("{notice} / people aboard: 0 / port: none", :animal)
+}
+
+test "each one's answers are gathered from every form, and a namesake's aren't" {
+  pets = "form: pet list / vessel: Wren / animal: Ann / species: cat"
+  passports = "form: passport / person: Bo / born: 1990-01-01 / person: ANN / born: 1980-01-02"
+  boat = boat_of("{crew} / person: Ann / born: 1980-01-01 / person: Bo / {pets} / {passports}")
+  expect boat.subjects
+      .filter(each => not each.is_stand_in)
+      .map(each => each.answers.map(answer => answer.typed).join(" "))
+    == ["", "1980-01-01 1980-01-02", "1990-01-01", "cat"]
 }

@@ -85,6 +85,12 @@ pub const office_text = """
     and: letter
   """
 
+// More requirements, which give the office a second head count of animals.
+pub const tally = """
+  question: animals / about: vessel / answer: number / counts: animal / ask: How many animals?
+  document: tally / names: vessel / asks: animals
+  """
+
 // `extra` is added to the office's requirements.
 pub fn office(extra: Str = "") -> Rules {
   read_rules(office_text + "\n" + extra.replace(" / ", "\n")) catch e { panic("{e.message}") }
