@@ -6,7 +6,7 @@ import ./fields { key_of }
 import ./papers { Identity }
 import ./reply { Item }
 import ./rules { DateField, Rules }
-import ./values { day_text }
+import ./values { Amount, day_text }
 
 pub fn compare(rules: Rules, forms: [Form], boat: Boat) -> List<Item> {
   known = Set.of(boat.subjects.map(subject => subject.identity))
@@ -97,19 +97,35 @@ fn repeats(roll: Roll) -> List<Item> {
   items
 }
 
-fn is_wrong_count(count: Answer, roll: Roll) -> Bool {
-  if count.value is some(:word("yes")) {
-    roll.entries.is_empty()
-  } else {
-    fewest(count) != roll.size()
-  }
+fn is_wrong_count(count: Answer, size: Amount) -> Bool {
+  if count.value is some(:word("yes")) { size == 0 } else { fewest(count) != size }
+}
+
+fn quote_count(count: Answer, rules: Rules) -> Text {
+  "{count.place} says {rules.question(count.question).name}: {count.typed}."
+}
+
+// With no list to check them by, the head counts still have to agree with each other. Two answers
+// to one question are left to `conflicts`.
+fn rival_counts(roll: Roll, rules: Rules) -> List<Item> {
+  counts = roll.head_counts
+  are_at_odds = counts.any(exact => {
+    exact.value is not some(:word("yes"))
+      and counts.any(
+        other => other.question != exact.question and is_wrong_count(other, fewest(exact))
+      )
+  })
+
+  if not are_at_odds { return [] }
+  details = counts.map(count => quote_count(count, rules))
+  [inconsistent("The counts of {roll.kind.plural} differ", "Only one can be right.", details)]
 }
 
 fn wrong_counts(roll: Roll, rules: Rules) -> List<Item> {
-  if not roll.is_given { return [] }  // The list is asked for instead.
+  if not roll.is_given { return rival_counts(roll, rules) }
   var claims = roll.head_counts
-    .filter(count => is_wrong_count(count, roll))
-    .map(count => "{count.place} says {rules.question(count.question).name}: {count.typed}.")
+    .filter(count => is_wrong_count(count, roll.size()))
+    .map(count => quote_count(count, rules))
   if roll.entries.size > 0 {
     claims += roll.denials.map(place => "{place} says {roll.kind.name}: none.")
   }

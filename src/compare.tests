@@ -1,10 +1,10 @@
-import ./office { ann, crew, items_for, notice }
+import ./office { ann, crew, items_for, notice, tally }
 
 const packet = "{notice} / {crew} / {ann}"
 
 // Returns the headline and details of each inconsistency.
-fn found(lines: Str) -> List<Text> {
-  items = items_for(lines).filter(item => item.part == :inconsistent)
+fn found(lines: Str, extra_rules: Str = "") -> List<Text> {
+  items = items_for(lines, extra_rules).filter(item => item.part == :inconsistent)
   items.map(item => ([item.headline] + item.details).join(" | "))
 }
 
@@ -86,4 +86,17 @@ test "so does a yes, a no or a none" {
   expect found("{with_pets} / {pets}: none / animal: Rex")
     == ["{start} | a:21 says animal: none. | The pet list has 1: Rex."]
   expect found("{with_pets} / {pets}: Rex / animal: Tom") == []
+}
+
+test "head counts have to agree with each other, before there's any list" {
+  (pets, animals) = each(("no", "2"), ("yes", "0"))
+  lines = "{packet.replace("pets: no", "pets: {pets}")} / form: tally / vessel: Wren / animals:"
+  expect found("{lines} {animals}", tally)
+    == ["The counts of animals differ | a:6 says pets: {pets}. | a:21 says animals: {animals}."]
+  expect found("{lines} {if pets == "yes" { 2 } else { 0 }}", tally) == []
+}
+
+test "one head count that's given two ways is raised once" {
+  expect found("{notice} / pets: yes / {crew} / {ann}")
+    == [`Wren: the answers for "pets" differ | a:6 says no. | a:11 says yes.`]
 }
