@@ -1,26 +1,77 @@
 // Compares names, dates, head counts and other answers across the forms.
-import ./boat { Boat, Roll, Subject, fewest, is_for }
-import ./conditions { passes }
+import ./boat { Boat, Roll, Subject, belongs, fewest, is_for }
+import ./conditions { is_refuted, passes }
 import ./forms { Answer, Form, values_of }
 import ./fields { key_of }
 import ./papers { Identity }
-import ./reply { Item }
+import ./reply { Item, Topic, is_raised }
 import ./rules { DateField, Rules }
 import ./values { Amount, day_text }
 
 pub fn compare(rules: Rules, forms: [Form], boat: Boat) -> List<Item> {
-  known = Set.of(boat.subjects.map(subject => subject.identity))
-  forms.flat_map(form => wrong_names(form, known, rules, boat) + wrong_dates(form, rules))
-    + boat.rolls.flat_map(
-      roll => repeats(roll) + wrong_counts(roll, rules) + unlisted(roll, rules, boat)
-    )
-    + boat.subjects.flat_map(
-      subject => conflicts(subject, rules) + out_of_bounds(subject, rules, boat)
-    )
+  claim raises_disagreements(result, forms, boat, rules)
+
+  check_forms(rules, forms, boat) + check_rolls(rules, boat) + check_subjects(rules, boat)
 }
 
-fn inconsistent(headline: Str, reason: Str, take details: List<Text>) -> Item {
-  Item { part: :inconsistent, headline, reason, details }
+fn check_forms(rules: Rules, forms: [Form], boat: Boat) -> List<Item> {
+  claim every form in forms {
+    raises_names(result, form, boat) and raises_dates(result, form)
+  }
+
+  known = Set.of(boat.subjects.map(subject => subject.identity))
+  var items = List<Item>()
+  for at, form in forms {
+    invariant every done in forms[..at] {
+      raises_names(items, done, boat) and raises_dates(items, done)
+    }
+
+    items += wrong_names(form, known, rules, boat) + wrong_dates(form, rules)
+  }
+
+  items
+}
+
+fn check_rolls(rules: Rules, boat: Boat) -> List<Item> {
+  claim every roll in boat.rolls {
+    raises_repeats(result, roll)
+      and raises_counts(result, roll)
+      and raises_unlisted(result, roll, boat, rules)
+  }
+
+  var items = List<Item>()
+  for at, roll in boat.rolls {
+    invariant every done in boat.rolls[..at] {
+      raises_repeats(items, done)
+        and raises_counts(items, done)
+        and raises_unlisted(items, done, boat, rules)
+    }
+
+    items += repeats(roll) + wrong_counts(roll, rules) + unlisted(roll, rules, boat)
+  }
+
+  items
+}
+
+fn check_subjects(rules: Rules, boat: Boat) -> List<Item> {
+  claim every subject in boat.subjects {
+    raises_conflicts(result, subject, rules) and raises_bounds(result, subject, rules, boat)
+  }
+
+  var items = List<Item>()
+  for at, subject in boat.subjects {
+    invariant every done in boat.subjects[..at] {
+      raises_conflicts(items, done, rules) and raises_bounds(items, done, rules, boat)
+    }
+
+    items += conflicts(subject, rules) + out_of_bounds(subject, rules, boat)
+  }
+
+  items
+}
+
+fn inconsistent(topic: Topic, headline: Str, reason: Str, take details: List<Text>) -> Item {
+  Item { part: :inconsistent, topic, headline, reason, details }
 }
 
 // Quotes each clear answer to the question, and says where it is.
@@ -31,11 +82,18 @@ fn quotes(answers: [Answer], question: Str) -> List<Text> {
 }
 
 fn wrong_names(form: Form, known: Set<Identity>, rules: Rules, boat: Boat) -> List<Item> {
+  proved require every identity in known {
+    any subject in boat.subjects { subject.identity == identity }
+  }
+
+  claim raises_names(result, form, boat)
+
   document = rules.document(form.document).name
   if form.vessel() is some(vessel) and not is_for(form, boat.vessel) {
     if not vessel.is_named() { return [] }  // That's raised as a question.
     return [
       inconsistent(
+        :name(vessel.place, :vessel),
         "The {document} in {vessel.place} is for {vessel.name}, and not {boat.vessel.name}",
         "A form counts only for the vessel that it names, so this one wasn't used.",
         ["Correct the name, or withdraw the form."],
@@ -47,6 +105,7 @@ fn wrong_names(form: Form, known: Set<Identity>, rules: Rules, boat: Boat) -> Li
   strangers.map(entry => {
     list = rules.list_name(entry.kind)
     inconsistent(
+      :name(entry.place, entry.kind),
       "The {document} in {entry.place} names {entry.name}, who isn't on the {list}",
       "A form counts only for the {entry.kind.name} that it names, spelled as on the {list}.",
       ["Correct the name, add it to the {list}, or withdraw the form."],
@@ -55,13 +114,20 @@ fn wrong_names(form: Form, known: Set<Identity>, rules: Rules, boat: Boat) -> Li
 }
 
 fn wrong_dates(form: Form, rules: Rules) -> List<Item> {
+  claim raises_dates(result, form)
+
   name = "The {rules.document(form.document).name} in {form.place}"
   var items = List<Item>()
   for field in DateField.all {
     if values_of(form.date_lines, field.label).size > 1 {
       headline = "{name} gives different dates for \"{field.label}\""
       items.push(
-        inconsistent(headline, "Only one can be right.", quotes(form.date_lines, field.label))
+        inconsistent(
+          :date(form.place, field),
+          headline,
+          "Only one can be right.",
+          quotes(form.date_lines, field.label),
+        )
       )
     }
   }
@@ -71,7 +137,12 @@ fn wrong_dates(form: Form, rules: Rules) -> List<Item> {
       and [dates.issued, dates.starts].any(first => first is some(day) and day > last) {
     details = form.date_lines.map(line => "{line.place} says {line.question}: {line.typed}.")
     items.push(
-      inconsistent("{name} expires before it begins", "One of its dates is wrong.", details)
+      inconsistent(
+        :span(form.place),
+        "{name} expires before it begins",
+        "One of its dates is wrong.",
+        details,
+      )
     )
   }
 
@@ -79,13 +150,20 @@ fn wrong_dates(form: Form, rules: Rules) -> List<Item> {
 }
 
 fn repeats(roll: Roll) -> List<Item> {
+  claim raises_repeats(result, roll)
+
   var items = List<Item>()
-  for _, same in roll.entries
-      .filter(entry => entry.is_named())
-      .group_by(entry => entry.identity()) {
+  named = roll.entries.filter(entry => entry.is_named())
+  groups = named.group_by(entry => entry.identity())
+  for identity, same in groups {
+    invariant every done, group in groups {
+      if not _rest.has(done) and group.size > 1 { is_inconsistent(items, :repeat(done)) }
+    }
+
     if same.size == 1 { continue }
     items.push(
       inconsistent(
+        :repeat(identity),
         "{same[0].name} is listed {same.size} times",
         "Papers go by name, and one paper can't count for two.",
         same.map(entry => "It's in {entry.place}.")
@@ -108,6 +186,8 @@ fn quote_count(count: Answer, rules: Rules) -> Text {
 // With no list to check them by, the head counts still have to agree with each other. Two answers
 // to one question are left to `conflicts`.
 fn rival_counts(roll: Roll, rules: Rules) -> List<Item> {
+  claim if have_rivals(roll.head_counts) { is_inconsistent(result, :list(roll.kind)) }
+
   counts = roll.head_counts
   are_at_odds = counts.any(exact => {
     exact.value is not some(:word("yes"))
@@ -118,10 +198,19 @@ fn rival_counts(roll: Roll, rules: Rules) -> List<Item> {
 
   if not are_at_odds { return [] }
   details = counts.map(count => quote_count(count, rules))
-  [inconsistent("The counts of {roll.kind.plural} differ", "Only one can be right.", details)]
+  [
+    inconsistent(
+      :list(roll.kind),
+      "The counts of {roll.kind.plural} differ",
+      "Only one can be right.",
+      details,
+    ),
+  ]
 }
 
 fn wrong_counts(roll: Roll, rules: Rules) -> List<Item> {
+  claim raises_counts(result, roll)
+
   if not roll.is_given { return rival_counts(roll, rules) }
   var claims = roll.head_counts
     .filter(count => is_wrong_count(count, roll.size()))
@@ -137,6 +226,7 @@ fn wrong_counts(roll: Roll, rules: Rules) -> List<Item> {
   listed = if names.is_empty() { "none" } else { "{names.size}: {names.join(", ")}" }
   [
     inconsistent(
+      :list(roll.kind),
       "The count of {roll.kind.plural} doesn't match the {list}",
       "Each one that's counted has to be listed, and each one that's listed has to be counted.",
       claims + ["The {list} has {listed}."],
@@ -146,6 +236,8 @@ fn wrong_counts(roll: Roll, rules: Rules) -> List<Item> {
 
 // Finds answers, such as the skipper's name, that should be on this list and aren't.
 fn unlisted(roll: Roll, rules: Rules, boat: Boat) -> List<Item> {
+  claim raises_unlisted(result, roll, boat, rules)
+
   if not roll.is_given { return [] }
   names = Set.of(roll.entries.map(entry => key_of(entry.name)))
   var items = List<Item>()
@@ -158,6 +250,7 @@ fn unlisted(roll: Roll, rules: Rules, boat: Boat) -> List<Item> {
         list = rules.list_name(roll.kind)
         items.push(
           inconsistent(
+            :reference(answer.place),
             "{subject.name}: \"{question.name}\" is {answer.typed}, but the {list} has no such {roll.kind.name}",
             "A name has to be the same on every form.",
             ["Correct it in {answer.place}, or on the {list}."],
@@ -171,11 +264,20 @@ fn unlisted(roll: Roll, rules: Rules, boat: Boat) -> List<Item> {
 }
 
 fn conflicts(subject: Subject, rules: Rules) -> List<Item> {
+  claim raises_conflicts(result, subject, rules)
+
   var items = List<Item>()
   for key, question in rules.questions {
     if values_of(subject.answers, key).size > 1 {
       headline = "{subject.name}: the answers for \"{question.name}\" differ"
-      items.push(inconsistent(headline, "Only one can be right.", quotes(subject.answers, key)))
+      items.push(
+        inconsistent(
+          :answer(subject.identity, key),
+          headline,
+          "Only one can be right.",
+          quotes(subject.answers, key),
+        )
+      )
     }
   }
 
@@ -183,6 +285,8 @@ fn conflicts(subject: Subject, rules: Rules) -> List<Item> {
 }
 
 fn out_of_bounds(subject: Subject, rules: Rules, boat: Boat) -> List<Item> {
+  claim raises_bounds(result, subject, rules, boat)
+
   var items = List<Item>()
   for key, question in rules.questions {
     for bound in question.bounds {
@@ -194,9 +298,143 @@ fn out_of_bounds(subject: Subject, rules: Rules, boat: Boat) -> List<Item> {
       }
 
       headline = "{subject.name}: \"{question.name}\" can't be right"
-      items.push(inconsistent(headline, "It must be {bound.text}.", details))
+      items.push(
+        inconsistent(
+          :bound(subject.identity, key, bound.text),
+          headline,
+          "It must be {bound.text}.",
+          details,
+        )
+      )
     }
   }
 
   items
+}
+
+// The rest of this file states the rules for the claims.
+
+pub spec fn raises_disagreements(items: [Item], forms: [Form], boat: Boat, rules: Rules) -> Bool {
+  (every form in forms {
+    raises_names(items, form, boat) and raises_dates(items, form)
+  })
+    and (every roll in boat.rolls {
+      raises_repeats(items, roll)
+        and raises_counts(items, roll)
+        and raises_unlisted(items, roll, boat, rules)
+    })
+    and every subject in boat.subjects {
+      raises_conflicts(items, subject, rules) and raises_bounds(items, subject, rules, boat)
+    }
+}
+
+spec fn is_inconsistent(items: [Item], topic: Topic) -> Bool {
+  is_raised(items, :inconsistent, topic)
+}
+
+// A form is for this vessel, and names only those who are aboard, or else it's raised.
+spec fn raises_names(items: [Item], form: Form, boat: Boat) -> Bool {
+  if belongs(form, boat.vessel.identity) {
+    every entry in form.entries {
+      entry.name == ""
+        or (any subject in boat.subjects { subject.identity == entry.identity() })
+        or is_inconsistent(items, :name(entry.place, entry.kind))
+    }
+  } else {
+    form.entries[0].name == "" or is_inconsistent(items, :name(form.entries[0].place, :vessel))
+  }
+}
+
+spec fn raises_dates(items: [Item], form: Form) -> Bool {
+  every field: DateField {
+    if differ(form.date_lines, field.label) { is_inconsistent(items, :date(form.place, field)) }
+  }
+}
+
+spec fn raises_repeats(items: [Item], roll: Roll) -> Bool {
+  named = roll.entries.filter(entry => entry.is_named())
+  every entry in named {
+    if named.filter(other => other.identity() == entry.identity()).size > 1 {
+      is_inconsistent(items, :repeat(entry.identity()))
+    }
+  }
+}
+
+spec fn raises_unlisted(items: [Item], roll: Roll, boat: Boat, rules: Rules) -> Bool {
+  every subject in boat.subjects {
+    every answer in subject.answers {
+      if roll.is_given and names_a_stranger(answer, roll, rules) {
+        is_inconsistent(items, :reference(answer.place))
+      }
+    }
+  }
+}
+
+spec fn names_a_stranger(answer: Answer, roll: Roll, rules: Rules) -> Bool {
+  rules.questions.get(answer.question) is some(question)
+    and question.format == :name(roll.kind)
+    and answer.value is some(:word(key))
+    and every entry in roll.entries { key_of(entry.name) != key }
+}
+
+spec fn raises_conflicts(items: [Item], subject: Subject, rules: Rules) -> Bool {
+  every key, _ in rules.questions {
+    if differ(subject.answers, key) { is_inconsistent(items, :answer(subject.identity, key)) }
+  }
+}
+
+spec fn raises_bounds(items: [Item], subject: Subject, rules: Rules, boat: Boat) -> Bool {
+  every key, question in rules.questions {
+    every bound in question.bounds {
+      if is_refuted(bound, subject, boat) {
+        is_inconsistent(items, :bound(subject.identity, key, bound.text))
+      }
+    }
+  }
+}
+
+spec fn differ(answers: [Answer], question: Str) -> Bool {
+  any one in answers {
+    any other in answers {
+      one.question == question
+        and other.question == question
+        and one.value is not none
+        and other.value is not none
+        and one.value != other.value
+    }
+  }
+}
+
+spec fn raises_counts(items: [Item], roll: Roll) -> Bool {
+  size = roll.entries.size
+  is_wrong = if roll.is_given {
+    (size > 0 and roll.denials.size > 0)
+      or any count in roll.head_counts { not allows(count, 10_000 * size) }
+  } else {
+    have_rivals(roll.head_counts)
+  }
+
+  not is_wrong or is_inconsistent(items, :list(roll.kind))
+}
+
+// One of them gives a number, or says no, and another question's answer doesn't allow that.
+spec fn have_rivals(counts: [Answer]) -> Bool {
+  any one in counts {
+    any other in counts {
+      one.question != other.question and match one.value {
+        some(:number(amount)) => not allows(other, amount.units)
+        some(:word("no")) => not allows(other, 0)
+        else => false
+      }
+    }
+  }
+}
+
+// `units` are an Amount's, of which 10,000 make one.
+spec fn allows(count: Answer, units: Int) -> Bool {
+  match count.value {
+    some(:number(amount)) => amount.units == units
+    some(:word("yes")) => units != 0
+    else => units == 0
+  }
 }

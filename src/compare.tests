@@ -47,6 +47,17 @@ test "answers that differ are quoted side by side" {
     == [`Ann: the answers for "born" differ | a:14 says 1980-01-01. | a:19 says 1980-01-02.`]
 }
 
+test "so are the answers about the vessel, an animal or a port" {
+  with_pet = "{packet.replace("pets: no", "pets: yes")} / form: pet list / vessel: Wren / animal: Rex / species: dog"
+  expect found("{with_pet} / form: rabies certificate / animal: REX / species: Dog") == []
+  expect found("{with_pet} / form: rabies certificate / animal: Rex / species: cat")
+    == [`Rex: the answers for "species" differ | a:22 says dog. | a:25 says cat.`]
+  expect found("{packet} / form: letter / vessel: Wren / person: Ann / departure: 2027-02-19")
+    == [`Wren: the answers for "departure" differ | a:4 says 2027-02-20. | a:22 says 2027-02-19.`]
+  expect found("{notice} / country: Brazil / {crew} / {ann}")
+    == [`Vigo: the answers for "country" differ | a:9 says Spain. | a:11 says Brazil.`]
+}
+
 test "an expired paper is raised even while the day of arrival is in dispute" {
   items = items_for("{notice} / {crew} / arrival: 2027-02-02 / {ann.replace("08-20", "03-01")}")
   expect items.map(item => item.part) == [:inconsistent, :out_of_date]

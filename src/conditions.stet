@@ -80,7 +80,7 @@ spec fn fails_one(conditions: [Condition], subject: Subject, boat: Boat) -> Bool
 }
 
 // There's a clear answer, and each clear answer goes against the condition.
-spec fn is_refuted(condition: Condition, subject: Subject, boat: Boat) -> Bool {
+pub spec fn is_refuted(condition: Condition, subject: Subject, boat: Boat) -> Bool {
   answers = subject.answers
   (any answer in answers {
     answer.question == condition.question and answer.value is not none

@@ -5,15 +5,9 @@ import ./duties { Duty, demand }
 import ./explain { offered }
 import ./forms { Answer, Entry, Form, values_of }
 import ./papers { Identity, Kind, Limit, Paper }
-import ./reply { Item }
+import ./reply { Item, Topic }
 import ./rules { DateField, DateRule, Rules }
 import ./values { Format }
-
-type Topic =
-  | answer(Identity, question: Text)
-  | date(place: Text, DateField)
-  | name(place: Text, Kind)
-  | list(Kind)
 
 // Each thing is asked once, for the first reason that comes up.
 type Questions { items: Map<Topic, Item> = Map() }
@@ -35,7 +29,7 @@ pub fn ask_questions(rules: Rules, forms: [Form], boat: Boat, duties: [Duty]) ->
 
 fn Questions.ask(edit self, topic: Topic, headline: Str, reason: Str, how: Str) {
   if not @items.has(topic) {
-    @items[topic] = Item { part: :question, headline, reason, details: [how] }
+    @items[topic] = Item { part: :question, topic, headline, reason, details: [how] }
   }
 }
 

@@ -20,6 +20,7 @@ test "a blank is asked once, with what hangs on it" {
   expect questions_in("{notice.replace("country: Spain", line)} / {crew} / {ann}", jab) == [
     Item {
       part: :question,
+      topic: :answer(Identity { kind: :port, key: "a:8" }, "country"),
       headline: "Vigo: Where is it?",
       reason: `It decides whether "jab" applies.`,
       details: [`On the notice, answer "country:" with one of Spain, Brazil.`, remark],

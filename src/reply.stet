@@ -1,5 +1,7 @@
 // The one reply that goes back to the skipper.
 import printf
+import ./papers { Identity, Kind }
+import ./rules { DateField }
 
 pub table Part | title: Str {
   missing      | "Missing"
@@ -12,7 +14,24 @@ pub table Part | title: Str {
 
 pub type Reason = Text where not it.is_empty()
 
-pub data Item { part: Part, headline: Text, reason: Reason, details: List<Text> = [] }
+// What a question or an inconsistency is about, so that a claim needn't depend on how it's worded.
+pub type Topic =
+  | answer(Identity, question: Text)
+  | date(place: Text, DateField)
+  | name(place: Text, Kind)
+  | list(Kind)
+  | span(place: Text)  // When a form begins and ends.
+  | repeat(Identity)
+  | reference(place: Text)  // An answer that names someone on a list.
+  | bound(Identity, question: Text, bound: Text)
+
+pub data Item {
+  part: Part,
+  topic: Topic? = none,
+  headline: Text,
+  reason: Reason,
+  details: List<Text> = [],
+}
 
 pub fn write_reply(office: Str, vessel: Str, items: [Item]) -> Text {
   // This carries the claim of `reply_lines` through to the text, with no item held back.
@@ -74,6 +93,10 @@ fn item_lines(number: Int, item: Item) -> List<Text> {
 // What a skipper typed, or called a file, mustn't be able to forge a line or steer a terminal.
 pub fn join_lines(lines: [Text]) -> Text {
   lines.map(line => printf.replace_control_chars(line) + "\n").join("")
+}
+
+pub spec fn is_raised(items: [Item], part: Part, topic: Topic) -> Bool {
+  any item in items { item.part == part and item.topic == topic }
 }
 
 spec fn is_written(item: Item, lines: [Text]) -> Bool {

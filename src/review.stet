@@ -1,6 +1,6 @@
 // Checks one packet against the office's requirements.
-import ./boat { Boat, assemble }
-import ./compare { compare }
+import ./boat { Boat, are_papers_of, assemble, has_everyone, own_forms }
+import ./compare { compare, raises_disagreements }
 import ./duties { Duty, covers, list_duties, owes_nothing }
 import ./explain { explain, is_about }
 import ./forms { File, Form, read_forms }
@@ -9,9 +9,19 @@ import ./reply { Item }
 import ./rules { Rules }
 
 // The papers are in order if there are no items.
-pub data Review { boat: Boat, duties: List<Duty>, items: List<Item> }
+pub data Review { forms: List<Form>, boat: Boat, duties: List<Duty>, items: List<Item> }
 
 pub fn review(rules: Rules, files: [File]) -> Review {
+  // The boat is the one that the forms describe.
+  claim has_everyone(result.boat, own_forms(result.forms, result.boat.vessel.identity), rules)
+  claim are_papers_of(
+    result.boat.papers,
+    own_forms(result.forms, result.boat.vessel.identity),
+    rules,
+  )
+
+  claim raises_disagreements(result.items, result.forms, result.boat, rules)
+
   // A boat that's cleared owes nothing.
   claim if result.items.is_empty() {
     every subject in result.boat.subjects {
@@ -47,7 +57,7 @@ pub fn review(rules: Rules, files: [File]) -> Review {
   items.append(compare(rules, forms, boat))
   items.append(ask_questions(rules, forms, boat, duties))
   items.append(explain_open(duties, rules, boat))
-  Review { boat, duties, items }
+  Review { forms, boat, duties, items }
 }
 
 fn explain_open(duties: [Duty], rules: Rules, boat: Boat) -> List<Item> {
