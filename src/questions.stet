@@ -146,7 +146,7 @@ fn Questions.ask_blanks(edit self, form: Form, rules: Rules) {
 
   for entry in form.entries {
     if not entry.is_named() { @ask_name(entry.place, document.name, entry.kind) }
-    if entry.is_named() or entry.kind == :vessel { @ask_blanks_of(entry, form, rules) }
+    @ask_blanks_of(entry, form, rules)
   }
 
   for field in DateField.all {
@@ -167,17 +167,24 @@ fn Questions.ask_name(edit self, place: Str, document: Str, kind: Kind) {
   )
 }
 
+// There may be several with no name, so they're told apart by where they are.
+fn addressee(entry: Entry) -> (Identity, Text) {
+  if entry.is_named() { return (entry.identity(), entry.name) }
+  if entry.kind == :vessel { return (entry.identity(), unnamed_vessel) }
+  (Identity { kind: entry.kind, key: entry.place }, "The {entry.kind.name} in {entry.place}")
+}
+
 fn Questions.ask_blanks_of(edit self, entry: Entry, form: Form, rules: Rules) {
   document = rules.document(form.document)
   reason = "It's a question on the {document.name}."
-  name = if entry.is_named() { entry.name } else { unnamed_vessel }
+  (identity, name) = addressee(entry)
   for key, question in rules.questions {
     lines = entry.answers.filter(answer => answer.question == key)
     is_left_out = lines.is_empty() and question.about == entry.kind and document.asks.has(key)
     if not is_left_out and lines.all(line => line.value is not none) { continue }
 
-    topic = Topic.answer(entry.identity(), key)
-    @ask_answer(entry.identity(), name, key, reason, rules)
+    topic = Topic.answer(identity, key)
+    @ask_answer(identity, name, key, reason, rules)
     if is_left_out {
       @remark(topic, "The {document.name} in {form.place} leaves it out.")
     }

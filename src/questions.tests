@@ -71,3 +71,16 @@ test "a form that names nobody is asked who it's for" {
   expect asked("{packet} / form: letter / person: Ann")
     == ["The letter in a:19: Which vessel is meant?"]
 }
+
+test "blanks below a blank name are asked in the same reply" {
+  expect asked(
+    "{notice} / {crew} / person: / born: / person: ? / person: / born: 1990-01-01 / {ann}"
+  )
+    == [
+      "The crew list in a:15: Which person is meant?",
+      "The person in a:15: When were they born?",
+      "The crew list in a:17: Which person is meant?",
+      "The person in a:17: When were they born?",
+      "The crew list in a:18: Which person is meant?",
+    ]
+}
