@@ -5,14 +5,22 @@ import ./duties { Duty, demand }
 import ./explain { offered }
 import ./forms { Answer, Entry, Form, values_of }
 import ./papers { Identity, Kind, Limit, Paper }
-import ./reply { Item, Topic }
+import ./reply { Item, Topic, is_raised }
 import ./rules { DateField, DateRule, Rules }
 import ./values { Format }
 
 // Each thing is asked once, for the first reason that comes up.
 type Questions { items: Map<Topic, Item> = Map() }
+  claim every topic, item in @items { item.part == :question and item.topic == topic }
+  claim every method {
+    every topic: Topic {
+      if (old @items).has(topic) { @items.has(topic) }
+    }
+  }
 
 pub fn ask_questions(rules: Rules, forms: [Form], boat: Boat, duties: [Duty]) -> List<Item> {
+  claim raises_blanks(result, forms, boat, rules)
+
   var questions = Questions {}
   for roll in boat.rolls {
     if not roll.is_given { questions.ask_list(roll.kind, rules) }
@@ -28,6 +36,8 @@ pub fn ask_questions(rules: Rules, forms: [Form], boat: Boat, duties: [Duty]) ->
 }
 
 fn Questions.ask(edit self, topic: Topic, headline: Str, reason: Str, how: Str) {
+  claim @items.has(topic)
+
   if not @items.has(topic) {
     @items[topic] = Item { part: :question, topic, headline, reason, details: [how] }
   }
@@ -42,6 +52,8 @@ table list_wording(kind: Kind) -> Str {
 }
 
 fn Questions.ask_list(edit self, kind: Kind, rules: Rules) {
+  claim @items.has(:list(kind))
+
   document = rules.list_name(kind)
   or_none = if kind == :person { "" } else { ", or write \"{kind.name}: none\"" }
   @ask(
@@ -60,6 +72,8 @@ fn Questions.ask_answer(
   reason: Str,
   rules: Rules,
 ) {
+  claim @items.has(:answer(identity, key))
+
   question = rules.question(key)
   documents = rules.documents_asking(key).join(" or the ")
   how = "On the {documents}, answer \"{question.name}:\" with {question.format.hint()}."
@@ -67,6 +81,8 @@ fn Questions.ask_answer(
 }
 
 fn Questions.ask_date(edit self, place: Str, document: Str, field: DateField, reason: Str) {
+  claim @items.has(:date(place, field))
+
   or_never = if field == :expires { ", or with \"never\"" } else { "" }
   how = "Answer \"{field.label}:\" with {Format.date.hint()}{or_never}."
   @ask(:date(place, field), "The {document} in {place}: {field.wording}", reason, how)
@@ -137,28 +153,70 @@ fn lacking(paper: Paper, limit: Limit) -> List<DateField> {
 }
 
 fn Questions.ask_blanks(edit self, form: Form, rules: Rules) {
+  claim every topic: Topic {
+    if is_blank_on(form, topic, rules) { @items.has(topic) }
+  }
+
   document = rules.document(form.document)
-  for kind in document.names {
+  for at, kind in document.names {
+    invariant every done in document.names[..at] {
+      @items.has(:name(form.place, done)) or any entry in form.entries { entry.kind == done }
+    }
+
     if not form.entries.any(entry => entry.kind == kind) {
       @ask_name(form.place, document.name, kind)
     }
   }
 
-  for entry in form.entries {
-    if not entry.is_named() { @ask_name(entry.place, document.name, entry.kind) }
+  @ask_entries(form, rules)
+  @ask_blank_dates(form, document.name)
+}
+
+fn Questions.ask_entries(edit self, form: Form, rules: Rules) {
+  claim every entry in form.entries { is_dealt_with(entry, form, rules, @items) }
+
+  for at, entry in form.entries {
+    invariant every done in form.entries[..at] { is_dealt_with(done, form, rules, @items) }
+
+    if not entry.is_named() {
+      @ask_name(entry.place, rules.document(form.document).name, entry.kind)
+    }
+
     @ask_blanks_of(entry, form, rules)
   }
+}
 
-  for field in DateField.all {
-    for line in form.date_lines {
+fn Questions.ask_blank_dates(edit self, form: Form, document: Str) {
+  claim every field: DateField {
+    if has_blank_date(form, field) { @items.has(:date(form.place, field)) }
+  }
+
+  for done, field in DateField.all {
+    invariant every each: DateField {
+      if Int(each) < done and has_blank_date(form, each) { @items.has(:date(form.place, each)) }
+    }
+
+    for at, line in form.date_lines {
+      invariant every each: DateField {
+        if Int(each) < done and has_blank_date(form, each) { @items.has(:date(form.place, each)) }
+      }
+
+      invariant every seen in form.date_lines[..at] {
+        if seen.question == field.label and seen.value is none {
+          @items.has(:date(form.place, field))
+        }
+      }
+
       if line.question != field.label or line.value is not none { continue }
-      @ask_date(form.place, document.name, field, "A date is never guessed.")
+      @ask_date(form.place, document, field, "A date is never guessed.")
       @quote(:date(form.place, field), line)
     }
   }
 }
 
 fn Questions.ask_name(edit self, place: Str, document: Str, kind: Kind) {
+  claim @items.has(:name(place, kind))
+
   @ask(
     :name(place, kind),
     "The {document} in {place}: Which {kind.name} is meant?",
@@ -175,6 +233,14 @@ fn addressee(entry: Entry) -> (Identity, Text) {
 }
 
 fn Questions.ask_blanks_of(edit self, entry: Entry, form: Form, rules: Rules) {
+  claim every identity: Identity {
+    every key: Text {
+      if is_asked_of(entry, identity) and is_unanswered(entry, key, form, rules) {
+        @items.has(:answer(identity, key))
+      }
+    }
+  }
+
   document = rules.document(form.document)
   reason = "It's a question on the {document.name}."
   (identity, name) = addressee(entry)
@@ -206,4 +272,67 @@ fn Questions.quote(edit self, topic: Topic, line: Answer) {
 fn Questions.remark(edit self, topic: Topic, remark: Str) {
   edit item = @items.get(topic) else panic("a question is asked before it's remarked on")
   item.details.push(remark)
+}
+
+// The rest of this file states the rules for the claims.
+
+// Each list that isn't given is asked for, and so is each blank on each form.
+pub spec fn raises_blanks(items: [Item], forms: [Form], boat: Boat, rules: Rules) -> Bool {
+  (every roll in boat.rolls {
+    roll.is_given or is_raised(items, :question, :list(roll.kind))
+  })
+    and every form in forms {
+      every topic: Topic {
+        if is_blank_on(form, topic, rules) { is_raised(items, :question, topic) }
+      }
+    }
+}
+
+spec fn is_blank_on(form: Form, topic: Topic, rules: Rules) -> Bool {
+  match topic {
+    :answer(identity, key) => any entry in form.entries {
+      is_asked_of(entry, identity) and is_unanswered(entry, key, form, rules)
+    }
+    :date(place, field) => place == form.place and has_blank_date(form, field)
+    :name(place, kind) => (any entry in form.entries {
+      entry.name == "" and entry.kind == kind and entry.place == place
+    })
+      or (place == form.place
+        and rules.documents.get(form.document) is some(document)
+        and document.names.has(kind)
+        and every entry in form.entries { entry.kind != kind })
+    else => false
+  }
+}
+
+spec fn has_blank_date(form: Form, field: DateField) -> Bool {
+  any line in form.date_lines { line.question == field.label and line.value is none }
+}
+
+spec fn is_dealt_with(entry: Entry, form: Form, rules: Rules, items: Map<Topic, Item>) -> Bool {
+  (entry.name != "" or items.has(:name(entry.place, entry.kind))) and every identity: Identity {
+    every key: Text {
+      if is_asked_of(entry, identity) and is_unanswered(entry, key, form, rules) {
+        items.has(:answer(identity, key))
+      }
+    }
+  }
+}
+
+spec fn is_asked_of(entry: Entry, identity: Identity) -> Bool {
+  if entry.name == "" and entry.kind != :vessel {
+    identity.kind == entry.kind and identity.key == entry.place
+  } else {
+    identity == entry.identity()
+  }
+}
+
+// It has a line with no clear answer, or the form asks it and has no line for it.
+spec fn is_unanswered(entry: Entry, key: Text, form: Form, rules: Rules) -> Bool {
+  question = rules.questions.get(key) else return false
+  (any line in entry.answers { line.question == key and line.value is none })
+    or (question.about == entry.kind
+      and rules.documents.get(form.document) is some(document)
+      and document.asks.has(key)
+      and every line in entry.answers { line.question != key })
 }
