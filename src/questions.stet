@@ -6,7 +6,7 @@ import ./explain { offered }
 import ./forms { Answer, Entry, Form, values_of }
 import ./papers { Identity, Kind, Limit, Paper }
 import ./reply { Item, Topic, is_raised }
-import ./rules { DateField, DateRule, Rules }
+import ./rules { Clause, DateField, DateRule, Need, Rules }
 import ./values { Format }
 
 // Each thing is asked once, for the first reason that comes up.
@@ -20,6 +20,7 @@ type Questions { items: Map<Topic, Item> = Map() }
 
 pub fn ask_questions(rules: Rules, forms: [Form], boat: Boat, duties: [Duty]) -> List<Item> {
   claim raises_blanks(result, forms, boat, rules)
+  claim raises_awaited(result, duties, boat)
 
   var questions = Questions {}
   for roll in boat.rolls {
@@ -90,6 +91,10 @@ fn Questions.ask_date(edit self, place: Str, document: Str, field: DateField, re
 
 // A stand-in can't be asked anything. The list that it stands for is raised instead.
 fn Questions.ask_if_unanswered(edit self, subject: Subject, key: Str, reason: Str, rules: Rules) {
+  claim every topic: Topic {
+    if is_unsaid(topic, subject, key) { @items.has(topic) }
+  }
+
   if subject.is_stand_in or values_of(subject.answers, key).size > 0 { return }
   @ask_answer(subject.identity, subject.name, key, reason, rules)
 }
@@ -102,41 +107,86 @@ fn Questions.ask_base(
   rules: Rules,
   boat: Boat,
 ) {
+  claim every topic: Topic {
+    if is_unsaid_base(topic, date, subject, boat) { @items.has(topic) }
+  }
+
   :answer(key, about) = date.base else return
   @ask_if_unanswered(if about == :vessel { boat.vessel } else { subject }, key, reason, rules)
 }
 
 // Leaves out a question whose answer could no longer change the outcome.
 fn Questions.ask_conditions(edit self, duty: Duty, rules: Rules, boat: Boat) {
+  claim every topic: Topic {
+    if any trigger in duty.requirement.triggers {
+      trigger_awaits(topic, trigger, duty.subject, boat)
+    } {
+      @items.has(topic)
+    }
+  }
+
   reason = "It decides whether \"{duty.requirement.name}\" applies."
   for trigger in duty.requirement.triggers {
     if fires(trigger, duty.subject, boat) != :unknown { continue }
-    for clause in trigger {
-      if holds(clause, duty.subject, boat) != :unknown { continue }
-      for candidate in candidates(clause, duty.subject, boat) {
-        if passes_all(clause.conditions, candidate, boat) != :unknown { continue }
-        for condition in clause.conditions {
-          @ask_if_unanswered(candidate, condition.question, reason, rules)
-          if condition.check is :date(_, date) { @ask_base(date, candidate, reason, rules, boat) }
-        }
-      }
+    for clause in trigger { @ask_clause(clause, duty.subject, reason, rules, boat) }
+  }
+}
+
+fn Questions.ask_clause(
+  edit self,
+  clause: Clause,
+  subject: Subject,
+  reason: Str,
+  rules: Rules,
+  boat: Boat,
+) {
+  claim every topic: Topic {
+    if clause_awaits(topic, clause, subject, boat) { @items.has(topic) }
+  }
+
+  if holds(clause, subject, boat) != :unknown { return }
+  for candidate in candidates(clause, subject, boat) {
+    if passes_all(clause.conditions, candidate, boat) != :unknown { continue }
+    for condition in clause.conditions {
+      @ask_if_unanswered(candidate, condition.question, reason, rules)
+      if condition.check is :date(_, date) { @ask_base(date, candidate, reason, rules, boat) }
     }
   }
 }
 
 fn Questions.ask_dates(edit self, duty: Duty, rules: Rules, boat: Boat) {
-  reason = "The dates for \"{duty.requirement.name}\" can't be checked without it."
-  for need in duty.requirement.alternatives.join([]) {
-    for term in need.terms { @ask_base(term.date, duty.subject, reason, rules, boat) }
+  claim every topic: Topic {
+    if dates_await(topic, duty, boat) { @items.has(topic) }
+  }
 
-    wanted = demand(need, duty.subject, boat)
-    papers = offered(wanted, duty, boat)
-    if papers.any(paper => paper.counts(duty.subject.identity, wanted) == :yes) { continue }
-    for paper in papers {
-      if paper.counts(duty.subject.identity, wanted) == :no { continue }
-      for field in wanted.limits.flat_map(limit => lacking(paper, limit)) {
-        @ask_date(paper.place, rules.document(need.document).name, field, reason)
+  reason = "The dates for \"{duty.requirement.name}\" can't be checked without it."
+  for choice, needs in duty.requirement.alternatives {
+    invariant every done in duty.requirement.alternatives[..choice] {
+      every need in done { has_bases(@items, need, duty.subject, boat) }
+    }
+
+    for at, need in needs {
+      invariant every done in duty.requirement.alternatives[..choice] {
+        every each in done { has_bases(@items, each, duty.subject, boat) }
       }
+
+      invariant every done in needs[..at] { has_bases(@items, done, duty.subject, boat) }
+
+      for term in need.terms { @ask_base(term.date, duty.subject, reason, rules, boat) }
+      @ask_lacking(need, duty, reason, rules, boat)
+    }
+  }
+}
+
+// Asks for the dates that a paper leaves out, if they could still make it the one that counts.
+fn Questions.ask_lacking(edit self, need: Need, duty: Duty, reason: Str, rules: Rules, boat: Boat) {
+  wanted = demand(need, duty.subject, boat)
+  papers = offered(wanted, duty, boat)
+  if papers.any(paper => paper.counts(duty.subject.identity, wanted) == :yes) { return }
+  for paper in papers {
+    if paper.counts(duty.subject.identity, wanted) == :no { continue }
+    for field in wanted.limits.flat_map(limit => lacking(paper, limit)) {
+      @ask_date(paper.place, rules.document(need.document).name, field, reason)
     }
   }
 }
@@ -335,4 +385,64 @@ spec fn is_unanswered(entry: Entry, key: Text, form: Form, rules: Rules) -> Bool
       and rules.documents.get(form.document) is some(document)
       and document.asks.has(key)
       and every line in entry.answers { line.question != key })
+}
+
+// What a decision waits for is asked, even if it's on a form that wasn't sent.
+pub spec fn raises_awaited(items: [Item], duties: [Duty], boat: Boat) -> Bool {
+  every duty in duties {
+    every topic: Topic {
+      if (duty.is_open() and dates_await(topic, duty, boat))
+          or (duty.applies == :unknown and any trigger in duty.requirement.triggers {
+            trigger_awaits(topic, trigger, duty.subject, boat)
+          }) {
+        is_raised(items, :question, topic)
+      }
+    }
+  }
+}
+
+spec fn dates_await(topic: Topic, duty: Duty, boat: Boat) -> Bool {
+  any needs in duty.requirement.alternatives {
+    any need in needs {
+      any term in need.terms { is_unsaid_base(topic, term.date, duty.subject, boat) }
+    }
+  }
+}
+
+spec fn has_bases(items: Map<Topic, Item>, need: Need, subject: Subject, boat: Boat) -> Bool {
+  every term in need.terms {
+    every topic: Topic {
+      if is_unsaid_base(topic, term.date, subject, boat) { items.has(topic) }
+    }
+  }
+}
+
+spec fn trigger_awaits(topic: Topic, trigger: [Clause], subject: Subject, boat: Boat) -> Bool {
+  fires(trigger, subject, boat) == :unknown
+    and any clause in trigger { clause_awaits(topic, clause, subject, boat) }
+}
+
+spec fn clause_awaits(topic: Topic, clause: Clause, subject: Subject, boat: Boat) -> Bool {
+  holds(clause, subject, boat) == :unknown and any each in candidates(clause, subject, boat) {
+    passes_all(clause.conditions, each, boat) == :unknown and any condition in clause.conditions {
+      is_unsaid(topic, each, condition.question)
+        or (condition.check is :date(_, date) and is_unsaid_base(topic, date, each, boat))
+    }
+  }
+}
+
+spec fn is_unsaid_base(topic: Topic, date: DateRule, subject: Subject, boat: Boat) -> Bool {
+  match date.base {
+    :fixed(_) => false
+    :answer(key, :vessel) => is_unsaid(topic, boat.vessel, key)
+    :answer(key, _) => is_unsaid(topic, subject, key)
+  }
+}
+
+spec fn is_unsaid(topic: Topic, subject: Subject, key: Str) -> Bool {
+  topic is :answer(identity, question)
+    and identity == subject.identity
+    and question == key
+    and not subject.is_stand_in
+    and every answer in subject.answers { answer.question != key or answer.value is none }
 }

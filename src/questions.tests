@@ -54,6 +54,17 @@ test "a question on a form that wasn't sent is asked only while it could matter"
     == ["Wren: Any fever?"]
 }
 
+test "so is the day that a condition is measured from, and not once the condition is settled" {
+  extra = """
+    question: sold / about: vessel / answer: date / ask: When was it sold?
+    document: bill of sale / names: vessel / asks: sold
+    {jab} / and: left is after sold
+    """
+  expect asked("{notice} / {crew} / {ann}", extra) == []
+  brazil = notice.replace("Spain", "Brazil")
+  expect asked("{brazil} / {crew} / {ann}", extra) == ["Wren: When was it sold?"]
+}
+
 test "a paper's dates are asked if they're needed, or were left blank" {
   start = "{notice} / {crew} / form: passport / person: Ann"
   expect asked(start)

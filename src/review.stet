@@ -4,7 +4,7 @@ import ./compare { compare, raises_disagreements }
 import ./duties { Duty, covers, list_duties, owes_nothing }
 import ./explain { explain, is_about }
 import ./forms { File, Form, read_forms }
-import ./questions { ask_questions, raises_blanks }
+import ./questions { ask_questions, raises_awaited, raises_blanks }
 import ./reply { Item }
 import ./rules { Rules }
 
@@ -21,6 +21,7 @@ pub fn review(rules: Rules, files: [File]) -> Review {
   )
 
   claim raises_blanks(result.items, result.forms, result.boat, rules)
+  claim raises_awaited(result.items, result.duties, result.boat)
   claim raises_disagreements(result.items, result.forms, result.boat, rules)
 
   // A boat that's cleared owes nothing.
