@@ -40,6 +40,12 @@ fn report_error(exit_code: u8, message: Str) -> u8 {
 }
 
 fn main() -> u8 {
+  // Neither the exit code nor the reply can clear a boat that the review didn't.
+  claim if any review(_, _) returned reviewed { not reviewed.items.is_empty() } { result != 0 }
+  claim before write_reply(_, _, items) {
+    any review(_, _) returned reviewed { items == reviewed.items }
+  }
+
   options = cli.read<Options>("clearance") catch e { return cli.report(e) }
   text = io.read_text(options.requirements.path()) catch e { return report_error(2, "{e}") }
   rules = read_rules(text) catch Mistake { line, message } {

@@ -40,6 +40,38 @@ test "a packet is refused until it's corrected" with scenarios {
   })
 }
 
+test "one item of any kind keeps a boat from being cleared" with scenarios {
+  (lines, title) = each(
+    ("{ann} / born:", "Questions"),
+    ("{ann} / born: 1980-01-02", "Inconsistent"),
+    ("{ann} / hello", "Not understood"),
+    (ann.replace("08-20", "08-19"), "Expired, or not valid for the required dates"),
+  )
+  with_tool(() => {
+    write_form("wren/ann.txt", lines)
+    result = run_command("rules wren")
+    expect result.exit_code == 1
+    expect result.stdout.starts_with(
+      "Test Office\nRequest for corrections: Wren (1 item)\n\n{title}\n"
+    )
+  })
+}
+
+test "every file is read, however many there are and however deep" with scenarios {
+  with_tool(() => {
+    for at in 0..120 {
+      write_form("wren/more/{at}.txt", "form: book / person: Ann / hello")
+    }
+
+    write_form("wren/z/y/x/w/ann", ann)
+    stdout = run_command("rules wren").stdout
+    expect stdout.starts_with(
+      "Test Office\nRequest for corrections: Wren (120 items)\n\nNot understood\n"
+    )
+    for at in 0..120 { expect stdout.contains(". more/{at}.txt:3\n") }
+  })
+}
+
 test "--list adds the full list to the reply" with scenarios {
   with_tool(() => {
     write_form(
@@ -69,6 +101,7 @@ test "hidden files are left out, and one that isn't text is raised" with scenari
     write_form("wren/ann.txt", ann)
     write_file("wren/.DS_Store", "x")
     write_file("wren/.trash/old.txt", "x")
+    write_file("wren/papers/.DS_Store", "x")
     expect run_command("rules wren") == CommandResult { stdout: in_order }
 
     write_file("wren/scan.jpg", [u8(0xff), 0xd8])

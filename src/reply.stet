@@ -43,6 +43,8 @@ pub fn write_reply(office: Str, vessel: Str, items: [Item]) -> Text {
 fn reply_lines(office: Str, vessel: Str, items: [Item]) -> List<Text> {
   // However many items there are, each is written out in full.
   claim every item in items { is_written(item, result) }
+  claim result.size >= 2
+    and result[1].starts_with(if items.is_empty() { vessel } else { "Request for corrections: " })
 
   var lines: List<Text> = [office]
   if items.is_empty() {
@@ -92,6 +94,8 @@ fn item_lines(number: Int, item: Item) -> List<Text> {
 
 // What a skipper typed, or called a file, mustn't be able to forge a line or steer a terminal.
 pub fn join_lines(lines: [Text]) -> Text {
+  claim result.bytes == lines.flat_map(line => printf.replace_control_chars(line).bytes + ['\n'])
+
   lines.map(line => printf.replace_control_chars(line) + "\n").join("")
 }
 

@@ -30,6 +30,12 @@ diff "$example/sea-wren-reply.txt" out
 expect_exit 2 "$PROGRAM" "$office" missing
 expect_text err 'no such file or folder'
 
+# A reply that was lost isn't a clearance.
+if [ -w /dev/full ]; then
+  expect_exit 3 sh -c '"$@" > /dev/full' sh "$PROGRAM" "$office" "$example/petrel"
+  expect_text err 'the reply is incomplete'
+fi
+
 expect_exit 0 "$PROGRAM" --help
 expect_text out usage
 
