@@ -55,6 +55,11 @@ expect key_of("José") != key_of("Jose")
 expect split_commas("dog,  sea  cat ,") == ["dog", "sea cat"]
 expect is_blank("") and is_blank("___") and is_blank("N/A") and not is_blank("no")
 
+test "names that differ in more than capitals and spacing are different names" {
+  names = ["Ann Lee", "Ann Lee Jr", "Ann Lee 2", "Lee Ann", "Lee, Ann", "A. Lee", "Ann-Lee", "Ann"]
+  expect Set.of(names.map(name => key_of(name))).size == names.size
+}
+
 test "marks alone aren't an answer, and don't make one of a word such as unknown" {
   expect is_blank(each("***", "…", "/", "[ ]", "<>", "☐", "— ? —", "\u{200b}", "\u{0}"))
   word = each("unknown", "Not known", "don’t know", "N/A", "TBA", "tbc", "tbd")

@@ -27,6 +27,10 @@ pub fn Entry.is_named(self) -> Bool { not @name.is_empty() }
 
 // A boat can call at a port twice, or carry two lots with one name, so those go by where they are.
 pub fn Entry.identity(self) -> Identity {
+  // The claims about whose a paper or an answer is all rest on this.
+  claim result.kind == @kind
+  claim result.key == if @kind is :port | :cargo { @place } else { key_of(@name) }
+
   Identity { kind: @kind, key: if @kind.owes_papers { key_of(@name) } else { @place } }
 }
 

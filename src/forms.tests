@@ -43,3 +43,88 @@ test "a form's own dates are read, and never guessed" {
     each("issued: never", "valid from:", "expires: 1/2/27", "expires: never / expires: 2020-01-01")
   ) == Dates { is_unclear: true }
 }
+
+test "only the word none, and only on a list, says that there are none" {
+  ([list, certificate], []) = read(
+    "form: pet list / animal: NONE / animal: Nonesuch / animal: No / animal: / form: rabies certificate / animal: None"
+  ) else panic("expected two clean forms")
+  expect list.denials == [(:animal, "a:2")]
+  expect list.entries[1..].map(entry => entry.name) == ["Nonesuch", "No", ""]
+  expect certificate.denials == [] and certificate.entries[0].name == "None"
+}
+
+test "a form ignores only the labels that the office says it does" {
+  expect read("form: passport / number: 1 / expiry: 2020-01-01").1.size == 1
+  expect read("form: book / number: 1").1.size == 1
+}
+
+const manifest = """
+  question: goods / about: cargo / answer: text / ask: What is it?
+  document: manifest / names: vessel / lists: cargo / asks: goods
+  """
+
+// The lines that a manifest is generated from.
+table Typed   | text: Str {
+  lot         | "cargo: Rum"
+  blank_lot   | "Cargo:"
+  no_cargo    | "cargo: none"
+  goods       | "goods: drink"
+  blank_goods | "goods: ?"
+  arrival     | "arrival: 2027-02-01"
+  expires     | "expires: soon"
+  note        | "note: goods: drink"
+  comment     | "# cargo: Rum"
+  empty       | ""
+  stray       | "born: 1980-01-01"
+  garbled     | "cargo Rum"
+  next_form   | "form: manifest"
+}
+
+// Says what became of each line that follows the first, by the rules in README.md.
+fn model(lines: [Typed]) -> List<Text> {
+  var fates = List<Text>(), form = 1, lot: Int? = none
+  for at, line in lines {
+    number = at + 2
+    fate = match line {
+      :note | :comment | :empty => continue
+      :next_form => {
+        form = number
+        lot = none
+        continue
+      }
+      :lot | :blank_lot => {
+        lot = number
+        "is a lot of a:{form}"
+      }
+      :no_cargo => "is a denial of a:{form}"
+      :goods | :blank_goods => if lot is some(owner) { "is about a:{owner}" } else { "is raised" }
+      :arrival => "is about a:{form}"
+      :expires => "is a date of a:{form}"
+      :stray | :garbled => "is raised"
+    }
+
+    fates.push("a:{number} {fate}")
+  }
+
+  fates
+}
+
+test "each line ends up where a plain model puts it" (lines: List<Typed>) {
+  var items = List<Item>(), fates = List<Text>()
+  text = "form: manifest / {lines.map(line => line.text).join(" / ")}"
+  for form in read_forms(office(manifest), file("a", text), edit items) {
+    lots = form.entries[1..]
+    fates += lots.map(lot => "{lot.place} is a lot of {form.place}")
+    fates += form.denials.map(denial => "{denial.1} is a denial of {form.place}")
+    fates += form.date_lines.map(line => "{line.place} is a date of {form.place}")
+    for entry in form.entries {
+      fates += entry.answers.map(answer => "{answer.place} is about {entry.place}")
+    }
+
+    // Two lots with one name are still two.
+    expect Set.of(lots.map(lot => lot.identity())).size == lots.size
+  }
+
+  fates += items.map(item => "{item.headline.cut_text(": ").0} is raised")
+  expect fates.sorted() == model(lines).sorted()
+}
