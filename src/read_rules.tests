@@ -119,11 +119,29 @@ test "a condition that could never hold, or that a typo could dodge, is refused"
     """
   expect refusal("{rest} cats is yes") == `28: expected the name of a question, and then "is"`
   expect refusal("{rest} pets is yse") == `28: "pets" can only be yes or no`
+  expect refusal("{rest} pets is no, yse") == `28: "pets" can only be yes or no`
   expect refusal("{rest} flag is Malta").starts_with("28: a skipper's misspelling would waive this")
   expect refusal("{rest} size is big").starts_with(`28: expected "under"`)
   expect refusal("{rest} arrival is soon").starts_with(`28: expected "before"`)
   expect refusal("{rest} arrival is before size").contains("isn't a date")
   expect refusal("{rest} flag is not Malta") == "accepted"
+}
+
+test "a date about someone else, or a count or a name with no list to check it by, is refused" {
+  born = "asks: born / question: born / about: person / answer: date / ask: ?"
+  expect refusal("{born} / {requirement} / send: notice, valid on born")
+    .starts_with(`19: "born" isn't a date that a vessel has`)
+
+  answer = each("animal", "number / counts: animal")
+  expect refusal("asks: x / question: x / about: vessel / answer: {answer} / ask: ?")
+    == `12: no document has "lists: animal"`
+}
+
+test "the arrival has to be a date about the vessel" {
+  (right, wrong) = each(("answer: date", "answer: text"), ("about: vessel", "about: person"))
+  expect read_rules(
+    start.replace(right, wrong) + "{requirement} / send: notice".replace(" / ", "\n")
+  ) fails Mistake { line: none, .. }
 }
 
 test "an office needs a name, a day of arrival and a requirement" {
