@@ -46,6 +46,11 @@ test "two calls at one port are kept apart" {
   expect names("{notice} / port: Vigo / port: Vigo", :port) == ["Vigo", "Vigo"]
 }
 
+test "the vessel is the first that's named, by the office's order of documents" {
+  boat = boat_of("form: letter / vessel: Tern / form: notice / vessel: / {crew}")
+  expect boat.vessel.name == "WREN"
+}
+
 test "a form for another vessel, or for none, gives no paper, crew or answer" {
   vessel = each("vessel: Tern", "vessel:", "note: none")
   boat = boat_of(

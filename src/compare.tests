@@ -70,6 +70,9 @@ test "a form's own dates have to make sense" {
   expect found("{packet} / valid from: 2027-08-21")[0]
     .starts_with("The passport in a:15 expires before it begins")
   expect found("{packet} / valid from: 2027-08-20") == []
+  expect found(
+    "{packet.replace("issued: 2027-02-01", "issued: 2027-08-21")} / valid from: 2027-02-01"
+  )[0].starts_with("The passport in a:15 expires before it begins")
 }
 
 test "a boat can't leave before it arrives" {
@@ -77,6 +80,19 @@ test "a boat can't leave before it arrives" {
     `Wren: "departure" can't be right | a:4 says 2027-01-31. | By your forms, arrival is 2027-02-01.`,
   ]
   expect found(packet.replace("2027-02-20", "2027-02-01")) == []
+}
+
+test "each bound holds, of each one that it's about" {
+  weight = """
+    question: weight / about: person / answer: number / ask: How heavy?
+    must be: over 0 / must be: at most 300
+    document: medical / names: person / asks: weight
+    """
+  lines = "{packet} / form: medical / person: Ann / weight:"
+  expect found("{lines} {each("0.0001", "300")}", weight) == []
+  wrong = each("0", "300.0001")
+  expect found("{lines} {wrong}", weight)
+    == [`Ann: "weight" can't be right | a:21 says ` + "{wrong}."]
 }
 
 test "a head count has to match its list" {

@@ -64,3 +64,7 @@ test "a definite answer can settle what a blank one leaves open" {
   expect outcomes("vessel", "people aboard is over 5 / or when: pets is no", packet) == [:yes]
   expect outcomes("vessel", "people aboard is over 5 / or when: pets is yes", packet) == [:unknown]
 }
+
+test "nothing is certainly owed by someone who may not be aboard" {
+  expect outcomes(each("person", "animal"), "arrival is after 2020-01-01", voyage) == [:unknown]
+}

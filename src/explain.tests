@@ -31,6 +31,22 @@ test "a missing paper comes with its reason, its dates and what's already here" 
   }
 }
 
+test "every alternative is offered, with all that it needs" {
+  extra = """
+    requirement: r / for: person / reason: R / send: book / or send: letter
+    or send: passport / and: vaccination / and: letter
+    """
+  expect items_for("{notice} / {crew} / {ann}", extra).map(item => item.details) == [
+    [
+      "Send: book",
+      "Or: letter",
+      "Or: passport - already received, in a:15",
+      " and: vaccination",
+      " and: letter",
+    ],
+  ]
+}
+
 test "a paper that's out of date says which of its dates is wrong" {
   (dates, verdict) = each(
     ("issued: 2020-01-01 / expires: 2027-08-19", "expires on 2027-08-19"),

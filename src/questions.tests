@@ -75,6 +75,14 @@ test "a paper's dates are asked if they're needed, or were left blank" {
     == ["The passport in a:15: When does it come into force?"]
 }
 
+test "the day of issue is asked if the office needs it, even beside a first day" {
+  extra = "requirement: r / for: person / reason: R / send: book, issued before arrival"
+  expect asked(
+    "{notice} / {crew} / {ann} / form: book / person: Ann / valid from: 2020-01-01",
+    extra,
+  ) == ["The book in a:19: When was it issued?"]
+}
+
 test "a form that names nobody is asked who it's for" {
   packet = "{notice} / {crew} / {ann}"
   expect asked("{packet} / form: book") == ["The book in a:19: Which person is meant?"]
