@@ -80,6 +80,11 @@ pub fn Rules.document(self, key: Str) -> read Document {
 
 // Returns the key of the document that lists this kind.
 pub fn Rules.list_of(self, kind: Kind) -> Text? {
+  claim match result {
+    some(key) => @documents.get(key) is some(document) and document.lists.has(kind)
+    none => every _, document in @documents { not document.lists.has(kind) }
+  }
+
   for key, document in @documents {
     if document.lists.has(kind) { return key }
   }

@@ -74,7 +74,8 @@ pub fn Shift.apply(self, day: Day) -> Day {
   }
 }
 
-// States the rule for the claims, by the calendar. Nothing is said of where, outside it, a day is.
+// States the rule for the claims. A day outside the calendar only has to be on the right side of
+// it.
 pub spec fn is_shifted(start: Day, shift: Shift, end: Day) -> Bool {
   match shift {
     :days(count) => end - start == count
