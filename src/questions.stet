@@ -291,23 +291,44 @@ fn Questions.ask_blanks_of(edit self, entry: Entry, form: Form, rules: Rules) {
     }
   }
 
-  document = rules.document(form.document)
-  reason = "It's a question on the {document.name}."
   (identity, name) = addressee(entry)
-  for key, question in rules.questions {
-    lines = entry.answers.filter(answer => answer.question == key)
-    is_left_out = lines.is_empty() and question.about == entry.kind and document.asks.has(key)
-    if not is_left_out and lines.all(line => line.value is not none) { continue }
-
-    topic = Topic.answer(identity, key)
-    @ask_answer(identity, name, key, reason, rules)
-    if is_left_out {
-      @remark(topic, "The {document.name} in {form.place} leaves it out.")
+  for key, _ in rules.questions {
+    // The proof can find this by itself, but not reliably.
+    invariant every done: Text {
+      if not _rest.has(done) and is_unanswered(entry, done, form, rules) {
+        @items.has(:answer(identity, done))
+      }
     }
 
-    for line in lines {
-      if line.value is none { @quote(topic, line) }
-    }
+    @ask_if_blank(entry, identity, name, key, form, rules)
+  }
+}
+
+fn Questions.ask_if_blank(
+  edit self,
+  entry: Entry,
+  identity: Identity,
+  name: Str,
+  key: Text,
+  form: Form,
+  rules: Rules,
+) {
+  claim if is_unanswered(entry, key, form, rules) { @items.has(:answer(identity, key)) }
+
+  document = rules.document(form.document)
+  lines = entry.answers.filter(answer => answer.question == key)
+  is_left_out =
+    lines.is_empty() and rules.question(key).about == entry.kind and document.asks.has(key)
+  if not is_left_out and lines.all(line => line.value is not none) { return }
+
+  topic = Topic.answer(identity, key)
+  @ask_answer(identity, name, key, "It's a question on the {document.name}.", rules)
+  if is_left_out {
+    @remark(topic, "The {document.name} in {form.place} leaves it out.")
+  }
+
+  for line in lines {
+    if line.value is none { @quote(topic, line) }
   }
 }
 
