@@ -55,7 +55,6 @@ pub fn assemble(rules: Rules, forms: [Form]) -> Boat {
 
   var vessel = find_vessel(rules, forms)
   own = forms.filter(form => is_for(form, vessel))
-  prove own == own_forms(forms, vessel.identity)
   vessel.answers = answers_about(vessel.identity, own)
   rolls = read_rolls(rules, own, vessel)
   subjects = list_subjects(vessel, rolls, own)
@@ -131,18 +130,7 @@ fn denials_of(kind: Kind, forms: [Form]) -> List<Text> {
     any denial in form.denials { denial.0 == kind }
   }
 
-  found = forms.flat_map(form => form.denials.filter(each => each.0 == kind))
-  prove every form in forms {
-    every denial in form.denials {
-      if denial.0 == kind { found.has(denial) }
-    }
-  }
-
-  prove if found.size > 0 {
-    any form in forms { form.denials.has(found[0]) and found[0].0 == kind }
-  }
-
-  found.map(each => each.1)
+  forms.flat_map(form => form.denials.filter(each => each.0 == kind)).map(each => each.1)
 }
 
 // Returns how many there are at least, by this head count.
@@ -169,11 +157,7 @@ fn list_subjects(vessel: Subject, rolls: [Roll], forms: [Form]) -> List<Subject>
   claim every roll in rolls { leaves_nobody_out(result, roll) }
 
   var subjects: List<Subject> = [vessel]
-  for at, roll in rolls {
-    invariant subjects.has(vessel)
-    invariant every subject in subjects { has_own_answers(subject, forms) }
-    invariant every done in rolls[..at] { leaves_nobody_out(subjects, done) }
-
+  for roll in rolls {
     subjects.append(members(roll, forms))
     if not roll.is_given or roll.is_short() { subjects.push(stand_in(roll.kind)) }
   }
@@ -435,6 +419,7 @@ spec fn are_answers_in(answers: [Answer], identity: Identity, entries: [Entry]) 
     }
 }
 
+// `members` looks only at the entries of one kind, and loses no answer by that.
 proof fn only_own_kind_matters(mentions: [Entry], kind: Kind, forms: [Form], subjects: [Subject]) {
   require every entry in mentions {
     any form in forms { form.entries.has(entry) }

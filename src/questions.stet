@@ -161,10 +161,6 @@ fn Questions.ask_dates(edit self, duty: Duty, rules: Rules, boat: Boat) {
 
   reason = "The dates for \"{duty.requirement.name}\" can't be checked without it."
   for choice, needs in duty.requirement.alternatives {
-    invariant every done in duty.requirement.alternatives[..choice] {
-      every need in done { has_bases(@items, need, duty.subject, boat) }
-    }
-
     for at, need in needs {
       invariant every done in duty.requirement.alternatives[..choice] {
         every each in done { has_bases(@items, each, duty.subject, boat) }
@@ -225,9 +221,7 @@ fn Questions.ask_blanks(edit self, form: Form, rules: Rules) {
 fn Questions.ask_entries(edit self, form: Form, rules: Rules) {
   claim every entry in form.entries { is_dealt_with(entry, form, rules, @items) }
 
-  for at, entry in form.entries {
-    invariant every done in form.entries[..at] { is_dealt_with(done, form, rules, @items) }
-
+  for entry in form.entries {
     if not entry.is_named() {
       @ask_name(entry.place, rules.document(form.document).name, entry.kind)
     }
@@ -247,10 +241,6 @@ fn Questions.ask_blank_dates(edit self, form: Form, document: Str) {
     }
 
     for at, line in form.date_lines {
-      invariant every each: DateField {
-        if Int(each) < done and has_blank_date(form, each) { @items.has(:date(form.place, each)) }
-      }
-
       invariant every seen in form.date_lines[..at] {
         if seen.question == field.label and seen.value is none {
           @items.has(:date(form.place, field))
@@ -380,6 +370,7 @@ spec fn has_blank_date(form: Form, field: DateField) -> Bool {
   any line in form.date_lines { line.question == field.label and line.value is none }
 }
 
+// Its name, if that's blank, and each of its blank answers have been asked.
 spec fn is_dealt_with(entry: Entry, form: Form, rules: Rules, items: Map<Topic, Item>) -> Bool {
   (entry.name != "" or items.has(:name(entry.place, entry.kind))) and every identity: Identity {
     every key: Text {
@@ -430,6 +421,7 @@ spec fn dates_await(topic: Topic, duty: Duty, boat: Boat) -> Bool {
   }
 }
 
+// Each unanswered question that its dates are measured from has been asked.
 spec fn has_bases(items: Map<Topic, Item>, need: Need, subject: Subject, boat: Boat) -> Bool {
   every term in need.terms {
     every topic: Topic {

@@ -55,13 +55,7 @@ fn reply_lines(office: Str, vessel: Str, items: [Item]) -> List<Text> {
 
   var number = 0
   for done, part in Part.all {
-    invariant every item in items {
-      if Int(item.part) < done { is_written(item, lines) }
-    }
-
-    spec earlier = lines
     if items.any(item => item.part == part) { lines += ["", part.title] }
-    proof stays_written(items, earlier, lines)
     for at, item in items {
       invariant every each in items {
         if Int(each.part) < done { is_written(each, lines) }
@@ -73,10 +67,7 @@ fn reply_lines(office: Str, vessel: Str, items: [Item]) -> List<Text> {
 
       if item.part != part { continue }
       number += 1
-      spec before = lines
       lines += item_lines(number, item)
-      proof stays_written(items, before, lines)
-      prove is_written_at(item, lines, before.size)
     }
   }
 
@@ -113,20 +104,6 @@ spec fn is_written_at(item: Item, lines: [Text], at: Int) -> Bool {
     and lines[at].ends_with(item.headline)
     and lines[at + 1].ends_with(item.reason)
     and every index, detail in item.details { lines[at + 2 + index].ends_with(detail) }
-}
-
-proof fn stays_written(items: [Item], lines: [Text], longer: [Text]) {
-  require lines.is_prefix_of(longer)
-
-  claim every item in items {
-    if is_written(item, lines) { is_written(item, longer) }
-  }
-
-  prove every item in items {
-    every at in 0..lines.size {
-      if is_written_at(item, lines, at) { is_written_at(item, longer, at) }
-    }
-  }
 }
 
 test "items are numbered through, part by part" {
