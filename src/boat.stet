@@ -155,6 +155,7 @@ fn list_subjects(vessel: Subject, rolls: [Roll], forms: [Form]) -> List<Subject>
   claim result.has(vessel)
   claim every subject in result { has_own_answers(subject, forms) }
   claim every roll in rolls { leaves_nobody_out(result, roll) }
+  claim has_no_strangers(result, vessel, rolls)
 
   var subjects: List<Subject> = [vessel]
   for roll in rolls {
@@ -171,6 +172,7 @@ fn members(roll: Roll, forms: [Form]) -> List<Subject> {
     not subject.is_stand_in and are_answers_of(subject.answers, subject.identity, forms)
   }
 
+  claim every subject in result { admits(roll, subject.identity) }
   claim every entry in roll.entries {
     if entry.name != "" {
       any subject in result { subject.identity == entry.identity() }
@@ -183,7 +185,7 @@ fn members(roll: Roll, forms: [Form]) -> List<Subject> {
   for at, entry in listed {
     invariant every identity, member in found {
       member.identity == identity
-        and identity.kind == roll.kind
+        and admits(roll, identity)
         and not member.is_stand_in
         and member.answers.size == 0
     }
@@ -199,7 +201,7 @@ fn members(roll: Roll, forms: [Form]) -> List<Subject> {
 
   for at, entry in mentions {
     invariant every identity, member in found {
-      member.identity == identity and identity.kind == roll.kind and not member.is_stand_in
+      member.identity == identity and admits(roll, identity) and not member.is_stand_in
     }
 
     invariant every done in listed {
@@ -325,6 +327,7 @@ pub spec fn has_everyone(boat: Boat, forms: [Form], rules: Rules) -> Bool {
   boat.vessel.identity.kind == :vessel
     and not boat.vessel.is_stand_in
     and boat.subjects.has(boat.vessel)
+    and has_no_strangers(boat.subjects, boat.vessel, boat.rolls)
     and (every subject in boat.subjects { has_own_answers(subject, forms) })
     and (every kind: Kind {
       if rules.list_of(kind) is not none {
@@ -334,6 +337,20 @@ pub spec fn has_everyone(boat: Boat, forms: [Form], rules: Rules) -> Bool {
     and every roll in boat.rolls {
       is_roll_of(roll, forms, boat.vessel, rules) and leaves_nobody_out(boat.subjects, roll)
     }
+}
+
+// Once a list is given, being named on some other form doesn't put anyone aboard.
+spec fn has_no_strangers(subjects: [Subject], vessel: Subject, rolls: [Roll]) -> Bool {
+  every subject in subjects {
+    subject == vessel
+      or (subject.is_stand_in and subject.identity.key == "")
+      or any roll in rolls { admits(roll, subject.identity) }
+  }
+}
+
+spec fn admits(roll: Roll, identity: Identity) -> Bool {
+  identity.kind == roll.kind
+    and (not roll.is_given or any entry in roll.entries { entry.identity() == identity })
 }
 
 spec fn has_own_answers(subject: Subject, forms: [Form]) -> Bool {
