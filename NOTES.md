@@ -7,6 +7,8 @@
   a dropped accent are other names, and are raised for the skipper to correct.
 - What if the office requires a document and gives no dates for it? Today it needs no dates, but
   one that says it has expired by the arrival, or is issued or starts after it, doesn't count.
+- May a paper be backdated? Today, where the office says "valid on" or "valid from", an earlier
+  `valid from:` outweighs a later day of issue. Where it gives no dates, the rule above holds.
 
 ## Rules that must always hold
 1. A document counts only for the person, animal or vessel that it names.
@@ -22,7 +24,8 @@
   like is a blank, unless it's one of the question's choices. So is an answer that isn't in the
   question's format.
 - A blank on any form that was sent is raised, even on a form that wasn't needed. A question on a
-  form that wasn't sent is raised only while a decision waits for it.
+  form that wasn't sent is raised only while a decision waits for it. A blank name doesn't excuse
+  the blanks below it.
 - What may be owed, depending on an open question, is in the same reply, and keeps the boat from
   being in order.
 - When forms disagree, whatever follows from all their answers alike is still decided.
@@ -30,7 +33,8 @@
 - Each list that the office declares has to be given, or said to be empty by "none" or by a head
   count of 0 or no. The list of people can't be empty. Several copies of a list are its pages.
 - Until a list is given, everyone whom the forms name is checked. After that, a name that isn't on it
-  is an inconsistency.
+  is an inconsistency, and what's said of it isn't compared until it's listed.
+- Head counts that contradict each other are raised even before their list is given.
 - Two people, or two animals, can't share a name. A port or a piece of cargo can be listed twice.
 - A form that names several people or animals is a paper of each, with one set of dates.
 - The vessel is the one named by the document that the office declares first, of those sent. A form

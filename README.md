@@ -96,21 +96,49 @@ These are one file in the same style. [example/office.txt](example/office.txt) i
 
 ## What's proved, and what's tested
 
-These are proved, of the boat as it was read from the forms:
+The proofs begin at the requirements and the forms as they were read, and end at the text of the
+reply. They take two names to be the same if they have the same key, and how a key is made is only
+tested. These are proved, for every run that finishes:
 
-- A requirement is met exactly when one alternative is complete: each of its documents names that
-  very person, animal or vessel, and is valid for the required dates. An extra paper can't undo that.
-- A document that's valid on two days doesn't lapse between them.
-- A requirement is waived for someone only if each way that it could apply is ruled out by a clear
-  answer, or by a list's being empty. A blank never rules one out.
-- If the reply has no items, everyone has met each requirement for them that isn't waived.
-- Each entry on the boat's full list that's owed or may be, and isn't met, has an item with the
-  office's reason.
+- **Whose it is.** Each paper belongs to someone whom its form names, and has that form's dates.
+  Everyone is judged by all of their own answers, and by nobody else's. A form that should name the
+  vessel, and names another or none, gives no paper, list or answer.
+- **Who's aboard.** The vessel and everyone who's named on a list are checked. A list is taken to be
+  empty only if it says "none", or has head counts that all say so, and never if it's of people.
+  While a list isn't given, has a blank name or falls short of a head count, a stand-in is checked
+  too.
+- **What's met.** A requirement is met exactly when one alternative is complete: each of its
+  documents names that very person, animal or vessel, and is valid for the required dates. An extra
+  paper can't undo that, and one that's valid on two days doesn't lapse between them.
+- **The required dates.** None is dropped. Each is the office's fixed date, or each answer to the
+  right question about the right one, moved by the office's days or calendar months.
+- **What's waived.** A requirement is waived for someone exactly when each way that it could apply
+  is ruled out by clear answers, or by a list's being empty. A blank never rules one out.
+- **What's owed.** For everyone who's checked, each requirement is waived, or is met, or has an item
+  with their name and the office's reason. So a boat whose reply has no items owes nothing.
+- **Questions.** Each blank answer, date or name on a form is raised as a question. So is each
+  answer or name that a form has to give and leaves out, and each list that isn't given. So is an
+  answer that an open requirement's dates, or a condition that the checker finds undecided, are
+  waiting for.
+- **Inconsistencies.** These are all raised: different answers to one question about someone who's
+  checked; different dates for one line of a form; a form for another vessel; a name, or an answer
+  that's a name, that isn't on a list that was given; a name that's listed twice; a head count that
+  differs from its list, or from another head count; and answers that all break a `must be:`.
+- **The reply.** Every item is written out with its reason and its details. If there's an item, the
+  heading asks for corrections, and the command doesn't exit with 0.
 
-These are only tested, by examples, against a plain model, and with damaged input: reading the
-requirements and forms; telling which names are the same and who's aboard; treating a list that
-wasn't given as unknown; working out dates such as "departure + 6 months"; that a requirement is
-waived when it should be; raising questions and inconsistencies; and printing the reply.
+These are only tested, by examples, against plain models, and with damaged input:
+
+- Finding and reading the files, and raising what isn't understood. That includes telling what's a
+  blank, which names are the same, and which vessel a packet is for.
+- Reading the requirements, with phrases such as "departure + 6 months".
+- Telling what's certainly owed from what may be, and missing from out of date.
+- Asking for a date that a paper needs and leaves out, and raising one that expires before it begins.
+- That nothing is raised without cause, so that good papers are cleared.
+- How each item is worded and numbered, the text of `--list`, and the printing itself.
+
+A few things are checked as it runs, such as that a requirement refers only to questions that were
+declared. Only a bug could fail one, and the command would then exit with 101 and print no reply.
 
 The checker believes what's typed, and doesn't know whether a document is genuine. A packet of 1,000
 people takes about a quarter of a second, and one of 20,000 about 40 seconds.
