@@ -161,12 +161,10 @@ fn Questions.ask_dates(edit self, duty: Duty, rules: Rules, boat: Boat) {
 
   reason = "The dates for \"{duty.requirement.name}\" can't be checked without it."
   for choice, needs in duty.requirement.alternatives {
-    for at, need in needs {
+    for need in needs {
       invariant every done in duty.requirement.alternatives[..choice] {
         every each in done { has_bases(@items, each, duty.subject, boat) }
       }
-
-      invariant every done in needs[..at] { has_bases(@items, done, duty.subject, boat) }
 
       for term in need.terms { @ask_base(term.date, duty.subject, reason, rules, boat) }
       @ask_lacking(need, duty, reason, rules, boat)
@@ -240,13 +238,7 @@ fn Questions.ask_blank_dates(edit self, form: Form, document: Str) {
       if Int(each) < done and has_blank_date(form, each) { @items.has(:date(form.place, each)) }
     }
 
-    for at, line in form.date_lines {
-      invariant every seen in form.date_lines[..at] {
-        if seen.question == field.label and seen.value is none {
-          @items.has(:date(form.place, field))
-        }
-      }
-
+    for line in form.date_lines {
       if line.question != field.label or line.value is not none { continue }
       @ask_date(form.place, document, field, "A date is never guessed.")
       @quote(:date(form.place, field), line)
