@@ -1,4 +1,4 @@
-import ./office { file, office }
+import ./office { ann, crew, file, items_for, notice, office }
 
 fn read(lines: Str) -> (List<Form>, List<Text>) {
   var items = List<Item>()
@@ -127,4 +127,11 @@ test "each line ends up where a plain model puts it" (lines: List<Typed>) {
 
   fates += items.map(item => "{item.headline.cut_text(": ").0} is raised")
   expect fates.sorted() == model(lines).sorted()
+}
+
+test "a note or a comment ends with its line, whatever ends that" {
+  remark = each("note: joined at Vigo", "# joined at Vigo")
+  ending = each("\r", "\u{2028}")
+  items = items_for("{notice} / {crew} / {remark}{ending}person: Bo / {ann}")
+  expect items.any(item => item.headline == "Bo: identity")
 }
