@@ -135,3 +135,31 @@ test "a note or a comment ends with its line, whatever ends that" {
   items = items_for("{notice} / {crew} / {remark}{ending}person: Bo / {ann}")
   expect items.any(item => item.headline == "Bo: identity")
 }
+
+// All that Unicode says must end a line. A page break is usually typed at the start of one.
+table Ending          | text: Str {
+  lf                  | "\n"
+  cr_lf               | "\r\n"
+  cr                  | "\r"
+  vertical_tab        | "\u{b}"
+  form_feed           | "\u{c}"
+  new_page            | "\r\n\u{c}"
+  next_line           | "\u{85}"
+  line_separator      | "\u{2028}"
+  paragraph_separator | "\u{2029}"
+}
+
+fn read_manifest(lines: Str) -> (List<Form>, List<Item>) {
+  var items = List<Item>()
+  forms = read_forms(office(manifest), file("a", lines), edit items)
+  (forms, items)
+}
+
+test "the same lines are read, with the same numbers, however each one ends" (
+  lines: List<(Ending, Typed)>,
+) {
+  // The space keeps the endings on either side of an empty line from making one CR LF.
+  typed = lines.map(((ending, line)) => "{ending.text} {line.text}").join("")
+  plain = lines.map(((_, line)) => "\n{line.text}").join("")
+  expect read_manifest("form: manifest{typed}") == read_manifest("form: manifest{plain}")
+}
