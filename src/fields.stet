@@ -6,10 +6,26 @@ pub data Field { line: Int, label: Text, value: Text }
 
 pub type Line = field(Field) | garbled(line: Int)
 
+// A line that didn't end at one of these would hide the next, if it's a note or a comment. The
+// order matters: CR LF is one ending, and so is a line's end with a page break after it.
+const line_endings: List<Text> = [
+  "\r\n",
+  "\r",
+  "\n\u{c}",
+  "\u{c}",
+  "\u{b}",
+  "\u{85}",
+  "\u{2028}",
+  "\u{2029}",
+]
+
 // Leaves out blank lines, and comments, which begin with #.
 pub fn read_lines(text: Str) -> List<Line> {
+  var plain = copy text
+  for ending in line_endings { plain = plain.replace(ending, "\n") }
+
   var lines = List<Line>()
-  for index, typed in text.trim_prefix("\u{feff}").lines() {
+  for index, typed in plain.lines() {
     content = unicode.trim(typed)
     if content.is_empty() or content.starts_with("#") { continue }
     lines.push(read_line(index + 1, content))
