@@ -163,3 +163,11 @@ test "the same lines are read, with the same numbers, however each one ends" (
   plain = lines.map(((_, line)) => "\n{line.text}").join("")
   expect read_manifest("form: manifest{typed}") == read_manifest("form: manifest{plain}")
 }
+
+test "files can be joined into one, though each begins with a byte order mark" {
+  expect items_for("\u{feff}{notice} / \u{feff}{crew} / \u{feff}# From Ann / {ann}") == []
+}
+
+test "a name that was pasted with an invisible mark is the same name" {
+  expect items_for("{notice} / {crew} / {ann.replace("Ann", "Ann\u{200b}")}") == []
+}
