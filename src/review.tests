@@ -220,6 +220,34 @@ test "a damaged packet gets a reply, and nothing in it waits on a question that 
   }
 }
 
+// Editors and web pages leave these in text, where nobody can see them.
+table Invisible      | text: Str {
+  byte_order_mark    | "\u{feff}"
+  zero_width_space   | "\u{200b}"
+  joiner             | "\u{200d}"
+  word_joiner        | "\u{2060}"
+  soft_hyphen        | "\u{ad}"
+  left_to_right      | "\u{200e}"
+  end_of_direction   | "\u{202c}"
+  variation_selector | "\u{fe0f}"
+}
+
+fn with_marks(text: Str, marks: [(u16, Invisible)]) -> Text {
+  var pieces = text.char_list().map(c => "{c}")
+  for (at, mark) in marks { pieces.insert(at % (pieces.size + 1), mark.text) }
+  pieces.join("")
+}
+
+test "what can't be seen changes neither the requirements nor the reply" (
+  marks: List<(u16, Invisible)>,
+  dropped: List<u8>,
+) {
+  expect read_rules(with_marks(office_text, marks)) == office()
+
+  packet = damaged(full_packet(), dropped.first_items(2).map(at => Damage.drop(at)))
+  expect items_for(with_marks(packet, marks), extra_rules) == items_for(packet, extra_rules)
+}
+
 test "damaged requirements are refused, or else can be used" (damage: List<Damage>) {
   lines = "{office_text}\n{extra_rules.replace(" / ", "\n")}".lines().map(line => copy line)
   rules = read_rules(damaged(lines, damage.first_items(2))) catch _ { return }
