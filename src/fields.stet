@@ -26,12 +26,18 @@ pub fn read_lines(text: Str) -> List<Line> {
 
   var lines = List<Line>()
   for index, typed in plain.lines() {
-    content = unicode.trim(typed)
+    visible = without_invisibles(typed)
+    content = unicode.trim(visible)
     if content.is_empty() or content.starts_with("#") { continue }
     lines.push(read_line(index + 1, content))
   }
 
   lines
+}
+
+// Nobody can see a zero-width space or a byte order mark, so nobody could correct one.
+fn without_invisibles(text: Str) -> Text {
+  unicode.split_where(text, c => unicode.is_default_ignorable(c)).join("")
 }
 
 fn read_line(line: Int, content: Str) -> Line {
