@@ -103,3 +103,16 @@ test "blanks below a blank name are asked in the same reply" {
       "The crew list in a:18: Which person is meant?",
     ]
 }
+
+const chip = """
+  question: chip / about: person / answer: text / ask: What is their passport's chip number?
+  document: chip report / names: person / asks: chip
+  """
+
+const chip_report = "{notice} / {crew} / {ann} / form: chip report / person: Ann"
+
+test "saying that one doesn't know isn't an answer, in whichever common way it's said" {
+  typed = each("T.B.C.", "N.A.", "n / a", "dont know", "do not know", "not sure", "to be confirmed")
+  expect asked("{chip_report} / chip: {typed}", chip)
+    == ["Ann: What is their passport's chip number?"]
+}
