@@ -116,3 +116,39 @@ test "saying that one doesn't know isn't an answer, in whichever common way it's
   expect asked("{chip_report} / chip: {typed}", chip)
     == ["Ann: What is their passport's chip number?"]
 }
+
+// What people type when they have no answer, word by word.
+const shrugs: List<Text> = [
+  "unknown", "not known", "don t know", "dont know", "do not know", "i don t know", "i do not know",
+  "unsure", "not sure", "n a", "not applicable", "not available", "to follow",
+  "tba", "t b a", "to be advised", "to be announced",
+  "tbc", "t b c", "to be confirmed", "tbd", "t b d", "to be decided", "to be determined",
+]
+
+table Mark          | text: Str {
+  space             | " "
+  stop              | "."
+  stop_and_space    | ". "
+  slash             | "/"
+  dash              | " – "
+  apostrophe        | "'"
+  turned_apostrophe | "‘"
+  query             | "?"
+  star              | "*"
+}
+
+test "no marks or capitals make an answer of not knowing, and a real word beside it does" (
+  pick: u8,
+  marks: [Mark; 5],
+  is_shouted: Bool,
+) {
+  var typed = copy marks[0].text
+  for at, word in shrugs[pick % shrugs.size].words().list() {
+    typed += "{if is_shouted { word.upper_ascii() } else { copy word }}{marks[at + 1].text}"
+  }
+
+  expect asked("{chip_report} / chip: {typed}", chip).size == 1
+  expect asked("{chip_report} / chip: {typed} 985", chip) == []
+  expect asked("{notice} / {crew} / {ann} / form: book / person: {typed}")
+    == ["The book in a:20: Which person is meant?"]
+}
