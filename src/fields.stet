@@ -57,11 +57,22 @@ pub fn split_commas(text: Str) -> List<Text> {
   text.split(',').map(item => tidy(item)).filter(item => not item.is_empty())
 }
 
-// These are what people type when they don't know, so none of them is an answer or a name.
+// What people type when they don't know, with a space wherever there may be marks. Marks can't just
+// be dropped, since Na and T. Ba are names.
+const non_answers: List<Text> = [
+  "", "unknown", "not known", "unsure", "not sure",
+  "don t know", "dont know", "do not know", "i don t know", "i do not know",
+  "n a", "not applicable", "not available", "to follow",
+  "tba", "t b a", "to be advised", "to be announced",
+  "tbc", "t b c", "to be confirmed",
+  "tbd", "t b d", "to be decided", "to be determined",
+]
+
+// A blank is neither an answer nor a name.
 pub fn is_blank(typed: Str) -> Bool {
   key = key_of(typed)
-  unicode.trim_where(key, c => is_filler(c)) is "" | "unknown" | "not known" | "don't know" | "n/a"
-    | "tba" | "tbc" | "tbd"
+  words = unicode.split_where(key, c => is_filler(c)).filter(word => not word.is_empty())
+  non_answers.has(words.join(" "))
 }
 
 fn is_filler(c: Char) -> Bool {
@@ -84,11 +95,11 @@ test "names that differ in more than capitals and spacing are different names" {
 
 test "marks alone aren't an answer, and don't make one of a word such as unknown" {
   expect is_blank(each("***", "…", "/", "[ ]", "<>", "☐", "— ? —", "\u{200b}", "\u{0}"))
-  word = each("unknown", "Not known", "don’t know", "N/A", "TBA", "tbc", "tbd")
+  word = each("unknown", "Not known", "don’t know", "N/A", "n / a", "TBA", "tbc", "tbd")
   expect is_blank(word) and is_blank("{word}.") and is_blank("({word}?)")
 }
 
-expect ["0", "Na", "李", "(Rex)", "Unknown Pleasures"].all(typed => not is_blank(typed))
+expect ["0", "Na", "T. Ba", "李", "(Rex)", "Unknown Pleasures"].all(typed => not is_blank(typed))
 
 test "lines keep their numbers, whichever system typed them" {
   expect read_lines("\u{feff}Form :  Crew   List\r\n\r\n# a comment\nhello\n  Time: 10:30\n: x")

@@ -112,7 +112,7 @@ const chip = """
 const chip_report = "{notice} / {crew} / {ann} / form: chip report / person: Ann"
 
 test "saying that one doesn't know isn't an answer, in whichever common way it's said" {
-  typed = each("T.B.C.", "N.A.", "n / a", "dont know", "do not know", "not sure", "to be confirmed")
+  typed = each("T.B.C.", "N.A.", "n/ a", "dont know", "do not know", "not sure", "to be confirmed")
   expect asked("{chip_report} / chip: {typed}", chip)
     == ["Ann: What is their passport's chip number?"]
 }
