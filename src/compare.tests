@@ -127,3 +127,14 @@ test "one head count that's given two ways is raised once" {
   expect found("{notice} / pets: yes / {crew} / {ann}")
     == [`Wren: the answers for "pets" differ | a:6 says no. | a:11 says yes.`]
 }
+
+test "answers are compared in the first reply, even about someone who isn't listed yet" {
+  bo = "form: passport / person: Bo / born: 1990-01-01 / form: book / person: BO / born: 1991-01-01"
+  expect found("{packet} / {bo}")
+    .has(`Bo: the answers for "born" differ | a:21 says 1990-01-01. | a:24 says 1991-01-01.`)
+}
+
+test "so are the answers below a name that's blank" {
+  expect found("{notice} / port: / country: Spain / country: Brazil / {crew} / {ann}")
+    == [`The port in a:11: the answers for "country" differ | a:12 says Spain. | a:13 says Brazil.`]
+}
