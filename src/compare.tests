@@ -138,3 +138,50 @@ test "so are the answers below a name that's blank" {
   expect found("{notice} / port: / country: Spain / country: Brazil / {crew} / {ann}")
     == [`The port in a:11: the answers for "country" differ | a:12 says Spain. | a:13 says Brazil.`]
 }
+
+const medical = """
+  question: weight / about: person / answer: number / ask: How heavy? / must be: over 0
+  question: guardian / about: person / answer: person / ask: Who looks after them?
+  document: medical / names: person / asks: weight, guardian
+  """
+
+table Said        | text: Str {
+  light           | "weight: 60"
+  heavy           | "weight: 90"
+  weightless      | "weight: 0"
+  blank           | "weight:"
+  old             | "born: 1950-01-01"
+  young           | "born: 2020-01-01"
+  with_ann        | "guardian: Ann"
+  with_a_stranger | "guardian: Zed"
+}
+
+data Medical { is_for_bo: Bool, lines: List<Said> }
+
+// Leaves out the items about the names and the lists themselves, and the name in each headline.
+fn faults_in_answers(lines: Str) -> List<Text> {
+  items_for(lines, medical)
+    .filter(item => item.part == :inconsistent and item.topic is not some(:name(_, _) | :list(_)))
+    .map(item => "{item.reason} {item.details.join(" ")}")
+    .sorted()
+}
+
+test "listing someone brings up no fault in their answers that wasn't already raised" (
+  sent: List<Medical>,
+) {
+  forms = sent.map(form => {
+    lines = form.lines.map(line => line.text).join(" / ")
+    "form: medical / person: {if form.is_for_bo { "Bo" } else { "Cy" }} / {lines}"
+  })
+
+  start = "{packet} / {forms.join(" / ")}"
+  expect faults_in_answers(start)
+    == faults_in_answers("{start} / form: crew list / vessel: Wren / person: Bo / person: Cy")
+}
+
+test "nor does filling in a name" (bo: List<Said>, cy: List<Said>) {
+  first = bo.map(line => line.text).join(" / ")
+  second = cy.map(line => line.text).join(" / ")
+  named = "{packet} / form: crew list / vessel: Wren / person: Bo / {first} / person: Cy / {second}"
+  expect faults_in_answers(named.replace("Bo", "").replace("Cy", "")) == faults_in_answers(named)
+}
