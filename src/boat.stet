@@ -29,6 +29,9 @@ pub type Roll {
 pub data Boat {
   vessel: Subject,
   subjects: List<Subject>,  // The vessel is one of these too.
+  // Those whom a form speaks of, but who aren't on their list or whose name is blank. They owe
+  // nothing yet, but what's said of them is compared.
+  strangers: List<Subject>,
   rolls: List<Roll>,
   papers: List<Paper>,
 }
@@ -52,13 +55,19 @@ pub fn Boat.days(self, date: DateRule, subject: Subject) -> List<Day> {
 pub fn assemble(rules: Rules, forms: [Form]) -> Boat {
   claim are_papers_of(result.papers, own_forms(forms, result.vessel.identity), rules)
   claim has_everyone(result, own_forms(forms, result.vessel.identity), rules)
+  claim are_strangers_of(
+    result.strangers,
+    result.subjects,
+    own_forms(forms, result.vessel.identity),
+  )
 
   var vessel = find_vessel(rules, forms)
   own = forms.filter(form => is_for(form, vessel))
   vessel.answers = answers_about(vessel.identity, own)
   rolls = read_rolls(rules, own, vessel)
   subjects = list_subjects(vessel, rolls, own)
-  Boat { vessel, subjects, rolls, papers: list_papers(rules, own) }
+  strangers = list_strangers(subjects, own)
+  Boat { vessel, subjects, strangers, rolls, papers: list_papers(rules, own) }
 }
 
 // If the forms name several vessels, the document that the office declares first decides.
@@ -155,7 +164,7 @@ fn list_subjects(vessel: Subject, rolls: [Roll], forms: [Form]) -> List<Subject>
   claim result.has(vessel)
   claim every subject in result { has_own_answers(subject, forms) }
   claim every roll in rolls { leaves_nobody_out(result, roll) }
-  claim has_no_strangers(result, vessel, rolls)
+  claim has_only_listed(result, vessel, rolls)
 
   var subjects: List<Subject> = [vessel]
   for roll in rolls {
@@ -222,6 +231,49 @@ fn members(roll: Roll, forms: [Form]) -> List<Subject> {
 fn stand_in(kind: Kind) -> Subject {
   name = "Any {kind.name} not yet listed"
   Subject { identity: Identity { kind, key: "" }, name, is_stand_in: true }
+}
+
+// Returns whom an entry is about, and what the reply calls them. There may be several with no name,
+// so they're told apart by where they are.
+pub fn addressee(entry: Entry) -> (Identity, Text) {
+  if entry.is_named() { return (entry.identity(), entry.name) }
+  if entry.kind == :vessel { return (entry.identity(), unnamed_vessel) }
+  (Identity { kind: entry.kind, key: entry.place }, "The {entry.kind.name} in {entry.place}")
+}
+
+fn list_strangers(subjects: [Subject], forms: [Form]) -> List<Subject> {
+  claim are_strangers_of(result, subjects, forms)
+
+  aboard = Set.of(subjects.map(subject => subject.identity))
+  entries = forms.flat_map(form => form.entries)
+  gather(entries.filter(entry => not entry.is_named() or not aboard.has(entry.identity())))
+}
+
+// Puts together the entries that are about the same one.
+fn gather(entries: [Entry]) -> List<Subject> {
+  claim every entry in entries { is_heard(entry, result) }
+
+  var found = Map<Identity, Subject>()
+  for at, entry in entries {
+    invariant every identity, subject in found { subject.identity == identity }
+    invariant every done in entries[..at] {
+      any identity, _ in found { is_asked_of(done, identity) }
+    }
+
+    invariant every done in entries[..at] {
+      every identity: Identity {
+        if is_asked_of(done, identity) {
+          found.get(identity) is some(subject)
+            and every answer in done.answers { subject.answers.has(answer) }
+        }
+      }
+    }
+
+    (identity, name) = addressee(entry)
+    found.get_or_insert(identity, Subject { identity, name }).answers.extend(entry.answers)
+  }
+
+  found.values()
 }
 
 fn list_papers(rules: Rules, forms: [Form]) -> List<Paper> {
@@ -327,7 +379,7 @@ pub spec fn has_everyone(boat: Boat, forms: [Form], rules: Rules) -> Bool {
   boat.vessel.identity.kind == :vessel
     and not boat.vessel.is_stand_in
     and boat.subjects.has(boat.vessel)
-    and has_no_strangers(boat.subjects, boat.vessel, boat.rolls)
+    and has_only_listed(boat.subjects, boat.vessel, boat.rolls)
     and (every subject in boat.subjects { has_own_answers(subject, forms) })
     and (every kind: Kind {
       if rules.list_of(kind) is not none {
@@ -340,11 +392,40 @@ pub spec fn has_everyone(boat: Boat, forms: [Form], rules: Rules) -> Bool {
 }
 
 // Once a list is given, being named on some other form doesn't put anyone aboard.
-spec fn has_no_strangers(subjects: [Subject], vessel: Subject, rolls: [Roll]) -> Bool {
+spec fn has_only_listed(subjects: [Subject], vessel: Subject, rolls: [Roll]) -> Bool {
   every subject in subjects {
     subject == vessel
       or (subject.is_stand_in and subject.identity.key == "")
       or any roll in rolls { admits(roll, subject.identity) }
+  }
+}
+
+// What's said on each form is said of someone who's checked, or else of a stranger, who has it all.
+pub spec fn are_strangers_of(strangers: [Subject], subjects: [Subject], forms: [Form]) -> Bool {
+  opaque
+  every form in forms {
+    every entry in form.entries { is_aboard(entry, subjects) or is_heard(entry, strangers) }
+  }
+}
+
+spec fn is_heard(entry: Entry, strangers: [Subject]) -> Bool {
+  (any stranger in strangers { is_asked_of(entry, stranger.identity) })
+    and every stranger in strangers {
+      if is_asked_of(entry, stranger.identity) {
+        every answer in entry.answers { stranger.answers.has(answer) }
+      }
+    }
+}
+
+spec fn is_aboard(entry: Entry, subjects: [Subject]) -> Bool {
+  entry.name != "" and any subject in subjects { subject.identity == entry.identity() }
+}
+
+pub spec fn is_asked_of(entry: Entry, identity: Identity) -> Bool {
+  if entry.name == "" and entry.kind != :vessel {
+    identity.kind == entry.kind and identity.key == entry.place
+  } else {
+    identity == entry.identity()
   }
 }
 

@@ -11,7 +11,10 @@ import ./values { Amount, day_text }
 pub fn compare(rules: Rules, forms: [Form], boat: Boat) -> List<Item> {
   claim raises_disagreements(result, forms, boat, rules)
 
-  check_forms(rules, forms, boat) + check_rolls(rules, boat) + check_subjects(rules, boat)
+  everyone = boat.subjects + boat.strangers
+  check_forms(rules, forms, boat)
+    + check_rolls(rules, everyone, boat)
+    + check_subjects(rules, everyone, boat)
 }
 
 fn check_forms(rules: Rules, forms: [Form], boat: Boat) -> List<Item> {
@@ -32,11 +35,11 @@ fn check_forms(rules: Rules, forms: [Form], boat: Boat) -> List<Item> {
   items
 }
 
-fn check_rolls(rules: Rules, boat: Boat) -> List<Item> {
+fn check_rolls(rules: Rules, everyone: [Subject], boat: Boat) -> List<Item> {
   claim every roll in boat.rolls {
     raises_repeats(result, roll)
       and raises_counts(result, roll)
-      and raises_unlisted(result, roll, boat, rules)
+      and raises_unlisted(result, roll, everyone, rules)
   }
 
   var items = List<Item>()
@@ -44,23 +47,23 @@ fn check_rolls(rules: Rules, boat: Boat) -> List<Item> {
     invariant every done in boat.rolls[..at] {
       raises_repeats(items, done)
         and raises_counts(items, done)
-        and raises_unlisted(items, done, boat, rules)
+        and raises_unlisted(items, done, everyone, rules)
     }
 
-    items += repeats(roll) + wrong_counts(roll, rules) + unlisted(roll, rules, boat)
+    items += repeats(roll) + wrong_counts(roll, rules) + unlisted(roll, rules, everyone)
   }
 
   items
 }
 
-fn check_subjects(rules: Rules, boat: Boat) -> List<Item> {
-  claim every subject in boat.subjects {
+fn check_subjects(rules: Rules, everyone: [Subject], boat: Boat) -> List<Item> {
+  claim every subject in everyone {
     raises_conflicts(result, subject, rules) and raises_bounds(result, subject, rules, boat)
   }
 
   var items = List<Item>()
-  for at, subject in boat.subjects {
-    invariant every done in boat.subjects[..at] {
+  for at, subject in everyone {
+    invariant every done in everyone[..at] {
       raises_conflicts(items, done, rules) and raises_bounds(items, done, rules, boat)
     }
 
@@ -235,13 +238,13 @@ fn wrong_counts(roll: Roll, rules: Rules) -> List<Item> {
 }
 
 // Finds answers, such as the skipper's name, that should be on this list and aren't.
-fn unlisted(roll: Roll, rules: Rules, boat: Boat) -> List<Item> {
-  claim raises_unlisted(result, roll, boat, rules)
+fn unlisted(roll: Roll, rules: Rules, everyone: [Subject]) -> List<Item> {
+  claim raises_unlisted(result, roll, everyone, rules)
 
   if not roll.is_given { return [] }
   names = Set.of(roll.entries.map(entry => key_of(entry.name)))
   var items = List<Item>()
-  for subject in boat.subjects {
+  for subject in everyone {
     for answer in subject.answers {
       question = rules.question(answer.question)
       if question.format == :name(roll.kind)
@@ -315,15 +318,16 @@ fn out_of_bounds(subject: Subject, rules: Rules, boat: Boat) -> List<Item> {
 // The rest of this file states the rules for the claims.
 
 pub spec fn raises_disagreements(items: [Item], forms: [Form], boat: Boat, rules: Rules) -> Bool {
+  everyone = boat.subjects + boat.strangers
   (every form in forms {
     raises_names(items, form, boat) and raises_dates(items, form)
   })
     and (every roll in boat.rolls {
       raises_repeats(items, roll)
         and raises_counts(items, roll)
-        and raises_unlisted(items, roll, boat, rules)
+        and raises_unlisted(items, roll, everyone, rules)
     })
-    and every subject in boat.subjects {
+    and every subject in everyone {
       raises_conflicts(items, subject, rules) and raises_bounds(items, subject, rules, boat)
     }
 }
@@ -360,8 +364,8 @@ spec fn raises_repeats(items: [Item], roll: Roll) -> Bool {
   }
 }
 
-spec fn raises_unlisted(items: [Item], roll: Roll, boat: Boat, rules: Rules) -> Bool {
-  every subject in boat.subjects {
+spec fn raises_unlisted(items: [Item], roll: Roll, everyone: [Subject], rules: Rules) -> Bool {
+  every subject in everyone {
     every answer in subject.answers {
       if roll.is_given and names_a_stranger(answer, roll, rules) {
         is_inconsistent(items, :reference(answer.place))

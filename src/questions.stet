@@ -1,5 +1,5 @@
 // Raises what hasn't been answered: each blank on a form, and all that a decision is waiting for.
-import ./boat { Boat, Subject, unnamed_vessel }
+import ./boat { Boat, Subject, addressee, is_asked_of }
 import ./conditions { candidates, fires, holds, passes_all }
 import ./duties { Duty, demand }
 import ./explain { offered }
@@ -257,13 +257,6 @@ fn Questions.ask_name(edit self, place: Str, document: Str, kind: Kind) {
   )
 }
 
-// There may be several with no name, so they're told apart by where they are.
-fn addressee(entry: Entry) -> (Identity, Text) {
-  if entry.is_named() { return (entry.identity(), entry.name) }
-  if entry.kind == :vessel { return (entry.identity(), unnamed_vessel) }
-  (Identity { kind: entry.kind, key: entry.place }, "The {entry.kind.name} in {entry.place}")
-}
-
 fn Questions.ask_blanks_of(edit self, entry: Entry, form: Form, rules: Rules) {
   claim every identity: Identity {
     every key: Text {
@@ -370,14 +363,6 @@ spec fn is_dealt_with(entry: Entry, form: Form, rules: Rules, items: Map<Topic, 
         items.has(:answer(identity, key))
       }
     }
-  }
-}
-
-spec fn is_asked_of(entry: Entry, identity: Identity) -> Bool {
-  if entry.name == "" and entry.kind != :vessel {
-    identity.kind == entry.kind and identity.key == entry.place
-  } else {
-    identity == entry.identity()
   }
 }
 

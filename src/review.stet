@@ -1,5 +1,5 @@
 // Checks one packet against the office's requirements.
-import ./boat { Boat, are_papers_of, assemble, has_everyone, own_forms }
+import ./boat { Boat, are_papers_of, are_strangers_of, assemble, has_everyone, own_forms }
 import ./compare { compare, raises_disagreements }
 import ./duties { Duty, covers, list_duties, owes_nothing }
 import ./explain { explain, is_about }
@@ -14,6 +14,12 @@ pub data Review { forms: List<Form>, boat: Boat, duties: List<Duty>, items: List
 pub fn review(rules: Rules, files: [File]) -> Review {
   // The boat is the one that the forms describe.
   claim has_everyone(result.boat, own_forms(result.forms, result.boat.vessel.identity), rules)
+  claim are_strangers_of(
+    result.boat.strangers,
+    result.boat.subjects,
+    own_forms(result.forms, result.boat.vessel.identity),
+  )
+
   claim are_papers_of(
     result.boat.papers,
     own_forms(result.forms, result.boat.vessel.identity),
