@@ -66,3 +66,8 @@ expect_exit 1 "$PROGRAM" "$office" large
 expect_text out 'Request for corrections: Ark (6,002 items)'
 [ "$(grep -c '^ *Why: ' out)" = 6002 ] || { echo "the reply doesn't give 6,002 reasons"; exit 1; }
 expect_text out '6002. P 2000: proof of identity'
+
+# That reply is more than a pipe holds, so it's lost if the reader goes away.
+{ code=0; "$PROGRAM" "$office" large 2> err || code=$?; echo "$code" > code; } | true
+[ "$(cat code)" = 3 ] || { echo "a closed pipe gave exit code $(cat code), and not 3"; exit 1; }
+expect_text err 'the reply is incomplete'
