@@ -57,7 +57,7 @@ fn main() -> u8 {
   found = review(rules, files)
   var output = write_reply(rules.office, found.boat.vessel.name, found.items)
   if options.list { output += write_checklist(found.duties, rules, found.boat) }
-  io.with_stdout(add => add(output)) catch e {
+  io.write_stdout(output) catch e {
     return report_error(3, "the reply is incomplete: {e.text()}")
   }
 
