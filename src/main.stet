@@ -46,6 +46,19 @@ fn main() -> u8 {
     any review(_, _) returned reviewed { items == reviewed.items }
   }
 
+  // Every file that was read is reviewed, and the reply is printed unless the exit code says not.
+  claim before review(_, files) {
+    any read_packet(_) returned packet { files == packet }
+  }
+
+  claim if result != 3 {
+    after review(_, _) returned _ {
+      any write_reply(_, _, _) returned reply {
+        io.printed() is some(output) and output.starts_with(reply)
+      }
+    }
+  }
+
   options = cli.read<Options>("clearance") catch e { return cli.report(e) }
   text = io.read_text(options.requirements.path()) catch e { return report_error(2, "{e}") }
   rules = read_rules(text) catch Mistake { line, message } {

@@ -12,6 +12,15 @@ import ./rules { Rules }
 pub data Review { forms: List<Form>, boat: Boat, duties: List<Duty>, items: List<Item> }
 
 pub fn review(rules: Rules, files: [File]) -> Review {
+  // Every file is read, and neither a form nor what wasn't understood is dropped afterward.
+  claim every file in files {
+    any read_forms(_, read_file, raised) returned found {
+      read_file == file
+        and (every form in found { result.forms.has(form) })
+        and every item in raised { result.items.has(item) }
+    }
+  }
+
   // The boat is the one that the forms describe.
   claim has_everyone(result.boat, own_forms(result.forms, result.boat.vessel.identity), rules)
   claim are_strangers_of(
