@@ -1,5 +1,6 @@
 // Puts the forms together into one picture of the boat: who's aboard, what's said of each, and
 // whose papers are whose.
+import ./fields { key_of }
 import ./forms { Answer, Entry, Form, states, values_of }
 import ./papers { Day, Identity, Kind, Paper }
 import ./rules { DateRule, Rules }
@@ -55,6 +56,7 @@ pub fn Boat.days(self, date: DateRule, subject: Subject) -> List<Day> {
 pub fn assemble(rules: Rules, forms: [Form]) -> Boat {
   claim are_papers_of(result.papers, own_forms(forms, result.vessel.identity), rules)
   claim has_everyone(result, own_forms(forms, result.vessel.identity), rules)
+  claim every subject in result.subjects { has_own_name(subject) }
   claim are_strangers_of(
     result.strangers,
     result.subjects,
@@ -72,7 +74,7 @@ pub fn assemble(rules: Rules, forms: [Form]) -> Boat {
 
 // If the forms name several vessels, the document that the office declares first decides.
 fn find_vessel(rules: Rules, forms: [Form]) -> Subject {
-  claim result.identity.kind == :vessel and not result.is_stand_in
+  claim result.identity.kind == :vessel and not result.is_stand_in and has_own_name(result)
 
   for document, _ in rules.documents {
     for form in forms {
@@ -165,6 +167,7 @@ fn list_subjects(vessel: Subject, rolls: [Roll], forms: [Form]) -> List<Subject>
   claim every subject in result { has_own_answers(subject, forms) }
   claim every roll in rolls { leaves_nobody_out(result, roll) }
   claim has_only_listed(result, vessel, rolls)
+  claim every subject in result { subject == vessel or has_own_name(subject) }
 
   var subjects: List<Subject> = [vessel]
   for roll in rolls {
@@ -181,7 +184,7 @@ fn members(roll: Roll, forms: [Form]) -> List<Subject> {
     not subject.is_stand_in and are_answers_of(subject.answers, subject.identity, forms)
   }
 
-  claim every subject in result { admits(roll, subject.identity) }
+  claim every subject in result { admits(roll, subject.identity) and has_own_name(subject) }
   claim every entry in roll.entries {
     if entry.name != "" {
       any subject in result { subject.identity == entry.identity() }
@@ -195,6 +198,7 @@ fn members(roll: Roll, forms: [Form]) -> List<Subject> {
     invariant every identity, member in found {
       member.identity == identity
         and admits(roll, identity)
+        and has_own_name(member)
         and not member.is_stand_in
         and member.answers.size == 0
     }
@@ -210,7 +214,10 @@ fn members(roll: Roll, forms: [Form]) -> List<Subject> {
 
   for at, entry in mentions {
     invariant every identity, member in found {
-      member.identity == identity and admits(roll, identity) and not member.is_stand_in
+      member.identity == identity
+        and admits(roll, identity)
+        and has_own_name(member)
+        and not member.is_stand_in
     }
 
     invariant every done in listed {
@@ -432,6 +439,14 @@ pub spec fn is_asked_of(entry: Entry, identity: Identity) -> Bool {
 spec fn admits(roll: Roll, identity: Identity) -> Bool {
   identity.kind == roll.kind
     and (not roll.is_given or any entry in roll.entries { entry.identity() == identity })
+}
+
+// The reply doesn't ask one for what another owes. A stand-in has no key, nor has an unnamed
+// vessel.
+pub spec fn has_own_name(subject: Subject) -> Bool {
+  subject.identity.kind is :port | :cargo
+    or subject.identity.key == ""
+    or subject.identity.key == key_of(subject.name)
 }
 
 spec fn has_own_answers(subject: Subject, forms: [Form]) -> Bool {

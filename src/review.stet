@@ -1,5 +1,7 @@
 // Checks one packet against the office's requirements.
-import ./boat { Boat, are_papers_of, are_strangers_of, assemble, has_everyone, own_forms }
+import ./boat {
+  Boat, are_papers_of, are_strangers_of, assemble, has_everyone, has_own_name, own_forms,
+}
 import ./compare { compare, raises_disagreements }
 import ./duties { Duty, covers, list_duties, owes_nothing }
 import ./explain { explain, is_about }
@@ -23,6 +25,7 @@ pub fn review(rules: Rules, files: [File]) -> Review {
 
   // The boat is the one that the forms describe.
   claim has_everyone(result.boat, own_forms(result.forms, result.boat.vessel.identity), rules)
+  claim every subject in result.boat.subjects { has_own_name(subject) }
   claim are_strangers_of(
     result.boat.strangers,
     result.boat.subjects,
