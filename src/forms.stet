@@ -72,11 +72,21 @@ pub fn Form.dates(self) -> Dates {
 }
 
 // Each date comes from a line with its label, and each such line is heeded or makes them unclear.
+// Nothing else makes them unclear.
 pub spec fn states(form: Form, dates: Dates) -> Bool {
   opaque
   states_field(form, dates, :issued)
     and states_field(form, dates, :starts)
     and states_field(form, dates, :expires)
+    and (not dates.is_unclear or any line in form.date_lines { is_doubtful(line, form) })
+}
+
+// It gives no date, or another line with its label gives a different one.
+spec fn is_doubtful(line: Answer, form: Form) -> Bool {
+  is_lifelong = line.question == "expires" and line.value == :word("never")
+  (line.value is not some(:date(_)) and not is_lifelong) or any other in form.date_lines {
+    other.question == line.question and other.value != line.value
+  }
 }
 
 spec fn states_field(form: Form, dates: Dates, field: DateField) -> Bool {
