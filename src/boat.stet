@@ -259,6 +259,13 @@ fn list_strangers(subjects: [Subject], forms: [Form]) -> List<Subject> {
 // Puts together the entries that are about the same one.
 fn gather(entries: [Entry]) -> List<Subject> {
   claim every entry in entries { is_heard(entry, result) }
+  claim every subject in result {
+    every answer in subject.answers {
+      any entry in entries {
+        is_asked_of(entry, subject.identity) and entry.answers.has(answer)
+      }
+    }
+  }
 
   var found = Map<Identity, Subject>()
   for at, entry in entries {
@@ -273,6 +280,12 @@ fn gather(entries: [Entry]) -> List<Subject> {
           found.get(identity) is some(subject)
             and every answer in done.answers { subject.answers.has(answer) }
         }
+      }
+    }
+
+    invariant every identity, subject in found {
+      every answer in subject.answers {
+        any done in entries[..at] { is_asked_of(done, identity) and done.answers.has(answer) }
       }
     }
 
@@ -408,11 +421,21 @@ spec fn has_only_listed(subjects: [Subject], vessel: Subject, rolls: [Roll]) -> 
 }
 
 // What's said on each form is said of someone who's checked, or else of a stranger, who has it all.
+// No stranger is given another's answer.
 pub spec fn are_strangers_of(strangers: [Subject], subjects: [Subject], forms: [Form]) -> Bool {
   opaque
-  every form in forms {
+  (every form in forms {
     every entry in form.entries { is_aboard(entry, subjects) or is_heard(entry, strangers) }
-  }
+  })
+    and every stranger in strangers {
+      every answer in stranger.answers {
+        any form in forms {
+          any entry in form.entries {
+            is_asked_of(entry, stranger.identity) and entry.answers.has(answer)
+          }
+        }
+      }
+    }
 }
 
 spec fn is_heard(entry: Entry, strangers: [Subject]) -> Bool {
