@@ -4,11 +4,25 @@
 - May two documents cover a stay between them, as when insurance is renewed halfway? Today each
   document has to be valid for all the required dates by itself.
 - How alike must two names be? Today only capitals and spacing may differ. "Lee, Ann", "A. Lee" and
-  a dropped accent are other names, and are raised for the skipper to correct.
-- What if the office requires a document and gives no dates for it? Today it needs no dates, but
-  one that says it has expired by the arrival, or is issued or starts after it, doesn't count.
+  a dropped accent are other names, and are raised for the skipper to correct. So is the Turkish
+  "YILMAZ" beside "Yılmaz". To accept that, "Sıla" and "Sila" would have to be one name too.
+- What if the office requires a document and doesn't say when it has to be valid? Today it needs no
+  dates, but one that says it has expired by the arrival, or is issued or starts after it, doesn't
+  count. That holds beside the office's own "issued" dates, so no paper can meet "issued after
+  arrival". The office's dates could replace this rule instead.
 - May a paper be backdated? Today, where the office says "valid on" or "valid from", an earlier
-  `valid from:` outweighs a later day of issue. Where it gives no dates, the rule above holds.
+  `valid from:` outweighs a later day of issue. Elsewhere, the rule above holds.
+- May one form be the paper of several people? Today any can, with one set of dates, so a second
+  `person:` on a passport is cleared on the first one's dates. The office could say which may
+  be shared.
+- Should the reply say what's owed by someone whom a paper names and the list doesn't? Today that
+  waits until they're listed, so their expired passport comes up in a second reply. Checking them at
+  once would add items for each misspelled name.
+- Should a form whose vessel is blank or misspelled be used in the meantime? Today it isn't, so the
+  reply asks again for what it says, and faults in its answers come up in a second reply.
+- May an expired form's answer waive a requirement? Today it can, as when only an expired passport
+  gives a nationality.
+- How large may a packet be? Today there's no limit, and README.md says what a large one costs.
 
 ## Rules that must always hold
 1. A document counts only for the person, animal or vessel that it names.
@@ -20,20 +34,21 @@
 7. One reply lists everything that's wrong, with the reason for each item.
 
 ## Other rules that a user would notice
-- An answer or a name that's empty, only punctuation or symbols, "unknown", "(n/a)", "tbd" or the
-  like is a blank, unless it's one of the question's choices. So is an answer that isn't in the
-  question's format.
+- An answer or a name is a blank if it's empty, only punctuation or symbols, or one of a fixed list
+  of English phrases such as "unknown", "(n/a)", "T.B.C." and "do not know", unless it's one of the
+  question's choices. So is an answer that isn't in the question's format.
 - A blank on any form that was sent is raised, even on a form that wasn't needed. A question on a
-  form that wasn't sent is raised only while a decision waits for it. A blank name doesn't excuse
-  the blanks below it.
+  form that wasn't sent is raised only while a decision waits for it. Whether a requirement applies
+  is such a decision, even if its papers were sent. A blank name doesn't excuse the blanks or the
+  inconsistencies below it.
 - What may be owed, depending on an open question, is in the same reply, and keeps the boat from
   being in order.
 - When forms disagree, whatever follows from all their answers alike is still decided.
 - An expired form doesn't count as a document, but its answers are still used and compared.
 - Each list that the office declares has to be given, or said to be empty by "none" or by a head
   count of 0 or no. The list of people can't be empty. Several copies of a list are its pages.
-- Until a list is given, everyone whom the forms name is checked. After that, a name that isn't on it
-  is an inconsistency, and what's said of it isn't compared until it's listed.
+- Until a list is given, everyone whom the forms name is checked. After that, a name that isn't on
+  it is an inconsistency, and what's said of it is still compared.
 - Head counts that contradict each other are raised even before their list is given.
 - Two people, or two animals, can't share a name. A port or a piece of cargo can be listed twice.
 - A form that names several people or animals is a paper of each, with one set of dates.
@@ -42,6 +57,8 @@
 - Adding months to a day that the new month lacks gives that month's last day.
 - Today's date plays no part, so a packet always gets the same reply.
 - Numbers aren't negative, and have up to four decimal places.
+- A line ends at any of Unicode's line endings. Invisible characters, such as a zero-width space or
+  a byte order mark, are left out wherever they are. Both go for the requirements too.
 - An unknown form or label, a link, and a file that isn't UTF-8 text are each raised as not
   understood. Files and folders whose names begin with a dot are left out.
 - The first mistake in the requirements stops the run, and so does having no requirements.

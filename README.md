@@ -100,6 +100,8 @@ The proofs begin at the requirements and the forms as they were read, and end at
 reply. They take two names to be the same if they have the same key, and how a key is made is only
 tested. These are proved, for every run that finishes:
 
+- **Nothing is dropped.** Every file that was found is read for forms, and each form, and each item
+  for what wasn't understood, is kept.
 - **Whose it is.** Each paper belongs to someone whom its form names, and has that form's dates.
   Everyone is judged by all of their own answers, and by nobody else's. A form that should name the
   vessel, and names another or none, gives no paper, list or answer.
@@ -108,8 +110,9 @@ tested. These are proved, for every run that finishes:
   While a list isn't given, has a blank name or falls short of a head count, a stand-in is checked
   too.
 - **What's met.** A requirement is met exactly when one alternative is complete: each of its
-  documents names that very person, animal or vessel, and is valid for the required dates. An extra
-  paper can't undo that, and one that's valid on two days doesn't lapse between them.
+  documents names that very person, animal or vessel, is valid for the required dates, and has no
+  date that's blank or is given two ways. An extra paper can't undo that, and one that's valid on
+  two days doesn't lapse between them.
 - **The required dates.** None is dropped. Each is the office's fixed date, or each answer to the
   right question about the right one, moved by the office's days or calendar months.
 - **What's waived.** A requirement is waived for someone exactly when each way that it could apply
@@ -120,12 +123,15 @@ tested. These are proved, for every run that finishes:
   answer or name that a form has to give and leaves out, and each list that isn't given. So is an
   answer that an open requirement's dates, or a condition that the checker finds undecided, are
   waiting for.
-- **Inconsistencies.** These are all raised: different answers to one question about someone who's
-  checked; different dates for one line of a form; a form for another vessel; a name, or an answer
-  that's a name, that isn't on a list that was given; a name that's listed twice; a head count that
-  differs from its list, or from another head count; and answers that all break a `must be:`.
+- **Inconsistencies.** These are all raised: different answers to one question about the same one,
+  listed or not; different dates for one line of a form; a form for another vessel; a name, or an
+  answer that's a name, that isn't on a list that was given; a name that's listed twice; a head
+  count that differs from its list, or from another head count; and answers that all break a `must
+  be:`. That leaves out the answers on a form that should name the vessel, and names another or
+  none.
 - **The reply.** Every item is written out with its reason and its details. If there's an item, the
-  heading asks for corrections, and the command doesn't exit with 0.
+  heading asks for corrections, and the command doesn't exit with 0. The whole reply is printed,
+  or else the command exits with 3.
 
 These are only tested, by examples, against plain models, and with damaged input:
 
@@ -135,10 +141,12 @@ These are only tested, by examples, against plain models, and with damaged input
 - Telling what's certainly owed from what may be, and missing from out of date.
 - Asking for a date that a paper needs and leaves out, and raising one that expires before it begins.
 - That nothing is raised without cause, so that good papers are cleared.
-- How each item is worded and numbered, the text of `--list`, and the printing itself.
+- How each item is worded and numbered, and the text of `--list`.
 
 A few things are checked as it runs, such as that a requirement refers only to questions that were
 declared. Only a bug could fail one, and the command would then exit with 101 and print no reply.
 
 The checker believes what's typed, and doesn't know whether a document is genuine. A packet of 1,000
-people takes about a quarter of a second, and one of 20,000 about 40 seconds.
+people takes about a quarter of a second, and one of 20,000 about 40 seconds. Disputed dates
+multiply the time: a packet of 90 KB that's made to be slow, with 300 people and 1,000 answers to
+each of two dates, takes 30 seconds. Each file is read whole into memory.
