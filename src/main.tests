@@ -131,3 +131,82 @@ test "a mistake in the requirements is reported with its line" with scenarios {
     expect run_command("rules wren") == refused(`rules:2: expected "label: value"`)
   })
 }
+
+// The rest of the tests are of an office that asks for passports, and for visas from foreigners.
+const halcyon = """
+  office: Port Halcyon
+
+  document: crew list
+    names: vessel
+    lists: person
+    asks: arrival, nationality
+  document: passport
+    names: person
+  document: visa
+    names: person
+
+  question: arrival
+    about: vessel
+    answer: date
+    ask: On what day will you arrive?
+  question: nationality
+    about: person
+    answer: text
+    ask: What is their nationality?
+
+  requirement: proof of identity
+    for: person
+    reason: Everyone aboard must prove who they are.
+    send: passport, valid on arrival
+  requirement: permission to enter
+    for: person
+    when: nationality is not British, French
+    reason: Only our partners' nationals may land freely.
+    send: visa, valid on arrival
+  """
+
+const in_date = "issued: 2020-02-11 / expires: 2030-02-10"
+const anns_passport = "form: passport / person: Ann Lee / {in_date}"
+
+// Ann Lee and Bo Roux are aboard, with these nationalities.
+fn check_petrel(
+  papers: Str,
+  rules: Str = halcyon,
+  anns: Str = "British",
+  bos: Str = "French",
+) -> CommandResult {
+  var outcome = CommandResult {}
+  scenarios.run(main, autostart: false, files: [("office.txt", rules)], () => {
+    people = "person: Ann Lee / nationality: {anns} / person: Bo Roux / nationality: {bos}"
+    write_form("boat/crew.txt", "form: crew list / vessel: Petrel / arrival: 2027-01-20 / {people}")
+    write_form("boat/papers.txt", papers)
+    outcome = run_command("office.txt boat")
+  })
+
+  outcome
+}
+
+test "one passport doesn't clear two people" with scenarios {
+  request = """
+    Port Halcyon
+    Request for corrections: Petrel (3 items)
+
+    Missing
+      1. Ann Lee: proof of identity
+         Why: Everyone aboard must prove who they are.
+         Send: passport, valid on arrival (2027-01-20)
+      2. Bo Roux: proof of identity
+         Why: Everyone aboard must prove who they are.
+         Send: passport, valid on arrival (2027-01-20)
+
+    Inconsistent
+      3. The passport in papers.txt:1 names more than one person
+         Why: It can be the paper of only one, so it counts for none of them.
+         papers.txt:2 names Ann Lee.
+         papers.txt:6 names Bo Roux.
+         Send a separate form for each.
+
+    """
+  expect check_petrel("{anns_passport} /  / person: Bo Roux")
+    == CommandResult { exit_code: 1, stdout: request }
+}
