@@ -167,6 +167,7 @@ const halcyon = """
 
 const in_date = "issued: 2020-02-11 / expires: 2030-02-10"
 const anns_passport = "form: passport / person: Ann Lee / {in_date}"
+const petrel_in_order = "Port Halcyon\nPetrel: the papers are in order. Nothing more is needed.\n"
 
 // Ann Lee and Bo Roux are aboard, with these nationalities.
 fn check_petrel(
@@ -209,4 +210,18 @@ test "one passport doesn't clear two people" with scenarios {
     """
   expect check_petrel("{anns_passport} /  / person: Bo Roux")
     == CommandResult { exit_code: 1, stdout: request }
+}
+
+fn with_shared_visas(answer: Str) -> Text {
+  halcyon.replace("visa\n  names: person", "visa\n  names: person\n  shared: {answer}")
+}
+
+const passports = "{anns_passport} / form: passport / person: Bo Roux / {in_date}"
+const group_visa = "form: visa / person: Ann Lee / person: Bo Roux / {in_date}"
+
+test "one visa clears two people if the office says that visas are shared" with scenarios {
+  expect check_petrel("{passports} / {group_visa}", with_shared_visas("yes"), "Dutch", "Dutch")
+    == CommandResult { stdout: petrel_in_order }
+  expect check_petrel(passports, with_shared_visas("sometimes"))
+    == refused(`office.txt:11: "shared" can only be yes or no`)
 }

@@ -112,7 +112,16 @@ fn read_document(rules: Rules, section: Section) -> Document {
     fail mistake(names_field, "a document names a vessel, a person or an animal")
   }
 
-  var document = Document { name: section.head.value, names, lists: [], asks: [], ignores: [] }
+  is_shared = section.optional("shared") is some(field) and read_yes_or_no(field)
+  var document = Document {
+    name: section.head.value,
+    names,
+    is_shared,
+    lists: [],
+    asks: [],
+    ignores: [],
+  }
+
   for (key, field) in items(section, "lists") {
     kind = read_kind(key, field)
     if document.mentions(kind) or not names.has(:vessel) {
@@ -172,6 +181,14 @@ fn items(section: Section, label: Str) -> List<(Text, Field)> {
 fn read_kind(typed: Str, field: Field) -> Kind {
   Kind.from_name(key_of(typed))
     else fail mistake(field, "\"{typed}\" isn't vessel, person, animal, port or cargo")
+}
+
+fn read_yes_or_no(field: Field) -> Bool {
+  match key_of(field.value) {
+    "yes" => true
+    "no" => false
+    else => fail mistake(field, "\"{field.label}\" can only be yes or no")
+  }
 }
 
 fn check_label_is_free(key: Str, field: Field) {

@@ -46,10 +46,25 @@ test "questions and documents are read, in any order" {
   expect rules.document("passport") == Document {
     name: "Passport",
     names: [:person],
+    is_shared: false,
     lists: [],
     asks: ["role"],
     ignores: ["number"],
   }
+}
+
+test "a document is shared only if the office says yes" {
+  (line, is_shared) = each(("shared: yes", true), ("Shared: YES", true), ("shared: no", false))
+  lines = "document: visa / {line} / names: person / {requirement} / send: notice"
+  rules = read_rules(start + lines.replace(" / ", "\n"))
+  expect rules.document("visa").is_shared == is_shared
+  expect not rules.document("notice").is_shared
+}
+
+test "any other word on sharing is refused" {
+  expect refusal("shared: {each("sometimes", "y", "true", "yes, no", "?")}")
+    == `11: "shared" can only be yes or no`
+  expect refusal("shared: no / shared: yes") == `12: "shared" is given twice`
 }
 
 test "a line that isn't understood is refused" {
