@@ -303,6 +303,15 @@ fn list_papers(rules: Rules, forms: [Form]) -> List<Paper> {
 }
 
 fn papers_in(rules: Rules, form: Form) -> List<Paper> {
+  // Nobody is let in on another's paper, unless the office allows that.
+  claim every one in result {
+    every other in result {
+      if one.holder.kind is :person | :animal and one.holder.kind == other.holder.kind {
+        one.holder == other.holder or rules.documents.get(form.document)?.is_shared == true
+      }
+    }
+  }
+
   claim every paper in result {
     any entry in form.entries {
       is_holder(entry, form, rules) and is_paper_of(paper, entry, form)
@@ -360,7 +369,7 @@ pub spec fn belongs(form: Form, vessel: Identity) -> Bool {
   }
 }
 
-// There's a paper for each name on each form, and there are no others.
+// There's a paper for each holder of each form, and there are no others.
 pub spec fn are_papers_of(papers: [Paper], forms: [Form], rules: Rules) -> Bool {
   opaque
   (every paper in papers {
@@ -384,6 +393,25 @@ spec fn is_holder(entry: Entry, form: Form, rules: Rules) -> Bool {
   entry.name != ""
     and rules.documents.get(form.document) is some(document)
     and document.names.has(entry.kind)
+    and not names_too_many(form, :person, rules)
+    and not names_too_many(form, :animal, rules)
+}
+
+// It names two different ones of this kind, and the office doesn't let them share it.
+pub spec fn names_too_many(form: Form, kind: Kind, rules: Rules) -> Bool {
+  kind is :person | :animal
+    and rules.documents.get(form.document) is some(document)
+    and not document.is_shared
+    and document.names.has(kind)
+    and any one in form.entries {
+      any other in form.entries {
+        one.kind == kind
+          and other.kind == kind
+          and one.name != ""
+          and other.name != ""
+          and one.identity() != other.identity()
+      }
+    }
 }
 
 spec fn is_paper_of(paper: Paper, entry: Entry, form: Form) -> Bool {

@@ -61,7 +61,7 @@ test "a form for another vessel, or for none, gives no paper, crew or answer" {
   expect boat.subjects[1..].all(subject => subject.is_stand_in)
 }
 
-test "a form is a paper of each one that it names, but not of those that it lists" {
+test "a shared form is a paper of each one that it names, but not of those that it lists" {
   boat = boat_of("{crew} / person: Ann / form: vaccination / person: ANN / person: Bo / person:")
   expect boat.papers.map(paper => "{paper.document} {paper.holder.key}")
     == ["crew list wren", "vaccination ann", "vaccination bo"]

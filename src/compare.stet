@@ -1,9 +1,9 @@
 // Compares names, dates, head counts and other answers across the forms.
-import ./boat { Boat, Roll, Subject, belongs, fewest, is_for }
+import ./boat { Boat, Roll, Subject, belongs, fewest, is_for, names_too_many }
 import ./conditions { is_refuted, passes }
 import ./forms { Answer, Form, values_of }
 import ./fields { key_of }
-import ./papers { Identity }
+import ./papers { Identity, Kind }
 import ./reply { Item, Topic, is_raised }
 import ./rules { DateField, Rules }
 import ./values { Amount, day_text }
@@ -19,14 +19,18 @@ pub fn compare(rules: Rules, forms: [Form], boat: Boat) -> List<Item> {
 
 fn check_forms(rules: Rules, forms: [Form], boat: Boat) -> List<Item> {
   claim every form in forms {
-    raises_names(result, form, boat) and raises_dates(result, form)
+    raises_names(result, form, boat)
+      and raises_holders(result, form, rules)
+      and raises_dates(result, form)
   }
 
   known = Set.of(boat.subjects.map(subject => subject.identity))
   var items = List<Item>()
   for at, form in forms {
     invariant every done in forms[..at] {
-      raises_names(items, done, boat) and raises_dates(items, done)
+      raises_names(items, done, boat)
+        and raises_holders(items, done, rules)
+        and raises_dates(items, done)
     }
 
     items += wrong_names(form, known, rules, boat) + wrong_dates(form, rules)
@@ -320,7 +324,9 @@ fn out_of_bounds(subject: Subject, rules: Rules, boat: Boat) -> List<Item> {
 pub spec fn raises_disagreements(items: [Item], forms: [Form], boat: Boat, rules: Rules) -> Bool {
   everyone = boat.subjects + boat.strangers
   (every form in forms {
-    raises_names(items, form, boat) and raises_dates(items, form)
+    raises_names(items, form, boat)
+      and raises_holders(items, form, rules)
+      and raises_dates(items, form)
   })
     and (every roll in boat.rolls {
       raises_repeats(items, roll)
@@ -346,6 +352,12 @@ spec fn raises_names(items: [Item], form: Form, boat: Boat) -> Bool {
     }
   } else {
     form.entries[0].name == "" or is_inconsistent(items, :name(form.entries[0].place, :vessel))
+  }
+}
+
+spec fn raises_holders(items: [Item], form: Form, rules: Rules) -> Bool {
+  every kind: Kind {
+    if names_too_many(form, kind, rules) { is_inconsistent(items, :holders(form.place, kind)) }
   }
 }
 

@@ -69,6 +69,7 @@ pub const office_text = """
     names: person, vessel
   document: vaccination
     names: person
+    shared: yes
   document: rabies certificate
     names: animal
 

@@ -19,6 +19,7 @@ pub type Topic =
   | answer(Identity, question: Text)
   | date(place: Text, DateField)
   | name(place: Text, Kind)
+  | holders(place: Text, Kind)  // How many of one kind a form names.
   | list(Kind)
   | span(place: Text)  // When a form begins and ends.
   | repeat(Identity)

@@ -38,7 +38,14 @@ table Sort    | text: Str {
 // Ann is aboard, and Bo may be. The pet, if there is one, is called Ann too.
 type Name = ann | bo
 
-data Sent { sort: Sort, name: Name, issued: Start, expires: End, is_for_tern: Bool }
+data Sent {
+  sort: Sort,
+  name: Name,
+  second_name: Name?,
+  issued: Start,
+  expires: End,
+  is_for_tern: Bool,
+}
 
 // An answer that's none is left blank.
 data Packet {
@@ -75,7 +82,8 @@ fn Packet.forms(self) -> List<Text> {
   }
 
   for sent in @sent {
-    holder = "{if sent.sort == :rabies { "animal" } else { "person" }}: {sent.name.name}"
+    label = if sent.sort == :rabies { "animal" } else { "person" }
+    holders = sent.names().map(name => "{label}: {name.name}").join(" / ")
     vessel = if sent.sort == :letter {
       "vessel: {typed(sent.is_for_tern, "Tern", "Wren")}"
     } else {
@@ -83,19 +91,29 @@ fn Packet.forms(self) -> List<Text> {
     }
 
     dates = "issued: {sent.issued.text} / expires: {sent.expires.text}"
-    forms.push("form: {sent.sort.text} / {holder} / {vessel} / {dates}")
+    forms.push("form: {sent.sort.text} / {holders} / {vessel} / {dates}")
   }
 
   forms
 }
 
+fn Sent.names(self) -> List<Name> {
+  if @second_name is some(second) { [@name, second] } else { [@name] }
+}
+
 fn Sent.is_foreign(self) -> Bool { @sort == :letter and @is_for_tern }
+
+// The office lets only a vaccination be shared.
+fn Sent.is_wrongly_shared(self) -> Bool {
+  @sort != :vaccination and @names().has(:ann) and @names().has(:bo)
+}
 
 // Dates in this form compare as text.
 fn Packet.has(self, sort: Sort, name: Name, issued_by: Str, lasting_to: Str) -> Bool {
   @sent.any(sent => {
     sent.sort == sort
-      and sent.name == name
+      and sent.names().has(name)
+      and not sent.is_wrongly_shared()
       and not sent.is_foreign()
       and sent.issued.text <= issued_by
       and sent.expires.text >= lasting_to
@@ -124,18 +142,22 @@ fn Packet.unmet(self) -> List<(Text, Bool)> {
 }
 
 fn Packet.inconsistencies(self) -> Int {
-  strangers = @sent.count(sent => {
-    is_aboard = if sent.sort == :rabies {
-      @has_pet and sent.name == :ann
-    } else {
-      sent.name == :ann or @has_bo
-    }
+  strangers = @sent.sum(sent => {
+    if sent.is_foreign() { return 1 }
+    sent.names().count(name => {
+      is_aboard = if sent.sort == :rabies {
+        @has_pet and name == :ann
+      } else {
+        name == :ann or @has_bo
+      }
 
-    sent.is_foreign() or not is_aboard
+      not is_aboard
+    })
   })
 
+  wrongly_shared = @sent.count(sent => sent.is_wrongly_shared())
   backward = @sent.count(sent => sent.expires.text < sent.issued.text)
-  strangers + backward + [@is_miscounted].count(each => each)
+  strangers + wrongly_shared + backward + [@is_miscounted].count(each => each)
 }
 
 fn Packet.blanks(self) -> Int {
