@@ -12,9 +12,6 @@
   arrival". The office's dates could replace this rule instead.
 - May a paper be backdated? Today, where the office says "valid on" or "valid from", an earlier
   `valid from:` outweighs a later day of issue. Elsewhere, the rule above holds.
-- May one form be the paper of several people? Today any can, with one set of dates, so a second
-  `person:` on a passport is cleared on the first one's dates. The office could say which may
-  be shared.
 - Should the reply say what's owed by someone whom a paper names and the list doesn't? Today that
   waits until they're listed, so their expired passport comes up in a second reply. Checking them at
   once would add items for each misspelled name.
@@ -32,6 +29,8 @@
 5. A boat is never told that its papers are in order while it owes one, or may owe one.
 6. Names, dates and head counts that disagree are raised, and neither side is quietly believed.
 7. One reply lists everything that's wrong, with the reason for each item.
+8. A form counts for several people, or for several animals, only where the office says that its
+   document is shared.
 
 ## Other rules that a user would notice
 - An answer or a name is a blank if it's empty, only punctuation or symbols, or one of a fixed list
@@ -51,7 +50,11 @@
   it is an inconsistency, and what's said of it is still compared.
 - Head counts that contradict each other are raised even before their list is given.
 - Two people, or two animals, can't share a name. A port or a piece of cargo can be listed twice.
-- A form that names several people or animals is a paper of each, with one set of dates.
+- A form of a shared document is a paper of each one that it names, with one set of dates.
+- An unshared form that names several people, or several animals, is raised once for each of those
+  kinds, even if it wasn't needed or is for another vessel. Each name is given at its first line. The
+  same name twice is one holder, and a blank name isn't a second. The form's answers and lists are
+  still used, and its other faults are still raised.
 - The vessel is the one named by the document that the office declares first, of those sent. A form
   that should name it, and names another or none, gives no paper, list or answer.
 - Adding months to a day that the new month lacks gives that month's last day.

@@ -31,6 +31,9 @@ a `form:` line, and a file can hold several. Dates are YYYY-MM-DD.
   name of its kind above it. For an empty list, write `animal: none`, `port: none` or `cargo: none`.
 - Any form can have `issued:`, `expires:` (which may be `never`), and `valid from:` if that's not the
   day of issue. A document is valid on both its first day and its last.
+- A form is for one person, one animal or one of each, unless the office says that its document is
+  shared. One that names more is raised, and counts for nobody, nor for the vessel. A list can have
+  any number.
 - `note:` lines, and lines that begin with `#`, are ignored.
 
 ## An office's requirements
@@ -68,6 +71,7 @@ These are one file in the same style. [example/office.txt](example/office.txt) i
 | Section | Line | Meaning |
 |-|-|-|
 | `document:` | `names:` | Whose paper it is: any of vessel, person and animal |
+| | `shared:` | `yes` if one form can be for several people or animals, as a group visa is. It's `no` if left out |
 | | `lists:` | It's the boat's list of any of person, animal, port and cargo |
 | | `asks:` | The questions that it has to answer |
 | | `ignores:` | Other labels that it may have |
@@ -102,7 +106,8 @@ tested. These are proved, for every run that finishes:
 
 - **Nothing is dropped.** Every file that was found is read for forms, and each form, and each item
   for what wasn't understood, is kept.
-- **Whose it is.** Each paper belongs to someone whom its form names, and has that form's dates.
+- **Whose it is.** Each paper belongs to someone whom its form names, and has that form's dates. A
+  form that names two people, or two animals, gives no paper unless its document is shared.
   Everyone is judged by all of their own answers, and by nobody else's. A form that should name the
   vessel, and names another or none, gives no paper, list or answer.
 - **Who's aboard.** The vessel and everyone who's named on a list are checked. A list is taken to be
@@ -124,11 +129,11 @@ tested. These are proved, for every run that finishes:
   answer that an open requirement's dates, or a condition that the checker finds undecided, are
   waiting for.
 - **Inconsistencies.** These are all raised: different answers to one question about the same one,
-  listed or not; different dates for one line of a form; a form for another vessel; a name, or an
-  answer that's a name, that isn't on a list that was given; a name that's listed twice; a head
-  count that differs from its list, or from another head count; and answers that all break a `must
-  be:`. That leaves out the answers on a form that should name the vessel, and names another or
-  none.
+  listed or not; different dates for one line of a form; a form for another vessel; an unshared form
+  that names two people or two animals; a name, or an answer that's a name, that isn't on a list
+  that was given; a name that's listed twice; a head count that differs from its list, or from
+  another head count; and answers that all break a `must be:`. That leaves out the answers on a form
+  that should name the vessel, and names another or none.
 - **The reply.** Every item is written out with its reason and its details. If there's an item, the
   heading asks for corrections, and the command doesn't exit with 0. The whole reply is printed,
   or else the command exits with 3.

@@ -43,8 +43,10 @@ document: seafarer's book
 document: letter of employment
   names: person, vessel
 
+# A group visa can name several people. Each of the other papers is for one.
 document: visa
   names: person
+  shared: yes
 
 document: parental consent
   names: person

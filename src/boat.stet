@@ -324,6 +324,8 @@ fn papers_in(rules: Rules, form: Form) -> List<Paper> {
     }
   }
 
+  if Kind.all.any(kind => has_rival_holders(form, kind, rules)) { return [] }
+
   kinds = rules.document(form.document).names
   dates = form.dates()
   form.entries.filter(entry => entry.is_named() and kinds.has(entry.kind)).map(entry => Paper {
@@ -332,6 +334,18 @@ fn papers_in(rules: Rules, form: Form) -> List<Paper> {
     dates,
     place: form.place,
   })
+}
+
+// There's no telling whose such a form is, so it's the paper of nobody.
+pub fn has_rival_holders(form: Form, kind: Kind, rules: Rules) -> Bool {
+  claim result == names_too_many(form, kind, rules)
+
+  document = rules.document(form.document)
+  if kind is not (:person | :animal) or document.is_shared or not document.names.has(kind) {
+    return false
+  }
+
+  Set.of(form.named(kind).map(entry => entry.identity())).size > 1
 }
 
 // The rest of this file states the rules for the claims.
@@ -399,6 +413,7 @@ spec fn is_holder(entry: Entry, form: Form, rules: Rules) -> Bool {
 
 // It names two different ones of this kind, and the office doesn't let them share it.
 pub spec fn names_too_many(form: Form, kind: Kind, rules: Rules) -> Bool {
+  opaque
   kind is :person | :animal
     and rules.documents.get(form.document) is some(document)
     and not document.is_shared

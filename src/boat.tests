@@ -2,8 +2,8 @@ import ./forms { read_forms }
 import ./office { file, office, tally }
 import ./reply { Item }
 
-fn boat_of(lines: Str) -> Boat {
-  rules = office(tally)
+fn boat_of(lines: Str, extra_rules: Str = tally) -> Boat {
+  rules = office(extra_rules)
   var items = List<Item>()
   forms = read_forms(rules, file("a", lines), edit items)
   expect items == []
@@ -65,6 +65,28 @@ test "a shared form is a paper of each one that it names, but not of those that 
   boat = boat_of("{crew} / person: Ann / form: vaccination / person: ANN / person: Bo / person:")
   expect boat.papers.map(paper => "{paper.document} {paper.holder.key}")
     == ["crew list wren", "vaccination ann", "vaccination bo"]
+}
+
+const permit = "document: permit / names: vessel, person, animal / lists: cargo"
+
+test "an unshared form is the paper of one person and one animal, or else of nobody" {
+  (lines, holders) = each(
+    ("person: Ann / animal: Rex", "wren, ann, rex"),
+    ("person: Ann / person: ANN / person: / animal: ? / animal: Rex", "wren, ann, rex"),
+    ("person: Ann / cargo: Rum / cargo: Tea", "wren, ann"),
+    ("person: Ann / animal: Rex / person: Bo", ""),
+    ("person: Ann / animal: Rex / animal: Tom", ""),
+  )
+  boat = boat_of("form: permit / vessel: Wren / {lines}", permit)
+  expect Set.of(boat.papers.map(paper => paper.holder.key)).keys().join(", ") == holders
+}
+
+test "a form that's nobody's paper still gives its list and its answers" {
+  lines = "form: permit / vessel: Wren / pets: no / person: Ann / person: Bo / cargo: Rum"
+  boat = boat_of(lines, permit)
+  expect boat.papers == []
+  expect boat.vessel.answers.map(answer => answer.question) == ["pets"]
+  expect boat.subjects.any(subject => subject.name == "Rum")
 }
 
 test "a list is empty only if every head count says so" {

@@ -1,5 +1,5 @@
 // Compares names, dates, head counts and other answers across the forms.
-import ./boat { Boat, Roll, Subject, belongs, fewest, is_for, names_too_many }
+import ./boat { Boat, Roll, Subject, belongs, fewest, has_rival_holders, is_for, names_too_many }
 import ./conditions { is_refuted, passes }
 import ./forms { Answer, Form, values_of }
 import ./fields { key_of }
@@ -33,7 +33,9 @@ fn check_forms(rules: Rules, forms: [Form], boat: Boat) -> List<Item> {
         and raises_dates(items, done)
     }
 
-    items += wrong_names(form, known, rules, boat) + wrong_dates(form, rules)
+    items += wrong_names(form, known, rules, boat)
+      + rival_holders(form, rules)
+      + wrong_dates(form, rules)
   }
 
   items
@@ -116,6 +118,22 @@ fn wrong_names(form: Form, known: Set<Identity>, rules: Rules, boat: Boat) -> Li
       "The {document} in {entry.place} names {entry.name}, who isn't on the {list}",
       "A form counts only for the {entry.kind.name} that it names, spelled as on the {list}.",
       ["Correct the name, add it to the {list}, or withdraw the form."],
+    )
+  })
+}
+
+fn rival_holders(form: Form, rules: Rules) -> List<Item> {
+  claim raises_holders(result, form, rules)
+
+  document = rules.document(form.document).name
+  Kind.all.filter(kind => has_rival_holders(form, kind, rules)).map(kind => {
+    holders = form.named(kind).group_by(entry => entry.identity())
+    inconsistent(
+      :holders(form.place, kind),
+      "The {document} in {form.place} names more than one {kind.name}",
+      "It can be the paper of only one, so it counts for none of them.",
+      holders.map((_, same) => "{same[0].place} names {same[0].name}.")
+        + ["Send a separate form for each."],
     )
   })
 }

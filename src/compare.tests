@@ -42,6 +42,36 @@ test "two people with one name can't share a passport" {
     .starts_with("Ann is listed 2 times | It's in a:13. | It's in a:21.")
 }
 
+const with_bo =
+  "{packet.replace("aboard: 1", "aboard: 2")} / form: crew list / vessel: Wren / person: Bo"
+
+test "a form for several is raised even if it isn't needed, with each name at its first line" {
+  book = "form: book / person: Bo / person: / person: BO / person: Ann / person: bo / person: ANN"
+  expect found("{with_bo} / {book}") == [
+    "The book in a:22 names more than one person | a:23 names Bo. | a:26 names Ann. | Send a separate form for each.",
+  ]
+}
+
+test "its answers are still compared, and its other faults are still raised" {
+  book = "form: book / person: Ann / born: 1980-01-02 / person: Cy / expires:"
+  expect items_for("{packet} / {book}").map(item => item.headline) == [
+    "The book in a:22 names Cy, who isn't on the crew list",
+    "The book in a:19 names more than one person",
+    `Ann: the answers for "born" differ`,
+    "The book in a:19: When does it expire?",
+  ]
+}
+
+test "it's raised once for people and once for animals, even if it's for another vessel" {
+  permit = "document: permit / names: animal, person, vessel, person"
+  lines = "form: permit / vessel: Tern / animal: Rex / person: Ann / animal: Tom / person: Bo"
+  expect found("{packet} / {lines}", permit) == [
+    "The permit in a:20 is for Tern, and not Wren | Correct the name, or withdraw the form.",
+    "The permit in a:19 names more than one person | a:22 names Ann. | a:24 names Bo. | Send a separate form for each.",
+    "The permit in a:19 names more than one animal | a:21 names Rex. | a:23 names Tom. | Send a separate form for each.",
+  ]
+}
+
 test "answers that differ are quoted side by side" {
   expect found("{packet} / born: 1980-01-02")
     == [`Ann: the answers for "born" differ | a:14 says 1980-01-01. | a:19 says 1980-01-02.`]

@@ -8,16 +8,15 @@ fn outcomes(extra_rules: Str, packet: Str) -> List<Truth> {
 }
 
 test "a date about a person is that person's own" {
-  rule = "requirement: r / for: person / reason: R / send: book, valid on born + 18 years"
+  rule = "requirement: r / for: person / reason: R / send: vaccination, valid on born + 18 years"
   people = "{crew} / person: Bo / born: 1980-01-02 / person: Cy"
-  book =
-    "form: book / person: Ann / person: Bo / person: Cy / issued: 1990-01-01 / expires: 1998-01-01"
-  expect outcomes(rule, "{notice} / {people} / {book}") == [:yes, :no, :unknown]
+  paper = "form: vaccination / person: Ann / person: Bo / person: Cy / issued: 1990-01-01 / expires: 1998-01-01"
+  expect outcomes(rule, "{notice} / {people} / {paper}") == [:yes, :no, :unknown]
 }
 
 const bitten = """
   question: bitten / about: animal / answer: date / ask: When was it last bitten?
-  document: vet's report / names: animal / asks: bitten
+  document: vet's report / names: animal / shared: yes / asks: bitten
   requirement: r / for: animal / reason: R / send: rabies certificate, issued after bitten + 1 week
   """
 
@@ -26,7 +25,9 @@ test "a date about an animal is that animal's own, and is asked of it" {
     form: pet list / vessel: Wren / animal: Rex / species: dog / animal: Tom / species: cat
     animal: Max / species: dog / form: vet's report
     animal: Rex / bitten: 2027-01-02 / animal: Tom / bitten: 2027-01-03
-    form: rabies certificate / animal: Rex / animal: Tom / animal: Max / issued: 2027-01-10
+    form: rabies certificate / animal: Rex / issued: 2027-01-10
+    form: rabies certificate / animal: Tom / issued: 2027-01-10
+    form: rabies certificate / animal: Max / issued: 2027-01-10
     """
   items = items_for("{notice.replace("pets: no", "pets: yes")} / {crew} / {ann} / {pets}", bitten)
   expect items.map(item => (item.part, item.headline)) == [

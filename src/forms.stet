@@ -39,6 +39,11 @@ pub fn Form.vessel(self) -> read Entry? {
   if first.kind == :vessel { first } else { none }
 }
 
+// Returns the entries of this kind whose names aren't blank.
+pub fn Form.named(self, kind: Kind) -> List<Entry> {
+  @entries.filter(entry => entry.kind == kind and entry.is_named())
+}
+
 // Returns the different clear answers to this question.
 pub fn values_of(answers: [Answer], question: Str) -> List<Value> {
   claim every value in result {

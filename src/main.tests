@@ -225,3 +225,28 @@ test "one visa clears two people if the office says that visas are shared" with 
   expect check_petrel(passports, with_shared_visas("sometimes"))
     == refused(`office.txt:11: "shared" can only be yes or no`)
 }
+
+test "if they aren't, only a visa with one name on it counts" with scenarios {
+  anns_visa = "form: visa / person: Ann Lee / person: ANN LEE / {in_date}"
+  request = """
+    Port Halcyon
+    Request for corrections: Petrel (2 items)
+
+    Missing
+      1. Bo Roux: permission to enter
+         Why: Only our partners' nationals may land freely.
+         You told us: nationality is Dutch (crew.txt:7)
+         Send: visa, valid on arrival (2027-01-20)
+
+    Inconsistent
+      2. The visa in papers.txt:9 names more than one person
+         Why: It can be the paper of only one, so it counts for none of them.
+         papers.txt:10 names Ann Lee.
+         papers.txt:11 names Bo Roux.
+         Send a separate form for each.
+
+    """
+  papers = "{passports} / {group_visa} / {anns_visa}"
+  expect check_petrel(papers, with_shared_visas("no"), "Dutch", "Dutch")
+    == CommandResult { exit_code: 1, stdout: request }
+}

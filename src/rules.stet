@@ -21,7 +21,7 @@ pub data Question {
 
 pub data Document {
   name: Text,
-  names: List<Kind>,  // It's a paper of each one of these kinds that it names.
+  names: List<Kind>,  // It's the paper of those of these kinds that it names.
   is_shared: Bool,    // One form can be the paper of several people, or of several animals.
   lists: List<Kind>,  // It's where the skipper lists all that there are of these kinds.
   asks: List<Text>,
