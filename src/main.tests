@@ -250,3 +250,21 @@ test "if they aren't, only a visa with one name on it counts" with scenarios {
   expect check_petrel(papers, with_shared_visas("no"), "Dutch", "Dutch")
     == CommandResult { exit_code: 1, stdout: request }
 }
+
+test "a backdated passport counts from its day of issue, and not before" with scenarios {
+  backdated = "valid from: 2027-01-01 / expires: 2037-01-01"
+  anns = "form: passport / person: Ann Lee / issued: 2027-01-20 / {backdated}"
+  bos = "form: passport / person: Bo Roux / issued: 2027-01-21 / {backdated}"
+  request = """
+    Port Halcyon
+    Request for corrections: Petrel (1 item)
+
+    Expired, or not valid for the required dates
+      1. Bo Roux: proof of identity
+         Why: Everyone aboard must prove who they are.
+         Send: passport, valid on arrival (2027-01-20)
+           The one in papers.txt:6 was issued on 2027-01-21.
+
+    """
+  expect check_petrel("{anns} / {bos}") == CommandResult { exit_code: 1, stdout: request }
+}
