@@ -93,6 +93,13 @@ pub fn Paper.is_offered_for(self, holder: Identity, demand: Demand) -> Bool {
 pub fn Paper.counts(self, holder: Identity, demand: Demand) -> Truth {
   claim (result == :yes) == is_good(self, holder, demand)
 
+  // Nobody gets by on a paper that won't exist yet on a day when it has to be in force.
+  claim if result == :yes and @dates.issued is some(issued) {
+    every limit in demand.limits {
+      limit.term is :issued(_) or every day in limit.days { issued <= day }
+    }
+  }
+
   if not @is_offered_for(holder, demand) { return :no }
   is_in_date = all_of(demand.limits.map(limit => @dates.meets(limit)))
   if is_in_date == :yes and @dates.is_unclear { :unknown } else { is_in_date }
@@ -144,8 +151,7 @@ spec fn is_right_on(dates: Dates, term: Term, day: Day) -> Bool {
     :valid => (dates.starts is not none or dates.issued is not none)
       and dates.expires is not none
       and not is_ruled_out(dates, day)
-    :not_lapsed =>
-      not is_ruled_out(dates, day) and not (dates.issued is some(issued) and day < issued)
+    :not_lapsed => not is_ruled_out(dates, day)
     :issued(:less) => dates.issued is some(issued) and issued < day
     :issued(:at_most) => dates.issued is some(issued) and issued <= day
     :issued(:at_least) => dates.issued is some(issued) and issued >= day
@@ -155,7 +161,7 @@ spec fn is_right_on(dates: Dates, term: Term, day: Day) -> Bool {
 
 spec fn is_ruled_out(dates: Dates, day: Day) -> Bool {
   (dates.starts is some(first) and day < first)
-    or (dates.starts is none and dates.issued is some(issued) and day < issued)
+    or (dates.issued is some(issued) and day < issued)
     or (dates.expires is some(:on(last)) and last < day)
 }
 

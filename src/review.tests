@@ -43,6 +43,7 @@ data Sent {
   name: Name,
   second_name: Name?,
   issued: Start,
+  is_backdated: Bool,
   expires: End,
   is_for_tern: Bool,
 }
@@ -90,7 +91,8 @@ fn Packet.forms(self) -> List<Text> {
       ""
     }
 
-    dates = "issued: {sent.issued.text} / expires: {sent.expires.text}"
+    starts = if sent.is_backdated { "valid from: 2027-01-01" } else { "" }
+    dates = "issued: {sent.issued.text} / {starts} / expires: {sent.expires.text}"
     forms.push("form: {sent.sort.text} / {holders} / {vessel} / {dates}")
   }
 
@@ -108,7 +110,7 @@ fn Sent.is_wrongly_shared(self) -> Bool {
   @sort != :vaccination and @names().has(:ann) and @names().has(:bo)
 }
 
-// Dates in this form compare as text.
+// Dates in this form compare as text. Backdating a paper gains nothing.
 fn Packet.has(self, sort: Sort, name: Name, issued_by: Str, lasting_to: Str) -> Bool {
   @sent.any(sent => {
     sent.sort == sort
