@@ -10,8 +10,6 @@
   dates, but one that says it has expired by the arrival, or is issued or starts after it, doesn't
   count. That holds beside the office's own "issued" dates, so no paper can meet "issued after
   arrival". The office's dates could replace this rule instead.
-- May a paper be backdated? Today, where the office says "valid on" or "valid from", an earlier
-  `valid from:` outweighs a later day of issue. Elsewhere, the rule above holds.
 - Should the reply say what's owed by someone whom a paper names and the list doesn't? Today that
   waits until they're listed, so their expired passport comes up in a second reply. Checking them at
   once would add items for each misspelled name.
@@ -31,6 +29,7 @@
 7. One reply lists everything that's wrong, with the reason for each item.
 8. A form counts for several people, or for several animals, only where the office says that its
    document is shared.
+9. No paper is valid on a day before it was issued.
 
 ## Other rules that a user would notice
 - An answer or a name is a blank if it's empty, only punctuation or symbols, or one of a fixed list

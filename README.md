@@ -30,7 +30,8 @@ a `form:` line, and a file can hold several. Dates are YYYY-MM-DD.
 - `vessel:`, `person:`, `animal:`, `port:` and `cargo:` give a name. An answer belongs to the nearest
   name of its kind above it. For an empty list, write `animal: none`, `port: none` or `cargo: none`.
 - Any form can have `issued:`, `expires:` (which may be `never`), and `valid from:` if that's not the
-  day of issue. A document is valid on both its first day and its last.
+  day of issue. A document is valid on both its first day and its last. One that's backdated counts
+  only from its day of issue.
 - A form is for one person, one animal or one of each, unless the office says that its document is
   shared. One that names more is raised, and counts for nobody, nor for the vessel. A list can have
   any number.
@@ -116,8 +117,8 @@ tested. These are proved, for every run that finishes:
   too.
 - **What's met.** A requirement is met exactly when one alternative is complete: each of its
   documents names that very person, animal or vessel, is valid for the required dates, and has no
-  date that's blank or is given two ways. An extra paper can't undo that, and one that's valid on
-  two days doesn't lapse between them.
+  date that's blank or is given two ways. An extra paper can't undo that. No paper is valid before
+  the day of issue that it gives, and one that's valid on two days doesn't lapse between them.
 - **The required dates.** None is dropped. Each is the office's fixed date, or each answer to the
   right question about the right one, moved by the office's days or calendar months.
 - **What's waived.** A requirement is waived for someone exactly when each way that it could apply

@@ -51,6 +51,11 @@ test "a paper that's out of date says which of its dates is wrong" {
   (dates, verdict) = each(
     ("issued: 2020-01-01 / expires: 2027-08-19", "expires on 2027-08-19"),
     ("issued: 2027-02-02 / expires: never", "isn't valid until 2027-02-02"),
+    ("issued: 2027-02-02 / valid from: 2027-01-01 / expires: never", "was issued on 2027-02-02"),
+    (
+      "issued: 2027-02-02 / valid from: 2027-01-01 / expires: 2027-03-01",
+      "was issued on 2027-02-02 and expires on 2027-03-01",
+    ),
     (
       "valid from: 2027-02-02 / expires: 2027-03-01",
       "isn't valid until 2027-02-02 and expires on 2027-03-01",

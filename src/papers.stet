@@ -53,7 +53,9 @@ pub data Demand { document: Text, limits: List<Limit> }
 
 pub fn Dates.first_day(self) -> Day? { @starts else @issued }
 
+// A paper can be backdated, but it isn't in force until it's issued.
 fn Dates.has_begun(self, day: Day) -> Truth {
+  if @issued is some(issued) and day < issued { return :no }
   first = @first_day() else return :unknown
   Truth.of(first <= day)
 }
@@ -69,10 +71,7 @@ fn Dates.lasts_until(self, day: Day) -> Truth {
 fn Dates.meets_on(self, term: Term, day: Day) -> Truth {
   match term {
     :valid => all_of([@has_begun(day), @lasts_until(day)])
-    :not_lapsed => {
-      is_issued_later = @issued is some(issued) and day < issued
-      Truth.of(not is_issued_later and @has_begun(day) != :no and @lasts_until(day) != :no)
-    }
+    :not_lapsed => Truth.of(@has_begun(day) != :no and @lasts_until(day) != :no)
     :issued(order) => if @issued is some(issued) {
       Truth.of(order.holds(issued, day))
     } else {
