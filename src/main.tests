@@ -268,3 +268,18 @@ test "a backdated passport counts from its day of issue, and not before" with sc
     """
   expect check_petrel("{anns} / {bos}") == CommandResult { exit_code: 1, stdout: request }
 }
+
+fn with_partners(list: Str) -> Text { halcyon.replace("British, French", list) }
+
+test "a list with \"or\" is the office's mistake, and doesn't ask its partners for visas"
+    with scenarios {
+  list = each("British, Spanish, or French", "British or French")
+  expect check_petrel(passports, with_partners(list))
+    == refused(`office.txt:27: separate the answers with a comma alone, without "or" or "nor"`)
+}
+
+test "an answer can end in those letters, or have \"and\" in it" with scenarios {
+  rules = with_partners("Ecuador, Trinidad and Tobago")
+  expect check_petrel(passports, rules, "Trinidad and Tobago", "Ecuador")
+    == CommandResult { stdout: petrel_in_order }
+}
