@@ -1,8 +1,9 @@
 // The proofs begin at the requirements as they were read, so a phrase that's dropped or misread
 // here would get past them all. These tests write requirements out, and expect to read the same
 // ones.
-import ./office { office }
+import ./office { office, office_text }
 import ./papers { Term }
+import ./read_rules { read_rules }
 import ./rules { Requirement }
 import ./values { Amount }
 
@@ -145,4 +146,69 @@ test "words such as is and not may be part of a question or a choice" {
   )
   expect read_last("when: {text} / send: book / {questions}").triggers[0][0].conditions
     == [Condition { question, check, text }]
+}
+
+test "so may or, since a choice can be checked" {
+  questions = """
+    question: rig / about: vessel / answer: one of sloop, ketch or yawl / ask: Which?
+    document: survey / names: vessel / asks: rig
+    """
+  found = read_last("when: rig is not ketch or yawl / send: book / {questions}")
+  expect found.triggers[0][0].conditions[0].check == :outside(["ketch or yawl"])
+}
+
+// Each of these is one answer.
+table Country | text: Str {
+  british     | "British"
+  ecuador     | "Ecuador"
+  norway      | "Norway"
+  oran        | "Oran"
+  trinidad    | "Trinidad and Tobago"
+  cote_d_or   | "Côte d'Or"
+  or_yehuda   | "Or-Yehuda"
+}
+
+// What an office may type before, between or after the answers.
+table Joint | text: Str    | is_comma_alone: Bool {
+  comma     | ","          | true
+  spaced    | " , "        | true
+  bare_or   | " or "       | false
+  bare_nor  | " nor "      | false
+  comma_or  | ", or "      | false
+  or_comma  | " or,"       | false
+  tight     | ",nor,"      | false
+  shouted   | " OR "       | false
+  unbroken  | "\u{a0}or\t" | false
+}
+
+const flag = """
+  question: flag / about: vessel / answer: text / ask: Which flag?
+  document: survey / names: vessel / asks: flag
+  requirement: r / for: vessel / reason: R / send: survey
+  """
+
+test "a list of free answers is read as the office meant it, or else is refused at its line" (
+  first: Country,
+  rest: List<(Joint, Country)>,
+  ends: (Joint?, Joint?),
+  is_name: Bool,
+) {
+  more = rest.first_items(3)
+  middle = more.map(((joint, country)) => "{joint.text}{country.text}").join("")
+  list = "{ends.0?.text else ""}{first.text}{middle}{ends.1?.text else ""}"
+  question = if is_name { "skipper" } else { "flag" }
+  text = "{office_text} / {flag} / when: {question} is not {list}".replace(" / ", "\n")
+
+  joints = more.map(each => each.0) + [ends.0, ends.1].filter_map(end => end)
+  is_clear = joints.all(joint => joint.is_comma_alone)
+  rules = read_rules(text) catch e {
+    expect not is_clear and e.line == text.lines().size and e.message.contains("a comma alone")
+    return
+  }
+
+  meant = [first] + more.map(each => each.1)
+  [.., requirement] = rules.requirements else panic("it has some")
+  expect requirement.triggers[0][0].conditions[0].check
+    == :outside(meant.map(country => key_of(country.text)))
+  expect is_clear
 }
