@@ -120,6 +120,12 @@ fn read_check(rules: Rules, question: Question, text: Str, field: Field) -> Chec
         field,
         `a skipper's misspelling would waive this, so use "is not", or an answer that's "one of"`,
       )
+
+      // Any text could be an answer here, so "British or French" would be taken for one.
+      if rest.split_in(ascii_set(" ,")).any(word => word is "or" | "nor") {
+        fail mistake(field, `separate the answers with a comma alone, without "or" or "nor"`)
+      }
+
       :outside(read_words(question, rest, field))
     }
   }

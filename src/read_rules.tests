@@ -140,6 +140,9 @@ test "a condition that could never hold, or that a typo could dodge, is refused"
   expect refusal("{rest} arrival is soon").starts_with(`28: expected "before"`)
   expect refusal("{rest} arrival is before size").contains("isn't a date")
   expect refusal("{rest} flag is not Malta") == "accepted"
+  expect refusal("{rest} flag is not Norway, Oran, Côte d'Or, Or-Yehuda") == "accepted"
+  expect refusal("{rest} pets is no / {each("and", "or when")}: flag is not Malta nor Spain")
+    .starts_with("29: separate the answers with a comma alone")
 }
 
 test "a date about someone else, or a count or a name with no list to check it by, is refused" {
