@@ -283,3 +283,25 @@ test "an answer can end in those letters, or have \"and\" in it" with scenarios 
   expect check_petrel(passports, rules, "Trinidad and Tobago", "Ecuador")
     == CommandResult { stdout: petrel_in_order }
 }
+
+test "a passport with two expiry dates isn't also asked when it expires" with scenarios {
+  request = """
+    Port Halcyon
+    Request for corrections: Petrel (2 items)
+
+    Inconsistent
+      1. The passport in papers.txt:5 gives different dates for "expires"
+         Why: Only one can be right.
+         papers.txt:8 says 2030-02-10.
+         papers.txt:9 says 2031-02-10.
+
+    Depending on your answers
+      2. Bo Roux: proof of identity
+         Why: Everyone aboard must prove who they are.
+         Send: passport, valid on arrival (2027-01-20)
+           The one in papers.txt:5 can't be checked until the dates are settled.
+
+    """
+  expect check_petrel("{passports} / expires: 2031-02-10")
+    == CommandResult { exit_code: 1, stdout: request }
+}
