@@ -83,6 +83,55 @@ test "the day of issue is asked if the office needs it, even beside a first day"
   ) == ["The book in a:19: When was it issued?"]
 }
 
+// What a form may have for one of its dates.
+table Given          | dates: Size | has_blank: Bool {
+  left_out           | 0           | false
+  blank              | 0           | true
+  once               | 1           | false
+  two_ways           | 2           | false
+  two_ways_and_blank | 2           | true
+}
+
+// Each of these dates suits the requirement below.
+fn Given.lines(self, field: DateField) -> Text {
+  year = if field == :expires { 2030 } else { 2020 }
+  dates = List.filled_by(@dates, at => "{year + at}-01-01") + if @has_blank { [""] } else { [] }
+  dates.map(date => "{field.label}: {date}").join(" / ")
+}
+
+test "a date is asked if it's blank, or needed and left out, and is inconsistent if it's disputed" {
+  (terms, needs_span, needs_issue) = each(
+    ("", false, false),
+    (", valid on arrival", true, false),
+    (", issued before arrival", false, true),
+    (", valid on arrival, issued before arrival", true, true),
+  )
+  (issued, starts, expires) = (each(Given.all), each(Given.all), each(Given.all))
+  fields = [
+    (DateField.issued, issued, needs_issue or (needs_span and starts.dates == 0)),
+    (DateField.starts, starts, false),
+    (DateField.expires, expires, needs_span),
+  ]
+
+  var lines = "{notice} / {crew} / {ann} / form: book / person: Ann"
+  var disputes = List<Topic?>(), questions = List<Topic?>()
+  for (field, given, is_needed) in fields {
+    lines += " / {given.lines(field)}"
+    if given.dates > 1 { disputes.push(:date("a:19", field)) }
+    if given.has_blank or (is_needed and given == :left_out) {
+      questions.push(:date("a:19", field))
+    }
+  }
+
+  items = items_for(lines, "requirement: r / for: person / reason: R / send: book{terms}")
+  expect items.filter(item => item.part == :inconsistent).map(item => item.topic) == disputes
+  raised = items.filter(item => item.part == :question).map(item => item.topic)
+  expect raised.size == questions.size and questions.all(topic => raised.has(topic))
+
+  // The paper counts only once all of those are settled.
+  expect items.any(item => item.part == :pending) == (disputes.size + questions.size > 0)
+}
+
 test "a form that names nobody is asked who it's for" {
   packet = "{notice} / {crew} / {ann}"
   expect asked("{packet} / form: book") == ["The book in a:19: Which person is meant?"]
