@@ -30,6 +30,7 @@
 8. A form counts for several people, or for several animals, only where the office says that its
    document is shared.
 9. No paper is valid on a day before it was issued.
+10. A paper with a date in dispute never counts, and the reply always says which date.
 
 ## Other rules that a user would notice
 - An answer or a name is a blank if it's empty, only punctuation or symbols, or one of a fixed list
@@ -41,6 +42,9 @@
   inconsistencies below it.
 - What may be owed, depending on an open question, is in the same reply, and keeps the boat from
   being in order.
+- A date that a form gives two ways is raised only as inconsistent, and a disputed `valid from:`
+  doesn't make the day of issue needed. A blank date is still asked for, even beside two others, and
+  so is one that's needed and left out.
 - When forms disagree, whatever follows from all their answers alike is still decided.
 - An expired form doesn't count as a document, but its answers are still used and compared.
 - Each list that the office declares has to be given, or said to be empty by "none" or by a head

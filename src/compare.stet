@@ -1,7 +1,7 @@
 // Compares names, dates, head counts and other answers across the forms.
 import ./boat { Boat, Roll, Subject, belongs, fewest, has_rival_holders, is_for, names_too_many }
 import ./conditions { is_refuted, passes }
-import ./forms { Answer, Form, values_of }
+import ./forms { Answer, Form, differ, values_of }
 import ./fields { key_of }
 import ./papers { Identity, Kind }
 import ./reply { Item, Topic, is_raised }
@@ -423,18 +423,6 @@ spec fn raises_bounds(items: [Item], subject: Subject, rules: Rules, boat: Boat)
       if is_refuted(bound, subject, boat) {
         is_inconsistent(items, :bound(subject.identity, key, bound.text))
       }
-    }
-  }
-}
-
-spec fn differ(answers: [Answer], question: Str) -> Bool {
-  any one in answers {
-    any other in answers {
-      one.question == question
-        and other.question == question
-        and one.value is not none
-        and other.value is not none
-        and one.value != other.value
     }
   }
 }

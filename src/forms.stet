@@ -61,9 +61,26 @@ pub fn values_of(answers: [Answer], question: Str) -> List<Value> {
 pub fn Form.dates(self) -> Dates {
   claim states(self, result)
 
+  // A date that's in dispute isn't asked for, so it has to be one that's raised as inconsistent.
+  claim every field: DateField {
+    result.is_disputed(field) == differ(@date_lines, field.label)
+  }
+
   var dates = Dates { is_unclear: @date_lines.any(line => line.value is none) }
-  for field in DateField.all {
-    match (field, values_of(@date_lines, field.label)) {
+  for done, field in DateField.all {
+    invariant not dates.is_unclear or any line in @date_lines { is_doubtful(line, self) }
+    invariant every each: DateField {
+      if Int(each) < done {
+        states_field(self, dates, each)
+          and dates.is_disputed(each) == differ(@date_lines, each.label)
+      } else {
+        value_of(dates, each) is none
+      }
+    }
+
+    values = values_of(@date_lines, field.label)
+    dates.disputes[Int(field)] = values.size > 1
+    match (field, values) {
       (_, []) => {}
       (:issued, [:date(day)]) => dates.issued = day
       (:starts, [:date(day)]) => dates.starts = day
@@ -101,6 +118,18 @@ spec fn states_field(form: Form, dates: Dates, field: DateField) -> Bool {
     and (dates.is_unclear or every line in form.date_lines {
       if line.question == field.label { line.value is not none and line.value == stated }
     })
+}
+
+pub spec fn differ(answers: [Answer], question: Str) -> Bool {
+  any one in answers {
+    any other in answers {
+      one.question == question
+        and other.question == question
+        and one.value is not none
+        and other.value is not none
+        and one.value != other.value
+    }
+  }
 }
 
 spec fn value_of(dates: Dates, field: DateField) -> Value? {

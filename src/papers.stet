@@ -1,4 +1,5 @@
 // Decides whether the papers in hand satisfy a requirement.
+import ./rules { DateField }
 import ./truth { Truth, all_of, any_of, unanimous }
 
 // A date, as a count of days since 1970-01-01.
@@ -23,6 +24,7 @@ pub data Dates {
   starts: Day? = none,  // For one that comes into force after it's issued.
   expires: Expiry? = none,
   is_unclear: Bool = false,  // It has a date that's blank or unreadable, or is given two ways.
+  disputes: [Bool; 3] = [false; 3],  // Whether each DateField is given two ways, and so is none.
 }
 
 pub data Paper { document: Text, holder: Identity, dates: Dates, place: Text }
@@ -50,6 +52,8 @@ pub type Term =
 pub data Limit { term: Term, days: List<Day> }
 
 pub data Demand { document: Text, limits: List<Limit> }
+
+pub fn Dates.is_disputed(self, field: DateField) -> Bool { @disputes[Int(field)] }
 
 pub fn Dates.first_day(self) -> Day? { @starts else @issued }
 

@@ -185,11 +185,13 @@ fn Questions.ask_lacking(edit self, need: Need, duty: Duty, reason: Str, rules: 
   }
 }
 
-// Returns the dates that the limit needs and the paper doesn't give.
+// Returns the dates that the limit needs and the paper doesn't give. One that it gives two ways is
+// raised as inconsistent instead.
 fn lacking(paper: Paper, limit: Limit) -> List<DateField> {
   dates = paper.dates
-  DateField.all.filter(field => match (limit.term, field) {
-    (:valid, :issued) => dates.first_day() is none
+  undisputed = DateField.all.filter(field => not dates.is_disputed(field))
+  undisputed.filter(field => match (limit.term, field) {
+    (:valid, :issued) => dates.first_day() is none and not dates.is_disputed(:starts)
     (:valid, :expires) => dates.expires is none
     (:issued(_), :issued) => dates.issued is none
     else => false
