@@ -1,23 +1,7 @@
 # Notes
 
 ## Open questions about the spec
-- May two documents cover a stay between them, as when insurance is renewed halfway? Today each
-  document has to be valid for all the required dates by itself.
-- How alike must two names be? Today only capitals and spacing may differ. "Lee, Ann", "A. Lee" and
-  a dropped accent are other names, and are raised for the skipper to correct. So is the Turkish
-  "YILMAZ" beside "Yılmaz". To accept that, "Sıla" and "Sila" would have to be one name too.
-- What if the office requires a document and doesn't say when it has to be valid? Today it needs no
-  dates, but one that says it has expired by the arrival, or is issued or starts after it, doesn't
-  count. That holds beside the office's own "issued" dates, so no paper can meet "issued after
-  arrival". The office's dates could replace this rule instead.
-- Should the reply say what's owed by someone whom a paper names and the list doesn't? Today that
-  waits until they're listed, so their expired passport comes up in a second reply. Checking them at
-  once would add items for each misspelled name.
-- Should a form whose vessel is blank or misspelled be used in the meantime? Today it isn't, so the
-  reply asks again for what it says, and faults in its answers come up in a second reply.
-- May an expired form's answer waive a requirement? Today it can, as when only an expired passport
-  gives a nationality.
-- How large may a packet be? Today there's no limit, and README.md says what a large one costs.
+None.
 
 ## Rules that must always hold
 1. A document counts only for the person, animal or vessel that it names.
@@ -46,21 +30,33 @@
   doesn't make the day of issue needed. A blank date is still asked for, even beside two others, and
   so is one that's needed and left out.
 - When forms disagree, whatever follows from all their answers alike is still decided.
-- An expired form doesn't count as a document, but its answers are still used and compared.
+- Each document has to be valid for all the required dates by itself. Two can't cover a stay between
+  them, as when insurance is renewed halfway.
+- If the office doesn't say when a document has to be valid, it needs no dates, but one that says it
+  has expired by the arrival, or is issued or starts after it, doesn't count. That holds beside the
+  office's own "issued" dates, so no paper can meet "issued after arrival" alone.
+- An expired form doesn't count as a document, but its answers are still used and compared. So they
+  can waive a requirement, as when only an expired passport gives a nationality.
 - Each list that the office declares has to be given, or said to be empty by "none" or by a head
   count of 0 or no. The list of people can't be empty. Several copies of a list are its pages.
 - Until a list is given, everyone whom the forms name is checked. After that, a name that isn't on
-  it is an inconsistency, and what's said of it is still compared.
+  it is an inconsistency, and what's said of it is still compared. What they owe waits until they're
+  listed, so their expired passport comes up in a second reply.
 - Head counts that contradict each other are raised even before their list is given.
+- Two spellings of a name may differ only in capitals and spacing. "Lee, Ann", "A. Lee" and a
+  dropped accent are other names, and are raised for the skipper to correct. So is the Turkish
+  "YILMAZ" beside "Yılmaz".
 - Two people, or two animals, can't share a name. A port or a piece of cargo can be listed twice.
 - A form of a shared document is a paper of each one that it names, with one set of dates.
 - An unshared form that names several people, or several animals, is raised once for each of those
-  kinds, even if it wasn't needed or is for another vessel. Each name is given at its first line. The
-  same name twice is one holder, and a blank name isn't a second. The form's answers and lists are
-  still used, and its other faults are still raised.
+  kinds, even if it wasn't needed or is for another vessel. Each name is given at its first line.
+  The same name twice is one holder, and a blank name isn't a second. The form's answers and lists
+  are still used, and its other faults are still raised.
 - The vessel is the one named by the document that the office declares first, of those sent. A form
-  that should name it, and names another or none, gives no paper, list or answer.
+  that should name it, and names another or none, gives no paper, list or answer. So the reply asks
+  again for what it says, and faults in its answers come up in a second reply.
 - Adding months to a day that the new month lacks gives that month's last day.
+- There's no limit on a packet's size.
 - Today's date plays no part, so a packet always gets the same reply.
 - Numbers aren't negative, and have up to four decimal places.
 - A line ends at any of Unicode's line endings. Invisible characters, such as a zero-width space or

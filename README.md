@@ -93,9 +93,9 @@ These are one file in the same style. [example/office.txt](example/office.txt) i
 - A **condition** is a question and then `is A, B` (any of them) or `is not A, B`. For a number it's
   `is under`, `at most`, `at least` or `over`, and for a date `is before`, `on or before`, `after`
   or `on or after`. Free text takes only `is not`, so that a misspelling can't waive a document.
-- In an `is not` on free text or on a name, separate the answers with a comma alone. "or" or "nor" as
-  a word by itself is a mistake there, so an answer such as "Or Levi" can't be listed. "Ecuador" and
-  "Trinidad and Tobago" are fine, and each is one answer.
+- In an `is not` on free text or on a name, separate the answers with a comma alone. "or" or "nor"
+  as a word by itself is a mistake there, so an answer such as "Or Levi" can't be listed. "Ecuador"
+  and "Trinidad and Tobago" are fine, and each is one answer.
 - A condition about another kind holds if it does of any one, as when a person owes a vaccination
   because of some port. Conditions joined by `and:` have to hold of the same one.
 - After a **document**, with commas, come its dates: `valid on DATE`, `valid from DATE to DATE`, and
@@ -148,7 +148,8 @@ These are only tested, by examples, against plain models, and with damaged input
   blank, which names are the same, and which vessel a packet is for.
 - Reading the requirements, with phrases such as "departure + 6 months".
 - Telling what's certainly owed from what may be, and missing from out of date.
-- Asking for a date that a paper needs and leaves out, and raising one that expires before it begins.
+- Asking for a date that a paper needs and leaves out, but not for one that it gives two ways, and
+  raising a paper that expires before it begins.
 - That nothing is raised without cause, so that good papers are cleared.
 - How each item is worded and numbered, and the text of `--list`.
 
