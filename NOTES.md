@@ -1,7 +1,9 @@
 # Notes
 
 ## Open questions about the spec
-None.
+- Should a requirement that waits only for names to agree still ask for dates? Today it does, as one
+  that waits for an unsettled date does. So a second passport with no dates is asked for them, though
+  correcting the slip on the first would be enough.
 
 ## Rules that must always hold
 1. A document counts only for the person, animal or vessel that it names.
@@ -15,6 +17,10 @@ None.
    document is shared.
 9. No paper is valid on a day before it was issued.
 10. A paper with a date in dispute never counts, and the reply always says which date.
+11. A near name never makes a document count, and a boat with a slip is never in order.
+12. Correcting just the slips, to the listed name or the packet's vessel, brings up nothing new in
+    the next reply.
+13. Slips and the unlisted change nothing in the reply to a packet that has neither.
 
 ## Other rules that a user would notice
 - An answer or a name is a blank if it's empty, only punctuation or symbols, or one of a fixed list
@@ -40,12 +46,23 @@ None.
 - Each list that the office declares has to be given, or said to be empty by "none" or by a head
   count of 0 or no. The list of people can't be empty. Several copies of a list are its pages.
 - Until a list is given, everyone whom the forms name is checked. After that, a name that isn't on
-  it is an inconsistency, and what's said of it is still compared. What they owe waits until they're
-  listed, so their expired passport comes up in a second reply.
+  it is a slip, or else is of someone unlisted. Either is an inconsistency.
+- The unlisted are checked "if aboard", in the order in which they first appear, and what's said of
+  them is compared. They make nobody else owe anything, not even each other. Beyond the blanks on
+  their forms, they're asked only what their items wait for. A blank name, an answer that's a name,
+  and a name on a form that isn't used make nobody unlisted.
 - Head counts that contradict each other are raised even before their list is given.
 - Two spellings of a name may differ only in capitals and spacing. "Lee, Ann", "A. Lee" and a
-  dropped accent are other names, and are raised for the skipper to correct. So is the Turkish
-  "YILMAZ" beside "Yılmaz".
+  dropped accent are other names, and are raised for the skipper to correct, as slips if they're
+  near. So is the Turkish "YILMAZ" beside "Yılmaz".
+- In telling whether names are near, symbols such as + and ` are punctuation, ø, ł and ı are o, l and
+  i, and ß and æ are ss and ae. A space between words is a character. A name with no words is near
+  nothing.
+- Each slipped spelling has one item, whatever its capitals and spacing. A name that's listed twice
+  is still one name to be near, and is quoted at its first line.
+- The rest of the reply is worked out with the slips corrected. A paper that the forms don't give to
+  its holder as they were typed leaves its requirement undecided, if it would otherwise count. That
+  goes for every holder of an unshared form that names one person in two spellings.
 - Two people, or two animals, can't share a name. A port or a piece of cargo can be listed twice.
 - A form of a shared document is a paper of each one that it names, with one set of dates.
 - An unshared form that names several people, or several animals, is raised once for each of those
@@ -53,8 +70,10 @@ None.
   The same name twice is one holder, and a blank name isn't a second. The form's answers and lists
   are still used, and its other faults are still raised.
 - The vessel is the one named by the document that the office declares first, of those sent. A form
-  that should name it, and names another or none, gives no paper, list or answer. So the reply asks
-  again for what it says, and faults in its answers come up in a second reply.
+  that should name it, and names none or one that isn't near it, gives no paper, list, answer or
+  slip. So the reply asks again for what it says, and faults in its answers come up in a second reply.
+- A form's vessel is the first that it names. A later `vessel:` line with another name is never a
+  slip, and is raised as not understood unless correcting the first makes them agree.
 - Adding months to a day that the new month lacks gives that month's last day.
 - There's no limit on a packet's size.
 - Today's date plays no part, so a packet always gets the same reply.
