@@ -72,19 +72,29 @@ pub fn assemble(rules: Rules, forms: [Form]) -> Boat {
   Boat { vessel, subjects, strangers, rolls, papers: list_papers(rules, own) }
 }
 
-// If the forms name several vessels, the document that the office declares first decides.
 fn find_vessel(rules: Rules, forms: [Form]) -> Subject {
   claim result.identity.kind == :vessel and not result.is_stand_in and has_own_name(result)
+
+  if vessel_entry(rules, forms) is some(entry) {
+    return Subject { identity: entry.identity(), name: entry.name }
+  }
+
+  Subject { identity: Identity { kind: :vessel, key: "" }, name: unnamed_vessel }
+}
+
+// If the forms name several vessels, the document that the office declares first decides.
+pub fn vessel_entry(rules: Rules, forms: [Form]) -> Entry? {
+  claim if result is some(entry) { entry.kind == :vessel }
 
   for document, _ in rules.documents {
     for form in forms {
       if form.document == document and form.vessel() is some(entry) and entry.is_named() {
-        return Subject { identity: entry.identity(), name: entry.name }
+        return entry
       }
     }
   }
 
-  Subject { identity: Identity { kind: :vessel, key: "" }, name: unnamed_vessel }
+  none
 }
 
 // A form that should name this vessel and doesn't is no evidence of anything.

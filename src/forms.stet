@@ -21,6 +21,8 @@ pub data Form {
   entries: List<Entry> = [],         // If the document names the vessel, that's the first.
   denials: List<(Kind, Text)> = [],  // The kind and place of each line such as "animal: none".
   date_lines: List<Answer> = [],
+  // Each line that gives an entry's name, in order and with no answers. The vessel may have several.
+  name_lines: List<Entry> = [],
 }
 
 pub fn Entry.is_named(self) -> Bool { not @name.is_empty() }
@@ -231,7 +233,10 @@ fn Form.add_name(edit self, kind: Kind, typed: Str, place: Str, is_list: Bool) {
   name = if is_blank(typed) { "" } else { typed }
   if is_list and key_of(name) == "none" {
     @denials.push((kind, place))
-  } else if kind != :vessel {
+    return
+  }
+
+  if kind != :vessel {
     @entries.push(Entry { kind, name, place })
   } else if not @entries[0].is_named() {
     @entries[0].name = name
@@ -239,4 +244,6 @@ fn Form.add_name(edit self, kind: Kind, typed: Str, place: Str, is_list: Bool) {
   } else if key_of(@entries[0].name) != key_of(name) {
     fail Misplaced { reason: "A form is for one vessel, and this is for {@entries[0].name}." }
   }
+
+  if not name.is_empty() { @name_lines.push(Entry { kind, name, place }) }
 }

@@ -1,0 +1,57 @@
+// Finds the names that look like a mistyping of the vessel's, or of one on a list.
+import ./boat { vessel_entry }
+import ./forms { Entry, Form }
+import ./near { PlainName }
+import ./papers { Identity }
+import ./rules { Rules }
+
+// One slipped spelling. `meant` is the line that lists the name, or gave the packet its vessel.
+pub data Slip { meant: Entry, lines: List<Entry> }
+
+// A name that a slip can be of.
+data Known { entry: Entry, plain: PlainName }
+
+fn Known.new(entry: Entry) -> Known { Known { entry, plain: PlainName(entry.name) } }
+
+// Returns them in the order in which they first appear.
+pub fn find_slips(rules: Rules, forms: [Form]) -> List<Slip> {
+  // Each list has to name the vessel, so without one there's no name to be near.
+  vessel = Known(vessel_entry(rules, forms) else return [])
+  used = forms.filter(form => is_used(form, vessel))
+  var known = Map.of_pairs([(vessel.entry.identity(), vessel)])
+  for form in used {
+    lists = rules.document(form.document).lists
+    for line in form.name_lines {
+      if line.kind.owes_papers and lists.has(line.kind) and not known.has(line.identity()) {
+        known[line.identity()] = Known(line)
+      }
+    }
+  }
+
+  unknown = used.flat_map(form => {
+    form.name_lines.filter(line => line.kind.owes_papers and not known.has(line.identity()))
+  })
+
+  unknown
+    .group_by(line => line.identity())
+    .filter_map((_, lines) => { Slip { meant: try only_near(lines[0], known), lines } })
+}
+
+fn is_used(form: Form, vessel: Known) -> Bool {
+  entry = form.vessel() else return true
+  entry.is_named()
+    and (entry.identity() == vessel.entry.identity() or PlainName(entry.name).is_near(vessel.plain))
+}
+
+// If two are near, there's no telling which was meant.
+fn only_near(line: Entry, known: Map<Identity, Known>) -> Entry? {
+  plain = PlainName(line.name)
+  var found: Entry? = none
+  for _, each in known {
+    if each.entry.kind != line.kind or not each.plain.is_near(plain) { continue }
+    if found is not none { return none }
+    found = each.entry
+  }
+
+  found
+}

@@ -1,0 +1,73 @@
+import ./forms { read_forms }
+import ./office { file, office }
+import ./reply { Item }
+
+// Returns the name that's meant and then each line with the slip, with their places.
+fn slips_in(lines: Str) -> List<Text> {
+  rules = office()
+  var items = List<Item>()
+  forms = read_forms(rules, file("a", lines), edit items)
+  find_slips(rules, forms).map(slip => {
+    ([slip.meant] + slip.lines).map(line => "{line.place} {line.name}").join(" | ")
+  })
+}
+
+// It takes lines 1 to 4.
+const crew_list = "form: crew list / vessel: Wren / person: Ann Lee / person: Jan Berg"
+
+test "each spelling is one slip, whatever its capitals" {
+  books =
+    "form: book / person: Lee, Ann / form: book / person: Ann / form: book / person: LEE,  ann"
+  expect slips_in("{crew_list} / {books} / form: book / person: ANN LEE")
+    == ["a:3 Ann Lee | a:6 Lee, Ann | a:10 LEE, ann", "a:3 Ann Lee | a:8 Ann"]
+}
+
+test "slips come in the order of their lines, even where the vessel's isn't a form's first" {
+  expect slips_in("form: letter / person: Berg / vessel: S/Y Wren / {crew_list}")
+    == ["a:7 Jan Berg | a:2 Berg", "a:5 Wren | a:3 S/Y Wren"]
+}
+
+test "a name that's near two isn't a slip, but one that's near a name listed twice is" {
+  expect slips_in("{crew_list} / person: Jon Berg / form: book / person: Berg") == []
+  expect slips_in("{crew_list} / person: Ján Berg / form: book / person: Berg, Jan") == []
+  expect slips_in("{crew_list} / person: JAN BERG / form: book / person: Berg")
+    == ["a:4 Jan Berg | a:7 Berg"]
+}
+
+test "a name that's on its list is no slip, however near another it is" {
+  expect slips_in("{crew_list} / person: Jon Berg / form: book / person: Jon Berg") == []
+}
+
+test "a name is near only those of its own kind, on a list that was given" {
+  certificate = "form: rabies certificate / animal"
+  expect slips_in("{crew_list} / {certificate}: Lee / form: book / person: S/Y Wren") == []
+  expect slips_in("{crew_list} / {certificate}: Biscuit / {certificate}: Bisciut") == []
+  expect slips_in("form: pet list / vessel: Wren / animal: Biscuit / {certificate}: Bisciut")
+    == ["a:3 Biscuit | a:5 Bisciut"]
+}
+
+test "a list with a slip in the vessel's name is used" {
+  page = crew_list.replace("Wren", "Wren II")
+  expect slips_in("{page} / form: notice / vessel: Wren / form: book / person: Lee")
+    == ["a:6 Wren | a:2 Wren II", "a:3 Ann Lee | a:8 Lee"]
+}
+
+test "a form for another vessel, or for none, gives no slip and no list" {
+  vessel = each("vessel: Tern", "vessel:", "note: none")
+  expect slips_in("{crew_list} / form: letter / {vessel} / person: Lee") == []
+  page = "form: crew list / {vessel} / person: Bo Dahl"
+  expect slips_in("{crew_list} / {page} / form: book / person: Dahl") == []
+}
+
+test "ports, blanks and answers that are names are never slips" {
+  ports = "port: Las Palmas / port: Palmas"
+  expect slips_in("{crew_list} / person: / form: notice / vessel: Wren / skipper: Lee / {ports}")
+    == []
+  expect slips_in("{crew_list} / person: Known / form: book / person: not known") == []
+}
+
+test "a form's vessel is the first that it names, and each line that repeats a slip has it" {
+  expect slips_in("{crew_list} / form: letter / vessel: Wren / vessel: Wren II") == []
+  expect slips_in("{crew_list} / form: letter / vessel: / vessel: Wren II / vessel: WREN II")
+    == ["a:2 Wren | a:7 Wren II | a:8 WREN II"]
+}
