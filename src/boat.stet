@@ -53,8 +53,10 @@ pub fn Boat.days(self, date: DateRule, subject: Subject) -> List<Day> {
   }
 }
 
-pub fn assemble(rules: Rules, forms: [Form]) -> Boat {
+// `forms` have their slips corrected, and `typed_forms` are the same ones as they were sent.
+pub fn assemble(rules: Rules, forms: [Form], typed_forms: [Form]) -> Boat {
   claim are_papers_of(result.papers, own_forms(forms, result.vessel.identity), rules)
+  claim are_held_as_typed(result.papers, own_forms(typed_forms, result.vessel.identity), rules)
   claim has_everyone(result, own_forms(forms, result.vessel.identity), rules)
   claim every subject in result.subjects { has_own_name(subject) }
   claim are_strangers_of(
@@ -69,7 +71,8 @@ pub fn assemble(rules: Rules, forms: [Form]) -> Boat {
   rolls = read_rolls(rules, own, vessel)
   subjects = list_subjects(vessel, rolls, own)
   strangers = list_strangers(subjects, own)
-  Boat { vessel, subjects, strangers, rolls, papers: list_papers(rules, own) }
+  papers = mark_papers(rules, own, typed_forms.filter(form => is_for(form, vessel)))
+  Boat { vessel, subjects, strangers, rolls, papers }
 }
 
 fn find_vessel(rules: Rules, forms: [Form]) -> Subject {
@@ -306,6 +309,14 @@ fn gather(entries: [Entry]) -> List<Subject> {
   found.values()
 }
 
+// Lists the papers, and marks each one that the forms don't give as they were typed.
+fn mark_papers(rules: Rules, forms: [Form], typed_forms: [Form]) -> List<Paper> {
+  claim are_papers_of(result, forms, rules) and are_held_as_typed(result, typed_forms, rules)
+
+  as_typed = Set.of(list_papers(rules, typed_forms))
+  list_papers(rules, forms).map(paper => Paper { ..paper, rests_on_slip: not as_typed.has(paper) })
+}
+
 fn list_papers(rules: Rules, forms: [Form]) -> List<Paper> {
   claim are_papers_of(result, forms, rules)
 
@@ -410,6 +421,18 @@ pub spec fn are_papers_of(papers: [Paper], forms: [Form], rules: Rules) -> Bool 
         }
       }
     }
+}
+
+// A paper that can count is its holder's by the very names that were typed.
+pub spec fn are_held_as_typed(papers: [Paper], typed_forms: [Form], rules: Rules) -> Bool {
+  opaque
+  every paper in papers {
+    paper.rests_on_slip or any form in typed_forms {
+      any entry in form.entries {
+        is_holder(entry, form, rules) and is_paper_of(paper, entry, form)
+      }
+    }
+  }
 }
 
 // Being on a list doesn't make it one's paper.

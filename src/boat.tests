@@ -5,9 +5,9 @@ import ./reply { Item }
 fn boat_of(lines: Str, extra_rules: Str = tally) -> Boat {
   rules = office(extra_rules)
   var items = List<Item>()
-  forms = read_forms(rules, file("a", lines), edit items)
+  forms = read_forms(rules, file("a", lines), edit items, Map())
   expect items == []
-  assemble(rules, forms)
+  assemble(rules, forms, forms)
 }
 
 fn is_given(lines: Str, kind: Kind) -> Bool {

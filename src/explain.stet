@@ -105,7 +105,15 @@ fn need_lines(lead: Str, need: Need, duty: Duty, rules: Rules, boat: Boat) -> Li
     return ["{line} - already received, in {good.place}"]
   }
 
-  [line] + papers.map(paper => {
+  var lines: List<Text> = [line]
+  for paper in papers {
+    if paper.would_count(holder, wanted) == :yes {
+      // A form that has two slips of one name is two papers.
+      waiting = "  The one in {paper.place} can't count until the names agree."
+      if lines.last() != waiting { lines.push(waiting) }
+      continue
+    }
+
     faults = Set.of(wanted.limits.filter_map(limit => fault(paper.dates, limit))).keys()
     verdict = if faults.is_empty() {
       "can't be checked until the dates are settled"
@@ -113,8 +121,10 @@ fn need_lines(lead: Str, need: Need, duty: Duty, rules: Rules, boat: Boat) -> Li
       faults.join(" and ")
     }
 
-    "  The one in {paper.place} {verdict}."
-  })
+    lines.push("  The one in {paper.place} {verdict}.")
+  }
+
+  lines
 }
 
 // Returns the date that rules a paper out, if one does.

@@ -21,7 +21,8 @@ pub data Form {
   entries: List<Entry> = [],         // If the document names the vessel, that's the first.
   denials: List<(Kind, Text)> = [],  // The kind and place of each line such as "animal: none".
   date_lines: List<Answer> = [],
-  // Each line that gives an entry's name, in order and with no answers. The vessel may have several.
+  // Each line that gives an entry's name, in order and with no answers. The vessel may have
+  // several.
   name_lines: List<Entry> = [],
 }
 
@@ -143,7 +144,14 @@ spec fn value_of(dates: Dates, field: DateField) -> Value? {
   }
 }
 
-pub fn read_forms(rules: Rules, file: File, edit items: List<Item>) -> List<Form> {
+// `corrections` has the name to read at each of its places, instead of the one that was typed
+// there.
+pub fn read_forms(
+  rules: Rules,
+  file: File,
+  edit items: List<Item>,
+  corrections: Map<Text, Text>,
+) -> List<Form> {
   text = file.text else {
     items.push(not_understood(file.name, "It isn't a file of plain text, in UTF-8."))
     return []
@@ -164,7 +172,9 @@ pub fn read_forms(rules: Rules, file: File, edit items: List<Item>) -> List<Form
   for index, start in starts {
     :field(head) = lines[start] else panic("a form starts at a field")
     body = lines[start + 1..(starts.get(index + 1) else lines.size)]
-    if read_form(rules, file.name, head, body, edit items) is some(form) { forms.push(form) }
+    if read_form(rules, file.name, head, body, edit items, corrections) is some(form) {
+      forms.push(form)
+    }
   }
 
   forms
@@ -174,7 +184,14 @@ fn not_understood(headline: Str, reason: Str) -> Item {
   Item { part: :unreadable, headline, reason }
 }
 
-fn read_form(rules: Rules, file: Str, head: Field, body: [Line], edit items: List<Item>) -> Form? {
+fn read_form(
+  rules: Rules,
+  file: Str,
+  head: Field,
+  body: [Line],
+  edit items: List<Item>,
+  corrections: Map<Text, Text>,
+) -> Form? {
   var form = Form { document: key_of(head.value), place: "{file}:{head.line}" }
   document = rules.documents.get(form.document) else {
     known = rules.documents.map((_, each) => each.name).join(", ")
@@ -194,7 +211,7 @@ fn read_form(rules: Rules, file: Str, head: Field, body: [Line], edit items: Lis
       }
       :field(field) => {
         place = "{file}:{field.line}"
-        form.add(rules, field, place) catch e {
+        form.add(rules, field, place, corrections) catch e {
           items.push(not_understood("{place}: \"{field.label}\"", e.reason))
         }
       }
@@ -207,12 +224,13 @@ fn read_form(rules: Rules, file: Str, head: Field, body: [Line], edit items: Lis
 type Misplaced { reason: Text }
 
 // A label that isn't known is raised, since it may be a misspelling of one that matters.
-fn Form.add(edit self, rules: Rules, field: Field, place: Str) {
+fn Form.add(edit self, rules: Rules, field: Field, place: Str, corrections: Map<Text, Text>) {
   document = rules.document(@document)
   if field.label == "note" or document.ignores.has(field.label) { return }
 
   if Kind.from_name(field.label) is some(kind) and document.mentions(kind) {
-    @add_name(kind, field.value, place, is_list: document.lists.has(kind))
+    name = corrections.get(place) else field.value
+    @add_name(kind, name, place, is_list: document.lists.has(kind))
   } else if DateField.all.any(date => date.label == field.label) {
     is_lifelong = field.label == DateField.expires.label and key_of(field.value) == "never"
     value: Value? = if is_lifelong { :word("never") } else { Format.date.read(field.value) }

@@ -2,7 +2,7 @@ import ./office { ann, crew, file, items_for, notice, office }
 
 fn read(lines: Str) -> (List<Form>, List<Text>) {
   var items = List<Item>()
-  forms = read_forms(office(), file("a", lines), edit items)
+  forms = read_forms(office(), file("a", lines), edit items, Map())
   (forms, items.map(item => "{item.headline} | {item.reason}"))
 }
 
@@ -114,7 +114,7 @@ fn model(lines: [Typed]) -> List<Text> {
 test "each line ends up where a plain model puts it" (lines: List<Typed>) {
   var items = List<Item>(), fates = List<Text>()
   text = "form: manifest / {lines.map(line => line.text).join(" / ")}"
-  for form in read_forms(office(manifest), file("a", text), edit items) {
+  for form in read_forms(office(manifest), file("a", text), edit items, Map()) {
     lots = form.entries[1..]
     fates += lots.map(lot => "{lot.place} is a lot of {form.place}")
     fates += form.denials.map(denial => "{denial.1} is a denial of {form.place}")
@@ -153,7 +153,7 @@ table Ending          | text: Str {
 
 fn read_manifest(lines: Str) -> (List<Form>, List<Item>) {
   var items = List<Item>()
-  forms = read_forms(office(manifest), file("a", lines), edit items)
+  forms = read_forms(office(manifest), file("a", lines), edit items, Map())
   (forms, items)
 }
 

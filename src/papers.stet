@@ -27,7 +27,13 @@ pub data Dates {
   disputes: [Bool; 3] = [false; 3],  // Whether each DateField is given two ways, and so is none.
 }
 
-pub data Paper { document: Text, holder: Identity, dates: Dates, place: Text }
+pub data Paper {
+  document: Text,
+  holder: Identity,
+  dates: Dates,
+  place: Text,
+  rests_on_slip: Bool = false,  // It's the holder's only because a slip was corrected.
+}
 
 pub table Order | for_numbers: Str | for_dates: Str {
   less          | "under"          | "before"
@@ -103,6 +109,12 @@ pub fn Paper.counts(self, holder: Identity, demand: Demand) -> Truth {
     }
   }
 
+  verdict = @would_count(holder, demand)
+  if verdict == :yes and @rests_on_slip { :unknown } else { verdict }
+}
+
+// Returns whether it would count if the names agreed.
+pub fn Paper.would_count(self, holder: Identity, demand: Demand) -> Truth {
   if not @is_offered_for(holder, demand) { return :no }
   is_in_date = all_of(demand.limits.map(limit => @dates.meets(limit)))
   if is_in_date == :yes and @dates.is_unclear { :unknown } else { is_in_date }
@@ -136,6 +148,7 @@ pub spec fn has_all(papers: [Paper], holder: Identity, alternative: [Demand]) ->
 
 spec fn is_good(paper: Paper, holder: Identity, demand: Demand) -> Bool {
   paper.holder == holder
+    and not paper.rests_on_slip
     and paper.document == demand.document
     and not paper.dates.is_unclear
     and every limit in demand.limits { is_within(paper.dates, limit) }

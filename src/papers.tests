@@ -57,6 +57,12 @@ test "a paper with a date that can't be read doesn't count yet" {
   expect visa.counts(person("ann"), valid_on("visa", [101])) == :no
 }
 
+test "a paper that rests on a slip is undecided if it would count, and can still be out of date" {
+  visa = Paper { ..paper("visa", "ann"), rests_on_slip: true }
+  expect visa.counts(person("ann"), valid_on("visa", [50])) == :unknown
+  expect visa.counts(person("ann"), valid_on("visa", [101])) == :no
+}
+
 test "halves of two alternatives don't make a whole one" {
   alternatives: List<List<Demand>> = [
     [valid_on("passport", [50]), valid_on("visa", [50])],

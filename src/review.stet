@@ -1,6 +1,7 @@
 // Checks one packet against the office's requirements.
 import ./boat {
-  Boat, are_papers_of, are_strangers_of, assemble, has_everyone, has_own_name, own_forms,
+  Boat, are_held_as_typed, are_papers_of, are_strangers_of, assemble, has_everyone, has_own_name,
+  own_forms,
 }
 import ./compare { compare, raises_disagreements }
 import ./duties { Duty, covers, list_duties, owes_nothing }
@@ -9,18 +10,49 @@ import ./forms { File, Form, read_forms }
 import ./questions { ask_questions, raises_awaited, raises_blanks }
 import ./reply { Item }
 import ./rules { Rules }
+import ./slips { Slip, are_from, corrections_for, find_slips, is_raised_by, raise_slip }
 
 // The papers are in order if there are no items.
-pub data Review { forms: List<Form>, boat: Boat, duties: List<Duty>, items: List<Item> }
+pub data Review {
+  typed_forms: List<Form>,
+  slips: List<Slip>,
+  forms: List<Form>,  // With the slips corrected.
+  boat: Boat,
+  duties: List<Duty>,
+  items: List<Item>,
+}
 
 pub fn review(rules: Rules, files: [File]) -> Review {
   // Every file is read, and neither a form nor what wasn't understood is dropped afterward.
   claim every file in files {
-    any read_forms(_, read_file, raised) returned found {
+    any read_forms(_, read_file, raised, _) returned found {
       read_file == file
         and (every form in found { result.forms.has(form) })
         and every item in raised { result.items.has(item) }
     }
+  }
+
+  // A near name never makes a document count, and is never corrected without the skipper's knowing.
+  claim are_held_as_typed(
+    result.boat.papers,
+    own_forms(result.typed_forms, result.boat.vessel.identity),
+    rules,
+  )
+
+  claim every form in result.typed_forms {
+    any read_forms(_, _, _, corrections) returned found {
+      corrections.is_empty() and found.has(form)
+    }
+  }
+
+  claim every read_forms(_, _, _, corrections) returned _ { are_from(corrections, result.slips) }
+
+  claim every slip in result.slips {
+    any item in result.items { is_raised_by(slip, item) }
+  }
+
+  claim if result.items.is_empty() {
+    result.slips.is_empty() and result.forms == result.typed_forms
   }
 
   // The boat is the one that the forms describe.
@@ -69,15 +101,38 @@ pub fn review(rules: Rules, files: [File]) -> Review {
     duty.is_open() == not owes_nothing(duty.subject, duty.requirement, result.boat)
   }
 
-  var items = List<Item>(), forms = List<Form>()
-  for file in files { forms.append(read_forms(rules, file, edit items)) }
+  var items = List<Item>()
+  typed_forms = read_files(rules, files, edit items, Map())
+  slips = find_slips(rules, typed_forms)
 
-  boat = assemble(rules, forms)
+  // A name can decide whether a line is understood, so the corrected packet is read afresh.
+  var forms = copy typed_forms
+  if not slips.is_empty() {
+    items.clear()
+    forms = read_files(rules, files, edit items, corrections_for(slips))
+  }
+
+  boat = assemble(rules, forms, typed_forms)
   duties = list_duties(rules.requirements, boat)
+  items.append(slips.map(slip => raise_slip(slip)))
   items.append(compare(rules, forms, boat))
   items.append(ask_questions(rules, forms, boat, duties))
   items.append(explain_open(duties, rules, boat))
-  Review { forms, boat, duties, items }
+  Review { typed_forms, slips, forms, boat, duties, items }
+}
+
+fn read_files(
+  rules: Rules,
+  files: [File],
+  edit items: List<Item>,
+  corrections: Map<Text, Text>,
+) -> List<Form> {
+  var forms = List<Form>()
+  for file in files {
+    forms.append(read_forms(rules, file, edit items, corrections))
+  }
+
+  forms
 }
 
 fn explain_open(duties: [Duty], rules: Rules, boat: Boat) -> List<Item> {

@@ -1,8 +1,9 @@
-// Finds the names that look like a mistyping of the vessel's, or of one on a list.
+// Finds and raises the names that look like a mistyping of the vessel's, or of one on a list.
 import ./boat { vessel_entry }
 import ./forms { Entry, Form }
 import ./near { PlainName }
 import ./papers { Identity }
+import ./reply { Item }
 import ./rules { Rules }
 
 // One slipped spelling. `meant` is the line that lists the name, or gave the packet its vessel.
@@ -54,4 +55,45 @@ fn only_near(line: Entry, known: Map<Identity, Known>) -> Entry? {
   }
 
   found
+}
+
+// Returns the name that was meant at each place that has a slip.
+pub fn corrections_for(slips: [Slip]) -> Map<Text, Text> {
+  claim are_from(result, slips)
+
+  Map.of_pairs(slips.flat_map(slip => slip.lines.map(line => (line.place, slip.meant.name))))
+}
+
+pub fn raise_slip(slip: Slip) -> Item {
+  claim is_raised_by(slip, result)
+
+  meant = slip.meant
+  Item {
+    part: :inconsistent,
+    headline: "\"{meant.name}\" and \"{slip.lines[0].name}\" may be the same {meant.kind.name}",
+    reason: "A document counts only for the name that's on it.",
+    details: [quote(meant)]
+      + slip.lines.map(line => quote(line))
+      + ["If so, correct whichever is wrong. The rest of this reply assumes so."],
+  }
+}
+
+fn quote(line: Entry) -> Text { "{line.place} says {line.name}." }
+
+// The rest of this file states the rules for the claims.
+
+// Only a slip's lines are corrected, and only to the name that it's a slip of.
+pub spec fn are_from(corrections: Map<Text, Text>, slips: [Slip]) -> Bool {
+  every place, name in corrections {
+    any slip in slips {
+      slip.meant.name == name and any line in slip.lines { line.place == place }
+    }
+  }
+}
+
+// Neither spelling is quietly believed: both are quoted, with each line that was corrected.
+pub spec fn is_raised_by(slip: Slip, item: Item) -> Bool {
+  item.part == :inconsistent
+    and item.details.has("{slip.meant.place} says {slip.meant.name}.")
+    and every line in slip.lines { item.details.has("{line.place} says {line.name}.") }
 }

@@ -1,12 +1,11 @@
 import ./forms { read_forms }
-import ./office { file, office }
-import ./reply { Item }
+import ./office { ann, crew, file, items_for, notice, office }
 
 // Returns the name that's meant and then each line with the slip, with their places.
 fn slips_in(lines: Str) -> List<Text> {
   rules = office()
   var items = List<Item>()
-  forms = read_forms(rules, file("a", lines), edit items)
+  forms = read_forms(rules, file("a", lines), edit items, Map())
   find_slips(rules, forms).map(slip => {
     ([slip.meant] + slip.lines).map(line => "{line.place} {line.name}").join(" | ")
   })
@@ -70,4 +69,54 @@ test "a form's vessel is the first that it names, and each line that repeats a s
   expect slips_in("{crew_list} / form: letter / vessel: Wren / vessel: Wren II") == []
   expect slips_in("{crew_list} / form: letter / vessel: / vessel: Wren II / vessel: WREN II")
     == ["a:2 Wren | a:7 Wren II | a:8 WREN II"]
+}
+
+const permit = """
+  document: permit / names: vessel, person, animal
+  requirement: ship / for: vessel / reason: R / send: permit
+  requirement: hand / for: person / reason: R / send: permit
+  requirement: pet / for: animal / reason: R / send: permit
+  """
+
+// It lacks only a permit, which would begin at line 22.
+const with_rex = "{notice.replace("pets: no", "pets: yes")} / {crew} / {ann} / form: pet list / vessel: Wren / animal: Rex"
+
+test "a slip holds up only those who wouldn't have the paper as it was typed" {
+  (names, expected) = each(
+    ("vessel: Wren / person: Ann / animal: Rex", ""),
+    ("vessel: Wren / person: Ann Lee / animal: Rex", "Ann: hand"),
+    ("vessel: Wren / person: Ann / animal: Rex II", "Rex: pet"),
+    ("vessel: Wren II / person: Ann / animal: Rex", "Wren: ship, Ann: hand, Rex: pet"),
+    (
+      "vessel: Wren / person: Ann / person: Ann Lee / animal: Rex",
+      "Wren: ship, Ann: hand, Rex: pet",
+    ),
+  )
+  items = items_for("{with_rex} / form: permit / {names} / species: dog", permit)
+  waiting = items.filter(item => item.part == :pending)
+  expect waiting.map(item => item.headline).join(", ") == expected
+  expect waiting.all(item => {
+    item.details == ["Send: permit", "  The one in a:22 can't count until the names agree."]
+  })
+}
+
+test "a shared form that also has the listed spelling counts" {
+  jab = "requirement: jab / for: person / reason: R / send: vaccination"
+  lines = "{notice} / {crew} / {ann} / form: vaccination / person: Ann Lee / person: Ann"
+  expect items_for(lines, jab).map(item => item.headline)
+    == [`"Ann" and "Ann Lee" may be the same person`]
+}
+
+test "a paper that wouldn't count anyway is given its own fault, and is asked for its dates" {
+  items = items_for("{notice} / {crew} / form: passport / person: Ann Lee / issued: 2020-01-01")
+  expect items.map(item => item.headline)[1..]
+    == ["The passport in a:15: When does it expire?", "Ann: identity"]
+  expect items[2].details[1] == "  The one in a:15 can't be checked until the dates are settled."
+}
+
+test "a second vessel on a form is judged beside the corrected first" {
+  start = "{notice} / {crew} / {ann} / form: letter / person: Ann / vessel: Wren II / vessel:"
+  expect items_for("{start} {each("Wren", "WREN II")}").map(item => item.part) == [:inconsistent]
+  expect items_for("{start} Tern").filter(item => item.part == :unreadable).map(item => item.reason)
+    == ["A form is for one vessel, and this is for Wren."]
 }
