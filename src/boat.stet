@@ -30,9 +30,10 @@ pub type Roll {
 pub data Boat {
   vessel: Subject,
   subjects: List<Subject>,  // The vessel is one of these too.
-  // Those whom a form speaks of, but who aren't on their list or whose name is blank. They owe
-  // nothing yet, but what's said of them is compared.
+  // Those whom a form speaks of, but who aren't on their list or whose name is blank. What's
+  // said of them is compared, but makes nobody else owe anything.
   strangers: List<Subject>,
+  unlisted: List<Subject>,  // The strangers who have names, and so can be told what they'd owe.
   rolls: List<Roll>,
   papers: List<Paper>,
 }
@@ -65,14 +66,17 @@ pub fn assemble(rules: Rules, forms: [Form], typed_forms: [Form]) -> Boat {
     own_forms(forms, result.vessel.identity),
   )
 
+  claim are_unlisted_of(result.unlisted, result.subjects, own_forms(forms, result.vessel.identity))
+
   var vessel = find_vessel(rules, forms)
   own = forms.filter(form => is_for(form, vessel))
   vessel.answers = answers_about(vessel.identity, own)
   rolls = read_rolls(rules, own, vessel)
   subjects = list_subjects(vessel, rolls, own)
   strangers = list_strangers(subjects, own)
+  unlisted = list_unlisted(subjects, own)
   papers = mark_papers(rules, own, typed_forms.filter(form => is_for(form, vessel)))
-  Boat { vessel, subjects, strangers, rolls, papers }
+  Boat { vessel, subjects, strangers, unlisted, rolls, papers }
 }
 
 fn find_vessel(rules: Rules, forms: [Form]) -> Subject {
@@ -267,6 +271,14 @@ fn list_strangers(subjects: [Subject], forms: [Form]) -> List<Subject> {
   aboard = Set.of(subjects.map(subject => subject.identity))
   entries = forms.flat_map(form => form.entries)
   gather(entries.filter(entry => not entry.is_named() or not aboard.has(entry.identity())))
+}
+
+fn list_unlisted(subjects: [Subject], forms: [Form]) -> List<Subject> {
+  claim are_unlisted_of(result, subjects, forms)
+
+  aboard = Set.of(subjects.map(subject => subject.identity))
+  entries = forms.flat_map(form => form.entries)
+  gather(entries.filter(entry => entry.is_named() and not aboard.has(entry.identity())))
 }
 
 // Puts together the entries that are about the same one.
@@ -511,6 +523,21 @@ pub spec fn are_strangers_of(strangers: [Subject], subjects: [Subject], forms: [
           }
         }
       }
+    }
+}
+
+// Everyone whom a form names is aboard or else unlisted, and nobody is both.
+pub spec fn are_unlisted_of(unlisted: [Subject], subjects: [Subject], forms: [Form]) -> Bool {
+  opaque
+  (every form in forms {
+    every entry in form.entries {
+      entry.name == "" or is_aboard(entry, subjects) or is_aboard(entry, unlisted)
+    }
+  })
+    and every each in unlisted {
+      has_own_name(each)
+        and not each.is_stand_in
+        and every subject in subjects { subject.identity != each.identity }
     }
 }
 

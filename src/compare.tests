@@ -59,6 +59,7 @@ test "its answers are still compared, and its other faults are still raised" {
     "The book in a:19 names more than one person",
     `Ann: the answers for "born" differ`,
     "The book in a:19: When does it expire?",
+    "Cy (if aboard): identity",
   ]
 }
 

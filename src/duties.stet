@@ -10,14 +10,14 @@ pub data Duty { requirement: Requirement, subject: Subject, applies: Truth, is_m
 // Only a definite no waives a requirement, and only a definite yes meets it.
 pub fn Duty.is_open(self) -> Bool { @applies != :no and @is_met != :yes }
 
-pub fn list_duties(requirements: [Requirement], boat: Boat) -> List<Duty> {
+pub fn list_duties(subjects: [Subject], requirements: [Requirement], boat: Boat) -> List<Duty> {
   // Whatever else is owed, the list has each requirement for everyone whom it's for.
-  claim every subject in boat.subjects { covers(result, subject, requirements) }
+  claim every subject in subjects { covers(result, subject, requirements) }
   claim every duty in result {
-    is_judged(duty, boat) and boat.subjects.has(duty.subject) and requirements.has(duty.requirement)
+    is_judged(duty, boat) and subjects.has(duty.subject) and requirements.has(duty.requirement)
   }
 
-  boat.subjects.flat_map(subject => duties_of(subject, requirements, boat))
+  subjects.flat_map(subject => duties_of(subject, requirements, boat))
 }
 
 fn duties_of(subject: Subject, requirements: [Requirement], boat: Boat) -> List<Duty> {

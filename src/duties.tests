@@ -57,3 +57,33 @@ test "a paper has to be valid for each day that a disputed date could be" {
   expect outcomes(rule, "{packet} / expires: {min("2027-02-20", other)}") == [:unknown]
   expect outcomes(rule, "{packet} / expires: {max("2027-02-20", other)}") == [:yes]
 }
+
+fn headlines(lines: Str, extra_rules: Str = "") -> List<Text> {
+  items_for(lines, extra_rules)
+    .filter(item => item.part != :inconsistent)
+    .map(item => item.headline)
+}
+
+test "the unlisted make nobody else owe anything, but the listed can make them" {
+  rule = "requirement: r / for: person / reason: R / send: book / when: species is dog"
+  bo = ann.replace("Ann", "Bo")
+  dog = "form: rabies certificate / animal: Rex / species: dog"
+  expect headlines("{notice} / {crew} / {ann} / {bo} / {dog}", rule) == []
+  expect headlines(
+    "{notice} / {crew} / {ann} / {bo} / {dog} / form: pet list / vessel: Wren / animal: Rex / species: dog",
+    rule,
+  ) == ["Ann: r", "Bo (if aboard): r"]
+}
+
+test "the unlisted come last, in the order in which they appear" {
+  rule = "requirement: r / for: animal / reason: R / send: rabies certificate, issued after arrival"
+  strangers = "form: rabies certificate / animal: Rex / issued: 2020-01-01 / form: book / person: Bo / expires: 2020-01-01"
+  expect headlines("{strangers} / {notice} / {crew} / {ann} / expires: never", rule)
+    == ["Ann: identity", "Rex (if aboard): r", "Bo (if aboard): identity"]
+}
+
+test "a blank name, a skipper and a name on another vessel's form aren't checked as unlisted" {
+  others = "form: book / person: ? / form: letter / vessel: Tern / person: Cy"
+  expect headlines("{notice.replace("skipper: Ann", "skipper: Bo")} / {crew} / {ann} / {others}")
+    == ["The book in a:20: Which person is meant?"]
+}

@@ -30,6 +30,20 @@ pub spec fn is_about(item: Item, subject: Subject, requirement: Requirement) -> 
   item.headline == "{subject.name}: {requirement.name}" and item.reason == requirement.reason
 }
 
+// It's worded as if they were listed, but it's owed only if they turn out to be aboard.
+pub fn explain_unlisted(duty: Duty, rules: Rules, boat: Boat) -> Item {
+  claim is_about_unlisted(result, duty.subject, duty.requirement)
+
+  headline = "{duty.subject.name} (if aboard): {duty.requirement.name}"
+  Item { ..explain(duty, rules, boat), part: :pending, headline }
+}
+
+pub spec fn is_about_unlisted(item: Item, subject: Subject, requirement: Requirement) -> Bool {
+  item.part == :pending
+    and item.headline == "{subject.name} (if aboard): {requirement.name}"
+    and item.reason == requirement.reason
+}
+
 // For a duty that's open.
 pub fn part_for(duty: Duty, boat: Boat) -> Part {
   if duty.applies == :unknown or duty.is_met == :unknown { return :pending }

@@ -491,3 +491,108 @@ test "two on the list who have near names don't share a passport" with scenarios
     """
   expect check_boat(bergs, jans_passport) == CommandResult { exit_code: 1, stdout: request }
 }
+
+test "a name that's near two on the list is of someone unlisted" with scenarios {
+  papers = "{jans_passport} / form: passport / person: Berg / nationality: British / {expired}"
+  request = """
+    Port Halcyon
+    Request for corrections: Petrel (3 items)
+
+    Missing
+      1. Jon Berg: proof of identity
+         Why: Everyone aboard must prove who they are.
+         Send: passport, valid on arrival (2027-01-20)
+
+    Inconsistent
+      2. The passport in papers.txt:6 names Berg, who isn't on the crew list
+         Why: A form counts only for the person that it names, spelled as on the crew list.
+         Correct the name, add it to the crew list, or withdraw the form.
+
+    Depending on your answers
+      3. Berg (if aboard): proof of identity
+         Why: Everyone aboard must prove who they are.
+         Send: passport, valid on arrival (2027-01-20)
+           The one in papers.txt:5 expires on 2026-02-10.
+
+    """
+  expect check_boat(bergs, papers) == CommandResult { exit_code: 1, stdout: request }
+}
+
+test "someone unlisted is told what they'd owe, and is left out of the full list" with scenarios {
+  crew_list = "{petrel} / person: Ann Lee / nationality: British"
+  papers = "{anns_passport} / form: passport / person: Bo Dahl / {expired}"
+  request = """
+    Port Halcyon
+    Request for corrections: Petrel (4 items)
+
+    Inconsistent
+      1. The passport in papers.txt:6 names Bo Dahl, who isn't on the crew list
+         Why: A form counts only for the person that it names, spelled as on the crew list.
+         Correct the name, add it to the crew list, or withdraw the form.
+
+    Questions
+      2. Bo Dahl: What is their nationality?
+         Why: It decides whether "permission to enter" applies.
+         On the crew list, answer "nationality:" with some text.
+
+    Depending on your answers
+      3. Bo Dahl (if aboard): proof of identity
+         Why: Everyone aboard must prove who they are.
+         Send: passport, valid on arrival (2027-01-20)
+           The one in papers.txt:5 expires on 2026-02-10.
+      4. Bo Dahl (if aboard): permission to enter
+         Why: Only our partners' nationals may land freely.
+         Only if: nationality is not British, French
+         Send: visa, valid on arrival (2027-01-20)
+
+    Full list
+      Ann Lee
+        received     proof of identity: passport
+
+    """
+  expect check_boat(crew_list, papers, options: "--list")
+    == CommandResult { exit_code: 1, stdout: request }
+}
+
+test "an animal's name can slip too, unless it's short" with scenarios {
+  rabies = """
+    document: rabies certificate / names: animal
+    requirement: protection from rabies / for: animal / reason: The island is free of rabies.
+    send: rabies certificate, valid on arrival
+    """
+  rules =
+    "{halcyon.replace("lists: person", "lists: person, animal")} / {rabies}".replace(" / ", "\n")
+  crew_list = "{petrel} / person: Ann Lee / nationality: British / animal: Biscuit / animal: Rex"
+  papers = """
+    {anns_passport}
+    form: rabies certificate / animal: Bisciut / {in_date}
+    form: rabies certificate / animal: Tex / {in_date}
+    """
+  request = """
+    Port Halcyon
+    Request for corrections: Petrel (4 items)
+
+    Missing
+      1. Rex: protection from rabies
+         Why: The island is free of rabies.
+         Send: rabies certificate, valid on arrival (2027-01-20)
+
+    Inconsistent
+      2. "Biscuit" and "Bisciut" may be the same animal
+         Why: A document counts only for the name that's on it.
+         crew.txt:6 says Biscuit.
+         papers.txt:6 says Bisciut.
+         If so, correct whichever is wrong. The rest of this reply assumes so.
+      3. The rabies certificate in papers.txt:10 names Tex, who isn't on the crew list
+         Why: A form counts only for the animal that it names, spelled as on the crew list.
+         Correct the name, add it to the crew list, or withdraw the form.
+
+    Depending on your answers
+      4. Biscuit: protection from rabies
+         Why: The island is free of rabies.
+         Send: rabies certificate, valid on arrival (2027-01-20)
+           The one in papers.txt:5 can't count until the names agree.
+
+    """
+  expect check_boat(crew_list, papers, rules) == CommandResult { exit_code: 1, stdout: request }
+}

@@ -1,11 +1,11 @@
 // Checks one packet against the office's requirements.
 import ./boat {
-  Boat, are_held_as_typed, are_papers_of, are_strangers_of, assemble, has_everyone, has_own_name,
-  own_forms,
+  Boat, are_held_as_typed, are_papers_of, are_strangers_of, are_unlisted_of, assemble, has_everyone,
+  has_own_name, own_forms,
 }
 import ./compare { compare, raises_disagreements }
 import ./duties { Duty, covers, list_duties, owes_nothing }
-import ./explain { explain, is_about }
+import ./explain { explain, explain_unlisted, is_about, is_about_unlisted }
 import ./forms { File, Form, read_forms }
 import ./questions { ask_questions, raises_awaited, raises_blanks }
 import ./reply { Item }
@@ -19,6 +19,7 @@ pub data Review {
   forms: List<Form>,  // With the slips corrected.
   boat: Boat,
   duties: List<Duty>,
+  duties_if_aboard: List<Duty>,  // What the unlisted would owe, or might.
   items: List<Item>,
 }
 
@@ -96,6 +97,27 @@ pub fn review(rules: Rules, files: [File]) -> Review {
     }
   }
 
+  // The unlisted are told theirs too, and are asked what those wait for.
+  claim are_unlisted_of(
+    result.boat.unlisted,
+    result.boat.subjects,
+    own_forms(result.forms, result.boat.vessel.identity),
+  )
+
+  claim every subject in result.boat.unlisted {
+    every requirement in rules.requirements {
+      owes_nothing(subject, requirement, result.boat) or any duty in result.duties_if_aboard {
+        duty.subject == subject and duty.requirement == requirement and duty.is_open()
+      }
+    }
+  }
+
+  claim every duty in result.duties_if_aboard {
+    any item in result.items { is_about_unlisted(item, duty.subject, duty.requirement) }
+  }
+
+  claim raises_awaited(result.items, result.duties_if_aboard, result.boat)
+
   // Nothing is demanded that's waived, or already met.
   claim every duty in result.duties {
     duty.is_open() == not owes_nothing(duty.subject, duty.requirement, result.boat)
@@ -113,12 +135,15 @@ pub fn review(rules: Rules, files: [File]) -> Review {
   }
 
   boat = assemble(rules, forms, typed_forms)
-  duties = list_duties(rules.requirements, boat)
+  duties = list_duties(boat.subjects, rules.requirements, boat)
+  duties_if_aboard =
+    list_duties(boat.unlisted, rules.requirements, boat).filter(duty => duty.is_open())
   items.append(slips.map(slip => raise_slip(slip)))
   items.append(compare(rules, forms, boat))
-  items.append(ask_questions(rules, forms, boat, duties))
+  items.append(ask_questions(rules, forms, boat, duties + duties_if_aboard))
   items.append(explain_open(duties, rules, boat))
-  Review { typed_forms, slips, forms, boat, duties, items }
+  items.append(duties_if_aboard.map(duty => explain_unlisted(duty, rules, boat)))
+  Review { typed_forms, slips, forms, boat, duties, duties_if_aboard, items }
 }
 
 fn read_files(

@@ -122,17 +122,25 @@ fn Packet.has(self, sort: Sort, name: Name, issued_by: Str, lasting_to: Str) -> 
   })
 }
 
+fn Packet.is_named_on_a_form(self, name: Name, is_animal: Bool) -> Bool {
+  @sent.any(
+    sent => (sent.sort == :rabies) == is_animal and not sent.is_foreign() and sent.names().has(name)
+  )
+}
+
 // Returns each unmet requirement, and whether it's certain to be owed.
 fn Packet.unmet(self) -> List<(Text, Bool)> {
   var unmet = List<(Text, Bool)>()
-  for (name, shown) in [(Name.ann, "Ann"), (Name.bo, "Bo")] {
-    if name == :bo and not @has_bo { continue }
+  for (name, listed) in [(Name.ann, "Ann"), (Name.bo, "Bo")] {
+    is_listed = name == :ann or @has_bo
+    if not is_listed and not @is_named_on_a_form(name, false) { continue }
+    shown = if is_listed { copy listed } else { "{name.name} (if aboard)" }
     is_known = @has(:passport, name, "2027-02-01", "2027-08-20")
       or (@has(:book, name, "2027-02-01", "2027-02-01")
         and @has(:letter, name, "2027-02-01", "2027-02-01"))
-    if not is_known { unmet.push(("{shown}: identity", true)) }
+    if not is_known { unmet.push(("{shown}: identity", is_listed)) }
     if @was_in_brazil != false and not @has(:vaccination, name, "2027-01-22", "2027-02-01") {
-      unmet.push(("{shown}: jab", @was_in_brazil == true))
+      unmet.push(("{shown}: jab", is_listed and @was_in_brazil == true))
     }
   }
 
@@ -140,7 +148,16 @@ fn Packet.unmet(self) -> List<(Text, Bool)> {
     unmet.push(("Ann: rabies", @is_dog == true))
   }
 
-  unmet
+  unmet + @unlisted_animals_owing().map(name => ("{name.name} (if aboard): rabies", false))
+}
+
+// Nothing says whether these are dogs, so each is asked.
+fn Packet.unlisted_animals_owing(self) -> List<Name> {
+  Name.all.filter(name => {
+    not (@has_pet and name == :ann)
+      and @is_named_on_a_form(name, true)
+      and not @has(:rabies, name, "2027-02-01", "2027-02-20")
+  })
 }
 
 fn Packet.inconsistencies(self) -> Int {
@@ -164,6 +181,7 @@ fn Packet.inconsistencies(self) -> Int {
 
 fn Packet.blanks(self) -> Int {
   [@was_in_brazil is none, @has_pet and @is_dog is none].count(each => each)
+    + @unlisted_animals_owing().size
 }
 
 test "the reply agrees with a plain model, in whichever order the forms come" (
