@@ -38,6 +38,9 @@ table Sort    | text: Str {
 // Ann is aboard, and Bo may be. The pet, if there is one, is called Ann too.
 type Name = ann | bo
 
+// Which of a form's names has "Jr" after it, if it's of someone who's listed or of the vessel.
+type Slipped = first_name | second_name | vessel
+
 data Sent {
   sort: Sort,
   name: Name,
@@ -46,6 +49,7 @@ data Sent {
   is_backdated: Bool,
   expires: End,
   is_for_tern: Bool,
+  slipped: Slipped?,
 }
 
 // An answer that's none is left blank.
@@ -84,9 +88,9 @@ fn Packet.forms(self) -> List<Text> {
 
   for sent in @sent {
     label = if sent.sort == :rabies { "animal" } else { "person" }
-    holders = sent.names().map(name => "{label}: {name.name}").join(" / ")
+    holders = @typed_names(sent).map(name => "{label}: {name}").join(" / ")
     vessel = if sent.sort == :letter {
-      "vessel: {typed(sent.is_for_tern, "Tern", "Wren")}"
+      "vessel: {typed(sent.is_for_tern, "Tern", "Wren")}{typed(sent.has_vessel_slip(), " Jr", "")}"
     } else {
       ""
     }
@@ -105,17 +109,52 @@ fn Sent.names(self) -> List<Name> {
 
 fn Sent.is_foreign(self) -> Bool { @sort == :letter and @is_for_tern }
 
+fn Sent.has_vessel_slip(self) -> Bool {
+  @sort == :letter and not @is_for_tern and @slipped == :vessel
+}
+
+fn Packet.is_listed(self, name: Name, sort: Sort) -> Bool {
+  if sort == :rabies { @has_pet and name == :ann } else { name == :ann or @has_bo }
+}
+
+fn Packet.typed_names(self, sent: Sent) -> List<Text> {
+  names = sent.names()
+  List.filled_by(names.size, at => {
+    is_slipped = sent.slipped == Slipped.all[at] and @is_listed(names[at], sent.sort)
+    "{names[at].name}{typed(is_slipped, " Jr", "")}"
+  })
+}
+
 // The office lets only a vaccination be shared.
-fn Sent.is_wrongly_shared(self) -> Bool {
-  @sort != :vaccination and @names().has(:ann) and @names().has(:bo)
+fn Packet.is_wrongly_shared(self, sent: Sent) -> Bool {
+  sent.sort != :vaccination and Set.of(@typed_names(sent)).size > 1
+}
+
+// A form for another vessel isn't used, so it has no slips.
+fn Packet.corrected(self) -> Packet {
+  Packet {
+    ..self,
+    sent: @sent.map(sent => if sent.is_foreign() { sent } else { Sent { ..sent, slipped: none } }),
+  }
+}
+
+fn Packet.slipped_spellings(self) -> Int {
+  spellings = @sent.filter(sent => not sent.is_foreign()).flat_map(sent => {
+    @typed_names(sent)
+      .filter(name => name.ends_with("Jr"))
+      .map(name => (sent.sort == :rabies, name))
+  })
+
+  Set.of(spellings).size + [@sent.any(sent => sent.has_vessel_slip())].count(each => each)
 }
 
 // Dates in this form compare as text. Backdating a paper gains nothing.
 fn Packet.has(self, sort: Sort, name: Name, issued_by: Str, lasting_to: Str) -> Bool {
   @sent.any(sent => {
     sent.sort == sort
-      and sent.names().has(name)
-      and not sent.is_wrongly_shared()
+      and @typed_names(sent).has(name.name)
+      and not @is_wrongly_shared(sent)
+      and not sent.has_vessel_slip()
       and not sent.is_foreign()
       and sent.issued.text <= issued_by
       and sent.expires.text >= lasting_to
@@ -163,18 +202,10 @@ fn Packet.unlisted_animals_owing(self) -> List<Name> {
 fn Packet.inconsistencies(self) -> Int {
   strangers = @sent.sum(sent => {
     if sent.is_foreign() { return 1 }
-    sent.names().count(name => {
-      is_aboard = if sent.sort == :rabies {
-        @has_pet and name == :ann
-      } else {
-        name == :ann or @has_bo
-      }
-
-      not is_aboard
-    })
+    sent.names().count(name => not @is_listed(name, sent.sort))
   })
 
-  wrongly_shared = @sent.count(sent => sent.is_wrongly_shared())
+  wrongly_shared = @sent.count(sent => @is_wrongly_shared(sent))
   backward = @sent.count(sent => sent.expires.text < sent.issued.text)
   strangers + wrongly_shared + backward + [@is_miscounted].count(each => each)
 }
@@ -191,9 +222,14 @@ test "the reply agrees with a plain model, in whichever order the forms come" (
   forms = if is_reversed { packet.forms().reversed() } else { packet.forms() }
   items = items_for(forms.join(" / "), extra_rules)
   duties = items.filter(item => item.part is :missing | :out_of_date | :pending)
+
+  // What only a slip keeps from being met is undecided.
+  corrected = packet.corrected()
+  certain = corrected.unmet().filter(each => each.1)
   expect duties.map(item => (item.headline, item.part != :pending)).sorted()
-    == packet.unmet().sorted()
-  expect items.count(item => item.part == :inconsistent) == packet.inconsistencies()
+    == packet.unmet().map(each => (each.0, certain.has(each))).sorted()
+  expect items.count(item => item.part == :inconsistent)
+    == corrected.inconsistencies() + packet.slipped_spellings()
   expect items.count(item => item.part == :question) == packet.blanks()
   expect not items.any(item => item.part == :unreadable)
 }

@@ -107,6 +107,12 @@ test "a shared form that also has the listed spelling counts" {
     == [`"Ann" and "Ann Lee" may be the same person`]
 }
 
+test "of two good papers, the one without a slip is the one that's received" {
+  letter = "form: letter / person: Ann / vessel: Wren"
+  expect items_for("{notice} / {crew} / {letter} II / {letter}")[1].details.last()
+    == " and: letter - already received, in a:18"
+}
+
 test "a paper that wouldn't count anyway is given its own fault, and is asked for its dates" {
   items = items_for("{notice} / {crew} / form: passport / person: Ann Lee / issued: 2020-01-01")
   expect items.map(item => item.headline)[1..]
@@ -119,4 +125,90 @@ test "a second vessel on a form is judged beside the corrected first" {
   expect items_for("{start} {each("Wren", "WREN II")}").map(item => item.part) == [:inconsistent]
   expect items_for("{start} Tern").filter(item => item.part == :unreadable).map(item => item.reason)
     == ["A form is for one vessel, and this is for Wren."]
+}
+
+// Each pair of a name as it's typed and as it should be. Berg is near two, and Tern isn't this
+// vessel.
+table Person | typed: Str   | meant: Str {
+  ann        | "Ann Lee"    | "Ann Lee"
+  reversed   | "LEE, Ann"   | "Ann Lee"
+  swapped    | "Ann Ele"    | "Ann Lee"
+  jan        | "Jan Berg"   | "Jan Berg"
+  longer     | "Jan P Berg" | "Jan Berg"
+  either     | "Berg"       | "Berg"
+  blank      | ""           | ""
+}
+
+table Vessel | typed: Str | meant: Str {
+  wren       | "Wren"     | "Wren"
+  prefixed   | "S/Y Wren" | "Wren"
+  tern       | "Tern"     | "Tern"
+}
+
+table Sort    | text: Str {
+  passport    | "passport"
+  book        | "book"
+  letter      | "letter"
+  vaccination | "vaccination"
+}
+
+table Said | text: Str {
+  adult    | "born: 1980-01-01"
+  child    | "born: 2020-01-01"
+  unborn   | "born:"
+  good     | "issued: 2020-01-01 / expires: never"
+  expired  | "issued: 2020-01-01 / expires: 2021-01-01"
+  garbled  | "hello"
+}
+
+data Sent { sort: Sort, vessel: Vessel, person: Person, second: Person?, lines: [Said?; 2] }
+
+fn Sent.text(self, is_corrected: Bool) -> Text {
+  is_foreign = @sort == :letter and @vessel == :tern
+  people = [some(@person), @second].filter_map(each => each).map(person => {
+    "person: {if is_corrected and not is_foreign { person.meant } else { person.typed }}"
+  })
+
+  vessel = if is_corrected { @vessel.meant } else { @vessel.typed }
+  vessel_line = if @sort == :letter { "vessel: {vessel}" } else { "" }
+  said = @lines.filter_map(line => line).map(line => line.text)
+  "form: {@sort.text} / {people.join(" / ")} / {vessel_line} / {said.join(" / ")}"
+}
+
+// Of two good papers, the one that's called received can change, as a test above shows.
+fn without_receipts(item: Item) -> Item {
+  Item { ..item, details: item.details.map(line => copy line.cut_text("received, in").0) }
+}
+
+fn is_held_up(item: Item) -> Bool { item.details.any(line => line.ends_with("the names agree.")) }
+
+test "correcting the slips brings up nothing new, and takes away only what they held up" (
+  sent: List<Sent>,
+  is_list_slipped: Bool,
+) {
+  jab = "requirement: jab / for: person / reason: R / send: vaccination / when: born is after 2010-01-01"
+  list = "form: crew list / vessel: Wren / person: Ann Lee / person: Jan Berg / person: Jon Berg"
+  typed_list = if is_list_slipped { list.replace("Wren", "Wrén") } else { copy list }
+  typed = "{notice} / {typed_list} / {sent.map(form => form.text(false)).join(" / ")}"
+  corrected = "{notice} / {list} / {sent.map(form => form.text(true)).join(" / ")}"
+  first = items_for(typed, jab).map(item => without_receipts(item))
+  next = items_for(corrected, jab).map(item => without_receipts(item))
+
+  slips = first.count(item => item.headline.contains("may be the same"))
+  expect (slips > 0) == (typed != corrected)
+  faults = first.filter(item => item.part == :inconsistent)
+  expect faults[slips..] == next.filter(item => item.part == :inconsistent)
+  for item in next {
+    expect first.has(item) or first.any(earlier => {
+      (earlier.part, earlier.headline) == (item.part, item.headline)
+        and (is_held_up(earlier) or earlier.part == :question)
+    })
+  }
+
+  // A requirement that's held up asks for the dates of its other papers too.
+  for item in first.filter(item => item.part != :inconsistent) {
+    expect next.has(item)
+      or is_held_up(item)
+      or (item.part == :question and first.any(each => is_held_up(each)))
+  }
 }
