@@ -71,3 +71,24 @@ expect_text out '6002. P 2000: proof of identity'
 { code=0; "$PROGRAM" "$office" large 2> err || code=$?; echo "$code" > code; } | true
 [ "$(cat code)" = 3 ] || { echo "a closed pipe gave exit code $(cat code), and not 3"; exit 1; }
 expect_text err 'the reply is incomplete'
+
+# A thousand people have a slip on their passport, and a thousand more aren't listed.
+mkdir slips
+awk -v people=1000 'BEGIN {
+  print "form: arrival notice\nvessel: Ark\narrival: 2027-02-01\ndeparture: 2027-02-20"
+  print "skipper: Zoë 1\npeople aboard: " people "\nanimals aboard: no\nlast port: Vigo\ncargo: none"
+  print "port: Vigo\ncountry: Spain\nleft: 2027-01-20"
+  print "form: crew list\nvessel: S/Y Ark\npeople aboard: " people
+  facts = "\ndate of birth: 1980-01-01\nnationality: French"
+  for (i = 1; i <= people; i++) print "person: Zoë " i facts
+  for (i = 1; i <= people; i++) {
+    print "form: passport\nperson: " i ", ZOE" facts "\nissued: 2020-01-01\nexpires: never"
+    print "form: passport\nperson: Guest " i facts "\nissued: 2020-01-01\nexpires: 2021-01-01"
+  }
+}' > slips/forms.txt
+expect_exit 1 timeout 20 "$PROGRAM" "$office" slips
+expect_text out 'Request for corrections: Ark (4,004 items)'
+expect_text out '3. "Ark" and "S/Y Ark" may be the same vessel'
+expect_text out '1003. "Zoë 1000" and "1000, ZOE" may be the same person'
+expect_text out '3004. Zoë 1000: proof of identity'
+expect_text out '4004. Guest 1000 (if aboard): proof of identity'
