@@ -121,7 +121,7 @@ fn need_lines(lead: Str, need: Need, duty: Duty, rules: Rules, boat: Boat) -> Li
 
   var lines: List<Text> = [line]
   for paper in papers {
-    if paper.would_count(holder, wanted) == :yes {
+    if paper.rests_on_slip and paper.dates.suit(wanted) == :yes {
       // A form that has two slips of one name is two papers.
       waiting = "  The one in {paper.place} can't count until the names agree."
       if lines.last() != waiting { lines.push(waiting) }

@@ -95,6 +95,11 @@ pub fn Dates.meets(self, limit: Limit) -> Truth {
   unanimous(limit.days.map(day => @meets_on(limit.term, day)))
 }
 
+pub fn Dates.suit(self, demand: Demand) -> Truth {
+  is_in_date = all_of(demand.limits.map(limit => @meets(limit)))
+  if is_in_date == :yes and @is_unclear { :unknown } else { is_in_date }
+}
+
 pub fn Paper.is_offered_for(self, holder: Identity, demand: Demand) -> Bool {
   @holder == holder and @document == demand.document
 }
@@ -109,15 +114,9 @@ pub fn Paper.counts(self, holder: Identity, demand: Demand) -> Truth {
     }
   }
 
-  verdict = @would_count(holder, demand)
-  if verdict == :yes and @rests_on_slip { :unknown } else { verdict }
-}
-
-// Returns whether it would count if the names agreed.
-pub fn Paper.would_count(self, holder: Identity, demand: Demand) -> Truth {
   if not @is_offered_for(holder, demand) { return :no }
-  is_in_date = all_of(demand.limits.map(limit => @dates.meets(limit)))
-  if is_in_date == :yes and @dates.is_unclear { :unknown } else { is_in_date }
+  verdict = @dates.suit(demand)
+  if verdict == :yes and @rests_on_slip { :unknown } else { verdict }
 }
 
 pub fn is_supplied(papers: [Paper], holder: Identity, demand: Demand) -> Truth {
