@@ -284,6 +284,7 @@ fn list_unlisted(subjects: [Subject], forms: [Form]) -> List<Subject> {
 // Puts together the entries that are about the same one.
 fn gather(entries: [Entry]) -> List<Subject> {
   claim every entry in entries { is_heard(entry, result) }
+  claim every subject in result { comes_from(subject, entries) }
   claim every subject in result {
     every answer in subject.answers {
       any entry in entries {
@@ -295,6 +296,7 @@ fn gather(entries: [Entry]) -> List<Subject> {
   var found = Map<Identity, Subject>()
   for at, entry in entries {
     invariant every identity, subject in found { subject.identity == identity }
+    invariant every _, subject in found { comes_from(subject, entries) }
     invariant every done in entries[..at] {
       any identity, _ in found { is_asked_of(done, identity) }
     }
@@ -526,19 +528,33 @@ pub spec fn are_strangers_of(strangers: [Subject], subjects: [Subject], forms: [
     }
 }
 
-// Everyone whom a form names is aboard or else unlisted, and nobody is both.
+// Everyone whom a form names is aboard or else unlisted, and nobody is both. The unlisted are
+// judged by their own answers too.
 pub spec fn are_unlisted_of(unlisted: [Subject], subjects: [Subject], forms: [Form]) -> Bool {
   opaque
   (every form in forms {
     every entry in form.entries {
-      entry.name == "" or is_aboard(entry, subjects) or is_aboard(entry, unlisted)
+      entry.name == "" or is_aboard(entry, subjects) or is_heard(entry, unlisted)
     }
   })
     and every each in unlisted {
       has_own_name(each)
         and not each.is_stand_in
-        and every subject in subjects { subject.identity != each.identity }
+        and (every subject in subjects { subject.identity != each.identity })
+        and every answer in each.answers {
+          any form in forms {
+            any entry in form.entries {
+              entry.identity() == each.identity and entry.answers.has(answer)
+            }
+          }
+        }
     }
+}
+
+spec fn comes_from(subject: Subject, entries: [Entry]) -> Bool {
+  not subject.is_stand_in and any entry in entries {
+    is_asked_of(entry, subject.identity) and (entry.name == "" or entry.name == subject.name)
+  }
 }
 
 spec fn is_heard(entry: Entry, strangers: [Subject]) -> Bool {

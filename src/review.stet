@@ -152,6 +152,16 @@ fn read_files(
   edit items: List<Item>,
   corrections: Map<Text, Text>,
 ) -> List<Form> {
+  claim every file in files {
+    any read_forms(_, read_file, raised, _) returned found {
+      read_file == file
+        and (every form in found { result.has(form) })
+        and every item in raised { items.has(item) }
+    }
+  }
+
+  claim every read_forms(_, _, _, used) returned _ { used == corrections }
+
   var forms = List<Form>()
   for file in files {
     forms.append(read_forms(rules, file, edit items, corrections))
