@@ -2,8 +2,8 @@
 
 ## Open questions about the spec
 - Should a requirement that waits only for names to agree still ask for dates? Today it does, as one
-  that waits for an unsettled date does. So a second passport with no dates is asked for them, though
-  correcting the slip on the first would be enough.
+  that waits for an unsettled date does. So a second passport with no dates is asked for them,
+  though correcting the slip on the first would be enough.
 
 ## Rules that must always hold
 1. A document counts only for the person, animal or vessel that it names.
@@ -53,11 +53,11 @@
   and a name on a form that isn't used make nobody unlisted.
 - Head counts that contradict each other are raised even before their list is given.
 - Two spellings of a name may differ only in capitals and spacing. "Lee, Ann", "A. Lee" and a
-  dropped accent are other names, and are raised for the skipper to correct, as slips if they're
-  near. So is the Turkish "YILMAZ" beside "Yılmaz".
-- In telling whether names are near, symbols such as + and ` are punctuation, ø, ł and ı are o, l and
-  i, and ß and æ are ss and ae. A space between words is a character. A name with no words is near
-  nothing.
+  dropped accent are other names, and are raised for the skipper to correct, perhaps as slips.
+  So is the Turkish "YILMAZ" beside "Yılmaz".
+- In telling whether names are near, symbols such as + and ` are punctuation, ø, ł and ı are o, l
+  and i, and ß and æ are ss and ae. A space between words is a character. A name with no words is
+  near nothing.
 - Each slipped spelling has one item, whatever its capitals and spacing. A name that's listed twice
   is still one name to be near, and is quoted at its first line.
 - The rest of the reply is worked out with the slips corrected. A paper that the forms don't give to
@@ -71,7 +71,8 @@
   are still used, and its other faults are still raised.
 - The vessel is the one named by the document that the office declares first, of those sent. A form
   that should name it, and names none or one that isn't near it, gives no paper, list, answer or
-  slip. So the reply asks again for what it says, and faults in its answers come up in a second reply.
+  slip. So the reply asks again for what it says, and faults in its answers come up in a second
+  reply.
 - A form's vessel is the first that it names. A later `vessel:` line with another name is never a
   slip, and is raised as not understood unless correcting the first makes them agree.
 - Adding months to a day that the new month lacks gives that month's last day.

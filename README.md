@@ -27,15 +27,49 @@ a `form:` line, and a file can hold several. Dates are YYYY-MM-DD.
     issued: 2020-02-11
     expires: 2030-02-10
 
-- `vessel:`, `person:`, `animal:`, `port:` and `cargo:` give a name. An answer belongs to the nearest
-  name of its kind above it. For an empty list, write `animal: none`, `port: none` or `cargo: none`.
-- Any form can have `issued:`, `expires:` (which may be `never`), and `valid from:` if that's not the
-  day of issue. A document is valid on both its first day and its last. One that's backdated counts
-  only from its day of issue.
+- `vessel:`, `person:`, `animal:`, `port:` and `cargo:` give a name. An answer belongs to the
+  nearest name of its kind above it. For an empty list, write `animal: none`, `port: none` or
+  `cargo: none`.
+- Any form can have `issued:`, `expires:` (which may be `never`), and `valid from:` if that's not
+  the day of issue. A document is valid on both its first day and its last. One that's backdated
+  counts only from its day of issue.
 - A form is for one person, one animal or one of each, unless the office says that its document is
   shared. One that names more is raised, and counts for nobody, nor for the vessel. A list can have
   any number.
 - `note:` lines, and lines that begin with `#`, are ignored.
+
+### When a name is wrong
+
+A **slip** is a form's vessel name that's near the packet's, or a person's or animal's name that
+isn't on its list and is near exactly one name there. If that passport said `person: ROUX, Maelle`,
+the reply would have these:
+
+    Inconsistent
+      1. "Maëlle Roux" and "ROUX, Maelle" may be the same person
+         Why: A document counts only for the name that's on it.
+         crew.txt:4 says Maëlle Roux.
+         papers.txt:2 says ROUX, Maelle.
+         If so, correct whichever is wrong. The rest of this reply assumes so.
+
+    Depending on your answers
+      2. Maëlle Roux: proof of identity
+         Why: Everyone aboard must prove who they are.
+         Send: passport, valid on arrival (2027-01-20)
+           The one in papers.txt:1 can't count until the names agree.
+
+The form's answers, lists and dates are checked as if the name were right, so an expired passport
+comes up in the same reply. But it isn't that person's paper until the name is corrected, and after
+a slip in the vessel's name it's nobody's.
+
+Leaving aside capitals and accents, and reading punctuation as spaces, two names are **near** if
+every word of one is in the other, as with "Petrel" and "S/Y Petrel". They're also near if both have
+five characters or more, and they differ by one that's added, dropped or changed, or by two
+neighbors that are swapped. That's the limit: "A. Lee" isn't near "Ann Lee", nor is "Tex" near
+"Rex". Ports, cargo, and answers that are names, such as the skipper's, have no slips.
+
+Any other person or animal who isn't on a list that was given is **unlisted**. They're raised as
+inconsistent, and what they'd owe comes last in the reply, as "Bo Dahl (if aboard): proof of
+identity". They make nobody else owe anything, and `--list` leaves them out.
 
 ## An office's requirements
 
@@ -106,10 +140,15 @@ These are one file in the same style. [example/office.txt](example/office.txt) i
 
 The proofs begin at the requirements and the forms as they were read, and end at the text of the
 reply. They take two names to be the same if they have the same key, and how a key is made is only
-tested. These are proved, for every run that finishes:
+tested. Except under "Slips", they're of the forms as read with their slips corrected. These are
+proved, for every run that finishes:
 
 - **Nothing is dropped.** Every file that was found is read for forms, and each form, and each item
   for what wasn't understood, is kept.
+- **Slips.** A paper counts only for someone whom its form names as it was typed, and only if that
+  form names the vessel as it should. The reader is asked to correct no line but a slip's, and only
+  to the name that it's a slip of. Each slip that was found is raised, quoting that name's line and
+  each of its own. A boat is cleared only on its forms as they were typed, with no slip found.
 - **Whose it is.** Each paper belongs to someone whom its form names, and has that form's dates. A
   form that names two people, or two animals, gives no paper unless its document is shared.
   Everyone is judged by all of their own answers, and by nobody else's. A form that should name the
@@ -119,19 +158,24 @@ tested. These are proved, for every run that finishes:
   While a list isn't given, has a blank name or falls short of a head count, a stand-in is checked
   too.
 - **What's met.** A requirement is met exactly when one alternative is complete: each of its
-  documents names that very person, animal or vessel, is valid for the required dates, and has no
-  date that's blank or is given two ways. An extra paper can't undo that. No paper is valid before
-  the day of issue that it gives, and one that's valid on two days doesn't lapse between them.
+  documents names that very person, animal or vessel, doesn't rest on a slip, is valid for the
+  required dates, and has no date that's blank or is given two ways. An extra paper can't undo that.
+  No paper is valid before the day of issue that it gives, and one that's valid on two days doesn't
+  lapse between them.
 - **The required dates.** None is dropped. Each is the office's fixed date, or each answer to the
   right question about the right one, moved by the office's days or calendar months.
 - **What's waived.** A requirement is waived for someone exactly when each way that it could apply
   is ruled out by clear answers, or by a list's being empty. A blank never rules one out.
 - **What's owed.** For everyone who's checked, each requirement is waived, or is met, or has an item
   with their name and the office's reason. So a boat whose reply has no items owes nothing.
+- **The unlisted.** Everyone else who's named on a form that's used is checked by their own answers.
+  For them, each requirement is waived, or is met, or has an "(if aboard)" item under "Depending on
+  your answers", and the answers that it waits for are asked. Whether a requirement is waived for
+  anyone else doesn't depend on them.
 - **Questions.** Each blank answer, date or name on a form is raised as a question. So is each
   answer or name that a form has to give and leaves out, and each list that isn't given. So is an
   answer that an open requirement's dates, or a condition that the checker finds undecided, are
-  waiting for.
+  waiting for, unless it's only for someone unlisted who has met the requirement.
 - **Inconsistencies.** These are all raised: different answers to one question about the same one,
   listed or not; different dates for one line of a form; a form for another vessel; an unshared form
   that names two people or two animals; a name, or an answer that's a name, that isn't on a list
@@ -146,6 +190,9 @@ These are only tested, by examples, against plain models, and with damaged input
 
 - Finding and reading the files, and raising what isn't understood. That includes telling what's a
   blank, which names are the same, and which vessel a packet is for.
+- Telling which names are near, finding the slips, and reading a form with its corrections.
+- That correcting the slips brings up nothing new, and that a slip holds up no paper but those that
+  rest on it.
 - Reading the requirements, with phrases such as "departure + 6 months".
 - Telling what's certainly owed from what may be, and missing from out of date.
 - Asking for a date that a paper needs and leaves out, but not for one that it gives two ways, and
@@ -157,6 +204,7 @@ A few things are checked as it runs, such as that a requirement refers only to q
 declared. Only a bug could fail one, and the command would then exit with 101 and print no reply.
 
 The checker believes what's typed, and doesn't know whether a document is genuine. A packet of 1,000
-people takes about a quarter of a second, and one of 20,000 about 40 seconds. Disputed dates
-multiply the time: a packet of 90 KB that's made to be slow, with 300 people and 1,000 answers to
-each of two dates, takes 30 seconds. Each file is read whole into memory.
+people takes about a quarter of a second, and one of 20,000 about 40 seconds, even if each has a
+slip. Someone unlisted takes as long as someone listed. Disputed dates multiply the time: a packet
+of 90 KB that's made to be slow, with 300 people and 1,000 answers to each of two dates, takes 30
+seconds. Each file is read whole into memory.
