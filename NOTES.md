@@ -1,13 +1,14 @@
 # Notes
 
 ## Open questions about the spec
-- Should a requirement that waits only for names to agree still ask for dates? Today it does, as one
-  that waits for an unsettled date does. So a second passport with no dates is asked for them,
-  though correcting the slip on the first would be enough.
+- Should the form that covers the start say that it "can't be checked until the dates are settled"
+  when it's the one that leaves out a date? The ticket gives those words only to a renewal. So the
+  date is asked for and the item is undecided, but that form's line still says when it expires.
 
 ## Rules that must always hold
 1. A document counts only for the person, animal or vessel that it names.
-2. A document counts only if it's valid for all the required dates.
+2. A document counts only if it's valid for all the required dates. A renewable one may be so by
+   several forms, but never with a day between them that none covers.
 3. Any one complete alternative satisfies a requirement, and parts of different ones don't.
 4. An unanswered question is raised as a question, and is never taken to mean no.
 5. A boat is never told that its papers are in order while it owes one, or may owe one.
@@ -21,6 +22,8 @@
 12. Correcting just the slips, to the listed name or the packet's vessel, brings up nothing new in
     the next reply.
 13. Slips and the unlisted change nothing in the reply to a packet that has neither.
+14. Renewals change nothing in how a document that isn't renewable is judged.
+15. Making a document renewable never costs a boat a requirement that it would otherwise meet.
 
 ## Other rules that a user would notice
 - An answer or a name is a blank if it's empty, only punctuation or symbols, or one of a fixed list
@@ -36,8 +39,21 @@
   doesn't make the day of issue needed. A blank date is still asked for, even beside two others, and
   so is one that's needed and left out.
 - When forms disagree, whatever follows from all their answers alike is still decided.
-- Each document has to be valid for all the required dates by itself. Two can't cover a stay between
-  them, as when insurance is renewed halfway.
+- One form has to be valid for all the required dates by itself, unless its document is renewable
+  and has to be "valid from" one date "to" another. Two "valid on" dates aren't such a span.
+- A renewal counts as any paper does: from its day of issue even if it's backdated, and not while it
+  has a slip, or a date that's blank or in dispute.
+- Renewed forms have to cover every day from the earliest required date to the latest, as one form
+  would. That takes in any "valid on" date beside the span, and a span whose ends are backward. The
+  start is the "from" date, and if there are several spans, the "issued" dates go for each start.
+- If the start is in dispute, each day that it could be needs a form that covers it and meets the
+  "issued" dates. "Already received" then names the first such form for the earliest day.
+- A form that can't be enough alone is asked for a date only if the forms together might be enough,
+  and it might cover a day, or the start, that no other surely does. One that can only be a renewal
+  isn't asked for its day of issue if it gives "valid from".
+- A renewal that might be enough "can't be checked until the dates are settled" if a date of its own
+  is left out, blank or in dispute. Where only slips keep the forms from being enough, each one with
+  a slip that might be needed "can't count until the names agree".
 - If the office doesn't say when a document has to be valid, it needs no dates, but one that says it
   has expired by the arrival, or is issued or starts after it, doesn't count. That holds beside the
   office's own "issued" dates, so no paper can meet "issued after arrival" alone.
@@ -63,6 +79,8 @@
 - The rest of the reply is worked out with the slips corrected. A paper that the forms don't give to
   its holder as they were typed leaves its requirement undecided, if it would otherwise count. That
   goes for every holder of an unshared form that names one person in two spellings.
+- A requirement that waits only for names to agree still asks for the dates that its other papers
+  leave out, since the two names may turn out to be two people's.
 - Two people, or two animals, can't share a name. A port or a piece of cargo can be listed twice.
 - A form of a shared document is a paper of each one that it names, with one set of dates.
 - An unshared form that names several people, or several animals, is raised once for each of those
