@@ -57,7 +57,7 @@ pub fn demand(need: Need, subject: Subject, boat: Boat) -> Demand {
   claim is_demand_for(result, need, subject, boat)
 
   limits = need.terms.map(each => Limit { term: each.term, days: boat.days(each.date, subject) })
-  Demand { document: need.document, limits }
+  Demand { document: need.document, limits, is_renewable: need.is_renewable }
 }
 
 pub spec fn covers(duties: [Duty], subject: Subject, requirements: [Requirement]) -> Bool {
@@ -83,6 +83,7 @@ spec fn has_an_alternative(subject: Subject, requirement: Requirement, boat: Boa
 
 spec fn is_demand_for(wanted: Demand, need: Need, subject: Subject, boat: Boat) -> Bool {
   wanted.document == need.document
+    and wanted.is_renewable == need.is_renewable
     and wanted.limits.size == need.terms.size
     and every at, each in need.terms {
       wanted.limits[at].term == each.term

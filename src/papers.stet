@@ -51,13 +51,14 @@ pub table Order.holds(self, left: Int, right: Int) -> Bool {
 
 pub type Term =
   | valid       // The paper has to show that it's in force on the day.
+  | valid_from  // The same, on the day that starts a span, whose end is `valid`.
   | not_lapsed  // It needs no dates, but those that it has mustn't rule the day out.
   | issued(Order)
 
 // `days` has each day that the forms could mean: none if they don't say, several if they disagree.
 pub data Limit { term: Term, days: List<Day> }
 
-pub data Demand { document: Text, limits: List<Limit> }
+pub data Demand { document: Text, limits: List<Limit>, is_renewable: Bool = false }
 
 pub fn Dates.is_disputed(self, field: DateField) -> Bool { @disputes[Int(field)] }
 
@@ -80,7 +81,7 @@ fn Dates.lasts_until(self, day: Day) -> Truth {
 
 fn Dates.meets_on(self, term: Term, day: Day) -> Truth {
   match term {
-    :valid => all_of([@has_begun(day), @lasts_until(day)])
+    :valid | :valid_from => all_of([@has_begun(day), @lasts_until(day)])
     :not_lapsed => Truth.of(@has_begun(day) != :no and @lasts_until(day) != :no)
     :issued(order) => if @issued is some(issued) {
       Truth.of(order.holds(issued, day))
@@ -163,7 +164,7 @@ spec fn is_within(dates: Dates, limit: Limit) -> Bool {
 
 spec fn is_right_on(dates: Dates, term: Term, day: Day) -> Bool {
   match term {
-    :valid => (dates.starts is not none or dates.issued is not none)
+    :valid | :valid_from => (dates.starts is not none or dates.issued is not none)
       and dates.expires is not none
       and not is_ruled_out(dates, day)
     :not_lapsed => not is_ruled_out(dates, day)

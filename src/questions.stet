@@ -191,8 +191,8 @@ fn lacking(paper: Paper, limit: Limit) -> List<DateField> {
   dates = paper.dates
   undisputed = DateField.all.filter(field => not dates.is_disputed(field))
   undisputed.filter(field => match (limit.term, field) {
-    (:valid, :issued) => dates.first_day() is none and not dates.is_disputed(:starts)
-    (:valid, :expires) => dates.expires is none
+    (:valid | :valid_from, :issued) => dates.first_day() is none and not dates.is_disputed(:starts)
+    (:valid | :valid_from, :expires) => dates.expires is none
     (:issued(_), :issued) => dates.issued is none
     else => false
   })

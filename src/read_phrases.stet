@@ -16,12 +16,12 @@ pub fn read_need(rules: Rules, about: Kind, field: Field) -> Need {
   }
 
   var terms = phrases[1..].flat_map(phrase => read_terms(rules, about, phrase, field))
-  if not terms.any(term => term.term == :valid) {
+  if not terms.any(term => term.term is :valid | :valid_from) {
     date = read_date(rules, about, arrival, field)
     terms.push(DateTerm { term: :not_lapsed, date, words: ", in force on" })
   }
 
-  Need { document: key, terms }
+  Need { document: key, terms, is_renewable: document.is_renewable }
 }
 
 fn read_terms(rules: Rules, about: Kind, phrase: Str, field: Field) -> List<DateTerm> {
@@ -34,7 +34,11 @@ fn read_terms(rules: Rules, about: Kind, phrase: Str, field: Field) -> List<Date
   if phrase.strip_prefix("valid from ") is some(span)
       and span.cut_text(" to ") is (from, some(to)) {
     return [
-      DateTerm { term: :valid, date: read_date(rules, about, from, field), words: ", valid from" },
+      DateTerm {
+        term: :valid_from,
+        date: read_date(rules, about, from, field),
+        words: ", valid from",
+      },
       DateTerm { term: :valid, date: read_date(rules, about, to, field), words: " to" },
     ]
   }

@@ -53,7 +53,7 @@ fn Phrase.text(self) -> Text {
 fn Phrase.terms(self) -> List<(Term, DateRule)> {
   match self {
     :on(date) => [(:valid, date.rule())]
-    :span(from, to) => [(:valid, from.rule()), (:valid, to.rule())]
+    :span(from, to) => [(:valid_from, from.rule()), (:valid, to.rule())]
     :issued(how, date) => [(:issued(how.order), date.rule())]
   }
 }

@@ -113,10 +113,12 @@ fn read_document(rules: Rules, section: Section) -> Document {
   }
 
   is_shared = section.optional("shared") is some(field) and read_yes_or_no(field)
+  is_renewable = section.optional("renewable") is some(field) and read_yes_or_no(field)
   var document = Document {
     name: section.head.value,
     names,
     is_shared,
+    is_renewable,
     lists: [],
     asks: [],
     ignores: [],

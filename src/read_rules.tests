@@ -47,6 +47,7 @@ test "questions and documents are read, in any order" {
     name: "Passport",
     names: [:person],
     is_shared: false,
+    is_renewable: false,
     lists: [],
     asks: ["role"],
     ignores: ["number"],
@@ -65,6 +66,22 @@ test "any other word on sharing is refused" {
   expect refusal("shared: {each("sometimes", "y", "true", "yes, no", "?")}")
     == `11: "shared" can only be yes or no`
   expect refusal("shared: no / shared: yes") == `12: "shared" is given twice`
+}
+
+test "a document is renewable only if the office says yes" {
+  (line, is_renewable) =
+    each(("renewable: yes", true), ("Renewable: YES", true), ("renewable: no", false), ("", false))
+  lines = "document: policy / {line} / names: vessel / {requirement} / send: policy / and: notice"
+  rules = read_rules(start + lines.replace(" / ", "\n"))
+  expect rules.requirements[0].alternatives[0].map(need => need.is_renewable)
+    == [is_renewable, false]
+  expect not rules.document("policy").is_shared
+}
+
+test "any other word on renewing is refused" {
+  expect refusal("renewable: {each("yearly", "y", "true", "yes, no", "?")}")
+    == `11: "renewable" can only be yes or no`
+  expect refusal("renewable: no / renewable: yes") == `12: "renewable" is given twice`
 }
 
 test "a line that isn't understood is refused" {
@@ -105,7 +122,7 @@ test "a requirement's lines are grouped into alternatives" {
   rules = read_rules(start + "\n" + lines.replace(" / ", "\n"))
   [[dated, plain], [recent]] = rules.requirements[0].alternatives else panic("wrongly grouped")
   expect dated.terms.map(term => (term.term, term.date.shift))
-    == [(:valid, :days(0)), (:valid, :months(12))]
+    == [(:valid_from, :days(0)), (:valid, :months(12))]
   expect plain.terms.map(term => (term.term, term.date.base))
     == [(:not_lapsed, :answer("arrival", :vessel))]
   expect recent.terms[0].term == :issued(:at_least)

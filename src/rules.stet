@@ -21,9 +21,10 @@ pub data Question {
 
 pub data Document {
   name: Text,
-  names: List<Kind>,  // It's the paper of those of these kinds that it names.
-  is_shared: Bool,    // One form can be the paper of several people, or of several animals.
-  lists: List<Kind>,  // It's where the skipper lists all that there are of these kinds.
+  names: List<Kind>,   // It's the paper of those of these kinds that it names.
+  is_shared: Bool,     // One form can be the paper of several people, or of several animals.
+  is_renewable: Bool,  // Several forms can cover a span of dates between them.
+  lists: List<Kind>,   // It's where the skipper lists all that there are of these kinds.
   asks: List<Text>,
   ignores: List<Text>,
 }
@@ -49,7 +50,7 @@ pub type Check =
   | amount(Order, Amount)
   | date(Order, DateRule)
 
-pub data Need { document: Text, terms: List<DateTerm> }
+pub data Need { document: Text, terms: List<DateTerm>, is_renewable: Bool }
 
 // `words` leads up to the date when the need is written out, as in ", valid from".
 pub data DateTerm { term: Term, date: DateRule, words: Text }

@@ -10,7 +10,7 @@ pub fn mistake(field: Field, message: Str) -> Mistake { Mistake { line: field.li
 pub table Heading | labels: Str {
   office          | ""
   question        | "about, answer, ask, counts, must be"
-  document        | "names, shared, lists, asks, ignores"
+  document        | "names, shared, renewable, lists, asks, ignores"
   requirement     | "for, reason, when, or when, send, or send, and"
 }
 
