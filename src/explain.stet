@@ -3,6 +3,7 @@ import ./boat { Boat, Subject }
 import ./conditions { candidates, fires, passes_all }
 import ./duties { Duty, demand }
 import ./papers { Dates, Demand, Limit, Paper }
+import ./renewals { first_to_start, is_renewed }
 import ./reply { Item, Part }
 import ./rules { Clause, Need, Requirement, Rules }
 import ./values { day_text }
@@ -117,6 +118,10 @@ fn need_lines(lead: Str, need: Need, duty: Duty, rules: Rules, boat: Boat) -> Li
   holder = duty.subject.identity
   if papers.first_where(paper => paper.counts(holder, wanted) == :yes) is some(good) {
     return ["{line} - already received, in {good.place}"]
+  }
+
+  if is_renewed(papers, holder, wanted) == :yes {
+    return ["{line} - already received, in {first_to_start(papers, wanted).place}, and renewed"]
   }
 
   var lines: List<Text> = [line]

@@ -132,7 +132,7 @@ test "a mistake in the requirements is reported with its line" with scenarios {
   })
 }
 
-// The rest of the tests are of an office that asks for passports, and for visas from foreigners.
+// The next tests are of an office that asks for passports, and for visas from foreigners.
 const halcyon = """
   office: Port Halcyon
 
@@ -595,4 +595,215 @@ test "an animal's name can slip too, unless it's short" with scenarios {
 
     """
   expect check_boat(crew_list, papers, rules) == CommandResult { exit_code: 1, stdout: request }
+}
+
+// This office lets insurance and rabies certificates be renewed, but not passports.
+const renewing = """
+  office: Port Halcyon
+
+  document: crew list
+    names: vessel
+    lists: person, animal
+    asks: arrival, departure
+  document: passport
+    names: person
+  document: registration
+    names: vessel
+  document: insurance
+    names: vessel
+    renewable: yes
+  document: rabies certificate
+    names: animal
+    renewable: yes
+
+  question: arrival
+    about: vessel
+    answer: date
+    ask: On what day will you arrive?
+  question: departure
+    about: vessel
+    answer: date
+    ask: On what day will you leave?
+
+  requirement: ship's papers
+    for: vessel
+    reason: A yacht must be registered and insured.
+    send: insurance, valid from arrival to departure
+    and: registration
+  requirement: proof of identity
+    for: person
+    reason: Everyone aboard must prove who they are.
+    send: passport, valid from arrival to departure
+  requirement: protection from rabies
+    for: animal
+    reason: The island is free of rabies.
+    send: rabies certificate, valid from arrival to departure, issued on or before arrival - 21 days
+  """
+
+fn check_stay(papers: Str, animals: Str = "animal: none", options: Str = "") -> CommandResult {
+  crew_list = "{petrel} / departure: 2027-01-30 / person: Ann Lee / {animals}"
+  check_boat(crew_list, papers, renewing, options)
+}
+
+test "a policy and its renewal cover a stay between them" with scenarios {
+  papers = """
+    form: insurance / vessel: Petrel / issued: 2026-01-26 / expires: 2027-01-25
+
+    form: insurance / vessel: Petrel / issued: 2027-01-05 / valid from: 2027-01-26 / expires: 2028-01-25
+
+    form: registration / vessel: Petrel
+
+    form: passport / person: Ann Lee / issued: 2020-02-11 / expires: 2030-02-10
+    """
+  reply = """
+    Port Halcyon
+    Petrel: the papers are in order. Nothing more is needed.
+
+    Full list
+      Petrel
+        received     ship's papers: insurance and registration
+      Ann Lee
+        received     proof of identity: passport
+
+    """
+  expect check_stay(papers, options: "--list") == CommandResult { stdout: reply }
+}
+
+test "renewals can come in any order, and overlap" with scenarios {
+  papers = """
+    form: insurance / vessel: Petrel / issued: 2027-01-05 / valid from: 2027-01-27 / expires: 2027-01-30
+
+    form: insurance / vessel: Petrel / issued: 2026-01-23 / expires: 2027-01-22
+
+    form: insurance / vessel: Petrel / issued: 2027-01-05 / valid from: 2027-01-21 / expires: 2027-01-27
+
+    form: passport / person: Ann Lee / issued: 2020-02-11 / expires: 2030-02-10
+    """
+  reply = """
+    Port Halcyon
+    Request for corrections: Petrel (1 item)
+
+    Missing
+      1. Petrel: ship's papers
+         Why: A yacht must be registered and insured.
+         Send: insurance, valid from arrival (2027-01-20) to departure (2027-01-30) - already received, in papers.txt:7, and renewed
+          and: registration
+
+    """
+  expect check_stay(papers) == CommandResult { exit_code: 1, stdout: reply }
+}
+
+test "a renewal that ends too soon leaves each form with its own fault" with scenarios {
+  papers = """
+    form: insurance / vessel: Petrel / issued: 2026-01-26 / expires: 2027-01-25
+
+    form: insurance / vessel: Petrel / issued: 2027-01-05 / valid from: 2027-01-26 / expires: 2027-01-29
+
+    form: registration / vessel: Petrel
+
+    form: passport / person: Ann Lee / issued: 2020-02-11 / expires: 2030-02-10
+    """
+  reply = """
+    Port Halcyon
+    Request for corrections: Petrel (1 item)
+
+    Expired, or not valid for the required dates
+      1. Petrel: ship's papers
+         Why: A yacht must be registered and insured.
+         Send: insurance, valid from arrival (2027-01-20) to departure (2027-01-30)
+           The one in papers.txt:1 expires on 2027-01-25.
+           The one in papers.txt:6 isn't valid until 2027-01-26 and expires on 2027-01-29.
+          and: registration - already received, in papers.txt:12
+
+    """
+  expect check_stay(papers) == CommandResult { exit_code: 1, stdout: reply }
+}
+
+test "a booster has no waiting time, but the certificate for the start has" with scenarios {
+  papers = """
+    form: rabies certificate / animal: Rex / issued: 2024-01-26 / expires: 2027-01-25
+
+    form: rabies certificate / animal: Rex / issued: 2027-01-06 / expires: 2030-01-05
+
+    form: rabies certificate / animal: Biscuit / issued: 2027-01-02 / expires: 2027-01-25
+
+    form: rabies certificate / animal: Biscuit / issued: 2026-12-01 / valid from: 2027-01-26 / expires: 2030-01-05
+
+    form: insurance / vessel: Petrel / issued: 2026-06-01 / expires: 2027-05-31
+
+    form: registration / vessel: Petrel
+
+    form: passport / person: Ann Lee / issued: 2020-02-11 / expires: 2030-02-10
+    """
+  reply = """
+    Port Halcyon
+    Request for corrections: Petrel (1 item)
+
+    Expired, or not valid for the required dates
+      1. Biscuit: protection from rabies
+         Why: The island is free of rabies.
+         Send: rabies certificate, valid from arrival (2027-01-20) to departure (2027-01-30), issued on or before arrival - 21 days (2026-12-30)
+           The one in papers.txt:11 expires on 2027-01-25 and was issued on 2027-01-02.
+           The one in papers.txt:16 isn't valid until 2027-01-26.
+
+    """
+  expect check_stay(papers, "animal: Rex / animal: Biscuit")
+    == CommandResult { exit_code: 1, stdout: reply }
+}
+
+test "one animal's certificate doesn't renew another's" with scenarios {
+  papers = """
+    form: rabies certificate / animal: Rex / issued: 2024-01-26 / expires: 2027-01-25
+
+    form: rabies certificate / animal: Biscuit / issued: 2026-12-01 / expires: 2029-11-30
+
+    form: insurance / vessel: Petrel / issued: 2026-06-01 / expires: 2027-05-31
+
+    form: registration / vessel: Petrel
+
+    form: passport / person: Ann Lee / issued: 2020-02-11 / expires: 2030-02-10
+    """
+  reply = """
+    Port Halcyon
+    Request for corrections: Petrel (1 item)
+
+    Expired, or not valid for the required dates
+      1. Rex: protection from rabies
+         Why: The island is free of rabies.
+         Send: rabies certificate, valid from arrival (2027-01-20) to departure (2027-01-30), issued on or before arrival - 21 days (2026-12-30)
+           The one in papers.txt:1 expires on 2027-01-25.
+
+    """
+  expect check_stay(papers, "animal: Rex / animal: Biscuit")
+    == CommandResult { exit_code: 1, stdout: reply }
+}
+
+test "two passports don't cover a stay between them" with scenarios {
+  papers = """
+    form: passport / person: Ann Lee / issued: 2017-01-26 / expires: 2027-01-25
+
+    form: passport / person: Ann Lee / issued: 2027-01-05 / valid from: 2027-01-26 / expires: 2037-01-25
+
+    form: insurance / vessel: Petrel / issued: 2026-06-01 / expires: 2027-05-31
+
+    form: registration / vessel: Petrel
+    """
+  reply = """
+    Port Halcyon
+    Request for corrections: Petrel (1 item)
+
+    Expired, or not valid for the required dates
+      1. Ann Lee: proof of identity
+         Why: Everyone aboard must prove who they are.
+         Send: passport, valid from arrival (2027-01-20) to departure (2027-01-30)
+           The one in papers.txt:1 expires on 2027-01-25.
+           The one in papers.txt:6 isn't valid until 2027-01-26.
+
+    """
+  expect check_stay(papers) == CommandResult { exit_code: 1, stdout: reply }
+}
+
+test "any other word than yes or no on renewing is the office's mistake" with scenarios {
+  expect check_boat(petrel, anns_passport, renewing.replace("renewable: yes", "renewable: yearly"))
+    == refused(`office.txt:13: "renewable" can only be yes or no`)
 }

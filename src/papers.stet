@@ -1,4 +1,5 @@
 // Decides whether the papers in hand satisfy a requirement.
+import ./renewals { is_renewed }
 import ./rules { DateField }
 import ./truth { Truth, all_of, any_of, unanimous }
 
@@ -123,7 +124,8 @@ pub fn Paper.counts(self, holder: Identity, demand: Demand) -> Truth {
 pub fn is_supplied(papers: [Paper], holder: Identity, demand: Demand) -> Truth {
   claim (result == :yes) == any paper in papers { is_good(paper, holder, demand) }
 
-  any_of(papers.map(paper => paper.counts(holder, demand)))
+  by_one = any_of(papers.map(paper => paper.counts(holder, demand)))
+  any_of([by_one, is_renewed(papers, holder, demand)])
 }
 
 pub fn is_complete(papers: [Paper], holder: Identity, alternative: [Demand]) -> Truth {

@@ -4,7 +4,7 @@ import ./conditions { candidates, fires, holds, passes_all }
 import ./duties { Duty, demand }
 import ./explain { offered }
 import ./forms { Answer, Entry, Form, values_of }
-import ./papers { Identity, Kind, Limit, Paper }
+import ./papers { Identity, Kind, Limit, Paper, is_supplied }
 import ./reply { Item, Topic, is_raised }
 import ./rules { Clause, DateField, DateRule, Need, Rules }
 import ./values { Format }
@@ -176,7 +176,7 @@ fn Questions.ask_dates(edit self, duty: Duty, rules: Rules, boat: Boat) {
 fn Questions.ask_lacking(edit self, need: Need, duty: Duty, reason: Str, rules: Rules, boat: Boat) {
   wanted = demand(need, duty.subject, boat)
   papers = offered(wanted, duty, boat)
-  if papers.any(paper => paper.counts(duty.subject.identity, wanted) == :yes) { return }
+  if is_supplied(papers, duty.subject.identity, wanted) == :yes { return }
   for paper in papers {
     if paper.counts(duty.subject.identity, wanted) == :no { continue }
     for field in wanted.limits.flat_map(limit => lacking(paper, limit)) {
