@@ -3,7 +3,7 @@ import ./boat { Boat, Subject }
 import ./conditions { candidates, fires, passes_all }
 import ./duties { Duty, demand }
 import ./papers { Dates, Demand, Limit, Paper }
-import ./renewals { first_to_start, is_renewed }
+import ./renewals { first_to_start, is_renewed, is_settled, roles }
 import ./reply { Item, Part }
 import ./rules { Clause, Need, Requirement, Rules }
 import ./values { day_text }
@@ -125,7 +125,8 @@ fn need_lines(lead: Str, need: Need, duty: Duty, rules: Rules, boat: Boat) -> Li
   }
 
   var lines: List<Text> = [line]
-  for paper in papers {
+  paper_roles = roles(papers, wanted)
+  for at, paper in papers {
     if paper.rests_on_slip and paper.dates.suit(wanted) == :yes {
       // A form that has two slips of one name is two papers.
       waiting = "  The one in {paper.place} can't count until the names agree."
@@ -134,7 +135,8 @@ fn need_lines(lead: Str, need: Need, duty: Duty, rules: Rules, boat: Boat) -> Li
     }
 
     faults = Set.of(wanted.limits.filter_map(limit => fault(paper.dates, limit))).keys()
-    verdict = if faults.is_empty() {
+    is_unsettled_renewal = paper_roles[at].may_renew and not is_settled(paper.dates)
+    verdict = if faults.is_empty() or is_unsettled_renewal {
       "can't be checked until the dates are settled"
     } else {
       faults.join(" and ")

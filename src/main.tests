@@ -719,6 +719,37 @@ test "a renewal that ends too soon leaves each form with its own fault" with sce
   expect check_stay(papers) == CommandResult { exit_code: 1, stdout: reply }
 }
 
+test "a renewal that might be enough is asked for the date that it leaves out" with scenarios {
+  papers = """
+    form: insurance / vessel: Petrel / issued: 2026-01-26 / expires: 2027-01-25
+
+    form: insurance / vessel: Petrel / issued: 2027-01-05 / valid from: 2027-01-26
+
+    form: registration / vessel: Petrel
+
+    form: passport / person: Ann Lee / issued: 2020-02-11 / expires: 2030-02-10
+    """
+  reply = """
+    Port Halcyon
+    Request for corrections: Petrel (2 items)
+
+    Questions
+      1. The insurance in papers.txt:6: When does it expire?
+         Why: The dates for "ship's papers" can't be checked without it.
+         Answer "expires:" with a date, as YYYY-MM-DD, or with "never".
+
+    Depending on your answers
+      2. Petrel: ship's papers
+         Why: A yacht must be registered and insured.
+         Send: insurance, valid from arrival (2027-01-20) to departure (2027-01-30)
+           The one in papers.txt:1 expires on 2027-01-25.
+           The one in papers.txt:6 can't be checked until the dates are settled.
+          and: registration - already received, in papers.txt:11
+
+    """
+  expect check_stay(papers) == CommandResult { exit_code: 1, stdout: reply }
+}
+
 test "a booster has no waiting time, but the certificate for the start has" with scenarios {
   papers = """
     form: rabies certificate / animal: Rex / issued: 2024-01-26 / expires: 2027-01-25

@@ -16,6 +16,10 @@ pub fn Period.contains(self, other: Period) -> Bool {
   @first <= other.first and other.last <= @last
 }
 
+pub fn Period.overlap(self, other: Period) -> Period {
+  Period { first: max(@first, other.first), last: min(@last, other.last) }
+}
+
 // Returns the unbroken runs of days that the periods make, in order.
 pub fn join(periods: [Period]) -> List<Period> {
   var runs = List<Period>()

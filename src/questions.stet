@@ -5,6 +5,7 @@ import ./duties { Duty, demand }
 import ./explain { offered }
 import ./forms { Answer, Entry, Form, values_of }
 import ./papers { Identity, Kind, Limit, Paper, is_supplied }
+import ./renewals { roles }
 import ./reply { Item, Topic, is_raised }
 import ./rules { Clause, DateField, DateRule, Need, Rules }
 import ./values { Format }
@@ -172,14 +173,21 @@ fn Questions.ask_dates(edit self, duty: Duty, rules: Rules, boat: Boat) {
   }
 }
 
-// Asks for the dates that a paper leaves out, if they could still make it the one that counts.
+// Asks for the dates that a paper leaves out, if they could still make it count, alone or with
+// others.
 fn Questions.ask_lacking(edit self, need: Need, duty: Duty, reason: Str, rules: Rules, boat: Boat) {
   wanted = demand(need, duty.subject, boat)
   papers = offered(wanted, duty, boat)
   if is_supplied(papers, duty.subject.identity, wanted) == :yes { return }
-  for paper in papers {
-    if paper.counts(duty.subject.identity, wanted) == :no { continue }
-    for field in wanted.limits.flat_map(limit => lacking(paper, limit)) {
+  paper_roles = roles(papers, wanted)
+  for at, paper in papers {
+    role = paper_roles[at]
+    may_start = role.may_start or paper.counts(duty.subject.identity, wanted) != :no
+    if not may_start and not role.may_renew { continue }
+
+    // A renewal needn't meet the "issued" dates.
+    limits = wanted.limits.filter(limit => may_start or limit.term is not :issued(_))
+    for field in limits.flat_map(limit => lacking(paper, limit)) {
       @ask_date(paper.place, rules.document(need.document).name, field, reason)
     }
   }

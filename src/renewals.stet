@@ -7,7 +7,38 @@ import ./truth { Truth, all_of }
 pub fn is_renewed(papers: [Paper], holder: Identity, demand: Demand) -> Truth {
   if not allows_renewal(demand) { return :no }
   forms = papers.filter(paper => paper.is_offered_for(holder, demand))
-  Truth.of(are_enough(forms.filter(form => not form.rests_on_slip), demand))
+  if are_enough(forms.filter(form => not form.rests_on_slip), demand) { return :yes }
+  if possible_runs(forms, demand).is_empty() { :no } else { :unknown }
+}
+
+// What a form might turn out to do that no other surely does, if together they might be enough.
+pub data Role { may_start: Bool = false, may_renew: Bool = false }
+
+// Returns the role of each form.
+pub fn roles(forms: [Paper], demand: Demand) -> List<Role> {
+  if not allows_renewal(demand) { return forms.map(_ => Role {}) }
+  possible = possible_runs(forms, demand)
+  required = required_days(demand)
+  as_typed = forms.filter(form => not form.rests_on_slip)
+  sure = sure_runs(as_typed)
+  open = open_starts(as_typed, demand)
+
+  // A form that may cover the start can also be a renewal, if it may outlast another that does.
+  all_starts = starts(demand)
+  soonest_end = forms
+    .filter(form => all_starts.any(start => may_start(form.dates, start, demand)))
+    .map(form => if form.dates.expires is none { earliest } else { period(form.dates).last })
+    .min()
+
+  forms.map(form => {
+    days = period(form.dates)
+    if not possible.any(run => run.contains(days)) { return Role {} }
+    needed = days.overlap(required)
+    adds_days = not needed.is_empty() and not sure.any(run => run.contains(needed))
+    is_opener = open.any(start => may_start(form.dates, start, demand))
+    may_follow = not is_opener or (soonest_end is some(end) and end < days.last)
+    Role { may_start: is_opener, may_renew: adds_days and may_follow }
+  })
 }
 
 // For forms that are renewed. If the start is in dispute, it's the earliest that it could be.
@@ -27,10 +58,17 @@ fn starts(demand: Demand) -> List<Limit> {
 // Goes by their dates alone.
 fn are_enough(forms: [Paper], demand: Demand) -> Bool {
   if demand.limits.any(limit => limit.days.is_empty()) { return false }
-  openings = starters(forms, demand).map(form => period(form.dates))
   required = required_days(demand)
-  starts(demand).all(limit => limit.days.all(day => openings.any(each => each.has(day))))
-    and sure_runs(forms).any(run => run.contains(required))
+  open_starts(forms, demand).is_empty() and sure_runs(forms).any(run => run.contains(required))
+}
+
+// Returns the starts that the forms don't surely cover, each with just the days that are in doubt.
+fn open_starts(forms: [Paper], demand: Demand) -> List<Limit> {
+  openings = starters(forms, demand).map(form => period(form.dates))
+  starts(demand).filter_map(limit => {
+    days = limit.days.filter(day => not openings.any(each => each.has(day)))
+    if days.is_empty() and not limit.days.is_empty() { none } else { Limit { ..limit, days } }
+  })
 }
 
 // Returns the forms that can cover the start, if they're in force then.
@@ -42,17 +80,40 @@ fn is_issued_in_time(dates: Dates, demand: Demand) -> Truth {
   all_of(demand.limits.filter(limit => limit.term is :issued(_)).map(limit => dates.meets(limit)))
 }
 
-// From the earliest day on which the document has to be valid, to the latest.
+// From the earliest day on which the document has to be valid, to the latest. It has no end on a
+// side where the day isn't known.
 fn required_days(demand: Demand) -> Period {
   days = demand.limits.filter(limit => limit.term is not :issued(_)).flat_map(limit => limit.days)
-  Period { first: days.min() else earliest, last: days.max() else latest }
+  unknown = demand.limits.filter(limit => limit.days.is_empty()).map(limit => limit.term)
+  Period {
+    first: if unknown.has(:valid_from) { earliest } else { days.min() else earliest },
+    last: if unknown.has(:valid) { latest } else { days.max() else latest },
+  }
 }
 
 fn sure_runs(forms: [Paper]) -> List<Period> {
   join(forms.filter(form => is_settled(form.dates)).map(form => period(form.dates)))
 }
 
-fn is_settled(dates: Dates) -> Bool {
+// Returns the runs that would be enough, if all that's in doubt turned out well.
+fn possible_runs(forms: [Paper], demand: Demand) -> List<Period> {
+  join(forms.map(form => period(form.dates))).filter(run => {
+    demand.limits.all(limit => limit.term is :issued(_) or may_have(run, limit))
+      and starts(demand).all(start => {
+        forms.any(form => run.contains(period(form.dates)) and may_start(form.dates, start, demand))
+      })
+  })
+}
+
+fn may_start(dates: Dates, start: Limit, demand: Demand) -> Bool {
+  may_have(period(dates), start) and is_issued_in_time(dates, demand) != :no
+}
+
+fn may_have(days: Period, limit: Limit) -> Bool {
+  if limit.days.is_empty() { not days.is_empty() } else { limit.days.any(day => days.has(day)) }
+}
+
+pub fn is_settled(dates: Dates) -> Bool {
   not dates.is_unclear and dates.first_day() is not none and dates.expires is not none
 }
 

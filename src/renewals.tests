@@ -90,3 +90,78 @@ test "a disputed stay is met if it's covered whichever answer is right" {
   voyage = "{notice} / {each("arrival: 2027-02-15", "departure: 2027-02-05")}"
   expect said([renewal, old_policy], stay, voyage) == ["received, in a:30, and renewed"]
 }
+
+// Returns the place and the label of each of the forms' dates that's asked for.
+fn asked(forms: [Str], terms: Str = stay, voyage: Str = notice) -> List<Text> {
+  items(forms, terms, voyage).filter_map(item => {
+    :date(place, field) = try item.topic else return none
+    if item.part == :question { "{place} {field.label}" } else { none }
+  })
+}
+
+const unsettled = "can't be checked until the dates are settled."
+
+test "a renewal is asked when it expires, but not for a day of issue that it doesn't need" {
+  forms = [old_policy, "valid from: 2027-02-11"]
+  expect outcome(forms, waited) == "pending"
+  expect asked(forms, waited) == ["a:30 expires"]
+  expect said(forms, waited) == ["a:20 expires on 2027-02-10.", "a:30 {unsettled}"]
+}
+
+test "a booster that's too recent to count alone is asked when it expires" {
+  forms = [old_policy, "issued: 2027-01-25"]
+  expect asked(forms, waited) == ["a:30 expires"]
+  expect said(forms, waited)[1] == "a:30 {unsettled}"
+}
+
+test "a form in the middle is asked when it begins" {
+  forms = ["issued: 2026-02-11 / expires: 2027-02-03", "expires: 2027-02-10", renewal]
+  expect outcome(forms) == "pending"
+  expect asked(forms) == ["a:30 issued"]
+  expect said(forms)
+    == ["a:20 expires on 2027-02-03.", "a:30 {unsettled}", "a:40 isn't valid until 2027-02-11."]
+}
+
+test "the form for the start is asked for what it leaves out, and is worded as before" {
+  forms = ["{each("", "valid from: 2026-02-11")} / expires: 2027-02-10", renewal]
+  expect outcome(forms, waited) == "pending"
+  expect asked(forms, waited) == ["a:20 issued"]
+  expect said(forms, waited)[0] == "a:20 expires on 2027-02-10."
+}
+
+test "no date is asked if no answer could make the forms enough" {
+  (first, second) = each(
+    (old_policy, "valid from: 2027-02-12"),
+    ("issued: 2027-01-25 / expires: 2027-02-10", from_11th),
+    ("expires: 2027-02-09", renewal),
+  )
+  forms = [first, second]
+  expect outcome(forms, waited) == "out_of_date"
+  expect asked(forms, waited) == []
+  expect not said(forms, waited).any(line => line.ends_with(unsettled))
+}
+
+test "nor is one asked of a form that could add nothing" {
+  spare = each("expires: 2027-02-10", "expires: 2027-01-31", "issued: 2027-02-21")
+  expect asked([old_policy, from_11th, spare]) == ["a:30 expires"]
+  expect not said([old_policy, from_11th, spare])[2].ends_with(unsettled)
+  expect asked([old_policy, renewal, from_11th]) == []
+}
+
+test "a renewal with a blank or disputed date doesn't count yet" {
+  (line, questions) = each(("issued:", 1), ("expires: 2029-01-01", 0), ("issued: 2027-01-26", 0))
+  forms = [old_policy, "{renewal} / {line}"]
+  expect outcome(forms) == "pending"
+  expect asked(forms).size == questions
+  expect said(forms)[1] == "a:30 {unsettled}"
+}
+
+test "a stay that's in doubt leaves the forms undecided, unless they fall short either way" {
+  short = "{from_11th} / expires: 2027-02-19"
+  expect outcome([old_policy, short], stay, "{notice} / departure: 2027-02-19") == "pending"
+  expect outcome([old_policy, short], stay, "{notice} / departure: 2027-02-21") == "out_of_date"
+
+  open_ended = notice.replace("2027-02-20", "")
+  expect outcome([old_policy, renewal], stay, open_ended) == "pending"
+  expect asked([old_policy, from_11th], stay, open_ended) == ["a:30 expires"]
+}
