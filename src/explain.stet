@@ -3,7 +3,7 @@ import ./boat { Boat, Subject }
 import ./conditions { candidates, fires, passes_all }
 import ./duties { Duty, demand }
 import ./papers { Dates, Demand, Limit, Paper }
-import ./renewals { first_to_start, is_renewed, is_settled, roles }
+import ./renewals { first_to_start, is_renewed, is_settled, roles, wait_only_for_names }
 import ./reply { Item, Part }
 import ./rules { Clause, Need, Requirement, Rules }
 import ./values { day_text }
@@ -126,8 +126,11 @@ fn need_lines(lead: Str, need: Need, duty: Duty, rules: Rules, boat: Boat) -> Li
 
   var lines: List<Text> = [line]
   paper_roles = roles(papers, wanted)
+  is_held_up = wait_only_for_names(papers, wanted)
   for at, paper in papers {
-    if paper.rests_on_slip and paper.dates.suit(wanted) == :yes {
+    role = paper_roles[at]
+    would_help = is_held_up and is_settled(paper.dates) and (role.may_start or role.may_renew)
+    if paper.rests_on_slip and (would_help or paper.dates.suit(wanted) == :yes) {
       // A form that has two slips of one name is two papers.
       waiting = "  The one in {paper.place} can't count until the names agree."
       if lines.last() != waiting { lines.push(waiting) }
@@ -135,7 +138,7 @@ fn need_lines(lead: Str, need: Need, duty: Duty, rules: Rules, boat: Boat) -> Li
     }
 
     faults = Set.of(wanted.limits.filter_map(limit => fault(paper.dates, limit))).keys()
-    is_unsettled_renewal = paper_roles[at].may_renew and not is_settled(paper.dates)
+    is_unsettled_renewal = role.may_renew and not is_settled(paper.dates)
     verdict = if faults.is_empty() or is_unsettled_renewal {
       "can't be checked until the dates are settled"
     } else {

@@ -165,3 +165,29 @@ test "a stay that's in doubt leaves the forms undecided, unless they fall short 
   expect outcome([old_policy, renewal], stay, open_ended) == "pending"
   expect asked([old_policy, from_11th], stay, open_ended) == ["a:30 expires"]
 }
+
+fn slipped(form: Str) -> Text { "person: Ann Lee / {form}" }
+
+const held_up = "can't count until the names agree."
+
+test "a slip on either form leaves a renewal undecided" {
+  expect outcome([old_policy, slipped(renewal)]) == "pending"
+  expect said([old_policy, slipped(renewal)]) == ["a:20 expires on 2027-02-10.", "a:30 {held_up}"]
+  expect outcome([slipped(old_policy), booster], waited) == "pending"
+  expect said([slipped(old_policy), booster], waited)
+    == ["a:20 {held_up}", "a:30 was issued on 2027-01-25."]
+}
+
+test "a slip holds up nothing where its form isn't needed, or wouldn't be enough" {
+  expect said([slipped(old_policy), old_policy, renewal]) == ["received, in a:30, and renewed"]
+  expect said([slipped(old_policy), slipped(booster)])
+    == ["a:20 expires on 2027-02-10.", "a:30 {held_up}"]
+  expect outcome([old_policy, slipped(renewal.replace("2027-02-11", "2027-02-12"))])
+    == "out_of_date"
+}
+
+test "dates are still asked for beside a slip" {
+  expect asked([slipped(old_policy), from_11th]) == ["a:30 expires"]
+  expect said([old_policy, slipped(from_11th)])[1] == "a:30 {unsettled}"
+  expect asked([old_policy, slipped(renewal), from_11th]) == ["a:40 expires"]
+}
