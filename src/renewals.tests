@@ -191,3 +191,125 @@ test "dates are still asked for beside a slip" {
   expect said([old_policy, slipped(from_11th)])[1] == "a:30 {unsettled}"
   expect asked([old_policy, slipped(renewal), from_11th]) == ["a:40 expires"]
 }
+
+// The rest of this file tests against a plain model, which goes through the stay day by day.
+
+// A day of February. There are few, so that forms often touch or just miss.
+type Date = Int where 1 <= it <= 7
+
+data Sent { issued: Date?, starts: Date?, expires: Date?, has_slip: Bool }
+
+// The second answers may or may not be the same as the first.
+data Stay { arrival: Date, departure: Date, other_arrival: Date?, other_departure: Date? }
+
+fn date_line(label: Str, date: Date?) -> Text {
+  if date is some(day) { "{label}: 2027-02-0{day}" } else { "" }
+}
+
+fn Sent.text(self) -> Text {
+  dates = [
+    date_line("issued", @issued),
+    date_line("valid from", @starts),
+    date_line("expires", @expires),
+  ].join(" / ")
+  if @has_slip { slipped(dates) } else { dates }
+}
+
+fn Stay.text(self) -> Text {
+  // These take the place of the port's lines, so that the forms keep their line numbers.
+  others = "{date_line("arrival", @other_arrival)} / {date_line("departure", @other_departure)}"
+  first = notice.replace("02-01", "02-0{@arrival}").replace("02-20", "02-0{@departure}")
+  "{first.cut_text("port:").0}port: none / {others}"
+}
+
+fn Stay.readings(self) -> List<(Date, Date)> {
+  [@arrival, @other_arrival else @arrival].flat_map(from => {
+    [@departure, @other_departure else @departure].map(to => (from, to))
+  })
+}
+
+fn Sent.covers(self, day: Int) -> Bool {
+  firsts = [@issued, @starts].filter_map(first => first)
+  not @has_slip
+    and not firsts.is_empty()
+    and firsts.all(first => first <= day)
+    and @expires is some(last)
+    and day <= last
+}
+
+const by_the_2nd = "{stay}, issued on or before 2027-02-02"
+
+fn is_enough(sent: [Sent], from: Date, to: Date) -> Bool {
+  for day in min(from, to)..=max(from, to) {
+    if not sent.any(form => form.covers(day)) { return false }
+  }
+
+  sent.any(form => form.covers(from) and form.issued is some(issued) and issued <= 2)
+}
+
+// The slip is corrected, and the dates that were left out are the best that they could be.
+fn Sent.at_best(self) -> Sent {
+  Sent { issued: @issued else 1, starts: @starts, expires: @expires else 7, has_slip: false }
+}
+
+fn check_against_model(sent: [Sent], visit: Stay) {
+  texts = sent.map(form => form.text())
+  forms = texts.map(text => text[..])
+  readings = visit.readings()
+  best = sent.map(form => form.at_best())
+  expected = if readings.all(((from, to)) => is_enough(sent, from, to)) {
+    "met"
+  } else if readings.any(((from, to)) => is_enough(best, from, to)) {
+    "pending"
+  } else if sent.is_empty() {
+    "missing"
+  } else {
+    "out_of_date"
+  }
+
+  expect outcome(forms, by_the_2nd, visit.text()) == expected
+
+  // Dates are asked only while the requirement is undecided, and then those asked are all it needs.
+  questions = asked(forms, by_the_2nd, visit.text())
+  if expected != "pending" { expect questions == [] }
+  answered = List.filled_by(sent.size, at => Sent {
+    ..best[at],
+    issued: if questions.has("a:{20 + 10 * at} issued") {
+      best[at].issued
+    } else {
+      sent[at].issued
+    },
+    expires: if questions.has("a:{20 + 10 * at} expires") {
+      best[at].expires
+    } else {
+      sent[at].expires
+    },
+  })
+
+  for (from, to) in readings {
+    expect is_enough(answered, from, to) == is_enough(best, from, to)
+  }
+}
+
+test "renewals agree with the plain model" (sent: List<Sent>, visit: Stay) {
+  check_against_model(sent, visit)
+}
+
+test "so do a form and its renewal, with each date left out or on either side of the join" {
+  first = Sent {
+    issued: each(none, some(2), some(3)),
+    starts: each(none, some(1)),
+    expires: each(none, some(4)),
+    has_slip: false,
+  }
+
+  second = Sent {
+    issued: each(none, some(5), some(6)),
+    starts: each(none, some(5)),
+    expires: each(none, some(5), some(6)),
+    has_slip: each(false, true),
+  }
+
+  visit = Stay { arrival: 3, departure: 6, other_arrival: none, other_departure: none }
+  check_against_model([first, second], visit)
+}
