@@ -92,3 +92,30 @@ expect_text out '3. "Ark" and "S/Y Ark" may be the same vessel'
 expect_text out '1003. "Zoë 1000" and "1000, ZOE" may be the same person'
 expect_text out '3004. Zoë 1000: proof of identity'
 expect_text out '4004. Guest 1000 (if aboard): proof of identity'
+
+# A registration is renewed every day for twelve years, and its forms come last first.
+mkdir renewals
+awk '{ print } $0 == "document: registration" { print "renewable: yes" }' "$office" > renewing.txt
+sed -e 's/^departure: .*/departure: 2038-12-31/' -e 's/^expires: 2030-.*/expires: never/' \
+  -e '/^form: registration/,/^$/s/never/2026-12-31/' "$example/petrel/forms.txt" > renewals/a.txt
+awk 'BEGIN {
+  split("31 28 31 30 31 30 31 31 30 31 30 31", days)
+  for (year = 2038; year >= 2027; year--) for (month = 12; month >= 1; month--) {
+    for (day = days[month] + (month == 2 && year % 4 == 0); day >= 1; day--) {
+      date = sprintf("%d-%02d-%02d", year, month, day)
+      print "form: registration\nvessel: Petrel\nissued: " date "\nexpires: " date
+    }
+  }
+}' > forms.txt
+cp forms.txt renewals/b.txt
+expect_exit 0 timeout 20 "$PROGRAM" renewing.txt renewals
+
+# One of them doesn't say when it expires, and then one is for the wrong day.
+sed '/^expires: 2032-02-29/d' forms.txt > renewals/b.txt
+expect_exit 1 timeout 20 "$PROGRAM" renewing.txt renewals
+expect_text out 'Request for corrections: Petrel (2 items)'
+[ "$(grep -c 'until the dates are settled' out)" = 1 ] || { echo "expected one unsettled"; exit 1; }
+
+sed 's/2032-02-29/2032-02-28/' forms.txt > renewals/b.txt
+expect_exit 1 timeout 20 "$PROGRAM" renewing.txt renewals
+expect_text out 'Expired, or not valid for the required dates'
