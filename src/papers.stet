@@ -1,5 +1,5 @@
 // Decides whether the papers in hand satisfy a requirement.
-import ./renewals { is_renewed }
+import ./renewals { has_renewals, is_renewed, more_forms_still_renew }
 import ./rules { DateField }
 import ./truth { Truth, all_of, any_of, unanimous }
 
@@ -122,7 +122,13 @@ pub fn Paper.counts(self, holder: Identity, demand: Demand) -> Truth {
 }
 
 pub fn is_supplied(papers: [Paper], holder: Identity, demand: Demand) -> Truth {
-  claim (result == :yes) == any paper in papers { is_good(paper, holder, demand) }
+  claim (result == :yes) == has_document(papers, holder, demand)
+
+  // Unless the office allows renewals, each paper stands or falls by itself.
+  claim if not demand.is_renewable {
+    (result == :yes) == (any paper in papers { paper.counts(holder, demand) == :yes })
+      and (result == :no) == every paper in papers { paper.counts(holder, demand) == :no }
+  }
 
   by_one = any_of(papers.map(paper => paper.counts(holder, demand)))
   any_of([by_one, is_renewed(papers, holder, demand)])
@@ -143,20 +149,26 @@ pub fn is_satisfied(papers: [Paper], holder: Identity, alternatives: [List<Deman
 // The rest of this file states the rules for the claims, and shares no function with the code.
 
 pub spec fn has_all(papers: [Paper], holder: Identity, alternative: [Demand]) -> Bool {
-  every demand in alternative {
-    any paper in papers { is_good(paper, holder, demand) }
-  }
+  every demand in alternative { has_document(papers, holder, demand) }
+}
+
+spec fn has_document(papers: [Paper], holder: Identity, demand: Demand) -> Bool {
+  (any paper in papers { is_good(paper, holder, demand) }) or has_renewals(papers, holder, demand)
 }
 
 spec fn is_good(paper: Paper, holder: Identity, demand: Demand) -> Bool {
+  is_usable(paper, holder, demand)
+    and every limit in demand.limits { is_within(paper.dates, limit) }
+}
+
+pub spec fn is_usable(paper: Paper, holder: Identity, demand: Demand) -> Bool {
   paper.holder == holder
     and not paper.rests_on_slip
     and paper.document == demand.document
     and not paper.dates.is_unclear
-    and every limit in demand.limits { is_within(paper.dates, limit) }
 }
 
-spec fn is_within(dates: Dates, limit: Limit) -> Bool {
+pub spec fn is_within(dates: Dates, limit: Limit) -> Bool {
   (limit.term == :not_lapsed
       and dates.issued is none
       and dates.starts is none
@@ -164,7 +176,7 @@ spec fn is_within(dates: Dates, limit: Limit) -> Bool {
     or (limit.days.size > 0 and every day in limit.days { is_right_on(dates, limit.term, day) })
 }
 
-spec fn is_right_on(dates: Dates, term: Term, day: Day) -> Bool {
+pub spec fn is_right_on(dates: Dates, term: Term, day: Day) -> Bool {
   match term {
     :valid | :valid_from => (dates.starts is not none or dates.issued is not none)
       and dates.expires is not none
@@ -191,6 +203,32 @@ pub proof fn holds_all_through(dates: Dates, one_end: Day, other_end: Day, day: 
   claim not is_ruled_out(dates, day)
 }
 
+// However its papers were accepted, nobody goes a day without one of their own between two days on
+// which it has to be valid.
+pub proof fn leaves_no_gap(papers: [Paper], holder: Identity, demand: Demand, day: Day) {
+  require is_supplied(papers, holder, demand) == :yes
+  require any limit in demand.limits {
+    limit.term is :valid | :valid_from and any earlier in limit.days { earlier <= day }
+  }
+
+  require any limit in demand.limits {
+    limit.term is :valid | :valid_from and any later in limit.days { day <= later }
+  }
+
+  claim any paper in papers {
+    paper.holder == holder
+      and paper.document == demand.document
+      and not is_ruled_out(paper.dates, day)
+  }
+}
+
+// An office that makes a document renewable takes nothing from a boat that has it already.
+pub proof fn renewing_does_no_harm(papers: [Paper], holder: Identity, demand: Demand) {
+  require is_supplied(papers, holder, demand) == :yes
+
+  claim is_supplied(papers, holder, Demand { ..demand, is_renewable: true }) == :yes
+}
+
 // A skipper never loses a satisfied requirement by sending one more paper, however bad it is.
 pub proof fn more_papers_do_no_harm(
   fewer: [Paper],
@@ -202,4 +240,10 @@ pub proof fn more_papers_do_no_harm(
   require is_satisfied(fewer, holder, alternatives) == :yes
 
   claim is_satisfied(more, holder, alternatives) == :yes
+
+  prove every demand: Demand {
+    if has_renewals(fewer, holder, demand) { has_renewals(more, holder, demand) }
+  } by {
+    more_forms_still_renew(fewer, more, holder, demand)
+  }
 }

@@ -1,10 +1,13 @@
 // Decides whether several forms of a renewable document cover the required dates between them.
 // Wherever there are `forms`, they're one holder's papers of the demand's document.
-import ./papers { Dates, Day, Demand, Identity, Limit, Paper }
-import ./periods { Period, earliest, join, latest }
+import ./papers { Dates, Day, Demand, Identity, Limit, Paper, is_right_on, is_usable, is_within }
+import ./periods { Period, are_apart, earliest, is_among, is_covered, join, latest }
 import ./truth { Truth, all_of }
 
 pub fn is_renewed(papers: [Paper], holder: Identity, demand: Demand) -> Truth {
+  claim (result == :yes) == has_renewals(papers, holder, demand)
+  claim demand.is_renewable or result == :no
+
   if not allows_renewal(demand) { return :no }
   forms = papers.filter(paper => paper.is_offered_for(holder, demand))
   if are_enough(forms.filter(form => not form.rests_on_slip), demand) { return :yes }
@@ -34,7 +37,7 @@ pub fn roles(forms: [Paper], demand: Demand) -> List<Role> {
     days = period(form.dates)
     if not possible.any(run => run.contains(days)) { return Role {} }
     needed = days.overlap(required)
-    adds_days = not needed.is_empty() and not sure.any(run => run.contains(needed))
+    adds_days = not needed.is_empty() and not is_covered(sure, needed)
     is_opener = open.any(start => may_start(form.dates, start, demand))
     may_follow = not is_opener or (soonest_end is some(end) and end < days.last)
     Role { may_start: is_opener, may_renew: adds_days and may_follow }
@@ -65,18 +68,31 @@ fn starts(demand: Demand) -> List<Limit> {
 
 // Goes by their dates alone.
 fn are_enough(forms: [Paper], demand: Demand) -> Bool {
+  proved require any limit in demand.limits { limit.term == :valid_from }
+
+  claim result == cover(forms, demand)
+
   if demand.limits.any(limit => limit.days.is_empty()) { return false }
-  required = required_days(demand)
-  open_starts(forms, demand).is_empty() and sure_runs(forms).any(run => run.contains(required))
+  open_starts(forms, demand).is_empty() and is_covered(sure_runs(forms), required_days(demand))
 }
 
 // Returns the starts that the forms don't surely cover, each with just the days that are in doubt.
 fn open_starts(forms: [Paper], demand: Demand) -> List<Limit> {
+  claim result.is_empty() == every limit in demand.limits {
+    limit.term != :valid_from or is_each_started(forms, demand, limit)
+  }
+
   openings = starters(forms, demand).map(form => period(form.dates))
-  starts(demand).filter_map(limit => {
-    days = limit.days.filter(day => not openings.any(each => each.has(day)))
-    if days.is_empty() and not limit.days.is_empty() { none } else { Limit { ..limit, days } }
-  })
+  prove every day: Day { is_among(day, openings) == is_started(forms, demand, day) }
+  starts(demand).filter_map(limit => left_open(limit, openings))
+}
+
+fn left_open(start: Limit, openings: [Period]) -> Limit? {
+  claim (result is none)
+    == (start.days.size > 0 and every day in start.days { is_among(day, openings) })
+
+  days = start.days.filter(day => not openings.any(each => each.has(day)))
+  if days.is_empty() and not start.days.is_empty() { none } else { Limit { ..start, days } }
 }
 
 // Returns the forms that can cover the start, if they're in force then.
@@ -85,12 +101,21 @@ fn starters(forms: [Paper], demand: Demand) -> List<Paper> {
 }
 
 fn is_issued_in_time(dates: Dates, demand: Demand) -> Truth {
+  claim (result == :yes) == meets_issued_dates(dates, demand)
+
   all_of(demand.limits.filter(limit => limit.term is :issued(_)).map(limit => dates.meets(limit)))
 }
 
 // From the earliest day on which the document has to be valid, to the latest. It has no end on a
 // side where the day isn't known.
 fn required_days(demand: Demand) -> Period {
+  claim if (any limit in demand.limits { limit.term == :valid_from })
+      and every limit in demand.limits { limit.days.size > 0 } {
+    result.first <= result.last and every day: Day {
+      (result.first <= day <= result.last) == is_required(demand, day)
+    }
+  }
+
   days = demand.limits.filter(limit => limit.term is not :issued(_)).flat_map(limit => limit.days)
   unknown = demand.limits.filter(limit => limit.days.is_empty()).map(limit => limit.term)
   Period {
@@ -100,6 +125,11 @@ fn required_days(demand: Demand) -> Period {
 }
 
 fn sure_runs(forms: [Paper]) -> List<Period> {
+  claim are_apart(result)
+  claim every day: Day {
+    is_among(day, result) == any form in forms { is_in_force(form.dates, day) }
+  }
+
   join(forms.filter(form => is_settled(form.dates)).map(form => period(form.dates)))
 }
 
@@ -129,4 +159,72 @@ pub fn is_settled(dates: Dates) -> Bool {
 fn period(dates: Dates) -> Period {
   last: Day = if dates.expires is some(:on(day)) { day } else { latest }
   Period { first: max(dates.issued else earliest, dates.starts else earliest), last }
+}
+
+// The rest of this file states the rules for the claims.
+
+pub spec fn has_renewals(papers: [Paper], holder: Identity, demand: Demand) -> Bool {
+  demand.is_renewable
+    and (any limit in demand.limits { limit.term == :valid_from })
+    and cover(papers.filter(paper => is_usable(paper, holder, demand)), demand)
+}
+
+// The required days are known, a form that was issued in time is in force at the start, and some
+// form is in force on every day.
+spec fn cover(forms: [Paper], demand: Demand) -> Bool {
+  (every limit in demand.limits {
+    if limit.term == :valid_from {
+      is_each_started(forms, demand, limit)
+    } else {
+      limit.days.size > 0
+    }
+  })
+    and every day: Day {
+      if is_required(demand, day) {
+        any form in forms { is_in_force(form.dates, day) }
+      }
+    }
+}
+
+spec fn is_each_started(forms: [Paper], demand: Demand, limit: Limit) -> Bool {
+  limit.days.size > 0 and every day in limit.days { is_started(forms, demand, day) }
+}
+
+spec fn is_started(forms: [Paper], demand: Demand, day: Day) -> Bool {
+  any form in forms {
+    is_in_force(form.dates, day) and meets_issued_dates(form.dates, demand)
+  }
+}
+
+spec fn is_in_force(dates: Dates, day: Day) -> Bool {
+  not dates.is_unclear and is_right_on(dates, :valid, day)
+}
+
+spec fn meets_issued_dates(dates: Dates, demand: Demand) -> Bool {
+  every limit in demand.limits { limit.term is not :issued(_) or is_within(dates, limit) }
+}
+
+// It's a day on which the document has to be valid, or lies between two.
+spec fn is_required(demand: Demand, day: Day) -> Bool {
+  (any limit in demand.limits {
+    limit.term is not :issued(_) and any earlier in limit.days { earlier <= day }
+  })
+    and any limit in demand.limits {
+      limit.term is not :issued(_) and any later in limit.days { day <= later }
+    }
+}
+
+pub proof fn more_forms_still_renew(
+  fewer: [Paper],
+  more: [Paper],
+  holder: Identity,
+  demand: Demand,
+) {
+  require every paper in fewer { more.has(paper) }
+
+  claim if has_renewals(fewer, holder, demand) { has_renewals(more, holder, demand) }
+
+  spec few = fewer.filter(paper => is_usable(paper, holder, demand))
+  spec many = more.filter(paper => is_usable(paper, holder, demand))
+  prove every form in few { many.has(form) }
 }
