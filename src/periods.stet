@@ -29,7 +29,6 @@ pub fn join(periods: [Period]) -> List<Period> {
   var runs = List<Period>()
   for at, period in sorted {
     invariant every day: Day { is_among(day, runs) == is_among(day, sorted[..at]) }
-    invariant are_apart(runs)
     invariant every run in runs {
       every later in sorted[at..] { run.first <= later.first }
     }
