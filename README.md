@@ -38,6 +38,39 @@ a `form:` line, and a file can hold several. Dates are YYYY-MM-DD.
   any number.
 - `note:` lines, and lines that begin with `#`, are ignored.
 
+### When a document is renewed during the stay
+
+If the office says that a document is [renewable](#an-offices-requirements), and it has to be
+`valid from` one date `to` another, one form may cover the start and its renewal the end.
+
+    document: insurance
+      names: vessel
+      renewable: yes
+
+A renewal is just another form of that document for the same holder. These two cover a stay from 20
+to 30 January:
+
+    form: insurance
+    vessel: Petrel
+    issued: 2026-01-26
+    expires: 2027-01-25
+
+    form: insurance
+    vessel: Petrel
+    issued: 2027-01-05
+    valid from: 2027-01-26
+    expires: 2028-01-25
+
+If the requirement still lacked another document, its item would say:
+
+    Send: insurance, valid from arrival (2027-01-20) to departure (2027-01-30) - already received, in papers.txt:1, and renewed
+
+- There may be several renewals, in any order. They may overlap, but mustn't leave a day uncovered.
+- Any `issued` dates that the requirement gives are for the form that covers the start. So a rabies
+  booster has no waiting time.
+- If a renewal might be enough, but leaves out a date, that date is asked for, and the item goes
+  under "Depending on your answers".
+
 ### When a name is wrong
 
 A **slip** is a form's vessel name that's near the packet's, or a person's or animal's name that
@@ -107,6 +140,7 @@ These are one file in the same style. [example/office.txt](example/office.txt) i
 |-|-|-|
 | `document:` | `names:` | Whose paper it is: any of vessel, person and animal |
 | | `shared:` | `yes` if one form can be for several people or animals, as a group visa is. It's `no` if left out |
+| | `renewable:` | `yes` if a form and its renewals can cover `valid from DATE to DATE` between them. It's `no` if left out |
 | | `lists:` | It's the boat's list of any of person, animal, port and cargo |
 | | `asks:` | The questions that it has to answer |
 | | `ignores:` | Other labels that it may have |
@@ -159,9 +193,14 @@ proved, for every run that finishes:
   too.
 - **What's met.** A requirement is met exactly when one alternative is complete: each of its
   documents names that very person, animal or vessel, doesn't rest on a slip, is valid for the
-  required dates, and has no date that's blank or is given two ways. An extra paper can't undo that.
-  No paper is valid before the day of issue that it gives, and one that's valid on two days doesn't
-  lapse between them.
+  required dates, by one form or by renewals, and has no date that's blank or is given two ways. An
+  extra paper can't undo that. No paper is valid before the day of issue that it gives, and one
+  that's valid on two days doesn't lapse between them.
+- **Renewals.** Forms count together exactly when their document is renewable and is needed for a
+  span, one that meets the `issued` dates is in force at its start, and some form is in force on
+  every day from the earliest required date to the latest. Each has to be the holder's own, with no
+  slip and no date that's blank or is given two ways. Any other document is accepted, refused or
+  left undecided by each form alone. Making a document renewable never undoes its being accepted.
 - **The required dates.** None is dropped. Each is the office's fixed date, or each answer to the
   right question about the right one, moved by the office's days or calendar months.
 - **What's waived.** A requirement is waived for someone exactly when each way that it could apply
@@ -197,6 +236,8 @@ These are only tested, by examples, against plain models, and with damaged input
 - Telling what's certainly owed from what may be, and missing from out of date.
 - Asking for a date that a paper needs and leaves out, but not for one that it gives two ways, and
   raising a paper that expires before it begins.
+- Telling when renewals might be enough, which of their dates to ask for, and which form is named as
+  already received.
 - That nothing is raised without cause, so that good papers are cleared.
 - How each item is worded and numbered, and the text of `--list`.
 
@@ -207,4 +248,5 @@ The checker believes what's typed, and doesn't know whether a document is genuin
 people takes about a quarter of a second, and one of 20,000 about 40 seconds, even if each has a
 slip. Someone unlisted takes as long as someone listed. Disputed dates multiply the time: a packet
 of 90 KB that's made to be slow, with 300 people and 1,000 answers to each of two dates, takes 30
-seconds. Each file is read whole into memory.
+seconds. A document that's renewed 100,000 times takes 2 to 8 seconds, though while the arrival
+isn't known, 20,000 forms with gaps between them take 5. Each file is read whole into memory.
