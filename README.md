@@ -173,54 +173,58 @@ These are one file in the same style. [example/office.txt](example/office.txt) i
 ## What's proved, and what's tested
 
 The proofs begin at the requirements and the forms as they were read, and end at the text of the
-reply. They take two names to be the same if they have the same key, and how a key is made is only
-tested. Except under "Slips", they're of the forms as read with their slips corrected. These are
-proved, for every run that finishes:
+reply. Except under "Slips", they're of the forms with their slips corrected. Where a rule says that
+something is raised or asked, it's proved that the reply has an item for it. What that item tells
+the skipper, such as which papers to send, is only tested unless the rule says more.
+
+These are proved, for every run that finishes:
 
 - **Nothing is dropped.** Every file that was found is read for forms, and each form, and each item
   for what wasn't understood, is kept.
 - **Slips.** A paper counts only for someone whom its form names as it was typed, and only if that
-  form names the vessel as it should. The reader is asked to correct no line but a slip's, and only
-  to the name that it's a slip of. Each slip that was found is raised, quoting that name's line and
-  each of its own. A boat is cleared only on its forms as they were typed, with no slip found.
+  form names the vessel as it should. Each slip that was found is raised, quoting the lines with
+  both spellings. A boat is cleared only on its forms as they were typed, with no slip found.
 - **Whose it is.** Each paper belongs to someone whom its form names, and has that form's dates. A
   form that names two people, or two animals, gives no paper unless its document is shared.
   Everyone is judged by all of their own answers, and by nobody else's. A form that should name the
   vessel, and names another or none, gives no paper, list or answer.
 - **Who's aboard.** The vessel and everyone who's named on a list are checked. A list is taken to be
   empty only if it says "none", or has head counts that all say so, and never if it's of people.
-  While a list isn't given, has a blank name or falls short of a head count, a stand-in is checked
-  too.
+  While a list isn't given, has a blank name or falls short of a head count, the checker allows for
+  someone who's missing from it, as "Any person not yet listed".
 - **What's met.** A requirement is met exactly when one alternative is complete: each of its
   documents names that very person, animal or vessel, doesn't rest on a slip, is valid for the
   required dates, by one form or by renewals, and has no date that's blank or is given two ways. An
-  extra paper can't undo that. No paper is valid before the day of issue that it gives, and one
-  that's valid on two days doesn't lapse between them.
+  extra paper's own dates can't undo that, though its answers can, as when it gives another day of
+  departure. No paper is valid before the day of issue that it gives, and one that's valid on two
+  days doesn't lapse between them.
 - **Renewals.** Forms count together exactly when their document is renewable and is needed for a
   span, one that meets the `issued` dates is in force at its start, and some form is in force on
   every day from the earliest required date to the latest. Each has to be the holder's own, with no
-  slip and no date that's blank or is given two ways. Any other document is accepted, refused or
-  left undecided by each form alone. Making a document renewable never undoes its being accepted.
+  slip and no date that's blank or is given two ways. Any other document is accepted only if one
+  form is enough by itself. Making a document renewable never undoes its being accepted.
 - **The required dates.** None is dropped. Each is the office's fixed date, or each answer to the
   right question about the right one, moved by the office's days or calendar months.
 - **What's waived.** A requirement is waived for someone exactly when each way that it could apply
   is ruled out by clear answers, or by a list's being empty. A blank never rules one out.
 - **What's owed.** For everyone who's checked, each requirement is waived, or is met, or has an item
   with their name and the office's reason. So a boat whose reply has no items owes nothing.
-- **The unlisted.** Everyone else who's named on a form that's used is checked by their own answers.
-  For them, each requirement is waived, or is met, or has an "(if aboard)" item under "Depending on
-  your answers", and the answers that it waits for are asked. Whether a requirement is waived for
-  anyone else doesn't depend on them.
+- **The unlisted.** Everyone else who has a `person:` or `animal:` line on a form that's used is
+  checked by their own answers. For them, each requirement is waived, or is met, or has an "(if
+  aboard)" item under "Depending on your answers", and the answers that it waits for are asked.
+  Whether a requirement is waived for anyone else doesn't depend on them.
 - **Questions.** Each blank answer, date or name on a form is raised as a question. So is each
-  answer or name that a form has to give and leaves out, and each list that isn't given. So is an
-  answer that an open requirement's dates, or a condition that the checker finds undecided, are
-  waiting for, unless it's only for someone unlisted who has met the requirement.
-- **Inconsistencies.** These are all raised: different answers to one question about the same one,
-  listed or not; different dates for one line of a form; a form for another vessel; an unshared form
-  that names two people or two animals; a name, or an answer that's a name, that isn't on a list
-  that was given; a name that's listed twice; a head count that differs from its list, or from
-  another head count; and answers that all break a `must be:`. That leaves out the answers on a form
-  that should name the vessel, and names another or none.
+  answer or name that a form has to give and leaves out, and each list that isn't given. A missing
+  answer is also asked for if a requirement that's neither waived nor met takes its dates from it,
+  or if the checker is waiting for it to tell whether a requirement applies. For the unlisted, that
+  goes only for requirements that they haven't met.
+- **Inconsistencies.** These are all raised: different answers to one question about the same
+  person, animal or vessel, listed or not; different dates for one line of a form; a form for
+  another vessel; an unshared form that names two people or two animals; a name, or an answer that's
+  a name, that isn't on a list that was given; a person or animal who's listed twice; a head count
+  that differs from its list, or from another head count; and answers that all break a `must be:`.
+  That leaves out the answers on a form that should name the vessel, and names another or none.
+  What's said of a port or of cargo isn't compared between forms.
 - **The reply.** Every item is written out with its reason and its details. If there's an item, the
   heading asks for corrections, and the command doesn't exit with 0. The whole reply is printed,
   or else the command exits with 3.
@@ -232,7 +236,8 @@ These are only tested, by examples, against plain models, and with damaged input
 - Telling which names are near, finding the slips, and reading a form with its corrections.
 - That correcting the slips brings up nothing new, and that a slip holds up no paper but those that
   rest on it.
-- Reading the requirements, with phrases such as "departure + 6 months".
+- Reading the requirements, with phrases such as "departure + 6 months". That includes the rule that
+  a paper mustn't have expired by the arrival, where the office doesn't say when it has to be valid.
 - Telling what's certainly owed from what may be, and missing from out of date.
 - Asking for a date that a paper needs and leaves out, but not for one that it gives two ways, and
   raising a paper that expires before it begins.
