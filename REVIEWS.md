@@ -88,3 +88,104 @@ Each of these was seen, and may be what's wanted. The first five clear a boat wi
    which allows no renewal.
 9. **"and" in a list is part of an answer.** `nationality is not British, Spanish and French` is
    accepted, and French crew are told to send a visa.
+
+## 2027-01-07, a second look, at conditions and what the reply tells a skipper to do (9b6c89a)
+
+Four more bugs, all in what the reply says. None of them gives the wrong exit code. The code hasn't
+changed since the review above, so its three bugs and nine cases still stand.
+
+### What was tried
+- 6,000 random offices, with every kind of answer, condition and date, `or when:`, `or send:` and
+  months around 29 February, each with a random boat, against a new model. Every list of what's owed
+  agreed, and was the same with the forms shuffled among files and folders. With answers blanked or
+  left out, no item was lost, and none was called certain that wasn't owed.
+- 20,000 damaged copies of the examples, of which about half were refused for their requirements.
+  None crashed, and none left an item undecided without a question or an inconsistency to settle.
+- By hand: doing just what a reply says and sending the packet again, forms filled in from a
+  template, other ways to write a list or a number, and gaps that NOTES.md names.
+- 20,000 files, 20,000 pieces of cargo, 200 people with 2,000 ports, and a pasted attachment of
+  100,000 lines each took under a second.
+
+### Bugs
+Each input is example/office.txt and example/petrel, with the change that's given.
+
+**1. The reply offers a choice of forms for an answer, and then refuses the choice.**
+- Input: delete both `people aboard: 1` lines. Then do as the reply says, and put the one on the
+  arrival notice back.
+- Right answer: the first reply says to answer on the arrival notice *and* the crew list, since both
+  have to. A skipper who does what the one request says shouldn't get a second (rule 7 in NOTES.md).
+- What it did: the first reply noted that each form leaves it out, but said:
+
+      On the arrival notice or the crew list, answer "people aboard:" with a number, such as 3 or 12.5.
+
+  With the answer on the arrival notice, it exited with 1 and printed that same line again. The same
+  goes for `nationality:` on "the crew list or the passport". And for a visa with a blank
+  `nationality:`, it says to answer on the crew list or the passport, which both do already.
+
+**2. A line below "none" is told to go where it already is.**
+- Input: add `goods: n/a` right below `cargo: none`, as a skipper would who fills in every line.
+- Right answer: the papers are in order, or else the reply says to take the line out. Each item has
+  to give its reason (rule 7), and this one's is false and can't be acted on.
+- What it did: it exited with 1, with this under "Not understood":
+
+      1. forms.txt:10: "goods"
+         Why: It has to come below its "cargo:" line.
+
+  Blank `species:` and `microchip:` lines below `animal: none` are each told the same.
+
+**3. The reply gives the wrong day for when a backdated paper becomes valid.**
+- Input: on the registration, write `issued: 2027-01-25` and `valid from: 2027-01-22`.
+- Right answer: it isn't valid until 2027-01-25, since a backdated paper "counts only from its day
+  of issue" (README.md, and rule 9).
+- What it did: it said that it "isn't valid until 2027-01-22", and nothing of the 25th. With the
+  arrival put off to the 22nd, it refused the same paper because it "was issued on 2027-01-25".
+
+**4. What follows from both of two disputed answers isn't always decided.**
+- Input: in the office's file, write `when: species is dog` and `or when: species is cat` in place
+  of `when: species is dog, cat`. Write `animals aboard: yes`, and add:
+
+      form: animal declaration
+      vessel: Petrel
+      animal: Rex
+      species: dog
+      microchip: 985
+      species: cat
+
+- Right answer: Rex's rabies certificate is under "Missing", as it is with `is dog, cat`. NOTES.md
+  says that "whatever follows from all their answers alike is still decided".
+- What it did: it put it under "Depending on your answers", with "Only if: species is dog; or if
+  species is cat". It goes the other way too. Add `and: date of birth is before arrival - 2 years`
+  to the condition for a child's consent, and give 2026-07-30 on the crew list. Neither that nor the
+  passport's 1991-07-30 calls for consent, but the reply has an item for it.
+
+### For the owner to decide
+Each of these was seen, and may be what's wanted. The first six clear a boat with no warning.
+
+1. **A condition that can never hold is accepted.** With `when: species is dog` and `and: species is
+   cat`, a dog is cleared with no certificate. With `when: country is Brazil` and `and: country is
+   Senegal`, a boat that has just been to both owes no vaccination. Should these be mistakes?
+2. **A dot between thousands is read as a decimal point.** Under `when: cash is over 10000`, the
+   answer `15.000`, as it's written in Spain or Brazil, is 15, and waives the declaration. `15,000`
+   is asked again. Should three digits after a dot be asked again too?
+3. **The last port and its clearance aren't checked against the days of leaving.** Petrel is cleared
+   with `last port: Funchal`, left on 4 January, though she also lists Vigo, left on the 15th. She's
+   also cleared with a Funchal clearance from 25 November. The office has no way to write either
+   rule: `issued on or after left` is a mistake.
+4. **Two dogs can have one microchip.** Rex and Fido, each with `microchip: 985` on the declaration
+   and on a certificate, are cleared. Should the office be able to say that answers have to differ?
+5. **A `must be:` is skipped if the date that it's measured from isn't given.** With `must be: on or
+   before permit end` on the departure, and `permit end` asked only on a form that wasn't sent,
+   nothing is asked. Is that an unanswered question, under rule 4?
+6. **An expired paper can waive another,** as NOTES.md says. If the crew list doesn't ask for
+   nationality, a seafarer's French passport that expired in 2021 waives the visa.
+7. **Someone with two nationalities can't send both passports.** A French and a Canadian one get
+   "Only one can be right".
+8. **A document can't be for either a person or an animal.** With `names: person, animal`, a
+   person's health certificate is asked "Which animal is meant?", and `animal: none` is taken for an
+   unlisted animal called "none". README.md's "any of" reads as if one would do.
+9. **The office can ask for a paper that can't exist,** as NOTES.md says. `issued after arrival`
+   alone is accepted, and each boat is told to send one that's also "in force on arrival".
+10. **More ways to write an `is not` list go wrong,** beside "and" in the review above. French crew
+    are told to send a visa under `is not British, Spanish, French.` with its full stop, and under
+    `British; French`, `British/French`, `British and/or French`, `British, not French` and
+    `British, French # treaty`.
