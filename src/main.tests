@@ -838,3 +838,96 @@ test "any other word than yes or no on renewing is the office's mistake" with sc
   expect check_boat(petrel, anns_passport, renewing.replace("renewable: yes", "renewable: yearly"))
     == refused(`office.txt:13: "renewable" can only be yes or no`)
 }
+
+// This office asks about cash, cargo and animals, and counts heads on two forms.
+const customs = """
+  office: Port Halcyon
+
+  document: arrival notice
+    names: vessel
+    lists: cargo, animal
+    asks: arrival, departure, people aboard, cash, goods, species
+  document: crew list
+    names: vessel
+    lists: person
+    asks: people aboard
+  document: insurance
+    names: vessel
+    renewable: yes
+  document: cash declaration
+    names: vessel
+  document: rabies certificate
+    names: animal
+
+  question: arrival
+    about: vessel
+    answer: date
+    ask: On what day will you arrive?
+  question: departure
+    about: vessel
+    answer: date
+    ask: On what day will you leave?
+  question: people aboard
+    about: vessel
+    answer: number
+    counts: person
+    ask: How many people are aboard?
+  question: cash
+    about: vessel
+    answer: number
+    ask: How much cash do you carry?
+  question: goods
+    about: cargo
+    answer: one of stores, firearms
+    ask: What kind of goods are these?
+  question: species
+    about: animal
+    answer: one of dog, cat, bird
+    ask: What kind of animal is it?
+
+  requirement: proof of insurance
+    for: vessel
+    reason: A yacht must be insured for its stay.
+    send: insurance, valid from arrival to departure
+  requirement: declaration of cash
+    for: vessel
+    when: cash is over 10000
+    reason: Large sums must be declared.
+    send: cash declaration
+  requirement: protection from rabies
+    for: animal
+    when: species is dog, cat
+    reason: The island is free of rabies.
+    send: rabies certificate, valid on arrival
+  """
+
+const nothing_to_declare = "people aboard: 1 / cash: 500 / cargo: none / animal: none"
+const with_rex = "people aboard: 1 / cash: 500 / cargo: none / animal: Rex / species: dog"
+const insured = "form: insurance / vessel: Petrel / issued: 2026-06-01 / expires: 2027-05-31"
+
+// `declared` begins at line 5 of the arrival notice, and `crew_lines` at line 3 of the crew list.
+fn check_customs(
+  declared: Str,
+  crew_lines: Str = "people aboard: 1 / person: Ann Lee",
+  papers: Str = insured,
+  rules: Str = customs,
+) -> CommandResult {
+  var outcome = CommandResult {}
+  scenarios.run(main, autostart: false, files: [("office.txt", rules)], () => {
+    stay = "arrival: 2027-01-20 / departure: 2027-01-30"
+    write_form("boat/notice.txt", "form: arrival notice / vessel: Petrel / {stay} / {declared}")
+    write_form("boat/crew.txt", "form: crew list / vessel: Petrel / {crew_lines}")
+    write_form("boat/papers.txt", papers)
+    outcome = run_command("office.txt boat")
+  })
+
+  outcome
+}
+
+test "a condition that can never hold is the office's mistake, and clears no dog" with scenarios {
+  (condition, line) = each(("is dog\n  and: species is cat", 58), ("is not dog, cat, bird", 57))
+  message = `this can never hold, as it leaves no choice for "species": `
+    + `put each alternative on its own "or when:" line`
+  expect check_customs(with_rex, rules: customs.replace("is dog, cat", condition))
+    == refused("office.txt:{line}: {message}")
+}
