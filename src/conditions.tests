@@ -1,4 +1,5 @@
-import ./office { crew, file, notice, office }
+import ./office { crew, file, notice, office, office_text }
+import ./read_rules { read_rules }
 import ./review { review }
 
 const voyage = "form: notice / vessel: Wren / arrival: 2027-02-01"
@@ -67,4 +68,67 @@ test "a definite answer can settle what a blank one leaves open" {
 
 test "nothing is certainly owed by someone who may not be aboard" {
   expect outcomes(each("person", "animal"), "arrival is after 2020-01-01", voyage) == [:unknown]
+}
+
+// The questions that have choices. Each is written with three, so "yes or no" repeats one.
+table Closed | choices: Str {
+  species    | "dog, cat, fish"
+  pets       | "yes, no, no"
+  country    | "Spain, Brazil, Brazil"
+}
+
+type Pick = Int where 0 <= it <= 2
+
+fn Closed.choice(self, pick: Pick) -> Text { @choices.split_text(", ").list()[pick] }
+
+// One line of a condition.
+data Written { question: Closed, is_negated: Bool, first: Pick, more: [Pick?; 2] }
+
+type Way = List<Written> where 1 <= it.size <= 5
+type Ways = List<Way> where 1 <= it.size <= 3
+
+fn Written.words(self) -> List<Text> {
+  ([@first] + @more.filter_map(pick => pick)).map(pick => @question.choice(pick))
+}
+
+fn Written.text(self) -> Text {
+  "{@question.name} is {if @is_negated { "not " } else { "" }}{@words().join(", ")}"
+}
+
+// Tries every boat, and returns the answers of one that meets all the lines.
+fn boat_meeting(lines: [Written]) -> List<Text>? {
+  boats = List.filled_by(27, number => {
+    Closed.all.map(question => question.choice(number / 3.pow(Int(question)) % 3))
+  })
+
+  boats.first_where(answers => {
+    lines.all(line => line.words().has(answers[Int(line.question)]) != line.is_negated)
+  })
+}
+
+test "each way that's accepted applies to some boat, and one that can't is refused where it ends" (
+  ways: Ways,
+) {
+  var text = "{office_text}\nrequirement: r\nfor: animal\nreason: R\nsend: rabies certificate"
+  var dead_end: Int? = none
+  for index, way in ways {
+    for at, line in way {
+      label = if at > 0 { "and" } else if index > 0 { "or when" } else { "when" }
+      text += "\n{label}: {line.text()}"
+      if dead_end is none and boat_meeting(way[..at + 1]) is none { dead_end = text.lines().size }
+    }
+  }
+
+  rules = read_rules(text) catch e {
+    expect e.line == dead_end and e.message.contains("can never hold")
+    return
+  }
+
+  for way in ways {
+    some([species, pets, country]) = boat_meeting(way) else panic("it waives every boat's paper")
+    packet = "{voyage} / pets: {pets} / port: P / country: {country}"
+      + " / form: pet list / vessel: Wren / animal: Rex / species: {species}"
+    expect review(rules, [file("a", packet)]).items
+      .any(item => item.part == :missing and item.headline == "Rex: r")
+  }
 }
