@@ -166,6 +166,10 @@ These are one file in the same style. [example/office.txt](example/office.txt) i
   and "Trinidad and Tobago" are fine, and each is one answer.
 - A condition about another kind holds if it does of any one, as when a person owes a vaccination
   because of some port. Conditions joined by `and:` have to hold of the same one.
+- It's a mistake if a `when:` or `or when:`, with its `and:` lines, leaves no choice for a `one of`
+  or `yes or no` question, as `species is dog` and `species is cat` do. It could never hold, and so
+  would waive the papers. For either, write `or when:`. Numbers and dates aren't checked so: `cash
+  is over 100` with `and: cash is under 50` is accepted, and calls for nothing.
 - After a **document**, with commas, come its dates: `valid on DATE`, `valid from DATE to DATE`, and
   `issued` with any of the four words for comparing dates.
 - Answers to one question about one person, animal or vessel are compared across all the forms.

@@ -925,7 +925,7 @@ fn check_customs(
 }
 
 test "a condition that can never hold is the office's mistake, and clears no dog" with scenarios {
-  (condition, line) = each(("is dog\n  and: species is cat", 58), ("is not dog, cat, bird", 57))
+  (condition, line) = each(("is dog\n  and: species is cat", 57), ("is not dog, cat, bird", 56))
   message = `this can never hold, as it leaves no choice for "species": `
     + `put each alternative on its own "or when:" line`
   expect check_customs(with_rex, rules: customs.replace("is dog, cat", condition))

@@ -61,10 +61,34 @@ pub fn read_trigger(rules: Rules, lines: [Field]) -> List<Clause> {
   var by_kind = Map<Kind, List<Condition>>()
   for field in lines {
     condition = read_condition(rules, field)
-    by_kind.get_or_insert(rules.question(condition.question).about, []).push(condition)
+    question = rules.question(condition.question)
+    edit conditions = by_kind.get_or_insert(question.about, [])
+    conditions.push(condition)
+    if leaves_no_choice(conditions.filter(each => each.question == condition.question), question) {
+      fail mistake(
+        field,
+        "this can never hold, as it leaves no choice for \"{question.name}\": "
+          + `put each alternative on its own "or when:" line`,
+      )
+    }
   }
 
   by_kind.map((about, conditions) => Clause { about, conditions })
+}
+
+// The conditions are all on this question. Only one that has choices can run out of them.
+fn leaves_no_choice(conditions: [Condition], question: Question) -> Bool {
+  choices: List<Text> = match question.format {
+    :yes_or_no => ["yes", "no"]
+    :choice(names) => names.map(name => key_of(name))
+    else => return false
+  }
+
+  choices.all(choice => conditions.any(condition => match condition.check {
+    :among(words) => not words.has(choice)
+    :outside(words) => words.has(choice)
+    else => panic("a condition suits its question's kind of answer")
+  }))
 }
 
 fn read_condition(rules: Rules, field: Field) -> Condition {
