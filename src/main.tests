@@ -931,3 +931,40 @@ test "a condition that can never hold is the office's mistake, and clears no dog
   expect check_customs(with_rex, rules: customs.replace("is dog, cat", condition))
     == refused("office.txt:{line}: {message}")
 }
+
+test "a dot between thousands is asked again, and waives no declaration" with scenarios {
+  request = """
+    Port Halcyon
+    Request for corrections: Petrel (2 items)
+
+    Questions
+      1. Petrel: How much cash do you carry?
+         Why: It decides whether "declaration of cash" applies.
+         On the arrival notice, answer "cash:" with a number, such as 3 or 12.5.
+         "15.000", in notice.txt:6, could be read two ways. Write 15000 or 15.0000.
+
+    Depending on your answers
+      2. Petrel: declaration of cash
+         Why: Large sums must be declared.
+         Only if: cash is over 10000
+         Send: cash declaration
+
+    """
+  expect check_customs(nothing_to_declare.replace("500", "15.000"))
+    == CommandResult { exit_code: 1, stdout: request }
+}
+
+test "in the requirements, it's the office's mistake" with scenarios {
+  (right, wrong, line) = each(
+    ("over 10000", "over 10.000", 51),
+    ("cash do you carry?", "cash do you carry?\n  must be: at most 10.000", 36),
+  )
+  expect check_customs(nothing_to_declare, rules: customs.replace(right, wrong))
+    == refused("office.txt:{line}: \"10.000\" could be read two ways: write 10000 or 10.0000")
+}
+
+test "other numbers with a dot are clear" with scenarios {
+  cash = each("0.125", "15.00", "1500.000", "15.0000", "015.000", ".125", "15.")
+  expect check_customs(nothing_to_declare.replace("500", cash))
+    == CommandResult { stdout: petrel_in_order }
+}
