@@ -132,3 +132,50 @@ test "each way that's accepted applies to some boat, and one that can't is refus
       .any(item => item.part == :missing and item.headline == "Rex: r")
   }
 }
+
+// How people write a number. Only the first is sure to be understood.
+table Style | between_thousands: Str | point: Str {
+  plain     | ""                     | "."
+  english   | ","                    | "."
+  spanish   | "."                    | ","
+  french    | " "                    | ","
+}
+
+type Digits = Int where 0 <= it <= 999
+
+data Sum { millions: Digits?, thousands: Digits, ones: Digits, fraction: Digits?, style: Style }
+
+fn Sum.whole(self) -> Int { ((@millions else 0) * 1000 + @thousands) * 1000 + @ones }
+
+fn Sum.in_thousandths(self) -> Int { @whole() * 1000 + (@fraction else 0) }
+
+fn Sum.text(self) -> Text {
+  whole = @whole().with_commas().replace(",", @style.between_thousands)
+  fraction = @fraction else return whole
+  "{whole}{@style.point}{fraction.zero_pad(3)}{if @style == :plain { "0" } else { "" }}"
+}
+
+test "however a sum and its limit are written, each is taken as it was meant, or else is raised" (
+  sum: Sum,
+  limit: Sum,
+  is_over: Bool,
+) {
+  lines = """
+    question: cash / about: vessel / answer: number / ask: How much?
+    document: purse / names: vessel / asks: cash
+    requirement: r / for: vessel / reason: R / send: letter
+    when: cash is {if is_over { "over" } else { "at most" }} {limit.text()}
+    """
+  rules = read_rules("{office_text}\n{lines.replace(" / ", "\n")}") catch _ {
+    expect limit.style != :plain
+    return
+  }
+
+  found = review(rules, [file("a", "form: purse / vessel: Wren / cash: {sum.text()}")])
+  [.., duty] = found.duties.filter(each => each.requirement.name == "r") else panic("it has one")
+  if found.items.any(item => item.headline == "Wren: How much?") {
+    expect sum.style != :plain and duty.applies == :unknown
+  } else {
+    expect duty.applies == Truth.of((sum.in_thousandths() > limit.in_thousandths()) == is_over)
+  }
+}
