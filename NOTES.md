@@ -25,6 +25,7 @@
 14. Renewals change nothing in how a document that isn't renewable is judged.
 15. Making a document renewable never costs a boat a requirement that it would otherwise meet.
 16. A condition that leaves no choice for a question is never accepted.
+17. A number that could be read two ways never waives a paper.
 
 ## Other rules that a user would notice
 - An answer or a name is a blank if it's empty, only punctuation or symbols, or one of a fixed list

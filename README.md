@@ -30,6 +30,10 @@ a `form:` line, and a file can hold several. Dates are YYYY-MM-DD.
 - `vessel:`, `person:`, `animal:`, `port:` and `cargo:` give a name. An answer belongs to the
   nearest name of its kind above it. For an empty list, write `animal: none`, `port: none` or
   `cargo: none`.
+- A number has no separator between thousands, and a dot for its decimal point. One with one to
+  three digits before its dot, the first not 0, and exactly three after it, could be read two ways.
+  So `15.000` is asked again, as `15,000` is: write `15000` or `15.0000`. Others, such as `0.125`,
+  `15.00` and `1500.000`, are clear.
 - Any form can have `issued:`, `expires:` (which may be `never`), and `valid from:` if that's not
   the day of issue. A document is valid on both its first day and its last. One that's backdated
   counts only from its day of issue.
@@ -161,6 +165,8 @@ These are one file in the same style. [example/office.txt](example/office.txt) i
 - A **condition** is a question and then `is A, B` (any of them) or `is not A, B`. For a number it's
   `is under`, `at most`, `at least` or `over`, and for a date `is before`, `on or before`, `after`
   or `on or after`. Free text takes only `is not`, so that a misspelling can't waive a document.
+- A **number** is written as on a form. One that could be read two ways, such as `10.000`, is a
+  mistake.
 - In an `is not` on free text or on a name, separate the answers with a comma alone. "or" or "nor"
   as a word by itself is a mistake there, so an answer such as "Or Levi" can't be listed. "Ecuador"
   and "Trinidad and Tobago" are fine, and each is one answer.

@@ -8,7 +8,7 @@ import ./papers { Identity, Kind, Limit, Paper, is_supplied }
 import ./renewals { roles }
 import ./reply { Item, Topic, is_raised }
 import ./rules { Clause, DateField, DateRule, Need, Rules }
-import ./values { Format }
+import ./values { Format, two_readings }
 
 // Each thing is asked once, for the first reason that comes up.
 type Questions { items: Map<Topic, Item> = Map() }
@@ -251,7 +251,7 @@ fn Questions.ask_blank_dates(edit self, form: Form, document: Str) {
     for line in form.date_lines {
       if line.question != field.label or line.value is not none { continue }
       @ask_date(form.place, document, field, "A date is never guessed.")
-      @quote(:date(form.place, field), line)
+      @quote(:date(form.place, field), line, :date)
     }
   }
 }
@@ -313,13 +313,15 @@ fn Questions.ask_if_blank(
   }
 
   for line in lines {
-    if line.value is none { @quote(topic, line) }
+    if line.value is none { @quote(topic, line, rules.question(key).format) }
   }
 }
 
-fn Questions.quote(edit self, topic: Topic, line: Answer) {
+fn Questions.quote(edit self, topic: Topic, line: Answer, format: Format) {
   if line.typed.is_empty() {
     @remark(topic, "It's blank in {line.place}.")
+  } else if format == :number and two_readings(line.typed) is some(readings) {
+    @remark(topic, "\"{line.typed}\", in {line.place}, could be read two ways. Write {readings}.")
   } else {
     @remark(topic, "\"{line.typed}\", in {line.place}, isn't such an answer.")
   }

@@ -15,6 +15,7 @@ test "a blank is asked once, with what hangs on it" {
   (line, remark) = each(
     ("country:", "It's blank in a:9."),
     ("country: Brasil", `"Brasil", in a:9, isn't such an answer.`),
+    ("country: 15.000", `"15.000", in a:9, isn't such an answer.`),
     ("note: none", "The notice in a:1 leaves it out."),
   )
   expect questions_in("{notice.replace("country: Spain", line)} / {crew} / {ann}", jab) == [

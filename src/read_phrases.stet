@@ -5,7 +5,7 @@ import ./rules {
   Check, Clause, Condition, DateBase, DateRule, DateTerm, Need, Question, Rules, arrival,
 }
 import ./sections { mistake }
-import ./values { Distance, Shift, read_amount, read_day }
+import ./values { Distance, Shift, read_amount, read_day, two_readings }
 
 pub fn read_need(rules: Rules, about: Kind, field: Field) -> Need {
   phrases = split_commas(key_of(field.value))
@@ -117,9 +117,10 @@ fn read_check(rules: Rules, question: Question, text: Str, field: Field) -> Chec
   match question.format {
     :number => {
       for order in Order.all {
-        if text.strip_prefix("{order.for_numbers} ") is some(rest)
-            and read_amount(rest) is some(limit) {
-          return :amount(order, limit)
+        rest = text.strip_prefix("{order.for_numbers} ") else continue
+        if read_amount(rest) is some(limit) { return :amount(order, limit) }
+        if two_readings(rest) is some(readings) {
+          fail mistake(field, "\"{rest}\" could be read two ways: write {readings}")
         }
       }
 

@@ -42,7 +42,20 @@ pub fn Format.hint(self) -> Text {
 
 pub fn read_amount(typed: Str) -> Amount? {
   if not typed.bytes.all(byte => byte.is_digit() or byte == '.') { return none }
+  if two_readings(typed) is not none { return none }
   Amount.read(typed)
+}
+
+// "15.000" is fifteen thousand in Spain, and fifteen in Britain. For a number like that, returns
+// how to write each so that it's clear: "15000 or 15.0000".
+pub fn two_readings(typed: Str) -> Text? {
+  (before, some(after)) = typed.cut('.') else return none
+  digits = before + after
+  could_be_thousands = 1 <= before.size <= 3
+    and after.size == 3
+    and not before.starts_with("0")
+    and digits.bytes.all(byte => byte.is_digit())
+  if could_be_thousands { "{digits} or {typed}0" } else { none }
 }
 
 pub fn read_day(typed: Str) -> Day? { (try time.Date.parse(typed)).day_number() }

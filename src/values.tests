@@ -15,6 +15,14 @@ test "only a clear answer is read" {
   expect Format.text.read(each("", "?", "TBD")) is none
 }
 
+test "a number that could be read two ways is offered a clear way to write each" {
+  (typed, large, small) = each(("1.250", "1250", "1.2500"), ("999.999", "999999", "999.9990"))
+  expect read_amount(typed) is none and two_readings(typed) == "{large} or {small}"
+  expect read_amount(large) is not none and read_amount(small) is not none
+  expect Format.text.read(typed) == :word(typed)
+  expect two_readings(each("1.000.000", "1.0a0", "-1.000", "1,000")) is none
+}
+
 test "months are calendar months" {
   expect shifted("2027-02-20", :months(6)) == "2027-08-20"
   expect shifted("2027-08-31", :months(6)) == "2028-02-29"
