@@ -968,3 +968,25 @@ test "other numbers with a dot are clear" with scenarios {
   expect check_customs(nothing_to_declare.replace("500", cash))
     == CommandResult { stdout: petrel_in_order }
 }
+
+test "two forms that leave an answer out are both named" with scenarios {
+  request = """
+    Port Halcyon
+    Request for corrections: Petrel (1 item)
+
+    Questions
+      1. Petrel: How many people are aboard?
+         Why: It's a question on the crew list.
+         On the arrival notice and the crew list, answer "people aboard:" with a number, such as 3 or 12.5.
+         The crew list in crew.txt:1 leaves it out.
+         The arrival notice in notice.txt:1 leaves it out.
+
+    """
+  expect check_customs("cash: 0.125 / cargo: none / animal: none", "person: Ann Lee")
+    == CommandResult { exit_code: 1, stdout: request }
+}
+
+test "a form with a blank is named alone, even if it needn't have had the line" with scenarios {
+  stdout = check_customs(nothing_to_declare, papers: "{insured} / people aboard:").stdout
+  expect stdout.contains(`On the insurance, answer "people aboard:"`)
+}
