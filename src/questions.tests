@@ -202,3 +202,72 @@ test "no marks or capitals make an answer of not knowing, and a real word beside
   expect asked("{notice} / {crew} / {ann} / form: book / person: {typed}")
     == ["The book in a:20: Which person is meant?"]
 }
+
+// Two documents ask this, and a book may answer it too.
+const height = """
+  question: height / about: person / answer: number / ask: How tall are they?
+  document: card / names: person / asks: height
+  document: badge / names: person / asks: height
+  requirement: tall / for: person / reason: R / when: height is over 2 / send: letter
+  """
+
+// They're in the office's order.
+type Sort = book | card | badge
+
+table Said | line: Str {
+  nothing  | ""
+  blank    | "height:"
+  unclear  | "height: tall"
+  two_ways | "height: 1.800"
+  clear    | "height: 1.8"
+}
+
+data Sent { sort: Sort, is_anns: Bool, said: Said }
+
+fn Sent.text(self) -> Text {
+  "form: {@sort.name} / person: {if @is_anns { "Ann" } else { "Bo" }} / {@said.line}"
+}
+
+// Returns the documents on which Ann is told to answer, as in "card or the badge".
+fn where_to_answer(forms: [Sent]) -> Text? {
+  packet = "{notice} / {crew} / person: Bo / {forms.map(form => form.text()).join(" / ")}"
+  item = try questions_in(packet, height).first_where(each => each.headline.starts_with("Ann: "))
+  item.details[0].trim_prefix("On the ").cut(',').0
+}
+
+// Answers on each of Ann's forms of these documents, and sends one if she has none.
+fn answered(take forms: List<Sent>, documents: [Text]) -> List<Sent> {
+  for sort in Sort.all.filter(each => documents.has(each.name)) {
+    if not forms.any(form => form.is_anns and form.sort == sort) {
+      forms.push(Sent { sort, is_anns: true, said: :nothing })
+    }
+
+    for edit form in forms {
+      if form.is_anns and form.sort == sort { form.said = :clear }
+    }
+  }
+
+  forms
+}
+
+test "a skipper who answers as the reply says isn't asked again, and is sent to no good form" (
+  forms: List<Sent>,
+) {
+  anns = forms.filter(form => form.is_anns)
+  at_fault = Sort.all.filter(sort => anns.any(form => {
+    form.sort == sort and form.said != :clear and (form.said != :nothing or sort != :book)
+  }))
+
+  told = where_to_answer(forms) else {
+    expect at_fault == [] and anns.any(form => form.said == :clear)
+    return
+  }
+
+  for way in told.split_text(" or the ") {
+    documents = way.split_text(" and the ").map(name => copy name)
+    expect where_to_answer(answered(forms, documents)) is none
+  }
+
+  names = at_fault.map(sort => sort.name)
+  expect told == if names.is_empty() { "card or the badge" } else { names.join(" and the ") }
+}
