@@ -26,6 +26,7 @@
 15. Making a document renewable never costs a boat a requirement that it would otherwise meet.
 16. A condition that leaves no choice for a question is never accepted.
 17. A number that could be read two ways never waives a paper.
+18. A skipper who answers as the reply says, on this boat's forms, isn't asked that question again.
 
 ## Other rules that a user would notice
 - An answer or a name is a blank if it's empty, only punctuation or symbols, or one of a fixed list
@@ -35,6 +36,9 @@
   form that wasn't sent is raised only while a decision waits for it. Whether a requirement applies
   is such a decision, even if its papers were sent. A blank name doesn't excuse the blanks or the
   inconsistencies below it.
+- A question names the documents whose forms leave its answer out or give no clear one, each once
+  and in the office's order, joined by "and the". That includes a form that needn't have had the
+  line. If no form that was sent is at fault, it offers all that ask it, joined by "or the".
 - What may be owed, depending on an open question, is in the same reply, and keeps the boat from
   being in order.
 - A date that a form gives two ways is raised only as inconsistent, and a disputed `valid from:`

@@ -7,11 +7,14 @@ import ./forms { Answer, Entry, Form, values_of }
 import ./papers { Identity, Kind, Limit, Paper, is_supplied }
 import ./renewals { roles }
 import ./reply { Item, Topic, is_raised }
-import ./rules { Clause, DateField, DateRule, Need, Rules }
+import ./rules { Clause, DateField, DateRule, Need, Question, Rules }
 import ./values { Format, two_readings }
 
 // Each thing is asked once, for the first reason that comes up.
-type Questions { items: Map<Topic, Item> = Map() }
+type Questions {
+  items: Map<Topic, Item> = Map(),
+  at_fault: Map<Topic, Set<Text>> = Map(),  // The documents whose forms fail to give each answer.
+}
   claim every topic, item in @items { item.part == :question and item.topic == topic }
   claim every method {
     every topic: Topic {
@@ -77,9 +80,21 @@ fn Questions.ask_answer(
   claim @items.has(:answer(identity, key))
 
   question = rules.question(key)
-  documents = rules.documents_asking(key).join(" or the ")
-  how = "On the {documents}, answer \"{question.name}:\" with {question.format.hint()}."
+  how = how_to_answer(question, rules.documents_asking(key).join(" or the "))
   @ask(:answer(identity, key), "{name}: {question.wording}", reason, how)
+}
+
+fn how_to_answer(question: Question, documents: Str) -> Text {
+  "On the {documents}, answer \"{question.name}:\" with {question.format.hint()}."
+}
+
+// Once a form is at fault, an answer on another won't do. Each one at fault has to give it.
+fn Questions.point_to(edit self, topic: Topic, form: Form, question: Question, rules: Rules) {
+  edit keys = @at_fault.get_or_insert(topic, Set())
+  if not keys.add(form.document) { return }
+  names = rules.documents.keys().filter(key => keys.has(key)).map(key => rules.document(key).name)
+  edit item = @items.get(topic) else panic("a question is asked before a form is pointed to")
+  item.details[0] = how_to_answer(question, names.join(" and the "))
 }
 
 fn Questions.ask_date(edit self, place: Str, document: Str, field: DateField, reason: Str) {
@@ -301,19 +316,20 @@ fn Questions.ask_if_blank(
   claim if is_unanswered(entry, key, form, rules) { @items.has(:answer(identity, key)) }
 
   document = rules.document(form.document)
+  question = rules.question(key)
   lines = entry.answers.filter(answer => answer.question == key)
-  is_left_out =
-    lines.is_empty() and rules.question(key).about == entry.kind and document.asks.has(key)
+  is_left_out = lines.is_empty() and question.about == entry.kind and document.asks.has(key)
   if not is_left_out and lines.all(line => line.value is not none) { return }
 
   topic = Topic.answer(identity, key)
   @ask_answer(identity, name, key, "It's a question on the {document.name}.", rules)
+  @point_to(topic, form, question, rules)
   if is_left_out {
     @remark(topic, "The {document.name} in {form.place} leaves it out.")
   }
 
   for line in lines {
-    if line.value is none { @quote(topic, line, rules.question(key).format) }
+    if line.value is none { @quote(topic, line, question.format) }
   }
 }
 
