@@ -990,3 +990,38 @@ test "a form with a blank is named alone, even if it needn't have had the line" 
   stdout = check_customs(nothing_to_declare, papers: "{insured} / people aboard:").stdout
   expect stdout.contains(`On the insurance, answer "people aboard:"`)
 }
+
+test "a line that says nothing is ignored below \"none\"" with scenarios {
+  request = """
+    Port Halcyon
+    Request for corrections: Petrel (1 item)
+
+    Questions
+      1. Petrel: How many people are aboard?
+         Why: It's a question on the crew list.
+         On the crew list, answer "people aboard:" with a number, such as 3 or 12.5.
+         It's blank in crew.txt:3.
+
+    """
+  declared =
+    "people aboard: 1 / cash: 1500.000 / cargo: none / goods: N/A / animal: none / species:"
+  expect check_customs(declared, "people aboard: / person: Ann Lee")
+    == CommandResult { exit_code: 1, stdout: request }
+}
+
+test "one that says something is told what to do about the \"none\"" with scenarios {
+  request = """
+    Port Halcyon
+    Request for corrections: Petrel (2 items)
+
+    Not understood
+      1. notice.txt:8: "goods"
+         Why: It comes below "cargo: none". Put its own "cargo:" line in place of that, or take it out.
+      2. notice.txt:10: "species"
+         Why: It comes below "animal: none". Put its own "animal:" line in place of that, or take it out.
+
+    """
+  lists = "cargo: none / goods: firearms / animal: none / species: ferret"
+  expect check_customs("people aboard: 1 / cash: 500 / {lists}")
+    == CommandResult { exit_code: 1, stdout: request }
+}
