@@ -72,6 +72,8 @@ table Typed   | text: Str {
   no_cargo    | "cargo: none"
   goods       | "goods: drink"
   blank_goods | "goods: ?"
+  empty_goods | "goods:"
+  no_goods    | "goods: N/a"
   arrival     | "arrival: 2027-02-01"
   expires     | "expires: soon"
   note        | "note: goods: drink"
@@ -84,7 +86,7 @@ table Typed   | text: Str {
 
 // Says what became of each line that follows the first, by the rules in README.md.
 fn model(lines: [Typed]) -> List<Text> {
-  var fates = List<Text>(), form = 1, lot: Int? = none
+  var fates = List<Text>(), form = 1, lot: Int? = none, is_denied = false
   for at, line in lines {
     number = at + 2
     fate = match line {
@@ -92,17 +94,27 @@ fn model(lines: [Typed]) -> List<Text> {
       :next_form => {
         form = number
         lot = none
+        is_denied = false
         continue
       }
       :lot | :blank_lot => {
         lot = number
         "is a lot of a:{form}"
       }
-      :no_cargo => "is a denial of a:{form}"
-      :goods | :blank_goods => if lot is some(owner) { "is about a:{owner}" } else { "is raised" }
+      :no_cargo => {
+        is_denied = true
+        "is a denial of a:{form}"
+      }
+      :goods | :blank_goods | :empty_goods | :no_goods => match (lot, is_denied) {
+        (some(owner), _) => "is about a:{owner}"
+        (none, false) => `is raised: It has to come below its "cargo:" line`
+        (none, true) if line is :empty_goods | :no_goods => continue
+        (none, true) => `is raised: It comes below "cargo: none"`
+      }
       :arrival => "is about a:{form}"
       :expires => "is a date of a:{form}"
-      :stray | :garbled => "is raised"
+      :stray => "is raised: The manifest has no such line"
+      :garbled => `is raised: Each line has to be "label: answer"`
     }
 
     fates.push("a:{number} {fate}")
@@ -127,8 +139,35 @@ test "each line ends up where a plain model puts it" (lines: List<Typed>) {
     expect Set.of(lots.map(lot => lot.identity())).size == lots.size
   }
 
-  fates += items.map(item => "{item.headline.cut_text(": ").0} is raised")
+  fates += items.map(item => "{item.headline.cut_text(": ").0} is raised: {item.reason.cut('.').0}")
   expect fates.sorted() == model(lines).sorted()
+}
+
+test "below none, just the answers of that kind that say nothing are ignored" {
+  (document, kind, label) = each(
+    ("manifest", "cargo", "goods"),
+    ("notice", "port", "left"),
+    ("pet list", "animal", "species"),
+  )
+  start = "form: {document} / {kind}: None / vessel: Wren"
+  expect read_manifest("{start} / {label}: {each("", "-", "n/a", "N/A", "none", "NONE")}")
+    == read_manifest(start)
+
+  (_, items) = read_manifest("{start} / {label}: {each("?", "unknown", "--", "–", "n.a.", "no")}")
+  expect items.map(item => item.reason) == [
+    "It comes below \"{kind}: none\". Put its own \"{kind}:\" line in place of that, or take it out.",
+  ]
+}
+
+test "it excuses no answer of another kind, nor one about a person" {
+  rules = office(manifest.replace("names: vessel", "names: vessel, animal"))
+  (lines, kind) = each(
+    ("manifest / cargo: none / species: n/a", "animal"),
+    ("crew list / person: none / born: n/a", "person"),
+  )
+  var items = List<Item>()
+  _ = read_forms(rules, file("a", "form: {lines}"), edit items, Map())
+  expect items.map(item => item.reason) == ["It has to come below its \"{kind}:\" line."]
 }
 
 test "a note or a comment ends with its line, whatever ends that" {
