@@ -29,7 +29,8 @@ a `form:` line, and a file can hold several. Dates are YYYY-MM-DD.
 
 - `vessel:`, `person:`, `animal:`, `port:` and `cargo:` give a name. An answer belongs to the
   nearest name of its kind above it. For an empty list, write `animal: none`, `port: none` or
-  `cargo: none`.
+  `cargo: none`. Below that, an answer of that kind with no name to belong to is ignored if it's
+  empty or says just `-`, `n/a` or `none`, in any capitals. Any other is raised as not understood.
 - A number has no separator between thousands, and a dot for its decimal point. One with one to
   three digits before its dot, the first not 0, and exactly three after it, could be read two ways.
   So `15.000` is asked again, as `15,000` is: write `15000` or `15.0000`. Others, such as `0.125`,

@@ -238,12 +238,28 @@ fn Form.add(edit self, rules: Rules, field: Field, place: Str, corrections: Map<
   } else if rules.questions.get(field.label) is some(question)
       and document.mentions(question.about) {
     edit entry = @entries.last_where(each => each.kind == question.about)
-      else fail Misplaced { reason: "It has to come below its \"{question.about.name}:\" line." }
+      else return @check_ownerless(question.about, field.value)
     value = question.format.read(field.value)
     entry.answers.push(Answer { question: field.label, typed: field.value, value, place })
   } else {
     reason = "The {document.name} has no such line. Check the spelling, or put \"note:\" before it."
     fail Misplaced { reason }
+  }
+}
+
+// For an answer with no name above it. A skipper who fills in every line leaves some below "none",
+// and those that say nothing do no harm. The list of people can't be empty.
+fn Form.check_ownerless(self, kind: Kind, typed: Str) {
+  label = kind.name
+  if kind == :person or not @denials.any(denial => denial.0 == kind) {
+    fail Misplaced { reason: "It has to come below its \"{label}:\" line." }
+  }
+
+  if key_of(typed) is not ("" | "-" | "n/a" | "none") {
+    fail Misplaced {
+      reason: "It comes below \"{label}: none\". "
+        + "Put its own \"{label}:\" line in place of that, or take it out.",
+    }
   }
 }
 
