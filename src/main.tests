@@ -1025,3 +1025,25 @@ test "one that says something is told what to do about the \"none\"" with scenar
   expect check_customs("people aboard: 1 / cash: 500 / {lists}")
     == CommandResult { exit_code: 1, stdout: request }
 }
+
+test "a backdated renewal that leaves a gap says when it was issued" with scenarios {
+  papers = """
+    form: insurance / vessel: Petrel / issued: 2026-01-26 / expires: 2027-01-25
+
+    form: insurance / vessel: Petrel / issued: 2027-01-27 / valid from: 2027-01-26 / expires: 2028-01-25
+    """
+  request = """
+    Port Halcyon
+    Request for corrections: Petrel (1 item)
+
+    Expired, or not valid for the required dates
+      1. Petrel: proof of insurance
+         Why: A yacht must be insured for its stay.
+         Send: insurance, valid from arrival (2027-01-20) to departure (2027-01-30)
+           The one in papers.txt:1 expires on 2027-01-25.
+           The one in papers.txt:6 was issued on 2027-01-27.
+
+    """
+  expect check_customs(nothing_to_declare, papers: papers)
+    == CommandResult { exit_code: 1, stdout: request }
+}
