@@ -115,3 +115,45 @@ test "a requirement that may apply is told in the same reply" {
     "Send: vaccination",
   ]
 }
+
+// The boat arrives on 2027-02-01, so one of these days is early enough.
+const days: List<Text> = ["2027-01-31", "2027-02-02", "2027-02-03", "2027-02-04"]
+
+// Tries a date left out, given once and given two ways. The latest comes last.
+fn each_dating() -> List<Text> {
+  last = each(-1..days.size)
+  if last < 0 { return [] }
+  first = each(0..last + 1)
+  if first == last { [days[last]] } else { [days[first], days[last]] }
+}
+
+test "a paper that starts too late says why, and never gives a first day before its issue" {
+  (issued, starts) = (each_dating(), each_dating())
+  lines = issued.map(day => "issued: {day}") + starts.map(day => "valid from: {day}")
+  terms = each("", ", valid from arrival to departure", ", issued before arrival")
+  items = items_for(
+    "{notice} / {crew} / {ann} / form: book / person: Ann / expires: never / {lines.join(" / ")}",
+    "requirement: r / for: person / reason: R / send: book{terms}",
+  )
+
+  // Dates in this form compare as text.
+  is_late = [issued, starts].any(dates => dates is [day] and day > "2027-02-01")
+  refusals = items.filter(item => item.part == :out_of_date)
+  expect refusals.size == if is_late { 1 } else { 0 }
+  for item in refusals {
+    verdict = item.details[1].trim_prefix("  The one in a:19 ")
+    if verdict.cut_text("isn't valid until ") is (_, some(rest)) {
+      expect issued.all(day => day <= rest.first_bytes(10))
+    }
+
+    is_backdated = starts.last() is some(start) and issued.any(day => day > start)
+    if is_backdated and issued is [day] {
+      expect verdict == "was issued on {day}."
+    } else if is_backdated {
+      expect verdict == "starts too late, whenever it was issued."
+    } else {
+      first = if starts is [day] { day } else { issued[0] }
+      expect verdict.contains("isn't valid until {first}")
+    }
+  }
+}
