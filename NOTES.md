@@ -27,6 +27,7 @@
 16. A condition that leaves no choice for a question is never accepted.
 17. A number that could be read two ways never waives a paper.
 18. A skipper who answers as the reply says, on this boat's forms, isn't asked that question again.
+19. "Isn't valid until" never gives a day before that form was issued.
 
 ## Other rules that a user would notice
 - An answer or a name is a blank if it's empty, only punctuation or symbols, or one of a fixed list
@@ -44,6 +45,9 @@
 - A date that a form gives two ways is raised only as inconsistent, and a disputed `valid from:`
   doesn't make the day of issue needed. A blank date is still asked for, even beside two others, and
   so is one that's needed and left out.
+- A backdated form that starts too late says once when it "was issued". If it gives that day two
+  ways, and either is after a "valid from" that's itself too late, it "starts too late, whenever it
+  was issued".
 - When forms disagree, whatever follows from all their answers alike is still decided.
 - One form has to be valid for all the required dates by itself, unless its document is renewable
   and has to be "valid from" one date "to" another. Two "valid on" dates aren't such a span.

@@ -160,7 +160,9 @@ fn fault(dates: Dates, limit: Limit) -> Text? {
     }
 
     if dates.first_day() is some(first) and limit.days.any(day => day < first) {
-      return "isn't valid until {day_text(first)}"
+      // A backdated paper counts only from its day of issue, which may be in dispute.
+      if not dates.is_backdated { return "isn't valid until {day_text(first)}" }
+      if dates.is_disputed(:issued) { return "starts too late, whenever it was issued" }
     }
   }
 

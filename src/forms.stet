@@ -1,7 +1,7 @@
 // Reads a skipper's files as forms. Whatever can't be read becomes an item in the reply, and the
 // rest is still checked.
 import ./fields { Field, Line, is_blank, key_of, read_lines }
-import ./papers { Dates, Identity, Kind }
+import ./papers { Dates, Day, Identity, Kind }
 import ./reply { Item }
 import ./rules { DateField, Rules, arrival }
 import ./values { Format, Value }
@@ -93,7 +93,16 @@ pub fn Form.dates(self) -> Dates {
     }
   }
 
+  dates.is_backdated =
+    @latest(:issued) is some(issued) and @latest(:starts) is some(starts) and starts < issued
   dates
+}
+
+fn Form.latest(self, field: DateField) -> Day? {
+  @date_lines
+    .filter(line => line.question == field.label)
+    .filter_map(line => if line.value is some(:date(day)) { day } else { none })
+    .max()
 }
 
 // Each date comes from a line with its label, and each such line is heeded or makes them unclear.

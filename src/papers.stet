@@ -26,6 +26,8 @@ pub data Dates {
   expires: Expiry? = none,
   is_unclear: Bool = false,  // It has a date that's blank or unreadable, or is given two ways.
   disputes: [Bool; 3] = [false; 3],  // Whether each DateField is given two ways, and so is none.
+  // It gives a day of issue that's after each "valid from" that it has.
+  is_backdated: Bool = false,
 }
 
 pub data Paper {
