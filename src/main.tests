@@ -1047,3 +1047,38 @@ test "a backdated renewal that leaves a gap says when it was issued" with scenar
   expect check_customs(nothing_to_declare, papers: papers)
     == CommandResult { exit_code: 1, stdout: request }
 }
+
+test "a certificate that names its animal twice has one line" with scenarios {
+  papers = """
+    {insured}
+
+    form: rabies certificate / animal: Rex / animal: Rex / issued: 2025-03-01 / expires: 2026-03-01
+
+    form: rabies certificate / animal: Rex / issued: 2027-01-25 / valid from: 2027-01-22 / expires: 2028-01-21
+    """
+  request = """
+    Port Halcyon
+    Request for corrections: Petrel (1 item)
+
+    Expired, or not valid for the required dates
+      1. Rex: protection from rabies
+         Why: The island is free of rabies.
+         You told us: species is dog (notice.txt:9)
+         Send: rabies certificate, valid on arrival (2027-01-20)
+           The one in papers.txt:6 expires on 2026-03-01.
+           The one in papers.txt:12 was issued on 2027-01-25.
+
+    """
+  rules = customs.replace("is dog, cat", "is dog, cat\n  and: species is not cat")
+  expect check_customs(with_rex, papers: papers, rules: rules)
+    == CommandResult { exit_code: 1, stdout: request }
+}
+
+test "and it has to answer a question only once" with scenarios {
+  rules = customs.replace("names: animal", "names: animal\n  asks: species")
+  papers = "{insured} / form: rabies certificate / animal: Rex / animal: Rex / {in_date}"
+  expect check_customs(with_rex, papers: papers, rules: rules).stdout
+    .ends_with("dog, cat, bird.\n     The rabies certificate in papers.txt:5 leaves it out.\n")
+  expect check_customs(with_rex, papers: "{papers} / species: dog", rules: rules)
+    == CommandResult { stdout: petrel_in_order }
+}
