@@ -222,16 +222,27 @@ table Said | line: Str {
   clear    | "height: 1.8"
 }
 
-data Sent { sort: Sort, is_anns: Bool, said: Said }
+// Where a form gives its holder's name a second time.
+type Again = above_answer | below_answer
+
+data Sent { sort: Sort, is_anns: Bool, said: Said, again: Again? = none }
 
 fn Sent.text(self) -> Text {
-  "form: {@sort.name} / person: {if @is_anns { "Ann" } else { "Bo" }} / {@said.line}"
+  name = "person: {if @is_anns { "Ann" } else { "Bo" }}"
+  rest = match @again {
+    none => copy @said.line
+    some(:above_answer) => "{name} / {@said.line}"
+    some(:below_answer) => "{@said.line} / {name}"
+  }
+
+  "form: {@sort.name} / {name} / {rest}"
 }
 
 // Returns the documents on which Ann is told to answer, as in "card or the badge".
 fn where_to_answer(forms: [Sent]) -> Text? {
   packet = "{notice} / {crew} / person: Bo / {forms.map(form => form.text()).join(" / ")}"
   item = try questions_in(packet, height).first_where(each => each.headline.starts_with("Ann: "))
+  expect Set.of(item.details).size == item.details.size
   item.details[0].trim_prefix("On the ").cut(',').0
 }
 

@@ -234,6 +234,25 @@ test "the reply agrees with a plain model, in whichever order the forms come" (
   expect not items.any(item => item.part == :unreadable)
 }
 
+test "a paper that repeats its names is judged and explained as if it didn't" (packet: Packet) {
+  var once = List<Text>(), twice = List<Text>()
+  for form in packet.forms() {
+    is_list = form.contains(" list / ")
+    names = form.split_text(" / ").filter(line => line.cut(':').0 is "person" | "animal")
+
+    // Empty lines keep the later forms at the same places.
+    once += [form] + names.map(_ => "")
+    twice += [form] + names.map(name => if is_list { "" } else { copy name })
+  }
+
+  // A slip, or someone unlisted, is raised at each line that has the name.
+  [plain, repeated] = [once, twice].map(lines => {
+    items_for(lines.join(" / "), extra_rules).filter(item => item.part != :inconsistent)
+  }) else panic("there are two")
+
+  expect repeated == plain
+}
+
 // It's in order, and every line of it is needed.
 fn full_packet() -> List<Text> {
   pet = "form: pet list / vessel: Wren / animal: Rex / species: dog"
