@@ -97,6 +97,8 @@
   kinds, even if it wasn't needed or is for another vessel. Each name is given at its first line.
   The same name twice is one holder, and a blank name isn't a second. The form's answers and lists
   are still used, and its other faults are still raised.
+- A form that names its holder twice is one paper, and has to answer each question once, below
+  either name. On a list, each entry has to answer, since the two may turn out to be two people.
 - The vessel is the one named by the document that the office declares first, of those sent. A form
   that should name it, and names none or one that isn't near it, gives no paper, list, answer or
   slip. So the reply asks again for what it says, and faults in its answers come up in a second

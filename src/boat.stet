@@ -363,12 +363,12 @@ fn papers_in(rules: Rules, form: Form) -> List<Paper> {
 
   kinds = rules.document(form.document).names
   dates = form.dates()
-  form.entries.filter(entry => entry.is_named() and kinds.has(entry.kind)).map(entry => Paper {
-    document: form.document,
-    holder: entry.identity(),
-    dates,
-    place: form.place,
-  })
+  holders = form.entries.filter(entry => entry.is_named() and kinds.has(entry.kind))
+
+  // The same name twice is one holder.
+  Set.of(holders.map(entry => entry.identity()))
+    .keys()
+    .map(holder => Paper { document: form.document, holder, dates, place: form.place })
 }
 
 // There's no telling whose such a form is, so it's the paper of nobody.

@@ -131,9 +131,7 @@ fn need_lines(lead: Str, need: Need, duty: Duty, rules: Rules, boat: Boat) -> Li
     role = paper_roles[at]
     would_help = is_held_up and is_settled(paper.dates) and (role.may_start or role.may_renew)
     if paper.rests_on_slip and (would_help or paper.dates.suit(wanted) == :yes) {
-      // A form that has two slips of one name is two papers.
-      waiting = "  The one in {paper.place} can't count until the names agree."
-      if lines.last() != waiting { lines.push(waiting) }
+      lines.push("  The one in {paper.place} can't count until the names agree.")
       continue
     }
 

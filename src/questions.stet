@@ -244,13 +244,26 @@ fn Questions.ask_blanks(edit self, form: Form, rules: Rules) {
 fn Questions.ask_entries(edit self, form: Form, rules: Rules) {
   claim every entry in form.entries { is_dealt_with(entry, form, rules, @items) }
 
+  answered = answered_for_holders(form, rules)
   for entry in form.entries {
     if not entry.is_named() {
       @ask_name(entry.place, rules.document(form.document).name, entry.kind)
     }
 
-    @ask_blanks_of(entry, form, rules)
+    @ask_blanks_of(entry, form, answered, rules)
   }
+}
+
+// Whom a line is about, and its question.
+type Answered = Set<(Identity, Text)>
+
+// The same name twice is one holder, whose answers may be below either. On a list it may be two.
+fn answered_for_holders(form: Form, rules: Rules) -> Answered {
+  claim are_on(result, form, rules)
+
+  kinds = rules.document(form.document).names
+  holders = form.entries.filter(entry => entry.is_named() and kinds.has(entry.kind))
+  Set.of(holders.flat_map(entry => entry.answers.map(line => (entry.identity(), line.question))))
 }
 
 fn Questions.ask_blank_dates(edit self, form: Form, document: Str) {
@@ -282,7 +295,9 @@ fn Questions.ask_name(edit self, place: Str, document: Str, kind: Kind) {
   )
 }
 
-fn Questions.ask_blanks_of(edit self, entry: Entry, form: Form, rules: Rules) {
+fn Questions.ask_blanks_of(edit self, entry: Entry, form: Form, answered: Answered, rules: Rules) {
+  proved require are_on(answered, form, rules)
+
   claim every identity: Identity {
     every key: Text {
       if is_asked_of(entry, identity) and is_unanswered(entry, key, form, rules) {
@@ -300,7 +315,7 @@ fn Questions.ask_blanks_of(edit self, entry: Entry, form: Form, rules: Rules) {
       }
     }
 
-    @ask_if_blank(entry, identity, name, key, form, rules)
+    @ask_if_blank(entry, identity, name, key, form, answered, rules)
   }
 }
 
@@ -311,14 +326,20 @@ fn Questions.ask_if_blank(
   name: Str,
   key: Text,
   form: Form,
+  answered: Answered,
   rules: Rules,
 ) {
+  proved require are_on(answered, form, rules)
+
   claim if is_unanswered(entry, key, form, rules) { @items.has(:answer(identity, key)) }
 
   document = rules.document(form.document)
   question = rules.question(key)
   lines = entry.answers.filter(answer => answer.question == key)
-  is_left_out = lines.is_empty() and question.about == entry.kind and document.asks.has(key)
+  is_left_out = lines.is_empty()
+    and question.about == entry.kind
+    and document.asks.has(key)
+    and not answered.has((entry.identity(), key))
   if not is_left_out and lines.all(line => line.value is not none) { return }
 
   topic = Topic.answer(identity, key)
@@ -345,7 +366,9 @@ fn Questions.quote(edit self, topic: Topic, line: Answer, format: Format) {
 
 fn Questions.remark(edit self, topic: Topic, remark: Str) {
   edit item = @items.get(topic) else panic("a question is asked before it's remarked on")
-  item.details.push(remark)
+
+  // A form that has a name twice leaves its answer out twice.
+  if item.details.last() != remark { item.details.push(remark) }
 }
 
 // The rest of this file states the rules for the claims.
@@ -394,14 +417,30 @@ spec fn is_dealt_with(entry: Entry, form: Form, rules: Rules, items: Map<Topic, 
   }
 }
 
-// It has a line with no clear answer, or the form asks it and has no line for it.
+// It has a line with no clear answer, or the form asks it and has no line for it, either here or
+// where it names the same holder again.
 spec fn is_unanswered(entry: Entry, key: Text, form: Form, rules: Rules) -> Bool {
   question = rules.questions.get(key) else return false
   (any line in entry.answers { line.question == key and line.value is none })
     or (question.about == entry.kind
       and rules.documents.get(form.document) is some(document)
       and document.asks.has(key)
-      and every line in entry.answers { line.question != key })
+      and (every line in entry.answers { line.question != key })
+      and not has_holders_line(form, entry.identity(), key, rules))
+}
+
+spec fn has_holders_line(form: Form, holder: Identity, key: Text, rules: Rules) -> Bool {
+  rules.documents.get(form.document) is some(document)
+    and document.names.has(holder.kind)
+    and any entry in form.entries {
+      entry.name != ""
+        and entry.identity() == holder
+        and any line in entry.answers { line.question == key }
+    }
+}
+
+spec fn are_on(answered: Answered, form: Form, rules: Rules) -> Bool {
+  every each in answered { has_holders_line(form, each.0, each.1, rules) }
 }
 
 // What a decision waits for is asked, even if it's on a form that wasn't sent.
