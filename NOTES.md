@@ -1,9 +1,10 @@
 # Notes
 
 ## Open questions about the spec
-- Should the form that covers the start say that it "can't be checked until the dates are settled"
-  when it's the one that leaves out a date? The ticket gives those words only to a renewal. So the
-  date is asked for and the item is undecided, but that form's line still says when it expires.
+- Should a paper with no `person:` or `animal:` line at all be asked for the answers that it leaves
+  out? It's asked only whom it names, as it's nobody's form yet. So once it's named, a question that
+  was answered on the list can come again, for that paper. Asking at once would close this gap in
+  rule 18, but would add items that no ticket gives.
 
 ## Rules that must always hold
 1. A document counts only for the person, animal or vessel that it names.
@@ -33,10 +34,10 @@
 - An answer or a name is a blank if it's empty, only punctuation or symbols, or one of a fixed list
   of English phrases such as "unknown", "(n/a)", "T.B.C." and "do not know", unless it's one of the
   question's choices. So is an answer that isn't in the question's format.
-- A blank on any form that was sent is raised, even on a form that wasn't needed. A question on a
-  form that wasn't sent is raised only while a decision waits for it. Whether a requirement applies
-  is such a decision, even if its papers were sent. A blank name doesn't excuse the blanks or the
-  inconsistencies below it.
+- A blank on any form that was sent is raised, even on a form that wasn't needed, unless it's one
+  that's ignored below "none". A question on a form that wasn't sent is raised only while a decision
+  waits for it. Whether a requirement applies is such a decision, even if its papers were sent. A
+  blank name doesn't excuse the blanks or the inconsistencies below it.
 - A question names the documents whose forms leave its answer out or give no clear one, each once
   and in the office's order, joined by "and the". That includes a form that needn't have had the
   line. If no form that was sent is at fault, it offers all that ask it, joined by "or the".
@@ -64,6 +65,8 @@
 - A renewal that might be enough "can't be checked until the dates are settled" if a date of its own
   is left out, blank or in dispute. Where only slips keep the forms from being enough, each one with
   a slip that might be needed "can't count until the names agree".
+- If it's the form that covers the start that leaves out a date, the date is asked for and the item
+  is undecided, but that form's line still says when it expires.
 - If the office doesn't say when a document has to be valid, it needs no dates, but one that says it
   has expired by the arrival, or is issued or starts after it, doesn't count. That holds beside the
   office's own "issued" dates, so no paper can meet "issued after arrival" alone.

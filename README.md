@@ -243,19 +243,22 @@ These are proved, for every run that finishes:
 These are only tested, by examples, against plain models, and with damaged input:
 
 - Finding and reading the files, and raising what isn't understood. That includes telling what's a
-  blank, which names are the same, and which vessel a packet is for.
+  blank, which numbers could be read two ways, which lines below "none" are ignored, which names are
+  the same, and which vessel a packet is for.
 - Telling which names are near, finding the slips, and reading a form with its corrections.
 - That correcting the slips brings up nothing new, and that a slip holds up no paper but those that
   rest on it.
 - Reading the requirements, with phrases such as "departure + 6 months". That includes the rule that
-  a paper mustn't have expired by the arrival, where the office doesn't say when it has to be valid.
+  a paper mustn't have expired by the arrival, where the office doesn't say when it has to be valid,
+  and refusing a condition that leaves no choice.
 - Telling what's certainly owed from what may be, and missing from out of date.
 - Asking for a date that a paper needs and leaves out, but not for one that it gives two ways, and
   raising a paper that expires before it begins.
 - Telling when renewals might be enough, which of their dates to ask for, and which form is named as
   already received.
 - That nothing is raised without cause, so that good papers are cleared.
-- How each item is worded and numbered, and the text of `--list`.
+- How each item is worded and numbered, and the text of `--list`. That includes the forms on which a
+  skipper is told to answer, and the day that's given for a paper that starts too late.
 
 A few things are checked as it runs, such as that a requirement refers only to questions that were
 declared. Only a bug could fail one, and the command would then exit with 101 and print no reply.
