@@ -1,34 +1,25 @@
 # Notes
 
-## Open questions about the spec
-- Should a paper with no `person:` or `animal:` line at all be asked for the answers that it leaves
-  out? It's asked only whom it names, as it's nobody's form yet. So once it's named, a question that
-  was answered on the list can come again, for that paper. Asking at once would close this gap in
-  rule 18, but would add items that no ticket gives.
-
 ## Rules that must always hold
-1. A document counts only for the person, animal or vessel that it names.
-2. A document counts only if it's valid for all the required dates. A renewable one may be so by
-   several forms, but never with a day between them that none covers.
+1. A document counts only for the person, animal or vessel that it names, and a near name never
+   makes it count. A form counts for several people, or for several animals, only where the office
+   says that its document is shared.
+2. A document counts only if it's valid for all the required dates. It's never valid on a day before
+   it was issued, and never counts while one of its dates is in dispute. A renewable one may be
+   valid by several forms, but never with a day between them that none covers.
 3. Any one complete alternative satisfies a requirement, and parts of different ones don't.
-4. An unanswered question is raised as a question, and is never taken to mean no.
-5. A boat is never told that its papers are in order while it owes one, or may owe one.
-6. Names, dates and head counts that disagree are raised, and neither side is quietly believed.
-7. One reply lists everything that's wrong, with the reason for each item.
-8. A form counts for several people, or for several animals, only where the office says that its
-   document is shared.
-9. No paper is valid on a day before it was issued.
-10. A paper with a date in dispute never counts, and the reply always says which date.
-11. A near name never makes a document count, and a boat with a slip is never in order.
-12. Correcting just the slips, to the listed name or the packet's vessel, brings up nothing new in
-    the next reply.
-13. Slips and the unlisted change nothing in the reply to a packet that has neither.
-14. Renewals change nothing in how a document that isn't renewable is judged.
-15. Making a document renewable never costs a boat a requirement that it would otherwise meet.
-16. A condition that leaves no choice for a question is never accepted.
-17. A number that could be read two ways never waives a paper.
-18. A skipper who answers as the reply says, on this boat's forms, isn't asked that question again.
-19. "Isn't valid until" never gives a day before that form was issued.
+4. An unanswered question is raised as a question, and is never taken to mean no. A number that
+   could be read two ways is no answer, so it never waives a paper.
+5. A boat is never told that its papers are in order while it owes one, may owe one, or has a slip.
+6. Names, dates and head counts that disagree are raised, and neither side is quietly believed. The
+   reply always says which of a paper's dates is in dispute.
+7. One reply lists everything that's wrong, with the reason for each item. So correcting just the
+   slips, to the listed name or the packet's vessel, brings up nothing new in the next reply. And a
+   skipper who answers as the reply says, on this boat's forms, isn't asked that question again.
+   README.md gives the exceptions among its limits.
+8. Making a document renewable never costs a boat a requirement that it would otherwise meet.
+9. A condition that leaves no choice for a question is never accepted.
+10. "Isn't valid until" never gives a day before that form was issued.
 
 ## Other rules that a user would notice
 - An answer or a name is a blank if it's empty, only punctuation or symbols, or one of a fixed list
@@ -49,7 +40,9 @@
 - A backdated form that starts too late says once when it "was issued". If it gives that day two
   ways, and either is after a "valid from" that's itself too late, it "starts too late, whenever it
   was issued".
-- When forms disagree, whatever follows from all their answers alike is still decided.
+- When forms disagree, a condition is still decided if all their answers alike meet it, or all fail
+  it. That goes for one condition at a time. So for an animal that's called both a dog and a cat,
+  `species is dog, cat` holds, but `species is dog` with `or when: species is cat` is undecided.
 - One form has to be valid for all the required dates by itself, unless its document is renewable
   and has to be "valid from" one date "to" another. Two "valid on" dates aren't such a span.
 - A renewal counts as any paper does: from its day of issue even if it's backdated, and not while it

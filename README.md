@@ -269,3 +269,8 @@ slip. Someone unlisted takes as long as someone listed. Disputed dates multiply 
 of 90 KB that's made to be slow, with 300 people and 1,000 answers to each of two dates, takes 30
 seconds. A document that's renewed 100,000 times takes 2 to 8 seconds, though while the arrival
 isn't known, 20,000 forms with gaps between them take 5. Each file is read whole into memory.
+
+## Limits
+
+- A paper with no `person:` or `animal:` line at all is asked only whom it names. Once it's named, a
+  question that was answered on the list can come again, for that paper.
