@@ -1,11 +1,8 @@
-import ./forms { read_forms }
-import ./office { file, office, tally }
-import ./reply { Item }
+import ./office { office, read_typed, tally }
 
 fn boat_of(lines: Str, extra_rules: Str = tally) -> Boat {
   rules = office(extra_rules)
-  var items = List<Item>()
-  forms = read_forms(rules, file("a", lines), edit items, Map())
+  (forms, items) = read_typed(rules, lines)
   expect items == []
   assemble(rules, forms, forms)
 }

@@ -1,4 +1,4 @@
-import ./office { crew, file, notice, office, office_text }
+import ./office { crew, file, notice, office, office_text, with_breaks }
 import ./read_rules { read_rules }
 import ./review { review }
 
@@ -166,7 +166,7 @@ test "however a sum and its limit are written, each is taken as it was meant, or
     requirement: r / for: vessel / reason: R / send: letter
     when: cash is {if is_over { "over" } else { "at most" }} {limit.text()}
     """
-  rules = read_rules("{office_text}\n{lines.replace(" / ", "\n")}") catch _ {
+  rules = read_rules("{office_text}\n{with_breaks(lines)}") catch _ {
     expect limit.style != :plain
     return
   }

@@ -1,8 +1,7 @@
-import ./office { ann, crew, file, items_for, notice, office }
+import ./office { ann, crew, items_for, notice, office, read_typed }
 
 fn read(lines: Str) -> (List<Form>, List<Text>) {
-  var items = List<Item>()
-  forms = read_forms(office(), file("a", lines), edit items, Map())
+  (forms, items) = read_typed(office(), lines)
   (forms, items.map(item => "{item.headline} | {item.reason}"))
 }
 
@@ -65,6 +64,8 @@ const manifest = """
   document: manifest / names: vessel / lists: cargo / asks: goods
   """
 
+fn read_manifest(lines: Str) -> (List<Form>, List<Item>) { read_typed(office(manifest), lines) }
+
 // The lines that a manifest is generated from.
 table Typed   | text: Str {
   lot         | "cargo: Rum"
@@ -124,9 +125,9 @@ fn model(lines: [Typed]) -> List<Text> {
 }
 
 test "each line ends up where a plain model puts it" (lines: List<Typed>) {
-  var items = List<Item>(), fates = List<Text>()
-  text = "form: manifest / {lines.map(line => line.text).join(" / ")}"
-  for form in read_forms(office(manifest), file("a", text), edit items, Map()) {
+  (forms, items) = read_manifest("form: manifest / {lines.map(line => line.text).join(" / ")}")
+  var fates = List<Text>()
+  for form in forms {
     lots = form.entries[1..]
     fates += lots.map(lot => "{lot.place} is a lot of {form.place}")
     fates += form.denials.map(denial => "{denial.1} is a denial of {form.place}")
@@ -165,8 +166,7 @@ test "it excuses no answer of another kind, nor one about a person" {
     ("manifest / cargo: none / species: n/a", "animal"),
     ("crew list / person: none / born: n/a", "person"),
   )
-  var items = List<Item>()
-  _ = read_forms(rules, file("a", "form: {lines}"), edit items, Map())
+  (_, items) = read_typed(rules, "form: {lines}")
   expect items.map(item => item.reason) == ["It has to come below its \"{kind}:\" line."]
 }
 
@@ -188,12 +188,6 @@ table Ending          | text: Str {
   next_line           | "\u{85}"
   line_separator      | "\u{2028}"
   paragraph_separator | "\u{2029}"
-}
-
-fn read_manifest(lines: Str) -> (List<Form>, List<Item>) {
-  var items = List<Item>()
-  forms = read_forms(office(manifest), file("a", lines), edit items, Map())
-  (forms, items)
 }
 
 test "the same lines are read, with the same numbers, however each one ends" (

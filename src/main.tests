@@ -1,8 +1,8 @@
 // These tests run the real main on a simulated machine.
 import server/scenarios { CommandResult, main_host, run_command, write_file }
-import ./office { ann, crew, notice, office_text }
+import ./office { ann, crew, notice, office_text, with_breaks }
 
-fn write_form(path: Str, lines: Str) { write_file(path, lines.replace(" / ", "\n")) }
+fn write_form(path: Str, lines: Str) { write_file(path, with_breaks(lines)) }
 
 // Starts with a packet, in wren/, that lacks only Ann's passport.
 fn with_tool(scene: fn()) {
@@ -390,8 +390,7 @@ test "a list with a slip in the vessel's name is used, and a form for another ve
     reason: A yacht must be registered, and say who is aboard.
     send: registration, valid on arrival / and: crew list
     """
-  rules =
-    halcyon.replace("Halcyon\n", "Halcyon / {documents} / {ships_papers}\n").replace(" / ", "\n")
+  rules = with_breaks(halcyon.replace("Halcyon\n", "Halcyon / {documents} / {ships_papers}\n"))
   crew_list = "{petrel.replace("Petrel", "S/Y Petrel")} / person: Ann Lee / nationality: Dutch"
   papers = """
     form: registration / vessel: Petrel / {in_date}
@@ -560,8 +559,7 @@ test "an animal's name can slip too, unless it's short" with scenarios {
     requirement: protection from rabies / for: animal / reason: The island is free of rabies.
     send: rabies certificate, valid on arrival
     """
-  rules =
-    "{halcyon.replace("lists: person", "lists: person, animal")} / {rabies}".replace(" / ", "\n")
+  rules = with_breaks("{halcyon.replace("lists: person", "lists: person, animal")} / {rabies}")
   crew_list = "{petrel} / person: Ann Lee / nationality: British / animal: Biscuit / animal: Rex"
   papers = """
     {anns_passport}

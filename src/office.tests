@@ -1,5 +1,5 @@
-// A small office that the tests share.
-import ./forms { File }
+// A small office, and the helpers, that the tests share.
+import ./forms { File, Form, read_forms }
 import ./read_rules { read_rules }
 import ./reply { Item }
 import ./review { review }
@@ -92,18 +92,27 @@ pub const tally = """
   document: tally / names: vessel / asks: animals
   """
 
+// To save room, the tests write " / " for a line break.
+pub fn with_breaks(lines: Str) -> Text { lines.replace(" / ", "\n") }
+
 // `extra` is added to the office's requirements.
 pub fn office(extra: Str = "") -> Rules {
-  read_rules(office_text + "\n" + extra.replace(" / ", "\n")) catch e { panic("{e.message}") }
+  read_rules(office_text + "\n" + with_breaks(extra)) catch e { panic("{e.message}") }
 }
 
-// `lines` has a slash for each line break.
-pub fn file(name: Str, lines: Str) -> File { File { name, text: lines.replace(" / ", "\n") } }
+pub fn file(name: Str, lines: Str) -> File { File { name, text: with_breaks(lines) } }
 
 // These three make a packet that's in order. They take lines 1 to 10, 11 to 14 and 15 to 18.
 pub const notice = "form: notice / vessel: Wren / arrival: 2027-02-01 / departure: 2027-02-20 / people aboard: 1 / pets: no / skipper: Ann / port: Vigo / country: Spain / left: 2027-01-02"
 pub const crew = "form: crew list / vessel: Wren / person: Ann / born: 1980-01-01"
 pub const ann = "form: passport / person: Ann / issued: 2027-02-01 / expires: 2027-08-20"
+
+// Reads one file, which is called a. Returns its forms, and an item for all that wasn't understood.
+pub fn read_typed(rules: Rules, lines: Str) -> (List<Form>, List<Item>) {
+  var items = List<Item>()
+  forms = read_forms(rules, file("a", lines), edit items, Map())
+  (forms, items)
+}
 
 // Checks a packet of one file, which is called a.
 pub fn items_for(lines: Str, extra_rules: Str = "") -> List<Item> {

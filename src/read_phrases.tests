@@ -1,7 +1,7 @@
 // The proofs begin at the requirements as they were read, so a phrase that's dropped or misread
 // here would get past them all. These tests write requirements out, and expect to read the same
 // ones.
-import ./office { office, office_text }
+import ./office { office, office_text, with_breaks }
 import ./papers { Term }
 import ./read_rules { read_rules }
 import ./rules { Requirement }
@@ -197,7 +197,7 @@ test "a list of free answers is read as the office meant it, or else is refused 
   middle = more.map(((joint, country)) => "{joint.text}{country.text}").join("")
   list = "{ends.0?.text else ""}{first.text}{middle}{ends.1?.text else ""}"
   question = if is_name { "skipper" } else { "flag" }
-  text = "{office_text} / {flag} / when: {question} is not {list}".replace(" / ", "\n")
+  text = with_breaks("{office_text} / {flag} / when: {question} is not {list}")
 
   joints = more.map(each => each.0) + [ends.0, ends.1].filter_map(end => end)
   is_clear = joints.all(joint => joint.is_comma_alone)

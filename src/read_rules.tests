@@ -1,3 +1,5 @@
+import ./office { with_breaks }
+
 // Each case's own lines begin at line 11.
 const start = """
   office: Test
@@ -14,9 +16,8 @@ const start = """
 
 const requirement = "requirement: r / for: vessel / reason: Because."
 
-// `lines` has a slash for each line break.
 fn refusal(lines: Str) -> Text {
-  _ = read_rules(start + "\n" + lines.replace(" / ", "\n")) catch e {
+  _ = read_rules(start + "\n" + with_breaks(lines)) catch e {
     return "{e.line else 0}: {e.message}"
   }
 
@@ -57,7 +58,7 @@ test "questions and documents are read, in any order" {
 test "a document is shared only if the office says yes" {
   (line, is_shared) = each(("shared: yes", true), ("Shared: YES", true), ("shared: no", false))
   lines = "document: visa / {line} / names: person / {requirement} / send: notice"
-  rules = read_rules(start + lines.replace(" / ", "\n"))
+  rules = read_rules(start + with_breaks(lines))
   expect rules.document("visa").is_shared == is_shared
   expect not rules.document("notice").is_shared
 }
@@ -72,7 +73,7 @@ test "a document is renewable only if the office says yes" {
   (line, is_renewable) =
     each(("renewable: yes", true), ("Renewable: YES", true), ("renewable: no", false), ("", false))
   lines = "document: policy / {line} / names: vessel / {requirement} / send: policy / and: notice"
-  rules = read_rules(start + lines.replace(" / ", "\n"))
+  rules = read_rules(start + with_breaks(lines))
   expect rules.requirements[0].alternatives[0].map(need => need.is_renewable)
     == [is_renewable, false]
   expect not rules.document("policy").is_shared
@@ -119,7 +120,7 @@ test "a requirement's lines are grouped into alternatives" {
     {requirement} / send: notice, valid from arrival to arrival + 1 year / and: notice
     or send: notice, issued on or after 2020-01-01 - 2 weeks
     """
-  rules = read_rules(start + "\n" + lines.replace(" / ", "\n"))
+  rules = read_rules(start + "\n" + with_breaks(lines))
   [[dated, plain], [recent]] = rules.requirements[0].alternatives else panic("wrongly grouped")
   expect dated.terms.map(term => (term.term, term.date.shift))
     == [(:valid_from, :days(0)), (:valid, :months(12))]
@@ -175,7 +176,7 @@ test "a date about someone else, or a count or a name with no list to check it b
 test "the arrival has to be a date about the vessel" {
   (right, wrong) = each(("answer: date", "answer: text"), ("about: vessel", "about: person"))
   expect read_rules(
-    start.replace(right, wrong) + "{requirement} / send: notice".replace(" / ", "\n")
+    start.replace(right, wrong) + with_breaks("{requirement} / send: notice")
   ) fails Mistake { line: none, .. }
 }
 

@@ -1,5 +1,5 @@
 // Tests whole packets: against a model that's written from the spec, and with damage done to them.
-import ./office { ann, crew, file, items_for, notice, office, office_text }
+import ./office { ann, crew, file, items_for, notice, office, office_text, with_breaks }
 import ./read_rules { read_rules }
 import ./reply { Part, write_reply }
 
@@ -346,7 +346,7 @@ test "what can't be seen changes neither the requirements nor the reply" (
 }
 
 test "damaged requirements are refused, or else can be used" (damage: List<Damage>) {
-  lines = "{office_text}\n{extra_rules.replace(" / ", "\n")}".lines().map(line => copy line)
+  lines = "{office_text}\n{with_breaks(extra_rules)}".lines().map(line => copy line)
   rules = read_rules(damaged(lines, damage.first_items(2))) catch _ { return }
   _ = review(rules, [file("a", full_packet().join("\n"))])
   _ = review(rules, [])

@@ -1,11 +1,9 @@
-import ./forms { read_forms }
-import ./office { ann, crew, file, items_for, notice, office }
+import ./office { ann, crew, items_for, notice, office, read_typed }
 
 // Returns the name that's meant and then each line with the slip, with their places.
 fn slips_in(lines: Str) -> List<Text> {
   rules = office()
-  var items = List<Item>()
-  forms = read_forms(rules, file("a", lines), edit items, Map())
+  (forms, _) = read_typed(rules, lines)
   find_slips(rules, forms).map(slip => {
     ([slip.meant] + slip.lines).map(line => "{line.place} {line.name}").join(" | ")
   })
