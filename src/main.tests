@@ -2,16 +2,25 @@
 import server/scenarios { CommandResult, main_host, run_command, write_file }
 import ./office { ann, crew, notice, office_text, with_breaks }
 
-fn write_form(path: Str, lines: Str) { write_file(path, with_breaks(lines)) }
-
-// Starts with a packet, in wren/, that lacks only Ann's passport.
-fn with_tool(scene: fn()) {
-  scenarios.run(main, autostart: false, files: [("rules", office_text)], () => {
-    write_form("wren/notice.txt", notice)
-    write_form("wren/crew.txt", crew)
+// Runs a scene with the requirements in office.txt, and each of these files in the folder boat.
+fn with_tool(rules: Str, files: [(Str, Str)], scene: fn()) {
+  scenarios.run(main, autostart: false, files: [("office.txt", with_breaks(rules))], () => {
+    for (name, lines) in files { write_form(name, lines) }
     scene()
   })
 }
+
+fn write_form(name: Str, lines: Str) { write_file("boat/{name}", with_breaks(lines)) }
+
+// Runs the command once.
+fn check_files(rules: Str, files: [(Str, Str)], options: Str = "") -> CommandResult {
+  var outcome = CommandResult {}
+  with_tool(rules, files, () => { outcome = run_command("office.txt boat {options}".trim()) })
+  outcome
+}
+
+// This packet lacks only Ann's passport.
+const wren: [(Str, Str)] = [("notice.txt", notice), ("crew.txt", crew)]
 
 fn refused(message: Str) -> CommandResult {
   CommandResult { exit_code: 2, stderr: "clearance: {message}\n" }
@@ -20,7 +29,7 @@ fn refused(message: Str) -> CommandResult {
 const in_order = "Test Office\nWren: the papers are in order. Nothing more is needed.\n"
 
 test "a packet is refused until it's corrected" with scenarios {
-  with_tool(() => {
+  with_tool(office_text, wren, () => {
     request = """
       Test Office
       Request for corrections: Wren (1 item)
@@ -33,10 +42,10 @@ test "a packet is refused until it's corrected" with scenarios {
             and: letter
 
       """
-    expect run_command("rules wren") == CommandResult { exit_code: 1, stdout: request }
+    expect run_command("office.txt boat") == CommandResult { exit_code: 1, stdout: request }
 
-    write_form("wren/passports/ann.txt", ann)
-    expect run_command("rules wren") == CommandResult { stdout: in_order }
+    write_form("passports/ann.txt", ann)
+    expect run_command("office.txt boat") == CommandResult { stdout: in_order }
   })
 }
 
@@ -47,9 +56,9 @@ test "one item of any kind keeps a boat from being cleared" with scenarios {
     ("{ann} / hello", "Not understood"),
     (ann.replace("08-20", "08-19"), "Expired, or not valid for the required dates"),
   )
-  with_tool(() => {
-    write_form("wren/ann.txt", lines)
-    result = run_command("rules wren")
+  with_tool(office_text, wren, () => {
+    write_form("ann.txt", lines)
+    result = run_command("office.txt boat")
     expect result.exit_code == 1
     expect result.stdout.starts_with(
       "Test Office\nRequest for corrections: Wren (1 item)\n\n{title}\n"
@@ -58,13 +67,13 @@ test "one item of any kind keeps a boat from being cleared" with scenarios {
 }
 
 test "every file is read, however many there are and however deep" with scenarios {
-  with_tool(() => {
+  with_tool(office_text, wren, () => {
     for at in 0..120 {
-      write_form("wren/more/{at}.txt", "form: book / person: Ann / hello")
+      write_form("more/{at}.txt", "form: book / person: Ann / hello")
     }
 
-    write_form("wren/z/y/x/w/ann", ann)
-    stdout = run_command("rules wren").stdout
+    write_form("z/y/x/w/ann", ann)
+    stdout = run_command("office.txt boat").stdout
     expect stdout.starts_with(
       "Test Office\nRequest for corrections: Wren (120 items)\n\nNot understood\n"
     )
@@ -73,9 +82,9 @@ test "every file is read, however many there are and however deep" with scenario
 }
 
 test "--list adds the full list to the reply" with scenarios {
-  with_tool(() => {
+  with_tool(office_text, wren, () => {
     write_form(
-      "wren/more.txt",
+      "more.txt",
       "{ann.replace("08-20", "08-19")} / {crew.replace("Ann", "Bo")} / person:",
     )
     list = """
@@ -91,21 +100,21 @@ test "--list adds the full list to the reply" with scenarios {
           undecided    identity: passport, or book and letter
 
       """
-    expect run_command("rules wren --list")
-      == CommandResult { exit_code: 1, stdout: run_command("rules wren").stdout + list }
+    expect run_command("office.txt boat --list")
+      == CommandResult { exit_code: 1, stdout: run_command("office.txt boat").stdout + list }
   })
 }
 
 test "hidden files are left out, and one that isn't text is raised" with scenarios {
-  with_tool(() => {
-    write_form("wren/ann.txt", ann)
-    write_file("wren/.DS_Store", "x")
-    write_file("wren/.trash/old.txt", "x")
-    write_file("wren/papers/.DS_Store", "x")
-    expect run_command("rules wren") == CommandResult { stdout: in_order }
+  with_tool(office_text, wren, () => {
+    write_form("ann.txt", ann)
+    write_file("boat/.DS_Store", "x")
+    write_file("boat/.trash/old.txt", "x")
+    write_file("boat/papers/.DS_Store", "x")
+    expect run_command("office.txt boat") == CommandResult { stdout: in_order }
 
-    write_file("wren/scan.jpg", [u8(0xff), 0xd8])
-    result = run_command("rules wren")
+    write_file("boat/scan.jpg", [u8(0xff), 0xd8])
+    result = run_command("office.txt boat")
     expect result.exit_code == 1
     expect result.stdout.ends_with(
       "1. scan.jpg\n     Why: It isn't a file of plain text, in UTF-8.\n"
@@ -114,21 +123,21 @@ test "hidden files are left out, and one that isn't text is raised" with scenari
 }
 
 test "what stops the office from checking isn't blamed on the skipper" with scenarios {
-  with_tool(() => {
-    expect run_command("x wren") == refused(`"x": no such file or folder`)
-    expect run_command("rules tern") == refused(`"tern": no such file or folder`)
-    expect run_command("rules").exit_code == 2
+  with_tool(office_text, wren, () => {
+    expect run_command("x boat") == refused(`"x": no such file or folder`)
+    expect run_command("office.txt tern") == refused(`"tern": no such file or folder`)
+    expect run_command("office.txt").exit_code == 2
 
     // The fake disk denies even a look at the file, so it's the folder's listing that fails.
-    main_host().edit_disk(disk => disk.denied = ["wren/crew.txt"])
-    expect run_command("rules wren") == refused(`"wren": access is denied`)
+    main_host().edit_disk(disk => disk.denied = ["boat/crew.txt"])
+    expect run_command("office.txt boat") == refused(`"boat": access is denied`)
   })
 }
 
 test "a mistake in the requirements is reported with its line" with scenarios {
-  with_tool(() => {
-    write_file("rules", "office: Test\nhello\n")
-    expect run_command("rules wren") == refused(`rules:2: expected "label: value"`)
+  with_tool(office_text, wren, () => {
+    write_file("office.txt", "office: Test\nhello\n")
+    expect run_command("office.txt boat") == refused(`office.txt:2: expected "label: value"`)
   })
 }
 
@@ -188,14 +197,7 @@ fn check_boat(
   rules: Str = halcyon,
   options: Str = "",
 ) -> CommandResult {
-  var outcome = CommandResult {}
-  scenarios.run(main, autostart: false, files: [("office.txt", rules)], () => {
-    write_form("boat/crew.txt", crew_list)
-    write_form("boat/papers.txt", papers)
-    outcome = run_command("office.txt boat {options}".trim())
-  })
-
-  outcome
+  check_files(rules, [("crew.txt", crew_list), ("papers.txt", papers)], options)
 }
 
 test "one passport doesn't clear two people" with scenarios {
@@ -390,7 +392,7 @@ test "a list with a slip in the vessel's name is used, and a form for another ve
     reason: A yacht must be registered, and say who is aboard.
     send: registration, valid on arrival / and: crew list
     """
-  rules = with_breaks(halcyon.replace("Halcyon\n", "Halcyon / {documents} / {ships_papers}\n"))
+  rules = halcyon.replace("Halcyon\n", "Halcyon / {documents} / {ships_papers}\n")
   crew_list = "{petrel.replace("Petrel", "S/Y Petrel")} / person: Ann Lee / nationality: Dutch"
   papers = """
     form: registration / vessel: Petrel / {in_date}
@@ -559,7 +561,7 @@ test "an animal's name can slip too, unless it's short" with scenarios {
     requirement: protection from rabies / for: animal / reason: The island is free of rabies.
     send: rabies certificate, valid on arrival
     """
-  rules = with_breaks("{halcyon.replace("lists: person", "lists: person, animal")} / {rabies}")
+  rules = "{halcyon.replace("lists: person", "lists: person, animal")} / {rabies}"
   crew_list = "{petrel} / person: Ann Lee / nationality: British / animal: Biscuit / animal: Rex"
   papers = """
     {anns_passport}
@@ -910,16 +912,14 @@ fn check_customs(
   papers: Str = insured,
   rules: Str = customs,
 ) -> CommandResult {
-  var outcome = CommandResult {}
-  scenarios.run(main, autostart: false, files: [("office.txt", rules)], () => {
-    stay = "arrival: 2027-01-20 / departure: 2027-01-30"
-    write_form("boat/notice.txt", "form: arrival notice / vessel: Petrel / {stay} / {declared}")
-    write_form("boat/crew.txt", "form: crew list / vessel: Petrel / {crew_lines}")
-    write_form("boat/papers.txt", papers)
-    outcome = run_command("office.txt boat")
-  })
-
-  outcome
+  stay = "arrival: 2027-01-20 / departure: 2027-01-30"
+  arrival_notice = "form: arrival notice / vessel: Petrel / {stay} / {declared}"
+  crew_list = "form: crew list / vessel: Petrel / {crew_lines}"
+  check_files(rules, [
+    ("notice.txt", arrival_notice),
+    ("crew.txt", crew_list),
+    ("papers.txt", papers),
+  ])
 }
 
 test "a condition that can never hold is the office's mistake, and clears no dog" with scenarios {
