@@ -1,6 +1,11 @@
 // These tests run the real main on a simulated machine.
 import server/scenarios { CommandResult, main_host, run_command, write_file }
 import ./office { ann, crew, notice, office_text, with_breaks }
+import ./replies/offices {
+  anns_passport, check_boat, check_customs, check_petrel, check_stay, customs, halcyon, in_date,
+  insured, nothing_to_declare, passports, petrel, petrel_in_order, renewing, with_rex,
+  with_shared_visas,
+}
 
 // Runs a scene with the requirements in office.txt, and each of these files in the folder boat.
 fn with_tool(rules: Str, files: [(Str, Str)], scene: fn()) {
@@ -13,7 +18,7 @@ fn with_tool(rules: Str, files: [(Str, Str)], scene: fn()) {
 fn write_form(name: Str, lines: Str) { write_file("boat/{name}", with_breaks(lines)) }
 
 // Runs the command once.
-fn check_files(rules: Str, files: [(Str, Str)], options: Str = "") -> CommandResult {
+pub fn check_files(rules: Str, files: [(Str, Str)], options: Str = "") -> CommandResult {
   var outcome = CommandResult {}
   with_tool(rules, files, () => { outcome = run_command("office.txt boat {options}".trim()) })
   outcome
@@ -22,7 +27,7 @@ fn check_files(rules: Str, files: [(Str, Str)], options: Str = "") -> CommandRes
 // This packet lacks only Ann's passport.
 const wren: [(Str, Str)] = [("notice.txt", notice), ("crew.txt", crew)]
 
-fn refused(message: Str) -> CommandResult {
+pub fn refused(message: Str) -> CommandResult {
   CommandResult { exit_code: 2, stderr: "clearance: {message}\n" }
 }
 
@@ -141,65 +146,6 @@ test "a mistake in the requirements is reported with its line" with scenarios {
   })
 }
 
-// The next tests are of an office that asks for passports, and for visas from foreigners.
-const halcyon = """
-  office: Port Halcyon
-
-  document: crew list
-    names: vessel
-    lists: person
-    asks: arrival, nationality
-  document: passport
-    names: person
-  document: visa
-    names: person
-
-  question: arrival
-    about: vessel
-    answer: date
-    ask: On what day will you arrive?
-  question: nationality
-    about: person
-    answer: text
-    ask: What is their nationality?
-
-  requirement: proof of identity
-    for: person
-    reason: Everyone aboard must prove who they are.
-    send: passport, valid on arrival
-  requirement: permission to enter
-    for: person
-    when: nationality is not British, French
-    reason: Only our partners' nationals may land freely.
-    send: visa, valid on arrival
-  """
-
-const in_date = "issued: 2020-02-11 / expires: 2030-02-10"
-const anns_passport = "form: passport / person: Ann Lee / {in_date}"
-const petrel_in_order = "Port Halcyon\nPetrel: the papers are in order. Nothing more is needed.\n"
-
-// Ann Lee and Bo Roux are aboard, with these nationalities.
-fn check_petrel(
-  papers: Str,
-  rules: Str = halcyon,
-  anns: Str = "British",
-  bos: Str = "French",
-) -> CommandResult {
-  people = "person: Ann Lee / nationality: {anns} / person: Bo Roux / nationality: {bos}"
-  check_boat("{petrel} / {people}", papers, rules)
-}
-
-const petrel = "form: crew list / vessel: Petrel / arrival: 2027-01-20"
-
-fn check_boat(
-  crew_list: Str,
-  papers: Str,
-  rules: Str = halcyon,
-  options: Str = "",
-) -> CommandResult {
-  check_files(rules, [("crew.txt", crew_list), ("papers.txt", papers)], options)
-}
-
 test "one passport doesn't clear two people" with scenarios {
   request = """
     Port Halcyon
@@ -225,11 +171,6 @@ test "one passport doesn't clear two people" with scenarios {
     == CommandResult { exit_code: 1, stdout: request }
 }
 
-fn with_shared_visas(answer: Str) -> Text {
-  halcyon.replace("visa\n  names: person", "visa\n  names: person\n  shared: {answer}")
-}
-
-const passports = "{anns_passport} / form: passport / person: Bo Roux / {in_date}"
 const group_visa = "form: visa / person: Ann Lee / person: Bo Roux / {in_date}"
 
 test "one visa clears two people if the office says that visas are shared" with scenarios {
@@ -597,54 +538,6 @@ test "an animal's name can slip too, unless it's short" with scenarios {
   expect check_boat(crew_list, papers, rules) == CommandResult { exit_code: 1, stdout: request }
 }
 
-// This office lets insurance and rabies certificates be renewed, but not passports.
-const renewing = """
-  office: Port Halcyon
-
-  document: crew list
-    names: vessel
-    lists: person, animal
-    asks: arrival, departure
-  document: passport
-    names: person
-  document: registration
-    names: vessel
-  document: insurance
-    names: vessel
-    renewable: yes
-  document: rabies certificate
-    names: animal
-    renewable: yes
-
-  question: arrival
-    about: vessel
-    answer: date
-    ask: On what day will you arrive?
-  question: departure
-    about: vessel
-    answer: date
-    ask: On what day will you leave?
-
-  requirement: ship's papers
-    for: vessel
-    reason: A yacht must be registered and insured.
-    send: insurance, valid from arrival to departure
-    and: registration
-  requirement: proof of identity
-    for: person
-    reason: Everyone aboard must prove who they are.
-    send: passport, valid from arrival to departure
-  requirement: protection from rabies
-    for: animal
-    reason: The island is free of rabies.
-    send: rabies certificate, valid from arrival to departure, issued on or before arrival - 21 days
-  """
-
-fn check_stay(papers: Str, animals: Str = "animal: none", options: Str = "") -> CommandResult {
-  crew_list = "{petrel} / departure: 2027-01-30 / person: Ann Lee / {animals}"
-  check_boat(crew_list, papers, renewing, options)
-}
-
 test "a policy and its renewal cover a stay between them" with scenarios {
   papers = """
     form: insurance / vessel: Petrel / issued: 2026-01-26 / expires: 2027-01-25
@@ -837,89 +730,6 @@ test "two passports don't cover a stay between them" with scenarios {
 test "any other word than yes or no on renewing is the office's mistake" with scenarios {
   expect check_boat(petrel, anns_passport, renewing.replace("renewable: yes", "renewable: yearly"))
     == refused(`office.txt:13: "renewable" can only be yes or no`)
-}
-
-// This office asks about cash, cargo and animals, and counts heads on two forms.
-const customs = """
-  office: Port Halcyon
-
-  document: arrival notice
-    names: vessel
-    lists: cargo, animal
-    asks: arrival, departure, people aboard, cash, goods, species
-  document: crew list
-    names: vessel
-    lists: person
-    asks: people aboard
-  document: insurance
-    names: vessel
-    renewable: yes
-  document: cash declaration
-    names: vessel
-  document: rabies certificate
-    names: animal
-
-  question: arrival
-    about: vessel
-    answer: date
-    ask: On what day will you arrive?
-  question: departure
-    about: vessel
-    answer: date
-    ask: On what day will you leave?
-  question: people aboard
-    about: vessel
-    answer: number
-    counts: person
-    ask: How many people are aboard?
-  question: cash
-    about: vessel
-    answer: number
-    ask: How much cash do you carry?
-  question: goods
-    about: cargo
-    answer: one of stores, firearms
-    ask: What kind of goods are these?
-  question: species
-    about: animal
-    answer: one of dog, cat, bird
-    ask: What kind of animal is it?
-
-  requirement: proof of insurance
-    for: vessel
-    reason: A yacht must be insured for its stay.
-    send: insurance, valid from arrival to departure
-  requirement: declaration of cash
-    for: vessel
-    when: cash is over 10000
-    reason: Large sums must be declared.
-    send: cash declaration
-  requirement: protection from rabies
-    for: animal
-    when: species is dog, cat
-    reason: The island is free of rabies.
-    send: rabies certificate, valid on arrival
-  """
-
-const nothing_to_declare = "people aboard: 1 / cash: 500 / cargo: none / animal: none"
-const with_rex = "people aboard: 1 / cash: 500 / cargo: none / animal: Rex / species: dog"
-const insured = "form: insurance / vessel: Petrel / issued: 2026-06-01 / expires: 2027-05-31"
-
-// `declared` begins at line 5 of the arrival notice, and `crew_lines` at line 3 of the crew list.
-fn check_customs(
-  declared: Str,
-  crew_lines: Str = "people aboard: 1 / person: Ann Lee",
-  papers: Str = insured,
-  rules: Str = customs,
-) -> CommandResult {
-  stay = "arrival: 2027-01-20 / departure: 2027-01-30"
-  arrival_notice = "form: arrival notice / vessel: Petrel / {stay} / {declared}"
-  crew_list = "form: crew list / vessel: Petrel / {crew_lines}"
-  check_files(rules, [
-    ("notice.txt", arrival_notice),
-    ("crew.txt", crew_list),
-    ("papers.txt", papers),
-  ])
 }
 
 test "a condition that can never hold is the office's mistake, and clears no dog" with scenarios {
