@@ -52,7 +52,7 @@ test "a form for several is raised even if it isn't needed, with each name at it
   ]
 }
 
-test "its answers are still compared, and its other faults are still raised" {
+test "a form for several still has its answers compared, and its other faults raised" {
   book = "form: book / person: Ann / born: 1980-01-02 / person: Cy / expires:"
   expect items_for("{packet} / {book}").map(item => item.headline) == [
     "The book in a:22 names Cy, who isn't on the crew list",
@@ -63,7 +63,7 @@ test "its answers are still compared, and its other faults are still raised" {
   ]
 }
 
-test "it's raised once for people and once for animals, even if it's for another vessel" {
+test "a form for several is raised once for people and once for animals, even if for another vessel" {
   permit = "document: permit / names: animal, person, vessel, person"
   lines = "form: permit / vessel: Tern / animal: Rex / person: Ann / animal: Tom / person: Bo"
   expect found("{packet} / {lines}", permit) == [
@@ -78,7 +78,7 @@ test "answers that differ are quoted side by side" {
     == [`Ann: the answers for "born" differ | a:14 says 1980-01-01. | a:19 says 1980-01-02.`]
 }
 
-test "so are the answers about the vessel, an animal or a port" {
+test "answers that differ about the vessel, an animal or a port are quoted side by side" {
   with_pet = "{packet.replace("pets: no", "pets: yes")} / form: pet list / vessel: Wren / animal: Rex / species: dog"
   expect found("{with_pet} / form: rabies certificate / animal: REX / species: Dog") == []
   expect found("{with_pet} / form: rabies certificate / animal: Rex / species: cat")
@@ -113,7 +113,7 @@ test "a boat can't leave before it arrives" {
   expect found(packet.replace("2027-02-20", "2027-02-01")) == []
 }
 
-test "each bound holds, of each one that it's about" {
+test "each \"must be\" is checked, for each one that its question is about" {
   weight = """
     question: weight / about: person / answer: number / ask: How heavy?
     must be: over 0 / must be: at most 300
@@ -133,7 +133,7 @@ test "a head count has to match its list" {
   ]
 }
 
-test "so does a yes, a no or a none" {
+test "a yes, a no or a none has to match its list" {
   start = "The count of animals doesn't match the pet list"
   pets = "form: pet list / vessel: Wren / animal"
   with_pets = packet.replace("pets: no", "pets: yes")
@@ -165,7 +165,7 @@ test "answers are compared in the first reply, even about someone who isn't list
     .has(`Bo: the answers for "born" differ | a:21 says 1990-01-01. | a:24 says 1991-01-01.`)
 }
 
-test "so are the answers below a name that's blank" {
+test "the answers below a blank name are compared in the first reply" {
   expect found("{notice} / port: / country: Spain / country: Brazil / {crew} / {ann}")
     == [`The port in a:11: the answers for "country" differ | a:12 says Spain. | a:13 says Brazil.`]
 }
@@ -210,7 +210,10 @@ test "listing someone brings up no fault in their answers that wasn't already ra
     == faults_in_answers("{start} / form: crew list / vessel: Wren / person: Bo / person: Cy")
 }
 
-test "nor does filling in a name" (bo: List<Said>, cy: List<Said>) {
+test "filling in a name brings up no new fault in the answers below it" (
+  bo: List<Said>,
+  cy: List<Said>,
+) {
   first = bo.map(line => line.text).join(" / ")
   second = cy.map(line => line.text).join(" / ")
   named = "{packet} / form: crew list / vessel: Wren / person: Bo / {first} / person: Cy / {second}"

@@ -106,7 +106,7 @@ fn boat_meeting(lines: [Written]) -> List<Text>? {
   })
 }
 
-test "each way that's accepted applies to some boat, and one that can't is refused where it ends" (
+test "a condition that's accepted applies to some boat, and one that can't is refused at its line" (
   ways: Ways,
 ) {
   var text = "{office_text}\nrequirement: r\nfor: animal\nreason: R\nsend: rabies certificate"

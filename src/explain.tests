@@ -85,7 +85,7 @@ test "an expired paper doesn't count, even where the office gave no dates" {
   ]
 }
 
-test "nor does one that's issued after the arrival, even if it's backdated" {
+test "a paper issued after the arrival doesn't count, even if it's backdated and needs no dates" {
   expect only_item("issued: 2027-02-02 / valid from: 2027-01-01 / {ann}").details[1..] == [
     " and: crew list, in force on arrival (2027-02-01)",
     "  The one in a:11 was issued on 2027-02-02.",

@@ -160,7 +160,7 @@ test "below none, just the answers of that kind that say nothing are ignored" {
   ]
 }
 
-test "it excuses no answer of another kind, nor one about a person" {
+test "\"none\" excuses no answer of another kind, nor one about a person" {
   rules = office(manifest.replace("names: vessel", "names: vessel, animal"))
   (lines, kind) = each(
     ("manifest / cargo: none / species: n/a", "animal"),

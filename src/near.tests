@@ -4,7 +4,7 @@ fn are_near(one: Str, other: Str) -> Bool {
   verdict
 }
 
-test "capitals, accents and punctuation are ignored, however short the name" {
+test "names that differ only in capitals, accents and punctuation are near, however short" {
   (one, other) = each(
     ("Zoë", "ZOE"),
     ("Zoe\u{308}", "zoe"),
@@ -20,13 +20,13 @@ test "capitals, accents and punctuation are ignored, however short the name" {
   expect are_near(one, other)
 }
 
-test "every word of one is in the other, in any order" {
+test "two names are near if every word of one is in the other, in any order" {
   expect are_near("Maëlle Roux", each("ROUX, Maelle", "Roux", "Dr Maelle A. Roux", "Roux Roux"))
   expect are_near("Petrel", "S/Y Petrel")
   expect not are_near("Ann Lee", each("A. Lee", "Ann Berg", "Leeann", "Lee, Anne", "An"))
 }
 
-test "one typo is overlooked, if both have five characters" {
+test "two names with one typo between them are near, if both have five characters" {
   expect are_near(
     "Biscuit",
     each("Biscuits", "iscuit", "Biskuit", "Bisciut", "iBscuit", "Bis cuit"),
@@ -49,7 +49,7 @@ fn texts(letters: Str, size: Int) -> List<Text> {
   letters.char_list().flat_map(c => shorter.map(rest => "{c}{rest}")) + [""]
 }
 
-// Makes every typo that the ticket allows.
+// Adds, drops or changes one character, or swaps two neighbors, in every way.
 fn typos(name: Str) -> Set<Text> {
   var found = Set<Text>()
   for at in 0..=name.size {

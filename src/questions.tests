@@ -55,7 +55,7 @@ test "a question on a form that wasn't sent is asked only while it could matter"
     == ["Wren: Any fever?"]
 }
 
-test "so is the day that a condition is measured from, and not once the condition is settled" {
+test "the day that a condition is measured from is asked, until the condition is settled" {
   extra = """
     question: sold / about: vessel / answer: date / ask: When was it sold?
     document: bill of sale / names: vessel / asks: sold

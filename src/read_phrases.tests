@@ -115,7 +115,7 @@ test "every alternative, document and date is read as it was written" (alternati
   ) == alternatives.map(group => group.map(each => (copy each.sort.name, each.terms())))
 }
 
-test "so is every condition" (triggers: List<Trigger>) {
+test "every condition is read as it was written" (triggers: List<Trigger>) {
   lines = typed("when", triggers.map(group => group.map(each => each.parts().0)))
   found = read_last("{lines} / send: book").triggers
   if triggers.is_empty() {
@@ -148,7 +148,7 @@ test "words such as is and not may be part of a question or a choice" {
     == [Condition { question, check, text }]
 }
 
-test "so may or, since a choice can be checked" {
+test "\"or\" may be part of a choice in a condition, since a choice can be checked" {
   questions = """
     question: rig / about: vessel / answer: one of sloop, ketch or yawl / ask: Which?
     document: survey / names: vessel / asks: rig

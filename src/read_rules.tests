@@ -63,7 +63,7 @@ test "a document is shared only if the office says yes" {
   expect not rules.document("notice").is_shared
 }
 
-test "any other word on sharing is refused" {
+test "\"shared:\" with any word but yes or no is refused" {
   expect refusal("shared: {each("sometimes", "y", "true", "yes, no", "?")}")
     == `11: "shared" can only be yes or no`
   expect refusal("shared: no / shared: yes") == `12: "shared" is given twice`
@@ -79,7 +79,7 @@ test "a document is renewable only if the office says yes" {
   expect not rules.document("policy").is_shared
 }
 
-test "any other word on renewing is refused" {
+test "\"renewable:\" with any word but yes or no is refused" {
   expect refusal("renewable: {each("yearly", "y", "true", "yes, no", "?")}")
     == `11: "renewable" can only be yes or no`
   expect refusal("renewable: no / renewable: yes") == `12: "renewable" is given twice`

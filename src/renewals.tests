@@ -122,7 +122,7 @@ test "a form in the middle is asked when it begins" {
     == ["a:20 expires on 2027-02-03.", "a:30 {unsettled}", "a:40 isn't valid until 2027-02-11."]
 }
 
-test "the form for the start is asked for what it leaves out, and is worded as before" {
+test "the form for the start is asked for what it leaves out, and still says when it expires" {
   forms = ["{each("", "valid from: 2026-02-11")} / expires: 2027-02-10", renewal]
   expect outcome(forms, waited) == "pending"
   expect asked(forms, waited) == ["a:20 issued"]
@@ -141,7 +141,7 @@ test "no date is asked if no answer could make the forms enough" {
   expect not said(forms, waited).any(line => line.ends_with(unsettled))
 }
 
-test "nor is one asked of a form that could add nothing" {
+test "no date is asked of a form that could add nothing to the others" {
   spare = each("expires: 2027-02-10", "expires: 2027-01-31", "issued: 2027-02-21")
   expect asked([old_policy, from_11th, spare]) == ["a:30 expires"]
   expect not said([old_policy, from_11th, spare])[2].ends_with(unsettled)
@@ -295,7 +295,7 @@ test "renewals agree with the plain model" (sent: List<Sent>, visit: Stay) {
   check_against_model(sent, visit)
 }
 
-test "so do a form and its renewal, with each date left out or on either side of the join" {
+test "a form and its renewal agree with the model, with each date left out or close to the join" {
   first = Sent {
     issued: each(none, some(2), some(3)),
     starts: each(none, some(1)),

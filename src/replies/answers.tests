@@ -46,7 +46,7 @@ test "a dot between thousands is asked again, and waives no declaration" with sc
     == CommandResult { exit_code: 1, stdout: request }
 }
 
-test "other numbers with a dot are clear" with scenarios {
+test "a number whose dot couldn't be between thousands is clear" with scenarios {
   cash = each("0.125", "15.00", "1500.000", "15.0000", "015.000", ".125", "15.")
   expect check_customs(nothing_to_declare.replace("500", cash))
     == CommandResult { stdout: petrel_in_order }
@@ -70,7 +70,8 @@ test "a line that says nothing is ignored below \"none\"" with scenarios {
     == CommandResult { exit_code: 1, stdout: request }
 }
 
-test "one that says something is told what to do about the \"none\"" with scenarios {
+test "a line that says something below \"none\" is raised, with what to do about it"
+    with scenarios {
   request = """
     Port Halcyon
     Request for corrections: Petrel (2 items)

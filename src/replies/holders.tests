@@ -40,7 +40,7 @@ test "one visa clears two people if the office says that visas are shared" with 
     == refused(`office.txt:11: "shared" can only be yes or no`)
 }
 
-test "if they aren't, only a visa with one name on it counts" with scenarios {
+test "if visas aren't shared, only a visa with one name on it counts" with scenarios {
   anns_visa = "form: visa / person: Ann Lee / person: ANN LEE / {in_date}"
   request = """
     Port Halcyon
@@ -91,7 +91,7 @@ test "a certificate that names its animal twice has one line" with scenarios {
     == CommandResult { exit_code: 1, stdout: request }
 }
 
-test "and it has to answer a question only once" with scenarios {
+test "a certificate that names its animal twice has to answer a question only once" with scenarios {
   rules = customs.replace("names: animal", "names: animal\n  asks: species")
   papers = "{insured} / form: rabies certificate / animal: Rex / animal: Rex / {in_date}"
   expect check_customs(with_rex, papers: papers, rules: rules).stdout

@@ -15,7 +15,8 @@ test "a list with \"or\" is the office's mistake, and doesn't ask its partners f
     == refused(`office.txt:27: separate the answers with a comma alone, without "or" or "nor"`)
 }
 
-test "an answer can end in those letters, or have \"and\" in it" with scenarios {
+test "an answer in an \"is not\" can end in the letters \"or\", or have \"and\" in it"
+    with scenarios {
   rules = with_partners("Ecuador, Trinidad and Tobago")
   expect check_petrel(passports, rules, "Trinidad and Tobago", "Ecuador")
     == CommandResult { stdout: petrel_in_order }
@@ -29,7 +30,7 @@ test "a condition that can never hold is the office's mistake, and clears no dog
     == refused("office.txt:{line}: {message}")
 }
 
-test "in the requirements, it's the office's mistake" with scenarios {
+test "a dot between thousands in the requirements is the office's mistake" with scenarios {
   (right, wrong, line) = each(
     ("over 10000", "over 10.000", 51),
     ("cash do you carry?", "cash do you carry?\n  must be: at most 10.000", 36),
@@ -38,7 +39,7 @@ test "in the requirements, it's the office's mistake" with scenarios {
     == refused("office.txt:{line}: \"10.000\" could be read two ways: write 10000 or 10.0000")
 }
 
-test "any other word than yes or no on renewing is the office's mistake" with scenarios {
+test "\"renewable:\" with any word but yes or no is the office's mistake" with scenarios {
   expect check_boat(petrel, anns_passport, renewing.replace("renewable: yes", "renewable: yearly"))
     == refused(`office.txt:13: "renewable" can only be yes or no`)
 }
