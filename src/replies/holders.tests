@@ -2,8 +2,8 @@
 import server/scenarios { CommandResult }
 import ../main { refused }
 import ./offices {
-  anns_passport, check_customs, check_petrel, customs, in_date, insured, passports, petrel_in_order,
-  with_rex, with_shared_visas,
+  anns_passport, british_passport, check_customs, check_petrel, check_seafarers, customs, in_date,
+  insured, passports, petrel_in_order, with_rex, with_shared_visas,
 }
 
 const group_visa = "form: visa / person: Ann Lee / person: Bo Roux / {in_date}"
@@ -97,5 +97,10 @@ test "a certificate that names its animal twice has to answer a question only on
   expect check_customs(with_rex, papers: papers, rules: rules).stdout
     .ends_with("dog, cat, bird.\n     The rabies certificate in papers.txt:5 leaves it out.\n")
   expect check_customs(with_rex, papers: "{papers} / species: dog", rules: rules)
+    == CommandResult { stdout: petrel_in_order }
+}
+
+test "a passport that names its holder again below its answers is in order" with scenarios {
+  expect check_seafarers(papers: "{british_passport} / person: ANN LEE")
     == CommandResult { stdout: petrel_in_order }
 }

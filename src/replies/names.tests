@@ -1,6 +1,9 @@
-// What the reply says of slips, and of the unlisted.
+// What the reply says of slips, and of names that are blank or aren't on their list.
 import server/scenarios { CommandResult }
-import ./offices { anns_passport, check_boat, halcyon, in_date, petrel, with_shared_visas }
+import ./offices {
+  ann_alone, anns_passport, british_passport, check_boat, check_seafarers, from_vigo, halcyon,
+  in_date, petrel, with_shared_visas,
+}
 
 const expired = "issued: 2020-02-11 / expires: 2026-02-10"
 
@@ -278,4 +281,70 @@ test "someone unlisted is told what they'd owe, and is left out of the full list
     """
   expect check_boat(crew_list, papers, options: "--list")
     == CommandResult { exit_code: 1, stdout: request }
+}
+
+test "someone listed twice is counted twice, and a skipper who isn't listed is raised"
+    with scenarios {
+  declared = from_vigo.replace("Ann Lee", "Bo Dahl")
+  request = """
+    Port Halcyon
+    Request for corrections: Petrel (3 items)
+
+    Inconsistent
+      1. Ann Lee is listed 2 times
+         Why: Papers go by name, and one paper can't count for two.
+         It's in crew.txt:4.
+         It's in crew.txt:5.
+         List each once. If two share a name, tell them apart on every form, as by "Jr".
+      2. The count of people doesn't match the crew list
+         Why: Each one that's counted has to be listed, and each one that's listed has to be counted.
+         notice.txt:6 says people aboard: 1.
+         The crew list has 2: Ann Lee, ANN LEE.
+      3. Petrel: "skipper" is Bo Dahl, but the crew list has no such person
+         Why: A name has to be the same on every form.
+         Correct it in notice.txt:5, or on the crew list.
+
+    """
+  expect check_seafarers(declared, "{ann_alone} / person: ANN LEE")
+    == CommandResult { exit_code: 1, stdout: request }
+}
+
+test "a paper with a blank name, or with none, is asked whom it names and makes nobody unlisted"
+    with scenarios {
+  papers = """
+    {british_passport}
+    form: passport / person: ? / nationality: Dutch / nationality: Danish
+    form: passport
+    form: seafarer's book / person: Bo Dahl / issued: 2020-02-11 / expires: never
+    """
+  request = """
+    Port Halcyon
+    Request for corrections: Petrel (5 items)
+
+    Inconsistent
+      1. The seafarer's book in papers.txt:12 names Bo Dahl, who isn't on the crew list
+         Why: A form counts only for the person that it names, spelled as on the crew list.
+         Correct the name, add it to the crew list, or withdraw the form.
+      2. The person in papers.txt:7: the answers for "nationality" differ
+         Why: Only one can be right.
+         papers.txt:8 says Dutch.
+         papers.txt:9 says Danish.
+
+    Questions
+      3. The passport in papers.txt:7: Which person is meant?
+         Why: A form counts only for the person that it names.
+         Answer "person:" with the name.
+      4. The passport in papers.txt:10: Which person is meant?
+         Why: A form counts only for the person that it names.
+         Answer "person:" with the name.
+
+    Depending on your answers
+      5. Bo Dahl (if aboard): proof of identity
+         Why: Everyone aboard must prove who they are.
+         Send: passport, valid on arrival (2027-01-20)
+         Or: seafarer's book, valid on arrival (2027-01-20) - already received, in papers.txt:11
+          and: letter of employment
+
+    """
+  expect check_seafarers(papers: papers) == CommandResult { exit_code: 1, stdout: request }
 }

@@ -198,3 +198,94 @@ pub fn check_customs(
     ("papers.txt", papers),
   ])
 }
+
+// This office asks for the skipper and the ports, and takes a seafarer's book for a passport.
+pub const seafaring = """
+  office: Port Halcyon
+
+  document: arrival notice
+    names: vessel
+    lists: port
+    asks: arrival, departure, skipper, people aboard, country
+  document: crew list
+    names: vessel
+    lists: person
+    asks: arrival
+  document: insurance
+    names: vessel
+    renewable: yes
+  document: passport
+    names: person
+    asks: nationality
+  document: seafarer's book
+    names: person
+  document: letter of employment
+    names: person, vessel
+  document: yellow fever certificate
+    names: person
+
+  question: arrival
+    about: vessel
+    answer: date
+    ask: On what day will you arrive?
+  question: departure
+    about: vessel
+    answer: date
+    ask: On what day will you leave?
+  question: skipper
+    about: vessel
+    answer: person
+    ask: Who is the skipper?
+  question: people aboard
+    about: vessel
+    answer: number
+    counts: person
+    ask: How many people are aboard?
+  question: country
+    about: port
+    answer: one of Brazil, Spain
+    ask: Which country is this port in?
+  question: nationality
+    about: person
+    answer: text
+    ask: What is their nationality?
+
+  requirement: proof of insurance
+    for: vessel
+    reason: A yacht must be insured for its stay.
+    send: insurance, valid from arrival to departure
+  requirement: proof of identity
+    for: person
+    reason: Everyone aboard must prove who they are.
+    send: passport, valid on arrival
+    or send: seafarer's book, valid on arrival
+    and: letter of employment
+  requirement: vaccination
+    for: person
+    when: country is Brazil
+    reason: The yacht has been in a country with yellow fever.
+    send: yellow fever certificate
+  """
+
+const voyage = "form: arrival notice / vessel: Petrel / arrival: 2027-01-20 / departure: 2027-01-30"
+
+pub const from_vigo = "skipper: Ann Lee / people aboard: 1 / port: Vigo / country: Spain"
+pub const ann_alone = "{petrel} / person: Ann Lee"
+pub const british_passport = "form: passport / person: Ann Lee / nationality: British / {in_date}"
+
+// With the defaults, the papers are in order. `declared` begins at line 5 of the arrival notice.
+pub fn check_seafarers(
+  declared: Str = from_vigo,
+  crew_list: Str = ann_alone,
+  insurance: Str = insured,
+  papers: Str = british_passport,
+  options: Str = "",
+) -> CommandResult {
+  files: [(Str, Str)] = [
+    ("notice.txt", "{voyage} / {declared}"),
+    ("crew.txt", crew_list),
+    ("insurance.txt", insurance),
+    ("papers.txt", papers),
+  ]
+  check_files(seafaring, files, options)
+}

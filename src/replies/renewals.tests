@@ -1,6 +1,6 @@
 // What the reply says of a document that's renewed during the stay.
 import server/scenarios { CommandResult }
-import ./offices { check_customs, check_stay, nothing_to_declare }
+import ./offices { check_customs, check_seafarers, check_stay, nothing_to_declare }
 
 test "a policy and its renewal cover a stay between them" with scenarios {
   papers = """
@@ -211,4 +211,31 @@ test "two passports don't cover a stay between them" with scenarios {
 
     """
   expect check_stay(papers) == CommandResult { exit_code: 1, stdout: reply }
+}
+
+test "a renewal with a slip in the vessel's name can't count until the names agree" with scenarios {
+  insurance = """
+    form: insurance / vessel: Petrel / issued: 2026-01-26 / expires: 2027-01-25
+    form: insurance / vessel: S/Y Petrel / issued: 2027-01-05 / valid from: 2027-01-26 / expires: 2028-01-25
+    """
+  request = """
+    Port Halcyon
+    Request for corrections: Petrel (2 items)
+
+    Inconsistent
+      1. "Petrel" and "S/Y Petrel" may be the same vessel
+         Why: A document counts only for the name that's on it.
+         notice.txt:2 says Petrel.
+         insurance.txt:6 says S/Y Petrel.
+         If so, correct whichever is wrong. The rest of this reply assumes so.
+
+    Depending on your answers
+      2. Petrel: proof of insurance
+         Why: A yacht must be insured for its stay.
+         Send: insurance, valid from arrival (2027-01-20) to departure (2027-01-30)
+           The one in insurance.txt:1 expires on 2027-01-25.
+           The one in insurance.txt:5 can't count until the names agree.
+
+    """
+  expect check_seafarers(insurance: insurance) == CommandResult { exit_code: 1, stdout: request }
 }
