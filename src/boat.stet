@@ -27,13 +27,17 @@ pub type Roll {
   claim every entry in @entries { entry.kind == @kind }
   claim @is_given or @entries.is_empty()
 
+// Those whom a form speaks of, but who aren't on their list or whose name is blank. What's said of
+// them is compared, but makes nobody else owe anything.
+pub data Strangers {
+  all: List<Subject>,
+  unlisted: List<Subject>,  // Those of them who have names, and so can be told what they'd owe.
+}
+
 pub data Boat {
   vessel: Subject,
   subjects: List<Subject>,  // The vessel is one of these too.
-  // Those whom a form speaks of, but who aren't on their list or whose name is blank. What's
-  // said of them is compared, but makes nobody else owe anything.
-  strangers: List<Subject>,
-  unlisted: List<Subject>,  // The strangers who have names, and so can be told what they'd owe.
+  strangers: Strangers,
   rolls: List<Roll>,
   papers: List<Paper>,
 }
@@ -66,17 +70,14 @@ pub fn assemble(rules: Rules, forms: [Form], typed_forms: [Form]) -> Boat {
     own_forms(forms, result.vessel.identity),
   )
 
-  claim are_unlisted_of(result.unlisted, result.subjects, own_forms(forms, result.vessel.identity))
-
   var vessel = find_vessel(rules, forms)
   own = forms.filter(form => is_for(form, vessel))
   vessel.answers = answers_about(vessel.identity, own)
   rolls = read_rolls(rules, own, vessel)
   subjects = list_subjects(vessel, rolls, own)
   strangers = list_strangers(subjects, own)
-  unlisted = list_unlisted(subjects, own)
   papers = mark_papers(rules, own, typed_forms.filter(form => is_for(form, vessel)))
-  Boat { vessel, subjects, strangers, unlisted, rolls, papers }
+  Boat { vessel, subjects, strangers, rolls, papers }
 }
 
 fn find_vessel(rules: Rules, forms: [Form]) -> Subject {
@@ -265,20 +266,17 @@ pub fn addressee(entry: Entry) -> (Identity, Text) {
   (Identity { kind: entry.kind, key: entry.place }, "The {entry.kind.name} in {entry.place}")
 }
 
-fn list_strangers(subjects: [Subject], forms: [Form]) -> List<Subject> {
+fn list_strangers(subjects: [Subject], forms: [Form]) -> Strangers {
   claim are_strangers_of(result, subjects, forms)
 
   aboard = Set.of(subjects.map(subject => subject.identity))
-  entries = forms.flat_map(form => form.entries)
-  gather(entries.filter(entry => not entry.is_named() or not aboard.has(entry.identity())))
-}
+  entries = forms.flat_map(form => {
+    form.entries.filter(entry => not entry.is_named() or not aboard.has(entry.identity()))
+  })
 
-fn list_unlisted(subjects: [Subject], forms: [Form]) -> List<Subject> {
-  claim are_unlisted_of(result, subjects, forms)
-
-  aboard = Set.of(subjects.map(subject => subject.identity))
-  entries = forms.flat_map(form => form.entries)
-  gather(entries.filter(entry => entry.is_named() and not aboard.has(entry.identity())))
+  // The unlisted aren't just picked from `all`. There a blank name goes by its place, so someone
+  // who's called "crew.txt:4" would be judged by the answers below that blank too.
+  Strangers { all: gather(entries), unlisted: gather(entries.filter(entry => entry.is_named())) }
 }
 
 // Puts together the entries that are about the same one.
@@ -510,9 +508,14 @@ spec fn has_only_listed(subjects: [Subject], vessel: Subject, rolls: [Roll]) -> 
   }
 }
 
+pub spec fn are_strangers_of(strangers: Strangers, subjects: [Subject], forms: [Form]) -> Bool {
+  are_all_heard(strangers.all, subjects, forms)
+    and are_unlisted_of(strangers.unlisted, subjects, forms)
+}
+
 // What's said on each form is said of someone who's checked, or else of a stranger, who has it all.
 // No stranger is given another's answer.
-pub spec fn are_strangers_of(strangers: [Subject], subjects: [Subject], forms: [Form]) -> Bool {
+spec fn are_all_heard(strangers: [Subject], subjects: [Subject], forms: [Form]) -> Bool {
   opaque
   (every form in forms {
     every entry in form.entries { is_aboard(entry, subjects) or is_heard(entry, strangers) }
@@ -530,7 +533,7 @@ pub spec fn are_strangers_of(strangers: [Subject], subjects: [Subject], forms: [
 
 // Everyone whom a form names is aboard or else unlisted, and nobody is both. The unlisted are
 // judged by their own answers too.
-pub spec fn are_unlisted_of(unlisted: [Subject], subjects: [Subject], forms: [Form]) -> Bool {
+spec fn are_unlisted_of(unlisted: [Subject], subjects: [Subject], forms: [Form]) -> Bool {
   opaque
   (every form in forms {
     every entry in form.entries {

@@ -11,7 +11,7 @@ import ./values { Amount, day_text }
 pub fn compare(rules: Rules, forms: [Form], boat: Boat) -> List<Item> {
   claim raises_disagreements(result, forms, boat, rules)
 
-  everyone = boat.subjects + boat.strangers
+  everyone = boat.subjects + boat.strangers.all
   check_forms(rules, forms, boat)
     + check_rolls(rules, everyone, boat)
     + check_subjects(rules, everyone, boat)
@@ -340,7 +340,7 @@ fn out_of_bounds(subject: Subject, rules: Rules, boat: Boat) -> List<Item> {
 // The rest of this file states the rules for the claims.
 
 pub spec fn raises_disagreements(items: [Item], forms: [Form], boat: Boat, rules: Rules) -> Bool {
-  everyone = boat.subjects + boat.strangers
+  everyone = boat.subjects + boat.strangers.all
   (every form in forms {
     raises_names(items, form, boat)
       and raises_holders(items, form, rules)

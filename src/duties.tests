@@ -82,6 +82,12 @@ test "the unlisted come last, in the order in which they appear" {
     == ["Ann: identity", "Rex (if aboard): r", "Bo (if aboard): identity"]
 }
 
+test "someone unlisted isn't judged by the answers below a blank name, whatever they're called" {
+  rule = "requirement: r / for: person / reason: R / send: letter / when: born is after 2000-01-01"
+  books = "form: book / person: / born: 1980-01-01 / form: book / person: a:20"
+  expect headlines("{notice} / {crew} / {ann} / {books}", rule).has("a:20 (if aboard): r")
+}
+
 test "a blank name, a skipper and a name on another vessel's form aren't checked as unlisted" {
   others = "form: book / person: ? / form: letter / vessel: Tern / person: Cy"
   expect headlines("{notice.replace("skipper: Ann", "skipper: Bo")} / {crew} / {ann} / {others}")

@@ -1,7 +1,7 @@
 // Checks one packet against the office's requirements.
 import ./boat {
-  Boat, are_held_as_typed, are_papers_of, are_strangers_of, are_unlisted_of, assemble, has_everyone,
-  has_own_name, own_forms,
+  Boat, are_held_as_typed, are_papers_of, are_strangers_of, assemble, has_everyone, has_own_name,
+  own_forms,
 }
 import ./compare { compare, raises_disagreements }
 import ./duties { Duty, covers, list_duties, owes_nothing }
@@ -98,13 +98,7 @@ pub fn review(rules: Rules, files: [File]) -> Review {
   }
 
   // The unlisted are told theirs too, and are asked what those wait for.
-  claim are_unlisted_of(
-    result.boat.unlisted,
-    result.boat.subjects,
-    own_forms(result.forms, result.boat.vessel.identity),
-  )
-
-  claim every subject in result.boat.unlisted {
+  claim every subject in result.boat.strangers.unlisted {
     every requirement in rules.requirements {
       owes_nothing(subject, requirement, result.boat) or any duty in result.duties_if_aboard {
         duty.subject == subject and duty.requirement == requirement and duty.is_open()
@@ -137,7 +131,7 @@ pub fn review(rules: Rules, files: [File]) -> Review {
   boat = assemble(rules, forms, typed_forms)
   duties = list_duties(boat.subjects, rules.requirements, boat)
   duties_if_aboard =
-    list_duties(boat.unlisted, rules.requirements, boat).filter(duty => duty.is_open())
+    list_duties(boat.strangers.unlisted, rules.requirements, boat).filter(duty => duty.is_open())
   items.append(slips.map(slip => raise_slip(slip)))
   items.append(compare(rules, forms, boat))
   items.append(ask_questions(rules, forms, boat, duties + duties_if_aboard))
