@@ -45,7 +45,7 @@ fn check_rolls(rules: Rules, everyone: [Subject], boat: Boat) -> List<Item> {
   claim every roll in boat.rolls {
     raises_repeats(result, roll)
       and raises_counts(result, roll)
-      and raises_unlisted(result, roll, everyone, rules)
+      and raises_references(result, roll, everyone, rules)
   }
 
   var items = List<Item>()
@@ -53,10 +53,10 @@ fn check_rolls(rules: Rules, everyone: [Subject], boat: Boat) -> List<Item> {
     invariant every done in boat.rolls[..at] {
       raises_repeats(items, done)
         and raises_counts(items, done)
-        and raises_unlisted(items, done, everyone, rules)
+        and raises_references(items, done, everyone, rules)
     }
 
-    items += repeats(roll) + wrong_counts(roll, rules) + unlisted(roll, rules, everyone)
+    items += repeats(roll) + wrong_counts(roll, rules) + wrong_references(roll, rules, everyone)
   }
 
   items
@@ -110,8 +110,8 @@ fn wrong_names(form: Form, known: Set<Identity>, rules: Rules, boat: Boat) -> Li
     ]
   }
 
-  strangers = form.entries.filter(entry => entry.is_named() and not known.has(entry.identity()))
-  strangers.map(entry => {
+  unlisted = form.entries.filter(entry => entry.is_named() and not known.has(entry.identity()))
+  unlisted.map(entry => {
     list = rules.list_name(entry.kind)
     inconsistent(
       :name(entry.place, entry.kind),
@@ -260,8 +260,8 @@ fn wrong_counts(roll: Roll, rules: Rules) -> List<Item> {
 }
 
 // Finds answers, such as the skipper's name, that should be on this list and aren't.
-fn unlisted(roll: Roll, rules: Rules, everyone: [Subject]) -> List<Item> {
-  claim raises_unlisted(result, roll, everyone, rules)
+fn wrong_references(roll: Roll, rules: Rules, everyone: [Subject]) -> List<Item> {
+  claim raises_references(result, roll, everyone, rules)
 
   if not roll.is_given { return [] }
   names = Set.of(roll.entries.map(entry => key_of(entry.name)))
@@ -349,7 +349,7 @@ pub spec fn raises_disagreements(items: [Item], forms: [Form], boat: Boat, rules
     and (every roll in boat.rolls {
       raises_repeats(items, roll)
         and raises_counts(items, roll)
-        and raises_unlisted(items, roll, everyone, rules)
+        and raises_references(items, roll, everyone, rules)
     })
     and every subject in everyone {
       raises_conflicts(items, subject, rules) and raises_bounds(items, subject, rules, boat)
@@ -394,17 +394,18 @@ spec fn raises_repeats(items: [Item], roll: Roll) -> Bool {
   }
 }
 
-spec fn raises_unlisted(items: [Item], roll: Roll, everyone: [Subject], rules: Rules) -> Bool {
+// An answer that's a name, such as the skipper's, is on its list, or else it's raised.
+spec fn raises_references(items: [Item], roll: Roll, everyone: [Subject], rules: Rules) -> Bool {
   every subject in everyone {
     every answer in subject.answers {
-      if roll.is_given and names_a_stranger(answer, roll, rules) {
+      if roll.is_given and is_off_the_list(answer, roll, rules) {
         is_inconsistent(items, :reference(answer.place))
       }
     }
   }
 }
 
-spec fn names_a_stranger(answer: Answer, roll: Roll, rules: Rules) -> Bool {
+spec fn is_off_the_list(answer: Answer, roll: Roll, rules: Rules) -> Bool {
   rules.questions.get(answer.question) is some(question)
     and question.format == :name(roll.kind)
     and answer.value is some(:word(key))

@@ -176,15 +176,15 @@ const medical = """
   document: medical / names: person / asks: weight, guardian
   """
 
-table Said        | text: Str {
-  light           | "weight: 60"
-  heavy           | "weight: 90"
-  weightless      | "weight: 0"
-  blank           | "weight:"
-  old             | "born: 1950-01-01"
-  young           | "born: 2020-01-01"
-  with_ann        | "guardian: Ann"
-  with_a_stranger | "guardian: Zed"
+table Said   | text: Str {
+  light      | "weight: 60"
+  heavy      | "weight: 90"
+  weightless | "weight: 0"
+  blank      | "weight:"
+  old        | "born: 1950-01-01"
+  young      | "born: 2020-01-01"
+  with_ann   | "guardian: Ann"
+  with_zed   | "guardian: Zed"
 }
 
 data Medical { is_for_bo: Bool, lines: List<Said> }

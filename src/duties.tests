@@ -77,8 +77,8 @@ test "the unlisted make nobody else owe anything, but the listed can make them" 
 
 test "the unlisted come last, in the order in which they appear" {
   rule = "requirement: r / for: animal / reason: R / send: rabies certificate, issued after arrival"
-  strangers = "form: rabies certificate / animal: Rex / issued: 2020-01-01 / form: book / person: Bo / expires: 2020-01-01"
-  expect headlines("{strangers} / {notice} / {crew} / {ann} / expires: never", rule)
+  unlisted = "form: rabies certificate / animal: Rex / issued: 2020-01-01 / form: book / person: Bo / expires: 2020-01-01"
+  expect headlines("{unlisted} / {notice} / {crew} / {ann} / expires: never", rule)
     == ["Ann: identity", "Rex (if aboard): r", "Bo (if aboard): identity"]
 }
 

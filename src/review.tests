@@ -200,14 +200,14 @@ fn Packet.unlisted_animals_owing(self) -> List<Name> {
 }
 
 fn Packet.inconsistencies(self) -> Int {
-  strangers = @sent.sum(sent => {
+  wrong_names = @sent.sum(sent => {
     if sent.is_foreign() { return 1 }
     sent.names().count(name => not @is_listed(name, sent.sort))
   })
 
   wrongly_shared = @sent.count(sent => @is_wrongly_shared(sent))
   backward = @sent.count(sent => sent.expires.text < sent.issued.text)
-  strangers + wrongly_shared + backward + [@is_miscounted].count(each => each)
+  wrong_names + wrongly_shared + backward + [@is_miscounted].count(each => each)
 }
 
 fn Packet.blanks(self) -> Int {
