@@ -1,10 +1,12 @@
 // Puts the forms together into one picture of the boat: who's aboard, what's said of each, and
 // whose papers are whose.
 import ./fields { key_of }
-import ./forms { Answer, Entry, Form, states, values_of }
+import ./forms { Answer, Entry, Form, values_of }
+import ./holders { are_held_as_typed, are_papers_of, mark_papers }
 import ./papers { Day, Identity, Kind, Paper }
+import ./rolls { Roll, is_roll_of, read_rolls }
 import ./rules { DateRule, Rules }
-import ./values { Amount, Shift, is_shifted }
+import ./values { Shift, is_shifted }
 
 pub const unnamed_vessel = "Unnamed vessel"
 
@@ -15,17 +17,6 @@ pub data Subject {
   // It stands for any that an unfinished list leaves out, so that those aren't taken to be none.
   is_stand_in: Bool = false,
 }
-
-// The boat's list of one kind.
-pub type Roll {
-  pub readonly kind: Kind,
-  pub readonly entries: List<Entry>,
-  pub readonly head_counts: List<Answer>,
-  pub readonly denials: List<Text>,  // The places that say "none".
-  pub readonly is_given: Bool,  // The skipper has listed some, or has said that there are none.
-}
-  claim every entry in @entries { entry.kind == @kind }
-  claim @is_given or @entries.is_empty()
 
 // Those whom a form speaks of, but who aren't on their list or whose name is blank. What's said of
 // them is compared, but makes nobody else owe anything.
@@ -119,63 +110,6 @@ fn answers_about(identity: Identity, forms: [Form]) -> List<Answer> {
   forms
     .flat_map(form => form.entries.filter(entry => entry.identity() == identity))
     .flat_map(entry => entry.answers)
-}
-
-fn read_rolls(rules: Rules, forms: [Form], vessel: Subject) -> List<Roll> {
-  claim every kind: Kind {
-    if rules.list_of(kind) is not none {
-      any roll in result { roll.kind == kind }
-    }
-  }
-
-  claim every roll in result { is_roll_of(roll, forms, vessel, rules) }
-
-  Kind.all
-    .filter(kind => rules.list_of(kind) is not none)
-    .map(kind => read_roll(rules, kind, forms, vessel))
-}
-
-fn read_roll(rules: Rules, kind: Kind, forms: [Form], vessel: Subject) -> Roll {
-  claim result.kind == kind and is_roll_of(result, forms, vessel, rules)
-
-  document = rules.list_of(kind)
-  lists = forms.filter(form => form.document == document)
-  entries = lists.flat_map(form => form.entries.filter(entry => entry.kind == kind))
-  head_counts = vessel.answers.filter(answer => {
-    answer.value is not none and rules.question(answer.question).counts == kind
-  })
-
-  denials = denials_of(kind, lists)
-  is_said_empty =
-    denials.size > 0 or (head_counts.size > 0 and head_counts.all(count => fewest(count) == 0))
-
-  // No boat sails itself, so an empty list of people is one that's still to be given.
-  is_given = entries.size > 0 or (is_said_empty and kind != :person)
-  Roll { kind, entries, head_counts, denials, is_given }
-}
-
-fn denials_of(kind: Kind, forms: [Form]) -> List<Text> {
-  claim (result.size > 0) == any form in forms {
-    any denial in form.denials { denial.0 == kind }
-  }
-
-  forms.flat_map(form => form.denials.filter(each => each.0 == kind)).map(each => each.1)
-}
-
-// Returns how many there are at least, by this head count.
-pub fn fewest(count: Answer) -> Amount {
-  match count.value {
-    some(:number(amount)) => amount
-    some(:word("yes")) => 1
-    some(:word("no")) => 0
-    else => panic("a head count is a number, or yes or no")
-  }
-}
-
-pub fn Roll.size(self) -> Amount { Amount(1) * @entries.size }
-
-fn Roll.is_short(self) -> Bool {
-  @entries.any(entry => not entry.is_named()) or @head_counts.any(count => fewest(count) > @size())
 }
 
 fn list_subjects(vessel: Subject, rolls: [Roll], forms: [Form]) -> List<Subject> {
@@ -321,66 +255,6 @@ fn gather(entries: [Entry]) -> List<Subject> {
   found.values()
 }
 
-// Lists the papers, and marks each one that the forms don't give as they were typed.
-fn mark_papers(rules: Rules, forms: [Form], typed_forms: [Form]) -> List<Paper> {
-  claim are_papers_of(result, forms, rules) and are_held_as_typed(result, typed_forms, rules)
-
-  as_typed = Set.of(list_papers(rules, typed_forms))
-  list_papers(rules, forms).map(paper => Paper { ..paper, rests_on_slip: not as_typed.has(paper) })
-}
-
-fn list_papers(rules: Rules, forms: [Form]) -> List<Paper> {
-  claim are_papers_of(result, forms, rules)
-
-  forms.flat_map(form => papers_in(rules, form))
-}
-
-fn papers_in(rules: Rules, form: Form) -> List<Paper> {
-  // Nobody is let in on another's paper, unless the office allows that.
-  claim every one in result {
-    every other in result {
-      if one.holder.kind is :person | :animal and one.holder.kind == other.holder.kind {
-        one.holder == other.holder or rules.documents.get(form.document)?.is_shared == true
-      }
-    }
-  }
-
-  claim every paper in result {
-    any entry in form.entries {
-      is_holder(entry, form, rules) and is_paper_of(paper, entry, form)
-    }
-  }
-
-  claim every entry in form.entries {
-    if is_holder(entry, form, rules) {
-      any paper in result { is_paper_of(paper, entry, form) }
-    }
-  }
-
-  if Kind.all.any(kind => has_rival_holders(form, kind, rules)) { return [] }
-
-  kinds = rules.document(form.document).names
-  dates = form.dates()
-  holders = form.entries.filter(entry => entry.is_named() and kinds.has(entry.kind))
-
-  // The same name twice is one holder.
-  Set.of(holders.map(entry => entry.identity()))
-    .keys()
-    .map(holder => Paper { document: form.document, holder, dates, place: form.place })
-}
-
-// There's no telling whose such a form is, so it's the paper of nobody.
-pub fn has_rival_holders(form: Form, kind: Kind, rules: Rules) -> Bool {
-  claim result == names_too_many(form, kind, rules)
-
-  document = rules.document(form.document)
-  if kind is not (:person | :animal) or document.is_shared or not document.names.has(kind) {
-    return false
-  }
-
-  Set.of(form.named(kind).map(entry => entry.identity())).size > 1
-}
-
 // The rest of this file states the rules for the claims.
 
 // No day is made up, and none that an answer leads to is left out.
@@ -414,68 +288,6 @@ pub spec fn belongs(form: Form, vessel: Identity) -> Bool {
   } else {
     true
   }
-}
-
-// There's a paper for each holder of each form, and there are no others.
-pub spec fn are_papers_of(papers: [Paper], forms: [Form], rules: Rules) -> Bool {
-  opaque
-  (every paper in papers {
-    any form in forms {
-      any entry in form.entries {
-        is_holder(entry, form, rules) and is_paper_of(paper, entry, form)
-      }
-    }
-  })
-    and every form in forms {
-      every entry in form.entries {
-        if is_holder(entry, form, rules) {
-          any paper in papers { is_paper_of(paper, entry, form) }
-        }
-      }
-    }
-}
-
-// A paper that can count is its holder's by the very names that were typed.
-pub spec fn are_held_as_typed(papers: [Paper], typed_forms: [Form], rules: Rules) -> Bool {
-  opaque
-  every paper in papers {
-    paper.rests_on_slip or any form in typed_forms {
-      any entry in form.entries {
-        is_holder(entry, form, rules) and is_paper_of(paper, entry, form)
-      }
-    }
-  }
-}
-
-// Being on a list doesn't make it one's paper.
-spec fn is_holder(entry: Entry, form: Form, rules: Rules) -> Bool {
-  entry.name != ""
-    and rules.documents.get(form.document) is some(document)
-    and document.names.has(entry.kind)
-    and not names_too_many(form, :person, rules)
-    and not names_too_many(form, :animal, rules)
-}
-
-// It names two different ones of this kind, and the office doesn't let them share it.
-pub spec fn names_too_many(form: Form, kind: Kind, rules: Rules) -> Bool {
-  opaque
-  kind is :person | :animal
-    and rules.documents.get(form.document) is some(document)
-    and not document.is_shared
-    and document.names.has(kind)
-    and any one in form.entries {
-      any other in form.entries {
-        one.kind == kind
-          and other.kind == kind
-          and one.name != ""
-          and other.name != ""
-          and one.identity() != other.identity()
-      }
-    }
-}
-
-spec fn is_paper_of(paper: Paper, entry: Entry, form: Form) -> Bool {
-  paper.holder == entry.identity() and paper.document == form.document and states(form, paper.dates)
 }
 
 pub spec fn own_forms(forms: [Form], vessel: Identity) -> [Form] {
@@ -617,28 +429,6 @@ spec fn are_answers_of(answers: [Answer], identity: Identity, forms: [Form]) -> 
         }
       }
     }
-}
-
-// It has every page of the list, and every head count. If it's empty, it's given only if the
-// skipper wrote "none", or if there's a head count and none of them says that there are some.
-spec fn is_roll_of(roll: Roll, forms: [Form], vessel: Subject, rules: Rules) -> Bool {
-  opaque
-  pages = forms.filter(form => form.document == rules.list_of(roll.kind))
-  is_said_empty = roll.denials.size > 0
-    or (roll.head_counts.size > 0 and every count in roll.head_counts { says_none(count) })
-  roll.entries == pages.flat_map(form => form.entries.filter(entry => entry.kind == roll.kind))
-    and (roll.denials.size > 0) == (any form in pages {
-      any denial in form.denials { denial.0 == roll.kind }
-    })
-    and roll.head_counts == vessel.answers.filter(
-      answer => answer.value is not none
-        and rules.questions.get(answer.question)?.counts == roll.kind
-    )
-    and roll.is_given == (roll.entries.size > 0 or (is_said_empty and roll.kind != :person))
-}
-
-spec fn says_none(count: Answer) -> Bool {
-  count.value is some(:word("no")) or (count.value is some(:number(amount)) and amount.units == 0)
 }
 
 // Everyone on the list is checked, and so is a stand-in unless the list is known to be whole.

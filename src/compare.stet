@@ -1,10 +1,12 @@
 // Compares names, dates, head counts and other answers across the forms.
-import ./boat { Boat, Roll, Subject, belongs, fewest, has_rival_holders, is_for, names_too_many }
+import ./boat { Boat, Subject, belongs, is_for }
 import ./conditions { is_refuted, passes }
-import ./forms { Answer, Form, differ, values_of }
 import ./fields { key_of }
+import ./forms { Answer, Form, differ, values_of }
+import ./holders { has_rival_holders, names_too_many }
 import ./papers { Identity, Kind }
 import ./reply { Item, Topic, is_raised }
+import ./rolls { Roll, fewest }
 import ./rules { DateField, Rules }
 import ./values { Amount, day_text }
 

@@ -1,12 +1,10 @@
 // Checks one packet against the office's requirements.
-import ./boat {
-  Boat, are_held_as_typed, are_papers_of, are_strangers_of, assemble, has_everyone, has_own_name,
-  own_forms,
-}
+import ./boat { Boat, are_strangers_of, assemble, has_everyone, has_own_name, own_forms }
 import ./compare { compare, raises_disagreements }
 import ./duties { Duty, covers, list_duties, owes_nothing }
 import ./explain { explain, explain_unlisted, is_about, is_about_unlisted }
 import ./forms { File, Form, read_forms }
+import ./holders { are_held_as_typed, are_papers_of }
 import ./questions { ask_questions, raises_awaited, raises_blanks }
 import ./reply { Item }
 import ./rules { Rules }
