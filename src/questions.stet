@@ -1,5 +1,5 @@
 // Raises what hasn't been answered: each blank on a form, and all that a decision is waiting for.
-import ./boat { Boat, Subject, addressee, is_asked_of }
+import ./boat { Boat, Subject }
 import ./conditions { candidates, fires, holds, passes_all }
 import ./duties { Duty, demand }
 import ./explain { offered }
@@ -8,6 +8,7 @@ import ./papers { Identity, Kind, Limit, Paper, is_supplied }
 import ./renewals { roles }
 import ./reply { Item, Topic, is_raised }
 import ./rules { Clause, DateField, DateRule, Need, Question, Rules }
+import ./strangers { addressee, is_asked_of }
 import ./values { Format, two_readings }
 
 // Each thing is asked once, for the first reason that comes up.

@@ -1,5 +1,5 @@
 // Checks one packet against the office's requirements.
-import ./boat { Boat, are_strangers_of, assemble, has_everyone, has_own_name, own_forms }
+import ./boat { Boat, assemble, has_everyone, has_own_name, own_forms }
 import ./compare { compare, raises_disagreements }
 import ./duties { Duty, covers, list_duties, owes_nothing }
 import ./explain { explain, explain_unlisted, is_about, is_about_unlisted }
@@ -9,6 +9,7 @@ import ./questions { ask_questions, raises_awaited, raises_blanks }
 import ./reply { Item }
 import ./rules { Rules }
 import ./slips { Slip, are_from, corrections_for, find_slips, is_raised_by, raise_slip }
+import ./strangers { are_strangers_of }
 
 // The papers are in order if there are no items.
 pub data Review {
