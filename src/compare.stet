@@ -1,5 +1,5 @@
 // Compares names, dates, head counts and other answers across the forms.
-import ./boat { Boat, Subject, belongs, is_for }
+import ./boat { Boat, belongs, is_for }
 import ./conditions { is_refuted, passes }
 import ./fields { key_of }
 import ./forms { Answer, Form, differ, values_of }
@@ -8,6 +8,7 @@ import ./papers { Identity, Kind }
 import ./reply { Item, Topic, is_raised }
 import ./rolls { Roll, fewest }
 import ./rules { DateField, Rules }
+import ./subjects { Subject }
 import ./values { Amount, day_text }
 
 pub fn compare(rules: Rules, forms: [Form], boat: Boat) -> List<Item> {

@@ -1,8 +1,9 @@
 // Decides from the skipper's answers whether a requirement applies.
-import ./boat { Boat, Subject }
+import ./boat { Boat }
 import ./forms { values_of }
 import ./papers { Order }
-import ./rules { Check, Clause, Requirement, Condition }
+import ./rules { Check, Clause, Condition, Requirement }
+import ./subjects { Subject }
 import ./truth { Truth, all_of, any_of, unanimous }
 import ./values { Value }
 

@@ -1,8 +1,9 @@
 // Works out the boat's full list: each requirement, for each one that it's about.
-import ./boat { Boat, Subject, are_days_of }
+import ./boat { Boat, are_days_of }
 import ./conditions { applies, is_waived }
 import ./papers { Demand, Limit, has_all, is_satisfied }
 import ./rules { Need, Requirement }
+import ./subjects { Subject }
 import ./truth { Truth }
 
 pub data Duty { requirement: Requirement, subject: Subject, applies: Truth, is_met: Truth }

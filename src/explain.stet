@@ -1,11 +1,12 @@
 // Tells the skipper what would meet a requirement, and why what was sent doesn't.
-import ./boat { Boat, Subject }
+import ./boat { Boat }
 import ./conditions { candidates, fires, passes_all }
 import ./duties { Duty, demand }
 import ./papers { Dates, Demand, Limit, Paper }
 import ./renewals { first_to_start, is_renewed, is_settled, roles, wait_only_for_names }
 import ./reply { Item, Part }
 import ./rules { Clause, Need, Requirement, Rules }
+import ./subjects { Subject }
 import ./values { day_text }
 
 pub fn explain(duty: Duty, rules: Rules, boat: Boat) -> Item {

@@ -1,5 +1,5 @@
 // Raises what hasn't been answered: each blank on a form, and all that a decision is waiting for.
-import ./boat { Boat, Subject }
+import ./boat { Boat }
 import ./conditions { candidates, fires, holds, passes_all }
 import ./duties { Duty, demand }
 import ./explain { offered }
@@ -9,6 +9,7 @@ import ./renewals { roles }
 import ./reply { Item, Topic, is_raised }
 import ./rules { Clause, DateField, DateRule, Need, Question, Rules }
 import ./strangers { addressee, is_asked_of }
+import ./subjects { Subject }
 import ./values { Format, two_readings }
 
 // Each thing is asked once, for the first reason that comes up.

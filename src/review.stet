@@ -1,5 +1,5 @@
 // Checks one packet against the office's requirements.
-import ./boat { Boat, assemble, has_everyone, has_own_name, own_forms }
+import ./boat { Boat, assemble, has_everyone, own_forms }
 import ./compare { compare, raises_disagreements }
 import ./duties { Duty, covers, list_duties, owes_nothing }
 import ./explain { explain, explain_unlisted, is_about, is_about_unlisted }
@@ -10,6 +10,7 @@ import ./reply { Item }
 import ./rules { Rules }
 import ./slips { Slip, are_from, corrections_for, find_slips, is_raised_by, raise_slip }
 import ./strangers { are_strangers_of }
+import ./subjects { has_own_name }
 
 // The papers are in order if there are no items.
 pub data Review {

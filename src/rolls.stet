@@ -1,8 +1,8 @@
 // Reads the boat's list of each kind, with the head counts that go with it.
-import ./boat { Subject }
 import ./forms { Answer, Entry, Form }
 import ./papers { Kind }
 import ./rules { Rules }
+import ./subjects { Subject }
 import ./values { Amount }
 
 // The boat's list of one kind.

@@ -1,7 +1,7 @@
 // Finds those whom the forms speak of, but who aren't known to be aboard.
-import ./boat { Subject, has_own_name, unnamed_vessel }
 import ./forms { Entry, Form }
 import ./papers { Identity }
+import ./subjects { Subject, has_own_name, unnamed_vessel }
 
 // Those whom a form speaks of, but who aren't on their list or whose name is blank. What's said of
 // them is compared, but makes nobody else owe anything.
