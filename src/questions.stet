@@ -3,24 +3,20 @@ import ./boat { Boat }
 import ./conditions { candidates, fires, holds, passes_all }
 import ./duties { Duty, demand }
 import ./explain { offered }
-import ./forms { Answer, Entry, Form, values_of }
+import ./forms { Entry, Form, values_of }
 import ./papers { Identity, Kind, Limit, Paper, is_supplied }
+import ./queries { Fault, Query, left_out, unclear, write_question }
 import ./renewals { roles }
 import ./reply { Item, Topic, is_raised }
-import ./rules { Clause, DateField, DateRule, Need, Question, Rules }
+import ./rules { Clause, DateField, DateRule, Need, Rules }
 import ./strangers { addressee, is_asked_of }
 import ./subjects { Subject }
-import ./values { Format, two_readings }
 
 // Each thing is asked once, for the first reason that comes up.
-type Questions {
-  items: Map<Topic, Item> = Map(),
-  at_fault: Map<Topic, Set<Text>> = Map(),  // The documents whose forms fail to give each answer.
-}
-  claim every topic, item in @items { item.part == :question and item.topic == topic }
+type Questions { asked: Map<Topic, Query> = Map() }
   claim every method {
     every topic: Topic {
-      if (old @items).has(topic) { @items.has(topic) }
+      if (old @asked).has(topic) { @asked.has(topic) }
     }
   }
 
@@ -30,7 +26,7 @@ pub fn ask_questions(rules: Rules, forms: [Form], boat: Boat, duties: [Duty]) ->
 
   var questions = Questions {}
   for roll in boat.rolls {
-    if not roll.is_given { questions.ask_list(roll.kind, rules) }
+    if not roll.is_given { questions.ask_list(roll.kind) }
   }
 
   for duty in duties {
@@ -39,15 +35,18 @@ pub fn ask_questions(rules: Rules, forms: [Form], boat: Boat, duties: [Duty]) ->
   }
 
   for form in forms { questions.ask_blanks(form, rules) }
-  questions.items.values()
+  questions.asked.map((topic, query) => write_question(topic, query, rules))
 }
 
-fn Questions.ask(edit self, topic: Topic, headline: Str, reason: Str, how: Str) {
-  claim @items.has(topic)
+fn Questions.ask(edit self, topic: Topic, headline: Str, reason: Str) {
+  claim @asked.has(topic)
 
-  if not @items.has(topic) {
-    @items[topic] = Item { part: :question, topic, headline, reason, details: [how] }
-  }
+  if not @asked.has(topic) { @asked[topic] = Query { headline, reason } }
+}
+
+fn Questions.add_faults(edit self, topic: Topic, take faults: List<Fault>) {
+  edit query = @asked.get(topic) else panic("a question is asked before its faults are added")
+  query.faults.append(faults)
 }
 
 table list_wording(kind: Kind) -> Str {
@@ -58,17 +57,11 @@ table list_wording(kind: Kind) -> Str {
   :cargo  => "What cargo do you carry?"
 }
 
-fn Questions.ask_list(edit self, kind: Kind, rules: Rules) {
-  claim @items.has(:list(kind))
+fn Questions.ask_list(edit self, kind: Kind) {
+  claim @asked.has(:list(kind))
 
-  document = rules.list_name(kind)
-  or_none = if kind == :person { "" } else { ", or write \"{kind.name}: none\"" }
-  @ask(
-    :list(kind),
-    list_wording(kind),
-    "The papers that you owe depend on it, and silence isn't taken to mean none.",
-    "On the {document}, give each its own \"{kind.name}:\" line{or_none}.",
-  )
+  reason = "The papers that you owe depend on it, and silence isn't taken to mean none."
+  @ask(:list(kind), list_wording(kind), reason)
 }
 
 fn Questions.ask_answer(
@@ -79,38 +72,21 @@ fn Questions.ask_answer(
   reason: Str,
   rules: Rules,
 ) {
-  claim @items.has(:answer(identity, key))
+  claim @asked.has(:answer(identity, key))
 
-  question = rules.question(key)
-  how = how_to_answer(question, rules.documents_asking(key).join(" or the "))
-  @ask(:answer(identity, key), "{name}: {question.wording}", reason, how)
-}
-
-fn how_to_answer(question: Question, documents: Str) -> Text {
-  "On the {documents}, answer \"{question.name}:\" with {question.format.hint()}."
-}
-
-// Once a form is at fault, an answer on another won't do. Each one at fault has to give it.
-fn Questions.point_to(edit self, topic: Topic, form: Form, question: Question, rules: Rules) {
-  edit keys = @at_fault.get_or_insert(topic, Set())
-  if not keys.add(form.document) { return }
-  names = rules.documents.keys().filter(key => keys.has(key)).map(key => rules.document(key).name)
-  edit item = @items.get(topic) else panic("a question is asked before a form is pointed to")
-  item.details[0] = how_to_answer(question, names.join(" and the "))
+  @ask(:answer(identity, key), "{name}: {rules.question(key).wording}", reason)
 }
 
 fn Questions.ask_date(edit self, place: Str, document: Str, field: DateField, reason: Str) {
-  claim @items.has(:date(place, field))
+  claim @asked.has(:date(place, field))
 
-  or_never = if field == :expires { ", or with \"never\"" } else { "" }
-  how = "Answer \"{field.label}:\" with {Format.date.hint()}{or_never}."
-  @ask(:date(place, field), "The {document} in {place}: {field.wording}", reason, how)
+  @ask(:date(place, field), "The {document} in {place}: {field.wording}", reason)
 }
 
 // A stand-in can't be asked anything. The list that it stands for is raised instead.
 fn Questions.ask_if_unanswered(edit self, subject: Subject, key: Str, reason: Str, rules: Rules) {
   claim every topic: Topic {
-    if is_unsaid(topic, subject, key) { @items.has(topic) }
+    if is_unsaid(topic, subject, key) { @asked.has(topic) }
   }
 
   if subject.is_stand_in or values_of(subject.answers, key).size > 0 { return }
@@ -126,7 +102,7 @@ fn Questions.ask_base(
   boat: Boat,
 ) {
   claim every topic: Topic {
-    if is_unsaid_base(topic, date, subject, boat) { @items.has(topic) }
+    if is_unsaid_base(topic, date, subject, boat) { @asked.has(topic) }
   }
 
   :answer(key, about) = date.base else return
@@ -139,7 +115,7 @@ fn Questions.ask_conditions(edit self, duty: Duty, rules: Rules, boat: Boat) {
     if any trigger in duty.requirement.triggers {
       trigger_awaits(topic, trigger, duty.subject, boat)
     } {
-      @items.has(topic)
+      @asked.has(topic)
     }
   }
 
@@ -159,7 +135,7 @@ fn Questions.ask_clause(
   boat: Boat,
 ) {
   claim every topic: Topic {
-    if clause_awaits(topic, clause, subject, boat) { @items.has(topic) }
+    if clause_awaits(topic, clause, subject, boat) { @asked.has(topic) }
   }
 
   if holds(clause, subject, boat) != :unknown { return }
@@ -174,14 +150,14 @@ fn Questions.ask_clause(
 
 fn Questions.ask_dates(edit self, duty: Duty, rules: Rules, boat: Boat) {
   claim every topic: Topic {
-    if dates_await(topic, duty, boat) { @items.has(topic) }
+    if dates_await(topic, duty, boat) { @asked.has(topic) }
   }
 
   reason = "The dates for \"{duty.requirement.name}\" can't be checked without it."
   for choice, needs in duty.requirement.alternatives {
     for need in needs {
       invariant every done in duty.requirement.alternatives[..choice] {
-        every each in done { has_bases(@items, each, duty.subject, boat) }
+        every each in done { has_bases(@asked, each, duty.subject, boat) }
       }
 
       for term in need.terms { @ask_base(term.date, duty.subject, reason, rules, boat) }
@@ -225,13 +201,13 @@ fn lacking(paper: Paper, limit: Limit) -> List<DateField> {
 
 fn Questions.ask_blanks(edit self, form: Form, rules: Rules) {
   claim every topic: Topic {
-    if is_blank_on(form, topic, rules) { @items.has(topic) }
+    if is_blank_on(form, topic, rules) { @asked.has(topic) }
   }
 
   document = rules.document(form.document)
   for at, kind in document.names {
     invariant every done in document.names[..at] {
-      @items.has(:name(form.place, done)) or any entry in form.entries { entry.kind == done }
+      @asked.has(:name(form.place, done)) or any entry in form.entries { entry.kind == done }
     }
 
     if not form.entries.any(entry => entry.kind == kind) {
@@ -244,7 +220,7 @@ fn Questions.ask_blanks(edit self, form: Form, rules: Rules) {
 }
 
 fn Questions.ask_entries(edit self, form: Form, rules: Rules) {
-  claim every entry in form.entries { is_dealt_with(entry, form, rules, @items) }
+  claim every entry in form.entries { is_dealt_with(entry, form, rules, @asked) }
 
   answered = answered_for_holders(form, rules)
   for entry in form.entries {
@@ -270,30 +246,29 @@ fn answered_for_holders(form: Form, rules: Rules) -> Answered {
 
 fn Questions.ask_blank_dates(edit self, form: Form, document: Str) {
   claim every field: DateField {
-    if has_blank_date(form, field) { @items.has(:date(form.place, field)) }
+    if has_blank_date(form, field) { @asked.has(:date(form.place, field)) }
   }
 
   for done, field in DateField.all {
     invariant every each: DateField {
-      if Int(each) < done and has_blank_date(form, each) { @items.has(:date(form.place, each)) }
+      if Int(each) < done and has_blank_date(form, each) { @asked.has(:date(form.place, each)) }
     }
 
     for line in form.date_lines {
       if line.question != field.label or line.value is not none { continue }
       @ask_date(form.place, document, field, "A date is never guessed.")
-      @quote(:date(form.place, field), line, :date)
+      @add_faults(:date(form.place, field), [unclear(line, form, :date)])
     }
   }
 }
 
 fn Questions.ask_name(edit self, place: Str, document: Str, kind: Kind) {
-  claim @items.has(:name(place, kind))
+  claim @asked.has(:name(place, kind))
 
   @ask(
     :name(place, kind),
     "The {document} in {place}: Which {kind.name} is meant?",
     "A form counts only for the {kind.name} that it names.",
-    "Answer \"{kind.name}:\" with the name.",
   )
 }
 
@@ -303,7 +278,7 @@ fn Questions.ask_blanks_of(edit self, entry: Entry, form: Form, answered: Answer
   claim every identity: Identity {
     every key: Text {
       if is_asked_of(entry, identity) and is_unanswered(entry, key, form, rules) {
-        @items.has(:answer(identity, key))
+        @asked.has(:answer(identity, key))
       }
     }
   }
@@ -313,7 +288,7 @@ fn Questions.ask_blanks_of(edit self, entry: Entry, form: Form, answered: Answer
     // The proof can find this by itself, but not reliably.
     invariant every done: Text {
       if not _rest.has(done) and is_unanswered(entry, done, form, rules) {
-        @items.has(:answer(identity, done))
+        @asked.has(:answer(identity, done))
       }
     }
 
@@ -333,7 +308,7 @@ fn Questions.ask_if_blank(
 ) {
   proved require are_on(answered, form, rules)
 
-  claim if is_unanswered(entry, key, form, rules) { @items.has(:answer(identity, key)) }
+  claim if is_unanswered(entry, key, form, rules) { @asked.has(:answer(identity, key)) }
 
   document = rules.document(form.document)
   question = rules.question(key)
@@ -342,35 +317,13 @@ fn Questions.ask_if_blank(
     and question.about == entry.kind
     and document.asks.has(key)
     and not answered.has((entry.identity(), key))
-  if not is_left_out and lines.all(line => line.value is not none) { return }
+  var faults =
+    lines.filter(line => line.value is none).map(line => unclear(line, form, question.format))
+  if is_left_out { faults.push(left_out(form, rules)) }
+  if faults.is_empty() { return }
 
-  topic = Topic.answer(identity, key)
   @ask_answer(identity, name, key, "It's a question on the {document.name}.", rules)
-  @point_to(topic, form, question, rules)
-  if is_left_out {
-    @remark(topic, "The {document.name} in {form.place} leaves it out.")
-  }
-
-  for line in lines {
-    if line.value is none { @quote(topic, line, question.format) }
-  }
-}
-
-fn Questions.quote(edit self, topic: Topic, line: Answer, format: Format) {
-  if line.typed.is_empty() {
-    @remark(topic, "It's blank in {line.place}.")
-  } else if format == :number and two_readings(line.typed) is some(readings) {
-    @remark(topic, "\"{line.typed}\", in {line.place}, could be read two ways. Write {readings}.")
-  } else {
-    @remark(topic, "\"{line.typed}\", in {line.place}, isn't such an answer.")
-  }
-}
-
-fn Questions.remark(edit self, topic: Topic, remark: Str) {
-  edit item = @items.get(topic) else panic("a question is asked before it's remarked on")
-
-  // A form that has a name twice leaves its answer out twice.
-  if item.details.last() != remark { item.details.push(remark) }
+  @add_faults(:answer(identity, key), faults)
 }
 
 // The rest of this file states the rules for the claims.
@@ -409,11 +362,11 @@ spec fn has_blank_date(form: Form, field: DateField) -> Bool {
 }
 
 // Its name, if that's blank, and each of its blank answers have been asked.
-spec fn is_dealt_with(entry: Entry, form: Form, rules: Rules, items: Map<Topic, Item>) -> Bool {
-  (entry.name != "" or items.has(:name(entry.place, entry.kind))) and every identity: Identity {
+spec fn is_dealt_with(entry: Entry, form: Form, rules: Rules, asked: Map<Topic, Query>) -> Bool {
+  (entry.name != "" or asked.has(:name(entry.place, entry.kind))) and every identity: Identity {
     every key: Text {
       if is_asked_of(entry, identity) and is_unanswered(entry, key, form, rules) {
-        items.has(:answer(identity, key))
+        asked.has(:answer(identity, key))
       }
     }
   }
@@ -468,10 +421,10 @@ spec fn dates_await(topic: Topic, duty: Duty, boat: Boat) -> Bool {
 }
 
 // Each unanswered question that its dates are measured from has been asked.
-spec fn has_bases(items: Map<Topic, Item>, need: Need, subject: Subject, boat: Boat) -> Bool {
+spec fn has_bases(asked: Map<Topic, Query>, need: Need, subject: Subject, boat: Boat) -> Bool {
   every term in need.terms {
     every topic: Topic {
-      if is_unsaid_base(topic, term.date, subject, boat) { items.has(topic) }
+      if is_unsaid_base(topic, term.date, subject, boat) { asked.has(topic) }
     }
   }
 }

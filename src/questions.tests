@@ -154,6 +154,19 @@ test "blanks below a blank name are asked in the same reply" {
     ]
 }
 
+test "a name that's listed again leaves its answer out once, unless a blank comes between" {
+  (between, expected) = each(
+    ("", "The crew list in a:11 leaves it out."),
+    (
+      "born:",
+      "The crew list in a:11 leaves it out. It's blank in a:15. The crew list in a:11 leaves it out.",
+    ),
+  )
+  list = "form: crew list / vessel: Wren / person: Ann / person: Ann / {between} / person: Ann"
+  expect questions_in("{notice} / {list} / {ann}").map(item => item.details[1..].join(" "))
+    == [expected]
+}
+
 const chip = """
   question: chip / about: person / answer: text / ask: What is their passport's chip number?
   document: chip report / names: person / asks: chip
