@@ -41,14 +41,18 @@ fn papers_in(rules: Rules, form: Form) -> List<Paper> {
 
   if Kind.all.any(kind => has_rival_holders(form, kind, rules)) { return [] }
 
-  kinds = rules.document(form.document).names
   dates = form.dates()
-  holders = form.entries.filter(entry => entry.is_named() and kinds.has(entry.kind))
 
   // The same name twice is one holder.
-  Set.of(holders.map(entry => entry.identity()))
+  Set.of(named_holders(form, rules).map(entry => entry.identity()))
     .keys()
     .map(holder => Paper { document: form.document, holder, dates, place: form.place })
+}
+
+// Returns the entries that say whose the form is, and not those that it only lists.
+pub fn named_holders(form: Form, rules: Rules) -> List<Entry> {
+  kinds = rules.document(form.document).names
+  form.entries.filter(entry => entry.is_named() and kinds.has(entry.kind))
 }
 
 // There's no telling whose such a form is, so it's the paper of nobody.

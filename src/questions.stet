@@ -4,6 +4,7 @@ import ./conditions { candidates, fires, holds, passes_all }
 import ./duties { Duty, demand }
 import ./explain { offered }
 import ./forms { Entry, Form, values_of }
+import ./holders { named_holders }
 import ./papers { Identity, Kind, Limit, Paper, is_supplied }
 import ./queries { Fault, Query, left_out, unclear, write_question }
 import ./renewals { roles }
@@ -34,7 +35,7 @@ pub fn ask_questions(rules: Rules, forms: [Form], boat: Boat, duties: [Duty]) ->
     if duty.is_open() { questions.ask_dates(duty, rules, boat) }
   }
 
-  for form in forms { questions.ask_blanks(form, rules) }
+  for form in forms { questions.go_through_form(form, rules) }
   questions.asked.map((topic, query) => write_question(topic, query, rules))
 }
 
@@ -83,8 +84,19 @@ fn Questions.ask_date(edit self, place: Str, document: Str, field: DateField, re
   @ask(:date(place, field), "The {document} in {place}: {field.wording}", reason)
 }
 
-// A stand-in can't be asked anything. The list that it stands for is raised instead.
-fn Questions.ask_if_unanswered(edit self, subject: Subject, key: Str, reason: Str, rules: Rules) {
+fn Questions.ask_name(edit self, place: Str, document: Str, kind: Kind) {
+  claim @asked.has(:name(place, kind))
+
+  @ask(
+    :name(place, kind),
+    "The {document} in {place}: Which {kind.name} is meant?",
+    "A form counts only for the {kind.name} that it names.",
+  )
+}
+
+// Asks what a decision waits for, unless some form answers it. A stand-in can't be asked anything,
+// so the list that it stands for is raised instead.
+fn Questions.ask_awaited(edit self, subject: Subject, key: Str, reason: Str, rules: Rules) {
   claim every topic: Topic {
     if is_unsaid(topic, subject, key) { @asked.has(topic) }
   }
@@ -106,7 +118,7 @@ fn Questions.ask_base(
   }
 
   :answer(key, about) = date.base else return
-  @ask_if_unanswered(if about == :vessel { boat.vessel } else { subject }, key, reason, rules)
+  @ask_awaited(if about == :vessel { boat.vessel } else { subject }, key, reason, rules)
 }
 
 // Leaves out a question whose answer could no longer change the outcome.
@@ -142,7 +154,7 @@ fn Questions.ask_clause(
   for candidate in candidates(clause, subject, boat) {
     if passes_all(clause.conditions, candidate, boat) != :unknown { continue }
     for condition in clause.conditions {
-      @ask_if_unanswered(candidate, condition.question, reason, rules)
+      @ask_awaited(candidate, condition.question, reason, rules)
       if condition.check is :date(_, date) { @ask_base(date, candidate, reason, rules, boat) }
     }
   }
@@ -199,7 +211,9 @@ fn lacking(paper: Paper, limit: Limit) -> List<DateField> {
   })
 }
 
-fn Questions.ask_blanks(edit self, form: Form, rules: Rules) {
+// Asks for each name, answer and date that's blank on the form, and each name or answer that it has
+// to give and leaves out, whether or not a decision waits for it.
+fn Questions.go_through_form(edit self, form: Form, rules: Rules) {
   claim every topic: Topic {
     if is_blank_on(form, topic, rules) { @asked.has(topic) }
   }
@@ -215,11 +229,11 @@ fn Questions.ask_blanks(edit self, form: Form, rules: Rules) {
     }
   }
 
-  @ask_entries(form, rules)
-  @ask_blank_dates(form, document.name)
+  @go_through_entries(form, rules)
+  @go_through_dates(form, document.name)
 }
 
-fn Questions.ask_entries(edit self, form: Form, rules: Rules) {
+fn Questions.go_through_entries(edit self, form: Form, rules: Rules) {
   claim every entry in form.entries { is_dealt_with(entry, form, rules, @asked) }
 
   answered = answered_for_holders(form, rules)
@@ -228,7 +242,7 @@ fn Questions.ask_entries(edit self, form: Form, rules: Rules) {
       @ask_name(entry.place, rules.document(form.document).name, entry.kind)
     }
 
-    @ask_blanks_of(entry, form, answered, rules)
+    @go_through_answers(entry, form, answered, rules)
   }
 }
 
@@ -237,43 +251,20 @@ type Answered = Set<(Identity, Text)>
 
 // The same name twice is one holder, whose answers may be below either. On a list it may be two.
 fn answered_for_holders(form: Form, rules: Rules) -> Answered {
-  claim are_on(result, form, rules)
+  claim has_only_holders_lines(result, form, rules)
 
-  kinds = rules.document(form.document).names
-  holders = form.entries.filter(entry => entry.is_named() and kinds.has(entry.kind))
+  holders = named_holders(form, rules)
   Set.of(holders.flat_map(entry => entry.answers.map(line => (entry.identity(), line.question))))
 }
 
-fn Questions.ask_blank_dates(edit self, form: Form, document: Str) {
-  claim every field: DateField {
-    if has_blank_date(form, field) { @asked.has(:date(form.place, field)) }
-  }
-
-  for done, field in DateField.all {
-    invariant every each: DateField {
-      if Int(each) < done and has_blank_date(form, each) { @asked.has(:date(form.place, each)) }
-    }
-
-    for line in form.date_lines {
-      if line.question != field.label or line.value is not none { continue }
-      @ask_date(form.place, document, field, "A date is never guessed.")
-      @add_faults(:date(form.place, field), [unclear(line, form, :date)])
-    }
-  }
-}
-
-fn Questions.ask_name(edit self, place: Str, document: Str, kind: Kind) {
-  claim @asked.has(:name(place, kind))
-
-  @ask(
-    :name(place, kind),
-    "The {document} in {place}: Which {kind.name} is meant?",
-    "A form counts only for the {kind.name} that it names.",
-  )
-}
-
-fn Questions.ask_blanks_of(edit self, entry: Entry, form: Form, answered: Answered, rules: Rules) {
-  proved require are_on(answered, form, rules)
+fn Questions.go_through_answers(
+  edit self,
+  entry: Entry,
+  form: Form,
+  answered: Answered,
+  rules: Rules,
+) {
+  proved require has_only_holders_lines(answered, form, rules)
 
   claim every identity: Identity {
     every key: Text {
@@ -292,38 +283,52 @@ fn Questions.ask_blanks_of(edit self, entry: Entry, form: Form, answered: Answer
       }
     }
 
-    @ask_if_blank(entry, identity, name, key, form, answered, rules)
+    faults = answer_faults(entry, key, form, answered, rules)
+    if faults.is_empty() { continue }
+    reason = "It's a question on the {rules.document(form.document).name}."
+    @ask_answer(identity, name, key, reason, rules)
+    @add_faults(:answer(identity, key), faults)
   }
 }
 
-fn Questions.ask_if_blank(
-  edit self,
+// Returns each way in which the entry fails to answer this question.
+fn answer_faults(
   entry: Entry,
-  identity: Identity,
-  name: Str,
   key: Text,
   form: Form,
   answered: Answered,
   rules: Rules,
-) {
-  proved require are_on(answered, form, rules)
+) -> List<Fault> {
+  proved require has_only_holders_lines(answered, form, rules)
 
-  claim if is_unanswered(entry, key, form, rules) { @asked.has(:answer(identity, key)) }
+  claim if is_unanswered(entry, key, form, rules) { not result.is_empty() }
 
-  document = rules.document(form.document)
   question = rules.question(key)
   lines = entry.answers.filter(answer => answer.question == key)
   is_left_out = lines.is_empty()
     and question.about == entry.kind
-    and document.asks.has(key)
+    and rules.document(form.document).asks.has(key)
     and not answered.has((entry.identity(), key))
-  var faults =
-    lines.filter(line => line.value is none).map(line => unclear(line, form, question.format))
-  if is_left_out { faults.push(left_out(form, rules)) }
-  if faults.is_empty() { return }
+  if is_left_out { return [left_out(form, rules)] }
+  lines.filter(line => line.value is none).map(line => unclear(line, form, question.format))
+}
 
-  @ask_answer(identity, name, key, "It's a question on the {document.name}.", rules)
-  @add_faults(:answer(identity, key), faults)
+fn Questions.go_through_dates(edit self, form: Form, document: Str) {
+  claim every field: DateField {
+    if has_blank_date(form, field) { @asked.has(:date(form.place, field)) }
+  }
+
+  for done, field in DateField.all {
+    invariant every each: DateField {
+      if Int(each) < done and has_blank_date(form, each) { @asked.has(:date(form.place, each)) }
+    }
+
+    for line in form.date_lines {
+      if line.question != field.label or line.value is not none { continue }
+      @ask_date(form.place, document, field, "A date is never guessed.")
+      @add_faults(:date(form.place, field), [unclear(line, form, :date)])
+    }
+  }
 }
 
 // The rest of this file states the rules for the claims.
@@ -394,7 +399,7 @@ spec fn has_holders_line(form: Form, holder: Identity, key: Text, rules: Rules) 
     }
 }
 
-spec fn are_on(answered: Answered, form: Form, rules: Rules) -> Bool {
+spec fn has_only_holders_lines(answered: Answered, form: Form, rules: Rules) -> Bool {
   every each in answered { has_holders_line(form, each.0, each.1, rules) }
 }
 
