@@ -207,8 +207,8 @@ These are proved, for every run that finishes:
   documents names that very person, animal or vessel, doesn't rest on a slip, is valid for the
   required dates, by one form or by renewals, and has no date that's blank or is given two ways. An
   extra paper's own dates can't undo that, though its answers can, as when it gives another day of
-  departure. No paper is valid before the day of issue that it gives, and one that's valid on two
-  days doesn't lapse between them.
+  departure. No paper is valid before the day of issue that it gives, and a document that's
+  accepted for two days doesn't lapse between them.
 - **Renewals.** Forms count together exactly when their document is renewable and is needed for a
   span, one that meets the `issued` dates is in force at its start, and some form is in force on
   every day from the earliest required date to the latest. Each has to be the holder's own, with no

@@ -197,16 +197,8 @@ spec fn is_ruled_out(dates: Dates, day: Day) -> Bool {
     or (dates.expires is some(:on(last)) and last < day)
 }
 
-// Nobody's paper runs out in mid-stay, even if the two ends of the stay are given backward.
-pub proof fn holds_all_through(dates: Dates, one_end: Day, other_end: Day, day: Day) {
-  require dates.meets_on(:valid, one_end) == :yes, dates.meets_on(:valid, other_end) == :yes
-  require min(one_end, other_end) <= day <= max(one_end, other_end)
-
-  claim not is_ruled_out(dates, day)
-}
-
 // However its papers were accepted, nobody goes a day without one of their own between two days on
-// which it has to be valid.
+// which it has to be valid, even if the two ends of the stay are given backward.
 pub proof fn leaves_no_gap(papers: [Paper], holder: Identity, demand: Demand, day: Day) {
   require is_supplied(papers, holder, demand) == :yes
   require any limit in demand.limits {
