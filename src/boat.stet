@@ -28,10 +28,7 @@ pub fn Boat.days(self, date: DateRule, subject: Subject) -> List<Day> {
     :fixed(day) => [date.shift.apply(day)]
     :answer(question, about) => {
       answers = if about == :vessel { @vessel.answers[..] } else { subject.answers[..] }
-      values_of(answers, question).map(value => {
-        :date(day) = value else panic("a date rule starts from a question that takes a date")
-        date.shift.apply(day)
-      })
+      values_of(answers, question).map(value => date.shift.apply(value.day()))
     }
   }
 }

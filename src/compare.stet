@@ -160,9 +160,7 @@ fn wrong_dates(form: Form, rules: Rules) -> List<Item> {
     }
   }
 
-  dates = form.dates()
-  if dates.expires is some(:on(last))
-      and [dates.issued, dates.starts].any(first => first is some(day) and day > last) {
+  if form.dates().period().is_empty() {
     details = form.date_lines.map(line => "{line.place} says {line.question}: {line.typed}.")
     items.push(
       inconsistent(

@@ -2,8 +2,8 @@
 import ./boat { Boat }
 import ./conditions { candidates, fires, passes_all }
 import ./duties { Duty, demand }
-import ./papers { Dates, Demand, Limit, Paper }
-import ./renewals { first_to_start, is_renewed, is_settled, roles, wait_only_for_names }
+import ./papers { Dates, Day, Demand, Limit, Paper, Start }
+import ./renewals { first_to_start, is_renewed, roles, wait_only_for_names }
 import ./reply { Item, Part }
 import ./rules { Clause, Need, Requirement, Rules }
 import ./subjects { Subject }
@@ -130,14 +130,14 @@ fn need_lines(lead: Str, need: Need, duty: Duty, rules: Rules, boat: Boat) -> Li
   is_held_up = wait_only_for_names(papers, wanted)
   for at, paper in papers {
     role = paper_roles[at]
-    would_help = is_held_up and is_settled(paper.dates) and (role.may_start or role.may_renew)
+    would_help = is_held_up and paper.dates.are_settled() and (role.may_start or role.may_renew)
     if paper.rests_on_slip and (would_help or paper.dates.suit(wanted) == :yes) {
       lines.push("  The one in {paper.place} can't count until the names agree.")
       continue
     }
 
     faults = Set.of(wanted.limits.filter_map(limit => fault(paper.dates, limit))).keys()
-    is_unsettled_renewal = role.may_renew and not is_settled(paper.dates)
+    is_unsettled_renewal = role.may_renew and not paper.dates.are_settled()
     verdict = if faults.is_empty() or is_unsettled_renewal {
       "can't be checked until the dates are settled"
     } else {
@@ -153,17 +153,32 @@ fn need_lines(lead: Str, need: Need, duty: Duty, rules: Rules, boat: Boat) -> Li
 // Returns the date that rules a paper out, if one does.
 fn fault(dates: Dates, limit: Limit) -> Text? {
   if dates.meets(limit) != :no { return none }
-  if limit.term is not :issued(_) {
-    if dates.expires is some(:on(last)) and limit.days.any(day => last < day) {
-      return "expires on {day_text(last)}"
-    }
-
-    if dates.first_day() is some(first) and limit.days.any(day => day < first) {
-      // A backdated paper counts only from its day of issue, which may be in dispute.
-      if not dates.is_backdated { return "isn't valid until {day_text(first)}" }
-      if dates.is_disputed(:issued) { return "starts too late, whenever it was issued" }
-    }
+  if limit.term is :issued(_) { return when_issued(dates) }
+  if dates.expires is :on(last) and limit.days.any(day => last < day) {
+    return "expires on {day_text(last)}"
   }
 
-  "was issued on {day_text(dates.issued else panic("only a known date rules one out"))}"
+  // So it starts too late. If it's backdated, that's down to its day of issue.
+  if not is_backdated(dates) { return "isn't valid until {day_text(dates.period().first)}" }
+  if dates.issued is :disputed(_) { return "starts too late, whenever it was issued" }
+  when_issued(dates)
+}
+
+fn when_issued(dates: Dates) -> Text {
+  :on(issued) = dates.issued else panic("only a known date rules one out")
+  "was issued on {day_text(issued)}"
+}
+
+// It gives a day of issue that's after each "valid from" that it has.
+fn is_backdated(dates: Dates) -> Bool {
+  latest_of(dates.issued) is some(issued)
+    and latest_of(dates.starts) is some(starts)
+    and starts < issued
+}
+
+fn latest_of(start: Start) -> Day? {
+  match start {
+    :not_given => none
+    :on(day) | :disputed(day) => day
+  }
 }

@@ -1,7 +1,7 @@
 // Reads a skipper's files as forms. Whatever can't be read becomes an item in the reply, and the
 // rest is still checked.
 import ./fields { Field, Line, is_blank, key_of, read_lines }
-import ./papers { Dates, Day, Identity, Kind }
+import ./papers { Dates, Expiry, Identity, Kind, Start, is_unclear }
 import ./reply { Item }
 import ./rules { DateField, Rules, arrival }
 import ./values { Format, Value }
@@ -66,43 +66,30 @@ pub fn Form.dates(self) -> Dates {
 
   // A date that's in dispute isn't asked for, so it has to be one that's raised as inconsistent.
   claim every field: DateField {
-    result.is_disputed(field) == differ(@date_lines, field.label)
+    is_disputed(result, field) == differ(@date_lines, field.label)
   }
 
-  var dates = Dates { is_unclear: @date_lines.any(line => line.value is none) }
-  for done, field in DateField.all {
-    invariant not dates.is_unclear or any line in @date_lines { is_doubtful(line, self) }
-    invariant every each: DateField {
-      if Int(each) < done {
-        states_field(self, dates, each)
-          and dates.is_disputed(each) == differ(@date_lines, each.label)
-      } else {
-        value_of(dates, each) is none
-      }
-    }
-
-    values = values_of(@date_lines, field.label)
-    dates.disputes[Int(field)] = values.size > 1
-    match (field, values) {
-      (_, []) => {}
-      (:issued, [:date(day)]) => dates.issued = day
-      (:starts, [:date(day)]) => dates.starts = day
-      (:expires, [:date(day)]) => dates.expires = :on(day)
-      (:expires, [:word("never")]) => dates.expires = :lifelong
-      else => dates.is_unclear = true
-    }
+  Dates {
+    issued: @start(:issued),
+    starts: @start(:starts),
+    expires: @expiry(),
+    has_blank: @date_lines.any(line => line.value is none),
   }
-
-  dates.is_backdated =
-    @latest(:issued) is some(issued) and @latest(:starts) is some(starts) and starts < issued
-  dates
 }
 
-fn Form.latest(self, field: DateField) -> Day? {
-  @date_lines
-    .filter(line => line.question == field.label)
-    .filter_map(line => if line.value is some(:date(day)) { day } else { none })
-    .max()
+fn Form.start(self, field: DateField) -> Start {
+  days = values_of(@date_lines, field.label).map(value => value.day())
+  latest = days.max() else return :not_given
+  if days.size == 1 { :on(latest) } else { :disputed(latest) }
+}
+
+fn Form.expiry(self) -> Expiry {
+  match values_of(@date_lines, DateField.expires.label) {
+    [] => :not_given
+    [:word("never")] => :lifelong
+    [value] => :on(value.day())
+    else => :disputed
+  }
 }
 
 // Each date comes from a line with its label, and each such line is heeded or makes them unclear.
@@ -112,7 +99,7 @@ pub spec fn states(form: Form, dates: Dates) -> Bool {
   states_field(form, dates, :issued)
     and states_field(form, dates, :starts)
     and states_field(form, dates, :expires)
-    and (not dates.is_unclear or any line in form.date_lines { is_doubtful(line, form) })
+    and (not is_unclear(dates) or any line in form.date_lines { is_doubtful(line, form) })
 }
 
 // It gives no date, or another line with its label gives a different one.
@@ -127,7 +114,7 @@ spec fn states_field(form: Form, dates: Dates, field: DateField) -> Bool {
   stated = value_of(dates, field)
   (stated is none
       or any line in form.date_lines { line.question == field.label and line.value == stated })
-    and (dates.is_unclear or every line in form.date_lines {
+    and (is_unclear(dates) or every line in form.date_lines {
       if line.question == field.label { line.value is not none and line.value == stated }
     })
 }
@@ -146,10 +133,17 @@ pub spec fn differ(answers: [Answer], question: Str) -> Bool {
 
 spec fn value_of(dates: Dates, field: DateField) -> Value? {
   match (field, dates.issued, dates.starts, dates.expires) {
-    (:issued, some(day), _, _) | (:starts, _, some(day), _) | (:expires, _, _, some(:on(day))) =>
-      :date(day)
-    (:expires, _, _, some(:lifelong)) => :word("never")
+    (:issued, :on(day), _, _) | (:starts, _, :on(day), _) | (:expires, _, _, :on(day)) => :date(day)
+    (:expires, _, _, :lifelong) => :word("never")
     else => none
+  }
+}
+
+spec fn is_disputed(dates: Dates, field: DateField) -> Bool {
+  match field {
+    :issued => dates.issued is :disputed(_)
+    :starts => dates.starts is :disputed(_)
+    :expires => dates.expires is :disputed
   }
 }
 

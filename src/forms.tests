@@ -36,13 +36,13 @@ test "no line is passed over in silence" {
 
 test "a form's own dates are read, and never guessed" {
   expect dates_of("issued: 1970-01-01 / valid from: 1970-01-02 / expires: 1970-01-03")
-    == Dates { issued: 0, starts: 1, expires: :on(2) }
+    == Dates { issued: :on(0), starts: :on(1), expires: :on(2) }
   expect dates_of("expires: Never") == Dates { expires: :lifelong }
   expect dates_of("expires: never / expires: never") == Dates { expires: :lifelong }
-  expect dates_of("expires: never / expires: 2020-01-01")
-    == Dates { is_unclear: true, disputes: [false, false, true] }
+  expect dates_of("expires: never / expires: 2020-01-01") == Dates { expires: :disputed }
+  expect dates_of("issued: 1970-01-03 / issued: 1970-01-02") == Dates { issued: :disputed(2) }
   expect dates_of(each("issued: never", "valid from:", "expires: 1/2/27"))
-    == Dates { is_unclear: true }
+    == Dates { has_blank: true }
 }
 
 test "only the word none, and only on a list, says that there are none" {

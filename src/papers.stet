@@ -1,6 +1,6 @@
 // Decides whether the papers in hand satisfy a requirement.
+import ./periods { Period, earliest, latest }
 import ./renewals { has_renewals, is_renewed, more_forms_still_renew }
-import ./rules { DateField }
 import ./truth { Truth, all_of, any_of, unanimous }
 
 // A date, as a count of days since 1970-01-01.
@@ -17,17 +17,18 @@ pub table Kind | one: Str           | plural: Str | owes_papers: Bool {
 // Who or what a paper is about. A dog and a person with the same name are different.
 pub data Identity { kind: Kind, key: Text }
 
-pub type Expiry = on(Day) | lifelong
+// What a form says of its day of issue, or of the day that it's valid from. Nothing is judged by a
+// date that's given two ways, but the latest of them can explain why a paper is too late.
+pub type Start = not_given | on(Day) | disputed(latest: Day)
+
+pub type Expiry = not_given | on(Day) | lifelong | disputed
 
 // The dates that a form states.
 pub data Dates {
-  issued: Day? = none,
-  starts: Day? = none,  // For one that comes into force after it's issued.
-  expires: Expiry? = none,
-  is_unclear: Bool = false,  // It has a date that's blank or unreadable, or is given two ways.
-  disputes: [Bool; 3] = [false; 3],  // Whether each DateField is given two ways, and so is none.
-  // It gives a day of issue that's after each "valid from" that it has.
-  is_backdated: Bool = false,
+  issued: Start = :not_given,
+  starts: Start = :not_given,  // For one that comes into force after it's issued.
+  expires: Expiry = :not_given,
+  has_blank: Bool = false,  // A line is blank or unreadable, even if another gives that date.
 }
 
 pub data Paper {
@@ -63,22 +64,45 @@ pub data Limit { term: Term, days: List<Day> }
 
 pub data Demand { document: Text, limits: List<Limit>, is_renewable: Bool = false }
 
-pub fn Dates.is_disputed(self, field: DateField) -> Bool { @disputes[Int(field)] }
-
-pub fn Dates.first_day(self) -> Day? { @starts else @issued }
+pub fn Expiry.is_known(self) -> Bool { self is :on(_) | :lifelong }
 
 // A paper can be backdated, but it isn't in force until it's issued.
+pub fn Dates.first_day(self) -> Day? {
+  match (@issued, @starts) {
+    (:on(issued), :on(starts)) => max(issued, starts)
+    (:on(day), _) | (_, :on(day)) => day
+    else => none
+  }
+}
+
+// The days that they don't rule out.
+pub fn Dates.period(self) -> Period {
+  last: Day = if @expires is :on(day) { day } else { latest }
+  Period { first: @first_day() else earliest, last }
+}
+
+fn Dates.are_clear(self) -> Bool {
+  not @has_blank
+    and @issued is not :disputed(_)
+    and @starts is not :disputed(_)
+    and @expires != :disputed
+}
+
+// They're clear, and say both when the paper begins and when it ends.
+pub fn Dates.are_settled(self) -> Bool {
+  @are_clear() and @first_day() is not none and @expires.is_known()
+}
+
 fn Dates.has_begun(self, day: Day) -> Truth {
-  if @issued is some(issued) and day < issued { return :no }
   first = @first_day() else return :unknown
   Truth.of(first <= day)
 }
 
 fn Dates.lasts_until(self, day: Day) -> Truth {
   match @expires {
-    none => :unknown
-    some(:lifelong) => :yes
-    some(:on(last)) => Truth.of(day <= last)
+    :not_given | :disputed => :unknown
+    :lifelong => :yes
+    :on(last) => Truth.of(day <= last)
   }
 }
 
@@ -86,7 +110,7 @@ fn Dates.meets_on(self, term: Term, day: Day) -> Truth {
   match term {
     :valid | :valid_from => all_of([@has_begun(day), @lasts_until(day)])
     :not_lapsed => Truth.of(@has_begun(day) != :no and @lasts_until(day) != :no)
-    :issued(order) => if @issued is some(issued) {
+    :issued(order) => if @issued is :on(issued) {
       Truth.of(order.holds(issued, day))
     } else {
       :unknown
@@ -95,13 +119,13 @@ fn Dates.meets_on(self, term: Term, day: Day) -> Truth {
 }
 
 pub fn Dates.meets(self, limit: Limit) -> Truth {
-  if limit.term == :not_lapsed and @first_day() is none and @expires is none { return :yes }
+  if limit.term == :not_lapsed and @first_day() is none and not @expires.is_known() { return :yes }
   unanimous(limit.days.map(day => @meets_on(limit.term, day)))
 }
 
 pub fn Dates.suit(self, demand: Demand) -> Truth {
   is_in_date = all_of(demand.limits.map(limit => @meets(limit)))
-  if is_in_date == :yes and @is_unclear { :unknown } else { is_in_date }
+  if is_in_date == :yes and not @are_clear() { :unknown } else { is_in_date }
 }
 
 pub fn Paper.is_offered_for(self, holder: Identity, demand: Demand) -> Bool {
@@ -112,7 +136,7 @@ pub fn Paper.counts(self, holder: Identity, demand: Demand) -> Truth {
   claim (result == :yes) == is_good(self, holder, demand)
 
   // Nobody gets by on a paper that won't exist yet on a day when it has to be in force.
-  claim if result == :yes and @dates.issued is some(issued) {
+  claim if result == :yes and @dates.issued is :on(issued) {
     every limit in demand.limits {
       limit.term is :issued(_) or every day in limit.days { issued <= day }
     }
@@ -167,34 +191,41 @@ pub spec fn is_usable(paper: Paper, holder: Identity, demand: Demand) -> Bool {
   paper.holder == holder
     and not paper.rests_on_slip
     and paper.document == demand.document
-    and not paper.dates.is_unclear
+    and not is_unclear(paper.dates)
+}
+
+pub spec fn is_unclear(dates: Dates) -> Bool {
+  dates.has_blank
+    or dates.issued is :disputed(_)
+    or dates.starts is :disputed(_)
+    or dates.expires is :disputed
 }
 
 pub spec fn is_within(dates: Dates, limit: Limit) -> Bool {
   (limit.term == :not_lapsed
-      and dates.issued is none
-      and dates.starts is none
-      and dates.expires is none)
+      and dates.issued is not :on(_)
+      and dates.starts is not :on(_)
+      and dates.expires is not (:on(_) | :lifelong))
     or (limit.days.size > 0 and every day in limit.days { is_right_on(dates, limit.term, day) })
 }
 
 pub spec fn is_right_on(dates: Dates, term: Term, day: Day) -> Bool {
   match term {
-    :valid | :valid_from => (dates.starts is not none or dates.issued is not none)
-      and dates.expires is not none
+    :valid | :valid_from => (dates.starts is :on(_) or dates.issued is :on(_))
+      and dates.expires is :on(_) | :lifelong
       and not is_ruled_out(dates, day)
     :not_lapsed => not is_ruled_out(dates, day)
-    :issued(:less) => dates.issued is some(issued) and issued < day
-    :issued(:at_most) => dates.issued is some(issued) and issued <= day
-    :issued(:at_least) => dates.issued is some(issued) and issued >= day
-    :issued(:more) => dates.issued is some(issued) and issued > day
+    :issued(:less) => dates.issued is :on(issued) and issued < day
+    :issued(:at_most) => dates.issued is :on(issued) and issued <= day
+    :issued(:at_least) => dates.issued is :on(issued) and issued >= day
+    :issued(:more) => dates.issued is :on(issued) and issued > day
   }
 }
 
 spec fn is_ruled_out(dates: Dates, day: Day) -> Bool {
-  (dates.starts is some(first) and day < first)
-    or (dates.issued is some(issued) and day < issued)
-    or (dates.expires is some(:on(last)) and last < day)
+  (dates.starts is :on(first) and day < first)
+    or (dates.issued is :on(issued) and day < issued)
+    or (dates.expires is :on(last) and last < day)
 }
 
 // However its papers were accepted, nobody goes a day without one of their own between two days on

@@ -1,7 +1,7 @@
 fn person(key: Str) -> Identity { Identity { kind: :person, key } }
 
 fn paper(document: Str, holder: Str, issued: Day = 0, expires: Day = 100) -> Paper {
-  dates = Dates { issued, expires: :on(expires) }
+  dates = Dates { issued: :on(issued), expires: :on(expires) }
   Paper { document, holder: person(holder), dates, place: "a.txt:1" }
 }
 
@@ -25,10 +25,10 @@ test "a paper is valid on its first and last days, and on none outside them" {
 
 test "a date that isn't given leaves the matter open, unless another one settles it" {
   limit = Limit { term: :valid, days: [50] }
-  expect Dates { issued: 0 }.meets(limit) == :unknown
+  expect Dates { issued: :on(0) }.meets(limit) == :unknown
   expect Dates { expires: :lifelong }.meets(limit) == :unknown
   expect Dates { expires: :on(49) }.meets(limit) == :no
-  expect Dates { issued: 0, starts: 51, expires: :lifelong }.meets(limit) == :no
+  expect Dates { issued: :on(0), starts: :on(51), expires: :lifelong }.meets(limit) == :no
   expect paper("visa", "ann").dates.meets(Limit { term: :valid, days: [] }) == :unknown
 }
 
@@ -44,15 +44,21 @@ test "a paper that needs no dates can still have lapsed" {
   expect Dates {}.meets(limit) == :yes
   expect Dates { expires: :on(50) }.meets(limit) == :yes
   expect Dates { expires: :on(49) }.meets(limit) == :no
-  expect Dates { starts: 51 }.meets(limit) == :no
-  expect Dates { issued: 50 }.meets(limit) == :yes
-  expect Dates { issued: 51 }.meets(limit) == :no
-  expect Dates { issued: 51, starts: 0 }.meets(limit) == :no
+  expect Dates { starts: :on(51) }.meets(limit) == :no
+  expect Dates { issued: :on(50) }.meets(limit) == :yes
+  expect Dates { issued: :on(51) }.meets(limit) == :no
+  expect Dates { issued: :on(51), starts: :on(0) }.meets(limit) == :no
+}
+
+test "a backdated paper's first day is its day of issue" {
+  expect Dates { issued: :on(5), starts: :on(3) }.first_day() == 5
+  expect Dates { issued: :on(5), starts: :on(7) }.first_day() == 7
+  expect Dates { issued: :disputed(9), starts: :on(7) }.first_day() == 7
 }
 
 test "a paper with a date that can't be read doesn't count yet" {
   var visa = paper("visa", "ann")
-  visa.dates.is_unclear = true
+  visa.dates.has_blank = true
   expect visa.counts(person("ann"), valid_on("visa", [50])) == :unknown
   expect visa.counts(person("ann"), valid_on("visa", [101])) == :no
 }

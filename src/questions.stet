@@ -202,11 +202,10 @@ fn Questions.ask_lacking(edit self, need: Need, duty: Duty, reason: Str, rules: 
 // raised as inconsistent instead.
 fn lacking(paper: Paper, limit: Limit) -> List<DateField> {
   dates = paper.dates
-  undisputed = DateField.all.filter(field => not dates.is_disputed(field))
-  undisputed.filter(field => match (limit.term, field) {
-    (:valid | :valid_from, :issued) => dates.first_day() is none and not dates.is_disputed(:starts)
-    (:valid | :valid_from, :expires) => dates.expires is none
-    (:issued(_), :issued) => dates.issued is none
+  DateField.all.filter(field => match (limit.term, field) {
+    (:valid | :valid_from, :issued) => dates.issued == :not_given and dates.starts == :not_given
+    (:valid | :valid_from, :expires) => dates.expires == :not_given
+    (:issued(_), :issued) => dates.issued == :not_given
     else => false
   })
 }

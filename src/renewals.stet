@@ -1,6 +1,8 @@
 // Decides whether several forms of a renewable document cover the required dates between them.
 // Wherever there are `forms`, they're one holder's papers of the demand's document.
-import ./papers { Dates, Day, Demand, Identity, Limit, Paper, is_right_on, is_usable, is_within }
+import ./papers {
+  Dates, Day, Demand, Identity, Limit, Paper, is_right_on, is_unclear, is_usable, is_within,
+}
 import ./periods { Period, are_apart, earliest, is_among, is_covered, join, latest }
 import ./truth { Truth, all_of }
 
@@ -30,11 +32,11 @@ pub fn roles(forms: [Paper], demand: Demand) -> List<Role> {
   all_starts = starts(demand)
   soonest_end = forms
     .filter(form => all_starts.any(start => may_start(form.dates, start, demand)))
-    .map(form => if form.dates.expires is none { earliest } else { period(form.dates).last })
+    .map(form => if form.dates.expires.is_known() { form.dates.period().last } else { earliest })
     .min()
 
   forms.map(form => {
-    days = period(form.dates)
+    days = form.dates.period()
     if not possible.any(run => run.contains(days)) { return Role {} }
     needed = days.overlap(required)
     adds_days = not needed.is_empty() and not is_covered(sure, needed)
@@ -48,7 +50,7 @@ pub fn roles(forms: [Paper], demand: Demand) -> List<Role> {
 pub fn first_to_start(forms: [Paper], demand: Demand) -> Paper {
   start = starts(demand).flat_map(limit => limit.days).min() else panic("the start is known")
   starters(forms, demand)
-      .first_where(form => not form.rests_on_slip and period(form.dates).has(start))
+      .first_where(form => not form.rests_on_slip and form.dates.period().has(start))
     else panic("one of the forms covers the start")
 }
 
@@ -82,7 +84,7 @@ fn open_starts(forms: [Paper], demand: Demand) -> List<Limit> {
     limit.term != :valid_from or is_each_started(forms, demand, limit)
   }
 
-  openings = starters(forms, demand).map(form => period(form.dates))
+  openings = starters(forms, demand).map(form => form.dates.period())
   prove every day: Day { is_among(day, openings) == is_started(forms, demand, day) }
   starts(demand).filter_map(limit => left_open(limit, openings))
 }
@@ -97,7 +99,7 @@ fn left_open(start: Limit, openings: [Period]) -> Limit? {
 
 // Returns the forms that can cover the start, if they're in force then.
 fn starters(forms: [Paper], demand: Demand) -> List<Paper> {
-  forms.filter(form => is_settled(form.dates) and is_issued_in_time(form.dates, demand) == :yes)
+  forms.filter(form => form.dates.are_settled() and is_issued_in_time(form.dates, demand) == :yes)
 }
 
 fn is_issued_in_time(dates: Dates, demand: Demand) -> Truth {
@@ -130,35 +132,27 @@ fn sure_runs(forms: [Paper]) -> List<Period> {
     is_among(day, result) == any form in forms { is_in_force(form.dates, day) }
   }
 
-  join(forms.filter(form => is_settled(form.dates)).map(form => period(form.dates)))
+  join(forms.filter(form => form.dates.are_settled()).map(form => form.dates.period()))
 }
 
 // Returns the runs that would be enough, if all that's in doubt turned out well.
 fn possible_runs(forms: [Paper], demand: Demand) -> List<Period> {
-  join(forms.map(form => period(form.dates))).filter(run => {
+  join(forms.map(form => form.dates.period())).filter(run => {
     demand.limits.all(limit => limit.term is :issued(_) or may_have(run, limit))
       and starts(demand).all(start => {
-        forms.any(form => run.contains(period(form.dates)) and may_start(form.dates, start, demand))
+        forms.any(
+          form => run.contains(form.dates.period()) and may_start(form.dates, start, demand)
+        )
       })
   })
 }
 
 fn may_start(dates: Dates, start: Limit, demand: Demand) -> Bool {
-  may_have(period(dates), start) and is_issued_in_time(dates, demand) != :no
+  may_have(dates.period(), start) and is_issued_in_time(dates, demand) != :no
 }
 
 fn may_have(days: Period, limit: Limit) -> Bool {
   if limit.days.is_empty() { not days.is_empty() } else { limit.days.any(day => days.has(day)) }
-}
-
-pub fn is_settled(dates: Dates) -> Bool {
-  not dates.is_unclear and dates.first_day() is not none and dates.expires is not none
-}
-
-// The days that its dates don't rule out. A backdated form isn't in force until it's issued.
-fn period(dates: Dates) -> Period {
-  last: Day = if dates.expires is some(:on(day)) { day } else { latest }
-  Period { first: max(dates.issued else earliest, dates.starts else earliest), last }
 }
 
 // The rest of this file states the rules for the claims.
@@ -197,7 +191,7 @@ spec fn is_started(forms: [Paper], demand: Demand, day: Day) -> Bool {
 }
 
 spec fn is_in_force(dates: Dates, day: Day) -> Bool {
-  not dates.is_unclear and is_right_on(dates, :valid, day)
+  not is_unclear(dates) and is_right_on(dates, :valid, day)
 }
 
 spec fn meets_issued_dates(dates: Dates, demand: Demand) -> Bool {

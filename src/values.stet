@@ -16,6 +16,12 @@ pub type Format =
 // A word is a key, so that two spellings of one answer are equal.
 pub type Value = word(Text) | number(Amount) | date(Day)
 
+// For an answer that was read as a date.
+pub fn Value.day(self) -> Day {
+  :date(day) = self else panic("a line that takes a date is read as one")
+  day
+}
+
 // Returns none for anything that isn't a clear answer. Nothing is guessed, as an answer that was
 // misread could waive a document.
 pub fn Format.read(self, typed: Str) -> Value? {
