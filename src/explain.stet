@@ -126,12 +126,11 @@ fn need_lines(lead: Str, need: Need, duty: Duty, rules: Rules, boat: Boat) -> Li
   }
 
   var lines: List<Text> = [line]
-  paper_roles = roles(papers, wanted)
   is_held_up = wait_only_for_names(papers, wanted)
-  for at, paper in papers {
-    role = paper_roles[at]
-    would_help = is_held_up and paper.dates.are_settled() and (role.may_start or role.may_renew)
-    if paper.rests_on_slip and (would_help or paper.dates.suit(wanted) == :yes) {
+  for role in roles(papers, wanted) {
+    paper = role.form
+    would_help = is_held_up and paper.dates.are_settled() and role.may_help_others()
+    if paper.rests_on_slip and (would_help or role.alone == :yes) {
       lines.push("  The one in {paper.place} can't count until the names agree.")
       continue
     }

@@ -184,14 +184,10 @@ fn Questions.ask_lacking(edit self, need: Need, duty: Duty, reason: Str, rules: 
   wanted = demand(need, duty.subject, boat)
   papers = offered(wanted, duty, boat)
   if is_supplied(papers, duty.subject.identity, wanted) == :yes { return }
-  paper_roles = roles(papers, wanted)
-  for at, paper in papers {
-    role = paper_roles[at]
-    may_start = role.may_start or paper.counts(duty.subject.identity, wanted) != :no
-    if not may_start and not role.may_renew { continue }
-
-    // A renewal needn't meet the "issued" dates.
-    limits = wanted.limits.filter(limit => may_start or limit.term is not :issued(_))
+  for role in roles(papers, wanted) {
+    paper = role.form
+    if not role.may_come_first() and not role.may_renew { continue }
+    limits = wanted.limits.filter(limit => role.may_come_first() or limit.term is not :issued(_))
     for field in limits.flat_map(limit => lacking(paper, limit)) {
       @ask_date(paper.place, rules.document(need.document).name, field, reason)
     }

@@ -16,34 +16,62 @@ pub fn is_renewed(papers: [Paper], holder: Identity, demand: Demand) -> Truth {
   if possible_runs(forms, demand).is_empty() { :no } else { :unknown }
 }
 
-// What a form might turn out to do that no other surely does, if together they might be enough.
-pub data Role { may_start: Bool = false, may_renew: Bool = false }
+// What a form might turn out to do. It has a part beside the others only if together they might be
+// enough, and no other surely does that part.
+pub data Role {
+  form: read Paper,
+  alone: Truth,             // Whether its dates are enough by themselves.
+  may_start: Bool = false,  // It might be the one that covers the start.
+  may_renew: Bool = false,  // It might cover days that come after another form's.
+}
 
-// Returns the role of each form.
+// Then it has to meet the "issued" dates, as a renewal needn't.
+pub fn Role.may_come_first(self) -> Bool { @alone != :no or @may_start }
+
+pub fn Role.may_help_others(self) -> Bool { @may_start or @may_renew }
+
 pub fn roles(forms: [Paper], demand: Demand) -> List<Role> {
-  if not allows_renewal(demand) { return forms.map(_ => Role {}) }
+  from forms
+
+  var found = forms.map(form => Role { form, alone: form.dates.suit(demand) })
+  if not allows_renewal(demand) { return found }
+
   possible = possible_runs(forms, demand)
   required = required_days(demand)
   as_typed = forms.filter(form => not form.rests_on_slip)
   sure = sure_runs(as_typed)
   open = open_starts(as_typed, demand)
+  first_lapse = soonest_lapse(forms, demand)
+  for edit role in found {
+    dates = role.form.dates
+    days = dates.period()
+    if not possible.any(run => run.contains(days)) { continue }
+    role.may_start = open.any(start => may_start(dates, start, demand))
 
-  // A form that may cover the start can also be a renewal, if it may outlast another that does.
+    // A form that may cover the start is a renewal too only if it may outlast another that does.
+    is_only_for_start = role.may_start and days.last <= first_lapse
+    role.may_renew = not is_only_for_start and fills_a_gap(days.overlap(required), sure)
+  }
+
+  found
+}
+
+// Returns the soonest that a form for the start could run out. One that doesn't say when it expires
+// could do so at once.
+fn soonest_lapse(forms: [Paper], demand: Demand) -> Day {
   all_starts = starts(demand)
-  soonest_end = forms
-    .filter(form => all_starts.any(start => may_start(form.dates, start, demand)))
-    .map(form => if form.dates.expires.is_known() { form.dates.period().last } else { earliest })
-    .min()
+  forms
+      .filter(form => all_starts.any(start => may_start(form.dates, start, demand)))
+      .map(form => if form.dates.expires.is_known() { form.dates.period().last } else { earliest })
+      .min()
+    else latest
+}
 
-  forms.map(form => {
-    days = form.dates.period()
-    if not possible.any(run => run.contains(days)) { return Role {} }
-    needed = days.overlap(required)
-    adds_days = not needed.is_empty() and not is_covered(sure, needed)
-    is_opener = open.any(start => may_start(form.dates, start, demand))
-    may_follow = not is_opener or (soonest_end is some(end) and end < days.last)
-    Role { may_start: is_opener, may_renew: adds_days and may_follow }
-  })
+// A form is needed as a renewal only for a day that the others don't surely cover.
+fn fills_a_gap(days: Period, sure: [Period]) -> Bool {
+  proved require are_apart(sure)
+
+  not days.is_empty() and not is_covered(sure, days)
 }
 
 // For forms that are renewed. If the start is in dispute, it's the earliest that it could be.
