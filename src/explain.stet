@@ -2,8 +2,9 @@
 import ./boat { Boat }
 import ./conditions { candidates, fires, passes_all }
 import ./duties { Duty, demand }
-import ./papers { Dates, Day, Demand, Limit, Paper, Start }
-import ./renewals { first_to_start, is_renewed, roles, wait_only_for_names }
+import ./offers { Verdict, offered, verdicts }
+import ./papers { Dates, Day, Demand, Identity, Limit, Paper, Start }
+import ./renewals { first_to_start, is_renewed }
 import ./reply { Item, Part }
 import ./rules { Clause, Need, Requirement, Rules }
 import ./subjects { Subject }
@@ -56,10 +57,6 @@ pub fn part_for(duty: Duty, boat: Boat) -> Part {
   if has_every_paper { :out_of_date } else { :missing }
 }
 
-pub fn offered(wanted: Demand, duty: Duty, boat: Boat) -> List<Paper> {
-  boat.papers.filter(paper => paper.is_offered_for(duty.subject.identity, wanted))
-}
-
 // Quotes the answers that called for the requirement, or else says which answers would.
 fn grounds(duty: Duty, rules: Rules, boat: Boat) -> List<Text> {
   triggers = duty.requirement.triggers
@@ -99,10 +96,20 @@ fn wording(clause: Clause, subject: Subject) -> Text {
   }
 }
 
+// Says what to send, and then what became of each form that was sent for it.
 fn need_lines(lead: Str, need: Need, duty: Duty, rules: Rules, boat: Boat) -> List<Text> {
   wanted = demand(need, duty.subject, boat)
   papers = offered(wanted, duty, boat)
-  var line = "{lead}: {rules.document(need.document).name}"
+  line = "{lead}: {rules.document(need.document).name}{required_dates(need, wanted, papers)}"
+  if receipt(papers, duty.subject.identity, wanted) is some(text) { return ["{line} - {text}"] }
+  [line] + verdicts(papers, wanted).map(((paper, verdict)) => {
+    "  The one in {paper.place} {verdict_text(verdict, paper.dates, wanted)}."
+  })
+}
+
+// Returns a text such as ", valid on arrival (2027-01-20)".
+fn required_dates(need: Need, wanted: Demand, papers: [Paper]) -> Text {
+  var text = ""
   for index, term in need.terms {
     limit = wanted.limits[index]
 
@@ -111,42 +118,31 @@ fn need_lines(lead: Str, need: Need, duty: Duty, rules: Rules, boat: Boat) -> Li
       continue
     }
 
-    line.add("{term.words} {term.date.text}")
+    text.add("{term.words} {term.date.text}")
     days = limit.days.map(day => day_text(day)).join(" or ")
-    if not days.is_empty() and days != term.date.text { line.add(" ({days})") }
+    if not days.is_empty() and days != term.date.text { text.add(" ({days})") }
   }
 
-  holder = duty.subject.identity
+  text
+}
+
+// Returns none unless the papers meet the demand.
+fn receipt(papers: [Paper], holder: Identity, wanted: Demand) -> Text? {
   if papers.first_where(paper => paper.counts(holder, wanted) == :yes) is some(good) {
-    return ["{line} - already received, in {good.place}"]
+    return "already received, in {good.place}"
   }
 
-  if is_renewed(papers, holder, wanted) == :yes {
-    return ["{line} - already received, in {first_to_start(papers, wanted).place}, and renewed"]
+  if is_renewed(papers, holder, wanted) != :yes { return none }
+  "already received, in {first_to_start(papers, wanted).place}, and renewed"
+}
+
+fn verdict_text(verdict: Verdict, dates: Dates, wanted: Demand) -> Text {
+  match verdict {
+    :waits_for_names => "can't count until the names agree"
+    :waits_for_dates => "can't be checked until the dates are settled"
+    :out_of_date =>
+      Set.of(wanted.limits.filter_map(limit => fault(dates, limit))).keys().join(" and ")
   }
-
-  var lines: List<Text> = [line]
-  is_held_up = wait_only_for_names(papers, wanted)
-  for role in roles(papers, wanted) {
-    paper = role.form
-    would_help = is_held_up and paper.dates.are_settled() and role.may_help_others()
-    if paper.rests_on_slip and (would_help or role.alone == :yes) {
-      lines.push("  The one in {paper.place} can't count until the names agree.")
-      continue
-    }
-
-    faults = Set.of(wanted.limits.filter_map(limit => fault(paper.dates, limit))).keys()
-    is_unsettled_renewal = role.may_renew and not paper.dates.are_settled()
-    verdict = if faults.is_empty() or is_unsettled_renewal {
-      "can't be checked until the dates are settled"
-    } else {
-      faults.join(" and ")
-    }
-
-    lines.push("  The one in {paper.place} {verdict}.")
-  }
-
-  lines
 }
 
 // Returns the date that rules a paper out, if one does.

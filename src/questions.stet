@@ -2,10 +2,10 @@
 import ./boat { Boat }
 import ./conditions { candidates, fires, holds, passes_all }
 import ./duties { Duty, demand }
-import ./explain { offered }
 import ./forms { Entry, Form, values_of }
 import ./holders { named_holders }
-import ./papers { Identity, Kind, Limit, Paper, is_supplied }
+import ./offers { dates_to_ask, offered }
+import ./papers { Identity, Kind, is_supplied }
 import ./queries { Fault, Query, left_out, unclear, write_question }
 import ./renewals { roles }
 import ./reply { Item, Topic, is_raised }
@@ -178,32 +178,16 @@ fn Questions.ask_dates(edit self, duty: Duty, rules: Rules, boat: Boat) {
   }
 }
 
-// Asks for the dates that a paper leaves out, if they could still make it count, alone or with
-// others.
+// Asks for the dates that the papers leave out, unless they meet the need without them.
 fn Questions.ask_lacking(edit self, need: Need, duty: Duty, reason: Str, rules: Rules, boat: Boat) {
   wanted = demand(need, duty.subject, boat)
   papers = offered(wanted, duty, boat)
   if is_supplied(papers, duty.subject.identity, wanted) == :yes { return }
   for role in roles(papers, wanted) {
-    paper = role.form
-    if not role.may_come_first() and not role.may_renew { continue }
-    limits = wanted.limits.filter(limit => role.may_come_first() or limit.term is not :issued(_))
-    for field in limits.flat_map(limit => lacking(paper, limit)) {
-      @ask_date(paper.place, rules.document(need.document).name, field, reason)
+    for field in dates_to_ask(role, wanted) {
+      @ask_date(role.form.place, rules.document(need.document).name, field, reason)
     }
   }
-}
-
-// Returns the dates that the limit needs and the paper doesn't give. One that it gives two ways is
-// raised as inconsistent instead.
-fn lacking(paper: Paper, limit: Limit) -> List<DateField> {
-  dates = paper.dates
-  DateField.all.filter(field => match (limit.term, field) {
-    (:valid | :valid_from, :issued) => dates.issued == :not_given and dates.starts == :not_given
-    (:valid | :valid_from, :expires) => dates.expires == :not_given
-    (:issued(_), :issued) => dates.issued == :not_given
-    else => false
-  })
 }
 
 // Asks for each name, answer and date that's blank on the form, and each name or answer that it has

@@ -82,12 +82,9 @@ pub fn first_to_start(forms: [Paper], demand: Demand) -> Paper {
     else panic("one of the forms covers the start")
 }
 
-// For forms that don't count yet. None would be enough alone, but together they would if the names
-// on them agreed.
-pub fn wait_only_for_names(forms: [Paper], demand: Demand) -> Bool {
-  allows_renewal(demand)
-    and forms.all(form => form.dates.suit(demand) != :yes)
-    and are_enough(forms, demand)
+// Whether the forms would be enough together, if the names on them agreed.
+pub fn would_renew(forms: [Paper], demand: Demand) -> Bool {
+  allows_renewal(demand) and are_enough(forms, demand)
 }
 
 fn allows_renewal(demand: Demand) -> Bool { demand.is_renewable and not starts(demand).is_empty() }
