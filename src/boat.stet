@@ -46,12 +46,12 @@ pub fn assemble(rules: Rules, forms: [Form], typed_forms: [Form]) -> Boat {
   )
 
   var vessel = find_vessel(rules, forms)
-  own = forms.filter(form => is_for(form, vessel))
+  own = forms.filter(form => is_for(form, vessel.identity))
   vessel.answers = answers_about(vessel.identity, own)
   rolls = read_rolls(rules, own, vessel)
   subjects = list_subjects(vessel, rolls, own)
   strangers = list_strangers(subjects, own)
-  papers = mark_papers(rules, own, typed_forms.filter(form => is_for(form, vessel)))
+  papers = mark_papers(rules, own, typed_forms.filter(form => is_for(form, vessel.identity)))
   Boat { vessel, subjects, strangers, rolls, papers }
 }
 
@@ -81,11 +81,11 @@ pub fn vessel_entry(rules: Rules, forms: [Form]) -> Entry? {
 }
 
 // A form that should name this vessel and doesn't is no evidence of anything.
-pub fn is_for(form: Form, vessel: Subject) -> Bool {
-  claim result == belongs(form, vessel.identity)
+pub fn is_for(form: Form, vessel: Identity) -> Bool {
+  claim result == belongs(form, vessel)
 
   entry = form.vessel() else return true
-  entry.is_named() and entry.identity() == vessel.identity
+  entry.is_named() and entry.identity() == vessel
 }
 
 // The rest of this file states the rules for the claims.

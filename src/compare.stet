@@ -101,7 +101,7 @@ fn wrong_names(form: Form, known: Set<Identity>, rules: Rules, boat: Boat) -> Li
   claim raises_names(result, form, boat)
 
   document = rules.document(form.document).name
-  if form.vessel() is some(vessel) and not is_for(form, boat.vessel) {
+  if form.vessel() is some(vessel) and not is_for(form, boat.vessel.identity) {
     if not vessel.is_named() { return [] }  // That's raised as a question.
     return [
       inconsistent(

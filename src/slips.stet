@@ -1,5 +1,5 @@
 // Finds and raises the names that look like a mistyping of the vessel's, or of one on a list.
-import ./boat { vessel_entry }
+import ./boat { is_for, vessel_entry }
 import ./forms { Entry, Form }
 import ./near { PlainName }
 import ./papers { Identity }
@@ -18,7 +18,7 @@ fn Known.new(entry: Entry) -> Known { Known { entry, plain: PlainName(entry.name
 pub fn find_slips(rules: Rules, forms: [Form]) -> List<Slip> {
   // Each list has to name the vessel, so without one there's no name to be near.
   vessel = Known(vessel_entry(rules, forms) else return [])
-  used = forms.filter(form => is_used(form, vessel))
+  used = forms.filter(form => will_be_for(form, vessel))
   var known = Map.of_pairs([(vessel.entry.identity(), vessel)])
   for form in used {
     lists = rules.document(form.document).lists
@@ -38,10 +38,10 @@ pub fn find_slips(rules: Rules, forms: [Form]) -> List<Slip> {
     .filter_map((_, lines) => { Slip { meant: try only_near(lines[0], known), lines } })
 }
 
-fn is_used(form: Form, vessel: Known) -> Bool {
-  entry = form.vessel() else return true
-  entry.is_named()
-    and (entry.identity() == vessel.entry.identity() or PlainName(entry.name).is_near(vessel.plain))
+// Once the slips are corrected, a form with a near name is for this vessel too.
+fn will_be_for(form: Form, vessel: Known) -> Bool {
+  is_for(form, vessel.entry.identity())
+    or (form.vessel() is some(entry) and PlainName(entry.name).is_near(vessel.plain))
 }
 
 // If two are near, there's no telling which was meant.
