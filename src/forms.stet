@@ -92,6 +92,154 @@ fn Form.expiry(self) -> Expiry {
   }
 }
 
+// The name to read at each of these places, instead of the one that was typed there.
+pub type Corrections = Map<Text, Text>
+
+pub const no_corrections: Corrections = Map()
+
+pub fn read_forms(
+  rules: Rules,
+  file: File,
+  edit items: List<Item>,
+  corrections: Corrections,
+) -> List<Form> {
+  text = file.text else {
+    items.push(not_understood(file.name, "It isn't a file of plain text, in UTF-8."))
+    return []
+  }
+
+  var lines = read_lines(text)
+  correct_names(edit lines, file.name, corrections)
+
+  var starts = List<Int>()
+  for index, line in lines {
+    if line is :field(Field { label: "form", .. }) { starts.push(index) }
+  }
+
+  if starts.first() != 0 {
+    example = "form: {rules.documents_asking(arrival)[0]}"
+    items.push(not_understood(file.name, "It doesn't begin with a line such as \"{example}\"."))
+  }
+
+  var forms = List<Form>()
+  for index, start in starts {
+    :field(head) = lines[start] else panic("a form starts at a field")
+    body = lines[start + 1..(starts.get(index + 1) else lines.size)]
+    if read_form(rules, file.name, head, body, edit items) is some(form) { forms.push(form) }
+  }
+
+  forms
+}
+
+fn place_of(file: Str, line: Int) -> Text { "{file}:{line}" }
+
+fn correct_names(edit lines: List<Line>, file: Str, corrections: Corrections) {
+  if corrections.is_empty() { return }
+  for edit line in lines {
+    if edit line is :field(field)
+        and Kind.from_name(field.label) is not none
+        and corrections.get(place_of(file, field.line)) is some(name) {
+      field.value = name
+    }
+  }
+}
+
+fn not_understood(headline: Str, reason: Str) -> Item {
+  Item { part: :unreadable, headline, reason }
+}
+
+fn read_form(rules: Rules, file: Str, head: Field, body: [Line], edit items: List<Item>) -> Form? {
+  var form = Form { document: key_of(head.value), place: place_of(file, head.line) }
+  document = rules.documents.get(form.document) else {
+    known = rules.documents.map((_, each) => each.name).join(", ")
+    reason = "The office has no such form, so it wasn't read. It has: {known}."
+    items.push(not_understood("{form.place}: form \"{head.value}\"", reason))
+    return none
+  }
+
+  if document.names.has(:vessel) {
+    form.entries.push(Entry { kind: :vessel, name: "", place: form.place })
+  }
+
+  for line in body {
+    match line {
+      :garbled(number) => {
+        items.push(not_understood(place_of(file, number), `Each line has to be "label: answer".`))
+      }
+      :field(field) => {
+        place = place_of(file, field.line)
+        form.add(rules, field, place) catch e {
+          items.push(not_understood("{place}: \"{field.label}\"", e.reason))
+        }
+      }
+    }
+  }
+
+  form
+}
+
+type Misplaced { reason: Text }
+
+// A label that isn't known is raised, since it may be a misspelling of one that matters.
+fn Form.add(edit self, rules: Rules, field: Field, place: Str) {
+  document = rules.document(@document)
+  if field.label == "note" or document.ignores.has(field.label) { return }
+
+  if Kind.from_name(field.label) is some(kind) and document.mentions(kind) {
+    @add_name(kind, field.value, place, is_list: document.lists.has(kind))
+  } else if DateField.all.any(date => date.label == field.label) {
+    is_lifelong = field.label == DateField.expires.label and key_of(field.value) == "never"
+    value: Value? = if is_lifelong { :word("never") } else { Format.date.read(field.value) }
+    @date_lines.push(Answer { question: field.label, typed: field.value, value, place })
+  } else if rules.questions.get(field.label) is some(question)
+      and document.mentions(question.about) {
+    edit entry = @entries.last_where(each => each.kind == question.about)
+      else return @check_ownerless(question.about, field.value)
+    value = question.format.read(field.value)
+    entry.answers.push(Answer { question: field.label, typed: field.value, value, place })
+  } else {
+    reason = "The {document.name} has no such line. Check the spelling, or put \"note:\" before it."
+    fail Misplaced { reason }
+  }
+}
+
+// For an answer with no name above it. A skipper who fills in every line leaves some below "none",
+// and those that say nothing do no harm. The list of people can't be empty.
+fn Form.check_ownerless(self, kind: Kind, typed: Str) {
+  label = kind.name
+  if kind == :person or not @denials.any(denial => denial.0 == kind) {
+    fail Misplaced { reason: "It has to come below its \"{label}:\" line." }
+  }
+
+  if key_of(typed) is not ("" | "-" | "n/a" | "none") {
+    fail Misplaced {
+      reason: "It comes below \"{label}: none\". "
+        + "Put its own \"{label}:\" line in place of that, or take it out.",
+    }
+  }
+}
+
+fn Form.add_name(edit self, kind: Kind, typed: Str, place: Str, is_list: Bool) {
+  name = if is_blank(typed) { "" } else { typed }
+  if is_list and key_of(name) == "none" {
+    @denials.push((kind, place))
+    return
+  }
+
+  if kind != :vessel {
+    @entries.push(Entry { kind, name, place })
+  } else if not @entries[0].is_named() {
+    @entries[0].name = name
+    @entries[0].place = place
+  } else if key_of(@entries[0].name) != key_of(name) {
+    fail Misplaced { reason: "A form is for one vessel, and this is for {@entries[0].name}." }
+  }
+
+  if not name.is_empty() { @name_lines.push(Entry { kind, name, place }) }
+}
+
+// The rest of this file states the rules for the claims.
+
 // Each date comes from a line with its label, and each such line is heeded or makes them unclear.
 // Nothing else makes them unclear.
 pub spec fn states(form: Form, dates: Dates) -> Bool {
@@ -145,142 +293,4 @@ spec fn is_disputed(dates: Dates, field: DateField) -> Bool {
     :starts => dates.starts is :disputed(_)
     :expires => dates.expires is :disputed
   }
-}
-
-// `corrections` has the name to read at each of its places, instead of the one that was typed
-// there.
-pub fn read_forms(
-  rules: Rules,
-  file: File,
-  edit items: List<Item>,
-  corrections: Map<Text, Text>,
-) -> List<Form> {
-  text = file.text else {
-    items.push(not_understood(file.name, "It isn't a file of plain text, in UTF-8."))
-    return []
-  }
-
-  lines = read_lines(text)
-  var starts = List<Int>()
-  for index, line in lines {
-    if line is :field(Field { label: "form", .. }) { starts.push(index) }
-  }
-
-  if starts.first() != 0 {
-    example = "form: {rules.documents_asking(arrival)[0]}"
-    items.push(not_understood(file.name, "It doesn't begin with a line such as \"{example}\"."))
-  }
-
-  var forms = List<Form>()
-  for index, start in starts {
-    :field(head) = lines[start] else panic("a form starts at a field")
-    body = lines[start + 1..(starts.get(index + 1) else lines.size)]
-    if read_form(rules, file.name, head, body, edit items, corrections) is some(form) {
-      forms.push(form)
-    }
-  }
-
-  forms
-}
-
-fn not_understood(headline: Str, reason: Str) -> Item {
-  Item { part: :unreadable, headline, reason }
-}
-
-fn read_form(
-  rules: Rules,
-  file: Str,
-  head: Field,
-  body: [Line],
-  edit items: List<Item>,
-  corrections: Map<Text, Text>,
-) -> Form? {
-  var form = Form { document: key_of(head.value), place: "{file}:{head.line}" }
-  document = rules.documents.get(form.document) else {
-    known = rules.documents.map((_, each) => each.name).join(", ")
-    reason = "The office has no such form, so it wasn't read. It has: {known}."
-    items.push(not_understood("{form.place}: form \"{head.value}\"", reason))
-    return none
-  }
-
-  if document.names.has(:vessel) {
-    form.entries.push(Entry { kind: :vessel, name: "", place: form.place })
-  }
-
-  for line in body {
-    match line {
-      :garbled(number) => {
-        items.push(not_understood("{file}:{number}", `Each line has to be "label: answer".`))
-      }
-      :field(field) => {
-        place = "{file}:{field.line}"
-        form.add(rules, field, place, corrections) catch e {
-          items.push(not_understood("{place}: \"{field.label}\"", e.reason))
-        }
-      }
-    }
-  }
-
-  form
-}
-
-type Misplaced { reason: Text }
-
-// A label that isn't known is raised, since it may be a misspelling of one that matters.
-fn Form.add(edit self, rules: Rules, field: Field, place: Str, corrections: Map<Text, Text>) {
-  document = rules.document(@document)
-  if field.label == "note" or document.ignores.has(field.label) { return }
-
-  if Kind.from_name(field.label) is some(kind) and document.mentions(kind) {
-    name = corrections.get(place) else field.value
-    @add_name(kind, name, place, is_list: document.lists.has(kind))
-  } else if DateField.all.any(date => date.label == field.label) {
-    is_lifelong = field.label == DateField.expires.label and key_of(field.value) == "never"
-    value: Value? = if is_lifelong { :word("never") } else { Format.date.read(field.value) }
-    @date_lines.push(Answer { question: field.label, typed: field.value, value, place })
-  } else if rules.questions.get(field.label) is some(question)
-      and document.mentions(question.about) {
-    edit entry = @entries.last_where(each => each.kind == question.about)
-      else return @check_ownerless(question.about, field.value)
-    value = question.format.read(field.value)
-    entry.answers.push(Answer { question: field.label, typed: field.value, value, place })
-  } else {
-    reason = "The {document.name} has no such line. Check the spelling, or put \"note:\" before it."
-    fail Misplaced { reason }
-  }
-}
-
-// For an answer with no name above it. A skipper who fills in every line leaves some below "none",
-// and those that say nothing do no harm. The list of people can't be empty.
-fn Form.check_ownerless(self, kind: Kind, typed: Str) {
-  label = kind.name
-  if kind == :person or not @denials.any(denial => denial.0 == kind) {
-    fail Misplaced { reason: "It has to come below its \"{label}:\" line." }
-  }
-
-  if key_of(typed) is not ("" | "-" | "n/a" | "none") {
-    fail Misplaced {
-      reason: "It comes below \"{label}: none\". "
-        + "Put its own \"{label}:\" line in place of that, or take it out.",
-    }
-  }
-}
-
-fn Form.add_name(edit self, kind: Kind, typed: Str, place: Str, is_list: Bool) {
-  name = if is_blank(typed) { "" } else { typed }
-  if is_list and key_of(name) == "none" {
-    @denials.push((kind, place))
-    return
-  }
-
-  if kind != :vessel {
-    @entries.push(Entry { kind, name, place })
-  } else if not @entries[0].is_named() {
-    @entries[0].name = name
-    @entries[0].place = place
-  } else if key_of(@entries[0].name) != key_of(name) {
-    fail Misplaced { reason: "A form is for one vessel, and this is for {@entries[0].name}." }
-  }
-
-  if not name.is_empty() { @name_lines.push(Entry { kind, name, place }) }
 }

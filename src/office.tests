@@ -1,5 +1,5 @@
 // A small office, and the helpers, that the tests share.
-import ./forms { File, Form, read_forms }
+import ./forms { File, Form, no_corrections, read_forms }
 import ./read_rules { read_rules }
 import ./reply { Item }
 import ./review { review }
@@ -110,7 +110,7 @@ pub const ann = "form: passport / person: Ann / issued: 2027-02-01 / expires: 20
 // Reads one file, which is called a. Returns its forms, and an item for all that wasn't understood.
 pub fn read_typed(rules: Rules, lines: Str) -> (List<Form>, List<Item>) {
   var items = List<Item>()
-  forms = read_forms(rules, file("a", lines), edit items, Map())
+  forms = read_forms(rules, file("a", lines), edit items, no_corrections)
   (forms, items)
 }
 

@@ -3,7 +3,7 @@ import ./boat { Boat, assemble, has_everyone, own_forms }
 import ./compare { compare, raises_disagreements }
 import ./duties { Duty, covers, list_duties, owes_nothing }
 import ./explain { explain, explain_unlisted, is_about, is_about_unlisted }
-import ./forms { File, Form, read_forms }
+import ./forms { Corrections, File, Form, no_corrections, read_forms }
 import ./holders { are_held_as_typed, are_papers_of }
 import ./questions { ask_questions, raises_awaited, raises_blanks }
 import ./reply { Item }
@@ -118,7 +118,7 @@ pub fn review(rules: Rules, files: [File]) -> Review {
   }
 
   var items = List<Item>()
-  typed_forms = read_files(rules, files, edit items, Map())
+  typed_forms = read_files(rules, files, edit items, no_corrections)
   slips = find_slips(rules, typed_forms)
 
   // A name can decide whether a line is understood, so the corrected packet is read afresh.
@@ -144,7 +144,7 @@ fn read_files(
   rules: Rules,
   files: [File],
   edit items: List<Item>,
-  corrections: Map<Text, Text>,
+  corrections: Corrections,
 ) -> List<Form> {
   claim every file in files {
     any read_forms(_, read_file, raised, _) returned found {

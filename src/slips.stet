@@ -1,6 +1,6 @@
 // Finds and raises the names that look like a mistyping of the vessel's, or of one on a list.
 import ./boat { is_for, vessel_entry }
-import ./forms { Entry, Form }
+import ./forms { Corrections, Entry, Form }
 import ./near { PlainName }
 import ./papers { Identity }
 import ./reply { Item }
@@ -58,7 +58,7 @@ fn only_near(line: Entry, known: Map<Identity, Known>) -> Entry? {
 }
 
 // Returns the name that was meant at each place that has a slip.
-pub fn corrections_for(slips: [Slip]) -> Map<Text, Text> {
+pub fn corrections_for(slips: [Slip]) -> Corrections {
   claim are_from(result, slips)
 
   Map.of_pairs(slips.flat_map(slip => slip.lines.map(line => (line.place, slip.meant.name))))
@@ -83,7 +83,7 @@ fn quote(line: Entry) -> Text { "{line.place} says {line.name}." }
 // The rest of this file states the rules for the claims.
 
 // Only a slip's lines are corrected, and only to the name that it's a slip of.
-pub spec fn are_from(corrections: Map<Text, Text>, slips: [Slip]) -> Bool {
+pub spec fn are_from(corrections: Corrections, slips: [Slip]) -> Bool {
   every place, name in corrections {
     any slip in slips {
       slip.meant.name == name and any line in slip.lines { line.place == place }
