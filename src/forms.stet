@@ -13,7 +13,7 @@ pub data File { name: Text, text: Text? }
 pub data Answer { question: Text, typed: Text, value: Value?, place: Text }
 
 // What one form says about one vessel, person, animal, port or piece of cargo.
-pub data Entry { kind: Kind, name: Text, place: Text, answers: List<Answer> = [] }
+pub data Entry { kind: Kind, name: Text, place: Text, line: Int, answers: List<Answer> = [] }
 
 pub data Form {
   document: Text,
@@ -21,9 +21,7 @@ pub data Form {
   entries: List<Entry> = [],         // If the document names the vessel, that's the first.
   denials: List<(Kind, Text)> = [],  // The kind and place of each line such as "animal: none".
   date_lines: List<Answer> = [],
-  // Each line that gives an entry's name, in order and with no answers. The vessel may have
-  // several.
-  name_lines: List<Entry> = [],
+  vessel_repeats: List<Entry> = [],  // Each later line that names the same vessel, with no answers.
 }
 
 pub fn Entry.is_named(self) -> Bool { not @name.is_empty() }
@@ -45,6 +43,18 @@ pub fn Form.vessel(self) -> read Entry? {
 // Returns the entries of this kind whose names aren't blank.
 pub fn Form.named(self, kind: Kind) -> List<Entry> {
   @entries.filter(entry => entry.kind == kind and entry.is_named())
+}
+
+// Returns an entry for each line that gives a name, in the order of those lines.
+pub fn Form.name_lines(self) -> List<read Entry> {
+  var lines = List<read Entry>()
+  for entry in @entries {
+    if entry.is_named() { lines.push(entry) }
+  }
+
+  for entry in @vessel_repeats { lines.push(entry) }
+  lines.sort_by(entry => entry.line)
+  lines
 }
 
 // Returns the different clear answers to this question.
@@ -158,7 +168,7 @@ fn read_form(rules: Rules, file: Str, head: Field, body: [Line], edit items: Lis
   }
 
   if document.names.has(:vessel) {
-    form.entries.push(Entry { kind: :vessel, name: "", place: form.place })
+    form.entries.push(Entry { kind: :vessel, name: "", place: form.place, line: head.line })
   }
 
   for line in body {
@@ -186,7 +196,7 @@ fn Form.add(edit self, rules: Rules, field: Field, place: Str) {
   if field.label == "note" or document.ignores.has(field.label) { return }
 
   if Kind.from_name(field.label) is some(kind) and document.mentions(kind) {
-    @add_name(kind, field.value, place, is_list: document.lists.has(kind))
+    @add_name(kind, field, place, is_list: document.lists.has(kind))
   } else if DateField.all.any(date => date.label == field.label) {
     is_lifelong = field.label == DateField.expires.label and key_of(field.value) == "never"
     value: Value? = if is_lifelong { :word("never") } else { Format.date.read(field.value) }
@@ -219,23 +229,24 @@ fn Form.check_ownerless(self, kind: Kind, typed: Str) {
   }
 }
 
-fn Form.add_name(edit self, kind: Kind, typed: Str, place: Str, is_list: Bool) {
-  name = if is_blank(typed) { "" } else { typed }
+fn Form.add_name(edit self, kind: Kind, field: Field, place: Str, is_list: Bool) {
+  name = if is_blank(field.value) { "" } else { field.value[..] }
   if is_list and key_of(name) == "none" {
     @denials.push((kind, place))
     return
   }
 
   if kind != :vessel {
-    @entries.push(Entry { kind, name, place })
+    @entries.push(Entry { kind, name, place, line: field.line })
   } else if not @entries[0].is_named() {
     @entries[0].name = name
     @entries[0].place = place
-  } else if key_of(@entries[0].name) != key_of(name) {
+    @entries[0].line = field.line
+  } else if key_of(@entries[0].name) == key_of(name) {
+    @vessel_repeats.push(Entry { kind, name, place, line: field.line })
+  } else {
     fail Misplaced { reason: "A form is for one vessel, and this is for {@entries[0].name}." }
   }
-
-  if not name.is_empty() { @name_lines.push(Entry { kind, name, place }) }
 }
 
 // The rest of this file states the rules for the claims.

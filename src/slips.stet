@@ -21,21 +21,20 @@ pub fn find_slips(rules: Rules, forms: [Form]) -> List<Slip> {
   used = forms.filter(form => will_be_for(form, vessel))
   var known = Map.of_pairs([(vessel.entry.identity(), vessel)])
   for form in used {
-    lists = rules.document(form.document).lists
-    for line in form.name_lines {
-      if line.kind.owes_papers and lists.has(line.kind) and not known.has(line.identity()) {
-        known[line.identity()] = Known(line)
+    for kind in rules.document(form.document).lists.filter(each => each.owes_papers) {
+      for entry in form.named(kind) {
+        if not known.has(entry.identity()) { known[entry.identity()] = Known(entry) }
       }
     }
   }
 
   unknown = used.flat_map(form => {
-    form.name_lines.filter(line => line.kind.owes_papers and not known.has(line.identity()))
+    form.name_lines().filter(line => line.kind.owes_papers and not known.has(line.identity()))
   })
 
-  unknown
-    .group_by(line => line.identity())
-    .filter_map((_, lines) => { Slip { meant: try only_near(lines[0], known), lines } })
+  unknown.group_by(line => line.identity()).filter_map((_, lines) => {
+    Slip { meant: try only_near(lines[0], known), lines: lines.map(line => copy line) }
+  })
 }
 
 // Once the slips are corrected, a form with a near name is for this vessel too.
