@@ -51,6 +51,11 @@ fn papers_in(rules: Rules, form: Form) -> List<Paper> {
 
 // Returns the entries that say whose the form is, and not those that it only lists.
 pub fn named_holders(form: Form, rules: Rules) -> List<Entry> {
+  claim every entry in result { form.entries.has(entry) and says_whose(entry, form, rules) }
+  claim every entry in form.entries {
+    if says_whose(entry, form, rules) { result.has(entry) }
+  }
+
   kinds = rules.document(form.document).names
   form.entries.filter(entry => entry.is_named() and kinds.has(entry.kind))
 }
@@ -101,10 +106,14 @@ pub spec fn are_held_as_typed(papers: [Paper], typed_forms: [Form], rules: Rules
 }
 
 // Being on a list doesn't make it one's paper.
-spec fn is_holder(entry: Entry, form: Form, rules: Rules) -> Bool {
+spec fn says_whose(entry: Entry, form: Form, rules: Rules) -> Bool {
   entry.name != ""
     and rules.documents.get(form.document) is some(document)
     and document.names.has(entry.kind)
+}
+
+spec fn is_holder(entry: Entry, form: Form, rules: Rules) -> Bool {
+  says_whose(entry, form, rules)
     and not names_too_many(form, :person, rules)
     and not names_too_many(form, :animal, rules)
 }

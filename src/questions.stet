@@ -26,17 +26,59 @@ pub fn ask_questions(rules: Rules, forms: [Form], boat: Boat, duties: [Duty]) ->
   claim raises_awaited(result, duties, boat)
 
   var questions = Questions {}
-  for roll in boat.rolls {
+  for at, roll in boat.rolls {
+    invariant every done in boat.rolls[..at] {
+      done.is_given or questions.asked.has(:list(done.kind))
+    }
+
     if not roll.is_given { questions.ask_list(roll.kind) }
   }
 
-  for duty in duties {
+  for at, duty in duties {
+    invariant every done in duties[..at] {
+      every topic: Topic {
+        if awaits(done, topic, boat) { questions.asked.has(topic) }
+      }
+    }
+
     if duty.applies == :unknown { questions.ask_conditions(duty, rules, boat) }
     if duty.is_open() { questions.ask_dates(duty, rules, boat) }
   }
 
-  for form in forms { questions.go_through_form(form, rules) }
-  questions.asked.map((topic, query) => write_question(topic, query, rules))
+  for at, form in forms {
+    invariant every done in forms[..at] {
+      every topic: Topic {
+        if is_blank_on(done, topic, rules) { questions.asked.has(topic) }
+      }
+    }
+
+    questions.go_through_form(form, rules)
+  }
+
+  prove every roll in boat.rolls { roll.is_given or questions.asked.has(:list(roll.kind)) }
+  prove every duty in duties {
+    every topic: Topic {
+      if awaits(duty, topic, boat) { questions.asked.has(topic) }
+    }
+  }
+
+  prove every form in forms {
+    every topic: Topic {
+      if is_blank_on(form, topic, rules) { questions.asked.has(topic) }
+    }
+  }
+
+  questions.items(rules)
+}
+
+fn Questions.items(self, rules: Rules) -> List<Item> {
+  claim every topic: Topic {
+    if @asked.has(topic) { is_raised(result, :question, topic) }
+  }
+
+  var items = List<Item>()
+  for topic, query in @asked { items.push(write_question(topic, query, rules)) }
+  items
 }
 
 fn Questions.ask(edit self, topic: Topic, headline: Str, reason: Str) {
@@ -386,14 +428,16 @@ spec fn has_only_holders_lines(answered: Answered, form: Form, rules: Rules) -> 
 pub spec fn raises_awaited(items: [Item], duties: [Duty], boat: Boat) -> Bool {
   every duty in duties {
     every topic: Topic {
-      if (duty.is_open() and dates_await(topic, duty, boat))
-          or (duty.applies == :unknown and any trigger in duty.requirement.triggers {
-            trigger_awaits(topic, trigger, duty.subject, boat)
-          }) {
-        is_raised(items, :question, topic)
-      }
+      if awaits(duty, topic, boat) { is_raised(items, :question, topic) }
     }
   }
+}
+
+spec fn awaits(duty: Duty, topic: Topic, boat: Boat) -> Bool {
+  (duty.is_open() and dates_await(topic, duty, boat))
+    or (duty.applies == :unknown and any trigger in duty.requirement.triggers {
+      trigger_awaits(topic, trigger, duty.subject, boat)
+    })
 }
 
 spec fn dates_await(topic: Topic, duty: Duty, boat: Boat) -> Bool {

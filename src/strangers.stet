@@ -22,20 +22,36 @@ pub fn addressee(entry: Entry) -> (Identity, Text) {
 pub fn list_strangers(subjects: [Subject], forms: [Form]) -> Strangers {
   claim are_strangers_of(result, subjects, forms)
 
-  aboard = Set.of(subjects.map(subject => subject.identity))
-  entries = forms.flat_map(form => {
-    form.entries.filter(entry => not entry.is_named() or not aboard.has(entry.identity()))
-  })
+  entries = entries_of_strangers(subjects, forms)
 
   // The unlisted aren't just picked from `all`. There a blank name goes by its place, so someone
   // who's called "crew.txt:4" would be judged by the answers below that blank too.
   Strangers { all: gather(entries), unlisted: gather(entries.filter(entry => entry.is_named())) }
 }
 
+fn entries_of_strangers(subjects: [Subject], forms: [Form]) -> List<Entry> {
+  claim every entry in result {
+    not is_aboard(entry, subjects) and any form in forms { form.entries.has(entry) }
+  }
+
+  claim every form in forms {
+    every entry in form.entries { is_aboard(entry, subjects) or result.has(entry) }
+  }
+
+  aboard = Set.of(subjects.map(subject => subject.identity))
+  forms.flat_map(form => {
+    form.entries.filter(entry => not entry.is_named() or not aboard.has(entry.identity()))
+  })
+}
+
 // Puts together the entries that are about the same one.
 fn gather(entries: [Entry]) -> List<Subject> {
   claim every entry in entries { is_heard(entry, result) }
   claim every subject in result { comes_from(subject, entries) }
+  claim if every entry in entries { entry.name != "" } {
+    every subject in result { has_own_name(subject) }
+  }
+
   claim every subject in result {
     every answer in subject.answers {
       any entry in entries {
@@ -48,6 +64,10 @@ fn gather(entries: [Entry]) -> List<Subject> {
   for at, entry in entries {
     invariant every identity, subject in found { subject.identity == identity }
     invariant every _, subject in found { comes_from(subject, entries) }
+    invariant if every each in entries { each.name != "" } {
+      every _, subject in found { has_own_name(subject) }
+    }
+
     invariant every done in entries[..at] {
       any identity, _ in found { is_asked_of(done, identity) }
     }
