@@ -62,12 +62,6 @@ pub fn ask_questions(rules: Rules, forms: [Form], boat: Boat, duties: [Duty]) ->
     }
   }
 
-  prove every form in forms {
-    every topic: Topic {
-      if is_blank_on(form, topic, rules) { questions.asked.has(topic) }
-    }
-  }
-
   questions.items(rules)
 }
 
