@@ -26,43 +26,41 @@ pub fn ask_questions(rules: Rules, forms: [Form], boat: Boat, duties: [Duty]) ->
   claim raises_awaited(result, duties, boat)
 
   var questions = Questions {}
-  for at, roll in boat.rolls {
-    invariant every done in boat.rolls[..at] {
-      done.is_given or questions.asked.has(:list(done.kind))
-    }
-
-    if not roll.is_given { questions.ask_list(roll.kind) }
-  }
-
-  for at, duty in duties {
-    invariant every done in duties[..at] {
-      every topic: Topic {
-        if awaits(done, topic, boat) { questions.asked.has(topic) }
-      }
-    }
-
-    if duty.applies == :unknown { questions.ask_conditions(duty, rules, boat) }
-    if duty.is_open() { questions.ask_dates(duty, rules, boat) }
-  }
-
-  for at, form in forms {
-    invariant every done in forms[..at] {
-      every topic: Topic {
-        if is_blank_on(done, topic, rules) { questions.asked.has(topic) }
-      }
-    }
-
-    questions.go_through_form(form, rules)
-  }
-
-  prove every roll in boat.rolls { roll.is_given or questions.asked.has(:list(roll.kind)) }
-  prove every duty in duties {
-    every topic: Topic {
-      if awaits(duty, topic, boat) { questions.asked.has(topic) }
-    }
-  }
-
+  questions.go_through_rolls(boat)
+  questions.go_through_duties(duties, rules, boat)
+  questions.go_through_forms(forms, rules)
   questions.items(rules)
+}
+
+fn Questions.go_through_rolls(edit self, boat: Boat) {
+  claim every roll in boat.rolls { roll.is_given or @asked.has(:list(roll.kind)) }
+
+  for roll in boat.rolls {
+    if not roll.is_given { @ask_list(roll.kind) }
+  }
+}
+
+fn Questions.go_through_duties(edit self, duties: [Duty], rules: Rules, boat: Boat) {
+  claim every duty in duties {
+    every topic: Topic {
+      if awaits(duty, topic, boat) { @asked.has(topic) }
+    }
+  }
+
+  for duty in duties {
+    if duty.applies == :unknown { @ask_conditions(duty, rules, boat) }
+    if duty.is_open() { @ask_dates(duty, rules, boat) }
+  }
+}
+
+fn Questions.go_through_forms(edit self, forms: [Form], rules: Rules) {
+  claim every form in forms {
+    every topic: Topic {
+      if is_blank_on(form, topic, rules) { @asked.has(topic) }
+    }
+  }
+
+  for form in forms { @go_through_form(form, rules) }
 }
 
 fn Questions.items(self, rules: Rules) -> List<Item> {
