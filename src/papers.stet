@@ -88,39 +88,26 @@ fn Dates.are_clear(self) -> Bool {
     and @expires != :disputed
 }
 
-// They're clear, and say both when the paper begins and when it ends.
-pub fn Dates.are_settled(self) -> Bool {
-  @are_clear() and @first_day() is not none and @expires.is_known()
-}
+fn Dates.have_both_ends(self) -> Bool { @first_day() is not none and @expires.is_known() }
 
-fn Dates.has_begun(self, day: Day) -> Truth {
-  first = @first_day() else return :unknown
-  Truth.of(first <= day)
-}
-
-fn Dates.lasts_until(self, day: Day) -> Truth {
-  match @expires {
-    :not_given | :disputed => :unknown
-    :lifelong => :yes
-    :on(last) => Truth.of(day <= last)
-  }
-}
-
-fn Dates.meets_on(self, term: Term, day: Day) -> Truth {
-  match term {
-    :valid | :valid_from => all_of([@has_begun(day), @lasts_until(day)])
-    :not_lapsed => Truth.of(@has_begun(day) != :no and @lasts_until(day) != :no)
-    :issued(order) => if @issued is :on(issued) {
-      Truth.of(order.holds(issued, day))
-    } else {
-      :unknown
-    }
-  }
-}
+pub fn Dates.are_settled(self) -> Bool { @are_clear() and @have_both_ends() }
 
 pub fn Dates.meets(self, limit: Limit) -> Truth {
-  if limit.term == :not_lapsed and @first_day() is none and not @expires.is_known() { return :yes }
-  unanimous(limit.days.map(day => @meets_on(limit.term, day)))
+  period = @period()
+  match limit.term {
+    :valid | :valid_from => {
+      if_in_period: Truth = if @have_both_ends() { :yes } else { :unknown }
+      unanimous(limit.days.map(day => if period.has(day) { if_in_period } else { :no }))
+    }
+    :not_lapsed => {
+      if @first_day() is none and not @expires.is_known() { return :yes }
+      unanimous(limit.days.map(day => Truth.of(period.has(day))))
+    }
+    :issued(order) => {
+      :on(issued) = @issued else return :unknown
+      unanimous(limit.days.map(day => Truth.of(order.holds(issued, day))))
+    }
+  }
 }
 
 pub fn Dates.suit(self, demand: Demand) -> Truth {
