@@ -27,6 +27,24 @@ expect_text out 'Petrel: the papers are in order'
 expect_exit 1 "$PROGRAM" "$office" "$example/sea-wren"
 diff "$example/sea-wren-reply.txt" out
 
+# Prints the first example in README.md that begins with this line.
+readme_example() {
+  awk -v first="    $1" '
+    $0 == first { is_inside = 1 }
+    is_inside && /^[^ ]/ { exit }
+    is_inside && $0 == "" { gap = gap "\n" }
+    is_inside && $0 != "" { print gap substr($0, 5); gap = "" }
+  ' "$example/../README.md"
+}
+
+# The examples in README.md run as they're shown.
+readme_example 'Port Halcyon Clearance Office' | diff - out
+mkdir small
+readme_example 'office: Port Halcyon' > small.txt
+readme_example 'form: crew list' > small/crew.txt
+readme_example 'form: passport' > small/papers.txt
+expect_exit 0 "$PROGRAM" small.txt small
+
 expect_exit 2 "$PROGRAM" "$office" missing
 expect_text err 'no such file or folder'
 
