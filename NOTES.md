@@ -13,10 +13,10 @@
 5. A boat is never told that its papers are in order while it owes one, may owe one, or has a slip.
 6. Names, dates and head counts that disagree are raised, and neither side is quietly believed. The
    reply always says which of a paper's dates is in dispute.
-7. One reply lists everything that's wrong, with the reason for each item. So correcting just the
-   slips, to the listed name or the packet's vessel, brings up nothing new in the next reply. And a
-   skipper who answers as the reply says, on this boat's forms, isn't asked that question again.
-   README.md gives the exceptions among its limits.
+7. One reply lists everything that's wrong, and all that may be owed depending on an open question,
+   with the reason for each item. So correcting just the slips, to the listed name or the packet's
+   vessel, brings up nothing new in the next reply. And a skipper who answers as the reply says, on
+   this boat's forms, isn't asked that question again. README.md's limits give the exceptions.
 8. Making a document renewable never costs a boat a requirement that it would otherwise meet.
 9. A condition that leaves no choice for a question is never accepted.
 10. "Isn't valid until" never gives a day before that form was issued.
@@ -32,8 +32,6 @@
 - A question names the documents whose forms leave its answer out or give no clear one, each once
   and in the office's order, joined by "and the". That includes a form that needn't have had the
   line. If no form that was sent is at fault, it offers all that ask it, joined by "or the".
-- What may be owed, depending on an open question, is in the same reply, and keeps the boat from
-  being in order.
 - A date that a form gives two ways is raised only as inconsistent, and a disputed `valid from:`
   doesn't make the day of issue needed. A blank date is still asked for, even beside two others, and
   so is one that's needed and left out.
@@ -43,10 +41,6 @@
 - When forms disagree, a condition is still decided if all their answers alike meet it, or all fail
   it. That goes for one condition at a time. So for an animal that's called both a dog and a cat,
   `species is dog, cat` holds, but `species is dog` with `or when: species is cat` is undecided.
-- One form has to be valid for all the required dates by itself, unless its document is renewable
-  and has to be "valid from" one date "to" another. Two "valid on" dates aren't such a span.
-- A renewal counts as any paper does: from its day of issue even if it's backdated, and not while it
-  has a slip, or a date that's blank or in dispute.
 - Renewed forms have to cover every day from the earliest required date to the latest, as one form
   would. That takes in any "valid on" date beside the span, and a span whose ends are backward. The
   start is the "from" date, and if there are several spans, the "issued" dates go for each start.
@@ -62,17 +56,11 @@
   is undecided, but that form's line still says when it expires.
 - If the office doesn't say when a document has to be valid, it needs no dates, but one that says it
   has expired by the arrival, or is issued or starts after it, doesn't count. That holds beside the
-  office's own "issued" dates, so no paper can meet "issued after arrival" alone.
-- An expired form doesn't count as a document, but its answers are still used and compared. So they
-  can waive a requirement, as when only an expired passport gives a nationality.
-- Each list that the office declares has to be given, or said to be empty by "none" or by a head
-  count of 0 or no. The list of people can't be empty. Several copies of a list are its pages.
-- Until a list is given, everyone whom the forms name is checked. After that, a name that isn't on
-  it is a slip, or else is of someone unlisted. Either is an inconsistency.
-- The unlisted are checked "if aboard", in the order in which they first appear, and what's said of
-  them is compared. They make nobody else owe anything, not even each other. Beyond the blanks on
-  their forms, they're asked only what their items wait for. A blank name, an answer that's a name,
-  and a name on a form that isn't used make nobody unlisted.
+  office's own "issued" dates too.
+- Until a list is given, everyone whom the forms name is checked.
+- The unlisted come in the order in which they first appear, and don't make each other owe anything.
+  Beyond the blanks on their forms, they're asked only what their items wait for. A blank name, an
+  answer that's a name, and a name on a form that isn't used make nobody unlisted.
 - Head counts that contradict each other are raised even before their list is given.
 - Two spellings of a name may differ only in capitals and spacing. "Lee, Ann", "A. Lee" and a
   dropped accent are other names, and are raised for the skipper to correct, perhaps as slips.
@@ -91,8 +79,8 @@
 - A form of a shared document is a paper of each one that it names, with one set of dates.
 - An unshared form that names several people, or several animals, is raised once for each of those
   kinds, even if it wasn't needed or is for another vessel. Each name is given at its first line.
-  The same name twice is one holder, and a blank name isn't a second. The form's answers and lists
-  are still used, and its other faults are still raised.
+  A blank name isn't a second holder. The form's answers and lists are still used, and its other
+  faults are still raised.
 - A form that names its holder twice is one paper, and has to answer each question once, below
   either name. On a list, each entry has to answer, since the two may turn out to be two people.
 - The vessel is the one named by the document that the office declares first, of those sent. A form
@@ -102,7 +90,6 @@
 - A form's vessel is the first that it names. A later `vessel:` line with another name is never a
   slip, and is raised as not understood unless correcting the first makes them agree.
 - Adding months to a day that the new month lacks gives that month's last day.
-- There's no limit on a packet's size.
 - Today's date plays no part, so a packet always gets the same reply.
 - Numbers aren't negative, and have up to four decimal places.
 - A line ends at any of Unicode's line endings. Invisible characters, such as a zero-width space or
